@@ -1,0 +1,123 @@
+// Finds the fades in one link's history of received levels.
+
+// Levels are kept in hundredths of a decibel, so that comparing a depth with a margin is exact.
+pub type Decibels = Decimal(2)
+
+// A received level in dBm. No radio reports one outside this range.
+pub type Level = Decibels where -200 <= it <= 100
+
+pub data Sample { at: Moment, level: Level }
+
+// One link's samples. There is at least one, and they're in order of time.
+pub type History { pub readonly samples: List<Sample> }
+  claim @samples.size > 0
+  claim every j in 0..@samples.size {
+    every i in 0..j { @samples[i].at < @samples[j].at }
+  }
+
+spec fn stands_for(samples: [Sample], given: Sample) -> Bool {
+  any kept in samples { kept.at == given.at and kept.level <= given.level }
+}
+
+// Accepts samples in any order, and keeps the lowest of those that have the same time. Returns none
+// if there are no samples.
+pub fn History.of(unordered: [Sample]) -> History? {
+  claim (result is none) == unordered.is_empty()
+  claim if result is some(history) {
+    every kept in history.samples { unordered.has(kept) }
+  }
+
+  claim if result is some(history) {
+    every given in unordered { stands_for(history.samples, given) }
+  }
+
+  var ordered = copy unordered
+  ordered.sort_by(sample => sample.at)
+
+  var samples = List<Sample>()
+  for done, sample in ordered {
+    invariant every kept in samples { ordered[..done].has(kept) }
+    invariant every given in ordered[..done] { stands_for(samples, given) }
+
+    if edit samples.last() is some(last) and sample.at == last.at {
+      if sample.level < last.level { last = sample }
+    } else {
+      samples.push(sample)
+    }
+  }
+
+  if samples.is_empty() { none } else { History { samples } }
+}
+
+// The clear-sky level, which is the median, since it rains for far less than half of a season. Of
+// two middle levels it's the higher, as rain only ever lowers one.
+pub fn History.baseline(self) -> Level {
+  var levels = @samples.map(sample => sample.level)
+  levels.sort_by_int(level => level.units)
+  levels[levels.size / 2]
+}
+
+// `start` and `end` are the times of the first and last samples in the fade, and `depth` is how far
+// the lowest of them is below the baseline.
+pub data Fade { start: Moment, end: Moment, depth: Decibels }
+
+pub spec fn Fade.covers(self, at: Moment) -> Bool { @start <= at <= @end }
+
+// Whether each fade is over before the next begins.
+pub spec fn are_in_order(fades: [Fade]) -> Bool {
+  every j in 0..fades.size {
+    fades[j].start <= fades[j].end and every i in 0..j { fades[i].end < fades[j].start }
+  }
+}
+
+// Returns each run of samples that are more than `threshold` below `baseline`. A silence of over
+// `max_gap` ends a run, since nobody knows what the weather did during it.
+pub fn History.fades(self, baseline: Level, threshold: Decibels, max_gap: Duration) -> List<Fade> {
+  // **No sample is in two fades.**
+  claim are_in_order(result)
+  claim every at: Moment {
+    every j in 0..result.size {
+      every i in 0..j { not (result[i].covers(at) and result[j].covers(at)) }
+    }
+  }
+
+  // **A fade's start, end and depth come from the link's own samples.**
+  claim every fade in result {
+    (any sample in @samples { sample.at == fade.start })
+      and (any sample in @samples { sample.at == fade.end })
+      and (any sample in @samples {
+        fade.covers(sample.at) and baseline - sample.level == fade.depth
+      })
+  }
+
+  // **A fade has only faded samples,** and none is deeper than the fade is said to be.
+  claim every fade in result {
+    every sample in @samples {
+      if fade.covers(sample.at) { threshold < baseline - sample.level <= fade.depth }
+    }
+  }
+
+  // **No faded sample is missed.**
+  claim every sample in @samples {
+    if baseline - sample.level > threshold {
+      any fade in result { fade.covers(sample.at) }
+    }
+  }
+
+  var fades = List<Fade>(), was_faded = false
+  for sample in @samples {
+    depth = baseline - sample.level
+    if depth > threshold {
+      if was_faded and edit fades.last() is some(fade) and sample.at - fade.end <= max_gap {
+        fade.end = sample.at
+        fade.depth = max(fade.depth, depth)
+      } else {
+        fades.push(Fade { start: sample.at, end: sample.at, depth })
+      }
+    }
+
+    was_faded = depth > threshold
+  }
+
+  fades
+}
