@@ -118,3 +118,106 @@ pub fn Observed.flagged_fades(self, region: [Observed], radius: Radius) -> List<
 
   flagged
 }
+
+// ## The findings
+
+// A neighbour, with the deepest of its fades that overlap the flagged one.
+pub data Witness { id: Text, distance: Kilometres, fade: Fade }
+
+// A flagged fade, and the neighbours that shared it, nearest first.
+pub data Event { fade: Fade, witnesses: List<Witness> }
+
+// An offending link. `worst` has the deepest of its `flagged_count` fades, deepest first.
+pub data Finding { link: Link, baseline: Level, flagged_count: Size, worst: List<Event> }
+
+pub type EventCount = Int where it >= 1
+
+spec fn is_true_witness(
+  witness: Witness,
+  link: Link,
+  fade: Fade,
+  region: [Observed],
+  radius: Radius,
+) -> Bool {
+  witness.id != link.id and overlap(fade, witness.fade) and any other in region {
+    other.link.id == witness.id
+      and places.are_within(link.place, other.link.place, radius)
+      and other.fades.has(witness.fade)
+  }
+}
+
+fn witnesses_of(link: Link, fade: Fade, region: [Observed], radius: Radius) -> List<Witness> {
+  proved require fade.start <= fade.end
+  claim every witness in result { is_true_witness(witness, link, fade, region, radius) }
+  claim every other in region {
+    if corroborates(other, link, fade, radius) {
+      any witness in result { witness.id == other.link.id }
+    }
+  }
+
+  var witnesses = List<Witness>()
+  for other in region {
+    if not are_neighbours(link, other.link, radius) { continue }
+    deepest = other.fades_during(fade).max_by(shared => shared.depth) else continue
+    distance = places.distance(link.place, other.link.place)
+    witnesses.push(Witness { id: other.link.id, distance, fade: deepest })
+  }
+
+  witnesses.sort_by(witness => (witness.distance, witness.id[..]))
+  witnesses
+}
+
+// Whether the finding shows at least one fade, and only ones that break the rule, each with at
+// least one neighbour that really shared it.
+spec fn is_justified(finding: Finding, own: Observed, region: [Observed], radius: Radius) -> Bool {
+  finding.link == own.link and finding.worst.size > 0 and every event in finding.worst {
+    own.fades.has(event.fade)
+      and event.fade.depth > own.link.margin
+      and event.witnesses.size > 0
+      and every witness in event.witnesses {
+        is_true_witness(witness, own.link, event.fade, region, radius)
+      }
+  }
+}
+
+fn Observed.finding(self, region: [Observed], radius: Radius, max_events: EventCount) -> Finding? {
+  claim (result is not none) == any fade in @fades { is_offence(@link, fade, region, radius) }
+  claim if result is some(finding) { is_justified(finding, self, region, radius) }
+
+  var flagged = @flagged_fades(region, radius)
+  if flagged.is_empty() { return none }
+  flagged.sort_by(fade => -fade.depth)
+
+  var worst = List<Event>()
+  for fade in flagged.first_items(max_events) {
+    worst.push(Event { fade, witnesses: witnesses_of(@link, fade, region, radius) })
+  }
+
+  Finding { link: @link, baseline: @baseline, flagged_count: flagged.size, worst }
+}
+
+// How far the link's deepest flagged fade went past its margin.
+pub fn Finding.excess(self) -> Decibels { @worst[0].fade.depth - @link.margin }
+
+// Returns the offending links, beginning with the one that went furthest past its margin.
+pub fn findings(region: [Observed], radius: Radius, max_events: EventCount) -> List<Finding> {
+  // **No link is blamed without evidence.**
+  claim every finding in result {
+    any own in region { is_justified(finding, own, region, radius) }
+  }
+
+  // **No offending link is left out.**
+  claim every own in region {
+    if any fade in own.fades { is_offence(own.link, fade, region, radius) } {
+      any finding in result { finding.link == own.link }
+    }
+  }
+
+  var found = List<Finding>()
+  for own in region {
+    if own.finding(region, radius, max_events) is some(finding) { found.push(finding) }
+  }
+
+  found.sort_by(finding => (-finding.excess(), finding.link.id[..]))
+  found
+}

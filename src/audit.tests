@@ -64,3 +64,41 @@ test "matches a simple model" (links: List<(Position, [Weather; 6])>) {
     })
   }
 }
+
+test "links are ranked by how far they went past their margin, and then by id" {
+  region = [
+    observed("sound", 0, 30, [29]),
+    observed("deepest", 0, 45, [46]),
+    observed("tied-b", 0, 30, [32]),
+    observed("tied-a", 0, 20, [22]),
+    observed("furthest", 0, 10, [20]),
+  ]
+  expect findings(region, 5, 3).map(finding => finding.link.id)
+    == ["furthest", "tied-a", "tied-b", "deepest"]
+}
+
+test "the worst events are the deepest flagged fades, and the earlier wins a tie" {
+  link = observed("a", 0, 30, [31, 0, 35, 0, 40, 0, 35, 0, 60])
+  [finding] = findings([link, observed("b", 100, 30, [9, 9, 9, 9, 9, 9, 9])], 5, 2)
+    else panic("only a offends")
+  expect finding.flagged_count == 4
+  expect finding.worst.map(event => event.fade.start) == [minute(4), minute(2)]
+}
+
+test "an event names each neighbour that shared it, nearest first, with its deepest fade then" {
+  region = [
+    observed("a", 0, 30, [35, 35, 35]),
+    observed("far", 4_000, 30, [5, 0, 8, 0, 20]),
+    observed("dry", 10, 30, [0, 0, 0, 9]),
+    observed("near", 250, 30, [0, 6]),
+    observed("outside", 6_000, 30, [9]),
+  ]
+  expect findings(region, 5, 3)[0].worst[0].witnesses == [
+    Witness {
+      id: "near",
+      distance: 0.25,
+      fade: Fade { start: minute(1), end: minute(1), depth: 6 },
+    },
+    Witness { id: "far", distance: 4, fade: Fade { start: minute(2), end: minute(2), depth: 8 } },
+  ]
+}
