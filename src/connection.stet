@@ -1,0 +1,138 @@
+// Sends requests to the management API, one at a time, within its limit and outside its waits.
+import json { Json }
+import rate_limit { WindowLimit }
+import tasks
+import time
+import web
+import ./pacer { Pacer }
+
+// Why there's no answer to use. After `:unavailable`, other requests are likely to fail too.
+pub type Failure = unavailable(Text) | unusable(Text)
+
+pub fn Failure.reason(self) -> Str {
+  match self {
+    :unavailable(reason) | :unusable(reason) => reason
+  }
+}
+
+// Until the API has said what its limit is, this cautious one stands in for it.
+const provisional_limit = WindowLimit { n: 1, per: 1m }
+
+// A request is given up after this many waits, so that one stuck link can't hold up the report for
+// ever.
+const max_waits = 50
+
+// The client mustn't repeat a request by itself, as the pacer wouldn't count that. Without `:once`
+// it would, when a pooled connection has closed. `truncate_body` keeps the Retry-After header of a
+// refusal whose body breaks off.
+const request = web.Request {
+  effect: :once,
+  timeout: 1m,
+  decompress: true,
+  max_body: 1 << 30,
+  truncate_body: true,
+}
+
+pub type Connection { client: web.Client, pacer: Pacer, sent: Size = 0 }
+
+pub fn Connection.new(site: web.Site, auth: web.Auth?) -> Connection {
+  Connection { client: web.Client { site, auth }, pacer: Pacer.new(provisional_limit) }
+}
+
+pub fn Connection.set_limit(edit self, limit: WindowLimit) {
+  require limit.n >= 1
+
+  @pacer = @pacer.with_limit(limit, @sent, Clock.monotonic())
+}
+
+// Returns the wait that an answer asks for. A 429 that names no time gets a whole window.
+fn asked_wait(answer: web.SendResult, window: Duration, now: Moment) -> Duration? {
+  if answer is :response(response) {
+    // A date is measured by the API's own clock, since ours may be ahead of it.
+    api_now = time.parse_http(response.header("date") else "", now) else now
+    if response.retry_after(api_now, limit: forever) is some(wait) { return wait }
+  }
+
+  if answer.status() == 429 { window } else { none }
+}
+
+// `wait` is how long the answer asked us to keep quiet.
+data Attempt { answer: web.SendResult, wait: Duration? }
+
+// Every request goes out here.
+fn Connection.send(edit self, path: Url) -> Attempt {
+  // **Each request is counted.**
+  claim web.Client.send.calls.size <= 1
+  claim after web.Client.send(_, _, _) returned _ { Pacer.count_request called }
+
+  // **A wait is kept in full,** and a request only goes out when the pacer allows it.
+  claim if succeeds and result.wait is some(wait) {
+    last Pacer.count_request(_, now) returned _ and @pacer.quiet_until >= now + wait
+  }
+
+  claim @pacer.quiet_until >= old @pacer.quiet_until
+  claim before web.Client.send(_, _, _) {
+    last Pacer.delay(_, now) returned none and now >= old @pacer.quiet_until
+  }
+
+  while @pacer.delay(Clock.monotonic()) is some(delay) {
+    if tasks.sleep(delay) is not :woke { fail Failure.unavailable("the audit was interrupted") }
+  }
+
+  answer = @client.send(path, request)
+  now = Clock.monotonic()
+  @pacer.count_request(now)
+  @sent += 1
+
+  asked = asked_wait(answer, @pacer.limit.per, Clock.now())
+  if asked is some(wait) {
+    @pacer.keep_quiet(now + wait)
+    Log.line("the API asked for a wait of {wait}")
+  }
+
+  Attempt { answer, wait: asked }
+}
+
+type Outcome = answered(read web.Response) | told_to_wait | may_pass | locked_out | refused
+
+fn Attempt.outcome(self) -> Outcome {
+  if @answer is :not_sent(cause) and cause.is_lasting() { return :locked_out }
+  if @answer is :too_large(_, _) | :invalid(_) { return :refused }
+  :response(response) = @answer else return :may_pass
+  match response.status {
+    200 => :answered(response)
+    429 | 503 if @wait is not none => :told_to_wait
+    408 | 500..=599 => :may_pass
+    401 => :locked_out
+    else => :refused
+  }
+}
+
+fn decode<T: Json + Owned>(response: web.Response) -> T {
+  if response.truncated { fail Failure.unusable("the answer was too large") }
+  json.decode<T>(response.body) catch e { fail Failure.unusable("the answer can't be read: {e}") }
+}
+
+// Gets a JSON document. After a failure that may pass, it tries again up to `retries` times, with a
+// pause that starts at a second and doubles. Being told to wait doesn't use up a retry.
+pub fn Connection.get<T: Json + Owned>(edit self, path: Url, retries: u8 = 4) -> T {
+  var waits = 0, failures = 0, pause = 1s
+  loop {
+    attempt = @send(path)
+    match attempt.outcome() {
+      :answered(response) => return decode<T>(response)
+      :refused => fail Failure.unusable(attempt.answer.describe())
+      :locked_out => fail Failure.unavailable(attempt.answer.describe())
+      :told_to_wait => {
+        if waits == max_waits { fail Failure.unavailable("the API kept asking for waits") }
+        waits += 1
+      }
+      :may_pass => {
+        if failures == retries { fail Failure.unavailable(attempt.answer.describe()) }
+        failures += 1
+        @pacer.keep_quiet(Clock.monotonic() + pause)
+        pause *= 2
+      }
+    }
+  }
+}

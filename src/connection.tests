@@ -1,0 +1,137 @@
+// The API here is a scripted peer on a simulated network, so the times are those that it sees.
+import client
+import fake_net
+import test_peers { Step, with_peers }
+
+with fake_net, Http = client.new_pool(quiet: true)
+
+// An answer that leaves the connection open.
+fn reply(status: Int, headers: Str = "", after_ms: Int = 0) -> List<Step> {
+  [test_peers.send(after_ms, "HTTP/1.1 {status} X\r\n{headers}content-length: 1\r\n\r\n7")]
+}
+
+fn hang_up() -> List<Step> { [Step { action: :close }] }
+
+// `arrivals` has the time in milliseconds at which each request reached the API.
+data Run { results: List<Text>, arrivals: List<Int> }
+
+// Makes `count` calls. The API follows `script`, and then answers every request.
+fn run(
+  limit: WindowLimit,
+  count: Int,
+  script: [List<Step>],
+  dials: List<fake_net.ConnectOutcome> = [],
+) -> Run {
+  var connection = Connection.new(web.site("http://nms:80"), none), arrivals = List<Int>()
+  connection.set_limit(limit)
+  outcome = with_peers(
+    100h,
+    [test_peers.Server { port: 80, dials }],
+    [],
+    (event, received) => {
+      if test_peers.read_http_message(edit received) is none { return [] }
+      arrivals.push(event.at_ms)
+      script.get(arrivals.size - 1) else reply(200)
+    },
+    () => get_many(connection, count),
+  )
+
+  Run { results: outcome.result else panic("the calls didn't end"), arrivals }
+}
+
+fn get_many(take connection: Connection, count: Int) -> List<Text> {
+  var results = List<Text>()
+  for _ in 0..count {
+    results.push("{connection.get<Int>("/n")}" catch e { Text(e.reason()) })
+  }
+
+  results
+}
+
+// The whole seconds from the first request to each later one.
+fn Run.later_seconds(self) -> List<Int> { @arrivals[1..].map(at => (at - @arrivals[0]) / 1000) }
+
+const generous = WindowLimit { n: 100, per: 20s }
+
+test "requests use the whole limit, and no more" {
+  expect run(WindowLimit { n: 3, per: 10s }, 7, []).later_seconds() == [0, 0, 10, 10, 10, 20]
+}
+
+test "a request that's slow to connect doesn't crowd the next one" {
+  expect run(WindowLimit { n: 1, per: 10s }, 2, [], dials: [:delay(8_000), :delay(0)])
+      .later_seconds()
+    == [10]
+}
+
+test "a request that's repeated after its connection closed is counted too" {
+  calls = run(WindowLimit { n: 2, per: 10s }, 2, [reply(200), hang_up()])
+  expect calls.results == ["7", "7"] and calls.later_seconds() == [0, 10]
+}
+
+test "a wait is kept, whichever status asks for it" {
+  expect run(generous, 2, [reply(each(429, 503, 500, 404, 200), "retry-after: 45\r\n")])
+      .later_seconds()[0]
+    == 45
+}
+
+test "a wait of over a day isn't cut short" {
+  expect run(generous, 1, [reply(429, "retry-after: 100000\r\n")]).later_seconds() == [100_000]
+}
+
+test "a wait until a date is measured by the API's clock" {
+  headers = "date: Mon, 01 Jan 2001 00:00:00 GMT\r\nretry-after: Mon, 01 Jan 2001 00:01:30 GMT\r\n"
+  expect run(generous, 1, [reply(429, headers)]).later_seconds() == [90]
+}
+
+test "a 429 that names no time is followed by a whole window of quiet" {
+  expect run(generous, 1, [reply(429, each("", "retry-after: soon\r\n"))]).later_seconds() == [20]
+}
+
+test "a wait is kept when its body breaks off" {
+  head = "HTTP/1.1 429 X\r\nretry-after: 45\r\ncontent-length: 99\r\n\r\n"
+  expect run(generous, 1, [[test_peers.send(0, head)] + hang_up()]).later_seconds() == [45]
+}
+
+test "an answer that breaks off is asked for again" {
+  head = "HTTP/1.1 200 X\r\ncontent-length: 2\r\n\r\n1"
+  expect run(generous, 1, [[test_peers.send(0, head)] + hang_up()]).results == ["7"]
+}
+
+test "a failing request is tried five times, and a refused one once" {
+  failing = run(generous, 1, List.filled(9, reply(500)))
+  expect failing.later_seconds() == [1, 3, 7, 15] and failing.results[0].contains("500")
+  expect run(generous, 1, [reply(each(301, 401, 404))]).arrivals.size == 1
+}
+
+test "waits don't use up the retries, but they don't go on for ever" {
+  throttle = reply(429, "retry-after: 1\r\n")
+  expect run(generous, 1, List.filled(50, throttle)).results == ["7"]
+  expect run(generous, 1, List.filled(51, throttle)).results == ["the API kept asking for waits"]
+}
+
+type Behaviour = answers(after_ms: u16) | throttles(seconds: u8) | errs | hangs_up | stays_silent
+type SmallLimit = Int where 1 <= it <= 4
+
+test "whatever the API does, it sees no request over its limit or during a wait" (
+  n: SmallLimit,
+  behaviours: List<Behaviour>,
+  connect_ms: List<u16>,
+) {
+  script = behaviours.map(behaviour => match behaviour {
+    :answers(after_ms) => reply(200, after_ms: after_ms)
+    :throttles(seconds) => reply(429, "retry-after: {seconds}\r\n")
+    :errs => reply(500)
+    :hangs_up => hang_up()
+    :stays_silent => List<Step>()
+  })
+
+  dials = connect_ms.map(ms => fake_net.ConnectOutcome.delay(ms)) + [:delay(0)]
+  arrivals = run(WindowLimit { n, per: 30s }, 8, script, dials).arrivals
+
+  for i, at in arrivals {
+    expect arrivals.count(other => at <= other < at + 30_000) <= n
+    if behaviours.get(i) is some(:throttles(seconds)) {
+      expect arrivals[i + 1..].all(later => later >= at + Int(seconds) * 1000)
+    }
+  }
+}
