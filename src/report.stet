@@ -1,0 +1,64 @@
+// Writes the report for a planner to read.
+import printf
+import time
+import ./audit { Finding }
+import ./fades { Fade }
+import ./survey { Survey }
+
+// Ids and reasons come from the API, and mustn't be able to forge a line or control the terminal.
+fn add_line(edit report: Text, line: Str) {
+  report.add(printf.replace_control_chars(line))
+  report.add("\n")
+}
+
+// A Timestamp leaves out a fraction of a second that's zero.
+fn describe(fade: Fade) -> Text {
+  "{fade.depth} dB, {time.Timestamp.of(fade.start)} to {time.Timestamp.of(fade.end)}"
+}
+
+fn add_finding(edit report: Text, finding: Finding) {
+  link = finding.link
+  add_line(edit report, "{link.id}: {finding.excess()} dB past its margin of {link.margin} dB")
+  add_line(
+    edit report,
+    "  clear sky {finding.baseline} dBm, {finding.flagged_count.with_noun("fade", "fades")} flagged",
+  )
+
+  for event in finding.worst {
+    add_line(edit report, "  {describe(event.fade)}")
+    for witness in event.witnesses {
+      add_line(
+        edit report,
+        "    shared by {witness.id}, {witness.distance} km away: {describe(witness.fade)}",
+      )
+    }
+  }
+}
+
+pub fn text(title: Str, survey: Survey, findings: [Finding]) -> Text {
+  too_deep = survey.observed.sum(own => own.fades.count(fade => fade.depth > own.link.margin))
+  flagged = findings.sum(finding => finding.flagged_count)
+
+  var report = ""
+  add_line(edit report, title)
+  add_line(
+    edit report,
+    "Links: {survey.observed.size} audited, {findings.size} flagged, {survey.skipped.size} not audited",
+  )
+  add_line(
+    edit report,
+    "Fades past the margin: {flagged} flagged, {too_deep - flagged} left out as no neighbour shared them",
+  )
+
+  for finding in findings {
+    report.add("\n")
+    add_finding(edit report, finding)
+  }
+
+  if not survey.skipped.is_empty() {
+    report.add("\nNot audited, so these can't corroborate their neighbours either:\n")
+    for link in survey.skipped { add_line(edit report, "  {link.id}: {link.reason}") }
+  }
+
+  report
+}
