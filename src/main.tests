@@ -1,0 +1,154 @@
+// These tests run the real main against a fake management API, on a simulated network and clock.
+import time
+import server/scenarios {
+  Behavior, FakeResponse, PeerRequest, Peers, peer_address, run_command, set_peer,
+  set_peer_behavior,
+}
+
+with scenarios
+
+// ## The fake API
+
+// Each link has a sample for each of the first twelve quarter hours of 2026-11-02. All are at
+// -40 dBm but one, which is `drop` lower. A hundredth of a degree is about 1.1 km.
+table FakeLink | lat: Str | quarter: Int | drop: Int {
+  hill         | "50.00"  | 5            | 36
+  vale         | "50.01"  | 5            | 8
+  faulty       | "50.02"  | 9            | 50
+  remote       | "50.50"  | 5            | 45
+}
+
+const requests_per_window = 3
+const window = 10s
+
+// It asks for a wait at every fifth request, and checks the two rules about requests at each.
+shared type FakeApi { arrivals: List<Moment> = [], quiet_until: Moment = Moment.epoch() }
+
+FakeApi is Peers {
+  fn respond(edit self, request: PeerRequest) -> FakeResponse {
+    @arrivals.push(request.at)
+    expect @arrivals.count(at => request.at - at < window) <= requests_per_window
+    expect request.at >= @quiet_until
+    if @arrivals.size % 5 == 0 {
+      @quiet_until = request.at + 25s
+      return FakeResponse { status: 429, headers: [("retry-after", "25")] }
+    }
+
+    if request.header("authorization") != "Bearer placeholder-token" {
+      return FakeResponse { status: 401 }
+    }
+
+    match request.route {
+      ["GET", "limit"] => FakeResponse {
+        body: "\{\"requests\":{requests_per_window},\"window_seconds\":{window.seconds()}\}",
+      }
+      ["GET", "links"] => links_page(request)
+      ["GET", "levels"] => levels_page(request)
+      else => FakeResponse { status: 404 }
+    }
+  }
+}
+
+with Peers = FakeApi {}
+
+fn page_of(items: [Text], size: Int, request: PeerRequest) -> FakeResponse {
+  first = request.query.get("cursor")?.to_int() else 0
+  next = if first + size < items.size { "\"{first + size}\"" } else { "null" }
+  FakeResponse {
+    body: "\{\"items\":[{items[first..].first_items(size).join(",")}],\"next\":{next}\}",
+  }
+}
+
+fn links_page(request: PeerRequest) -> FakeResponse {
+  if request.query.get("region") != "north" { return page_of([], 3, request) }
+  entries = FakeLink.all.map(link => {
+    ends = "\"a\":\{\"lat\":{link.lat},\"lon\":8\},\"b\":\{\"lat\":{link.lat},\"lon\":8.02\}"
+    "\{\"id\":\"{link.name}\",{ends},\"margin_db\":30\}"
+  })
+
+  page_of(entries, 3, request)
+}
+
+fn levels_page(request: PeerRequest) -> FakeResponse {
+  link = FakeLink.from_name(request.query["link"]) else return FakeResponse { status: 404 }
+  from = time.parse(request.query["from"]) else return FakeResponse { status: 400 }
+  to = time.parse(request.query["to"]) else return FakeResponse { status: 400 }
+  midnight = time.parse("2026-11-02T00:00:00Z") else panic("that's a time")
+
+  var readings = List<Text>()
+  for quarter in 0..12 {
+    at = midnight + 15m * quarter
+    dbm = if quarter == link.quarter { -40 - link.drop } else { -40 }
+    if from <= at < to { readings.push("\{\"at\":\"{at}\",\"dbm\":{dbm}\}") }
+  }
+
+  page_of(readings, 8, request)
+}
+
+// ## Tests
+
+fn with_api(scene: fn()) {
+  variables: [Str] = ["NMS_URL={peer_address("nms")}", "NMS_TOKEN=placeholder-token"]
+  scenarios.run(main, autostart: false, settings: variables, scene)
+}
+
+const north = "--region north --from 2026-11-01 --to 2026-11-02"
+
+const north_report = """
+  Fade margin audit of north, 2026-11-01 to 2026-11-02, with neighbours within 10 km
+  Links: 4 audited, 1 flagged, 0 not audited
+  Fades past the margin: 1 flagged, 2 left out as no neighbour shared them
+
+  hill: 6.00 dB past its margin of 30.00 dB
+    clear sky -40.00 dBm, 1 fade flagged
+    36.00 dB, 2026-11-02T01:15:00Z to 2026-11-02T01:15:00Z
+      shared by vale, 1.113 km away: 8.00 dB, 2026-11-02T01:15:00Z to 2026-11-02T01:15:00Z
+
+  """
+
+test "the shared fade is flagged, and the lone and the distant ones aren't" {
+  with_api(() => {
+    run = run_command(north)
+    expect run.stdout == north_report and run.exit_code == 0
+    expect run.stderr.contains("the API asked for a wait of 25s")
+  })
+}
+
+test "the radius and the threshold decide what corroborates" {
+  (option, flagged) = each(("--radius 60", 2), ("--radius 1.1", 0), ("--threshold 8", 0))
+  with_api(
+    () => expect run_command("{north} {option}").stdout.contains("4 audited, {flagged} flagged")
+  )
+}
+
+test "links whose history can't be had are named, and the exit code is 3" {
+  with_api(() => {
+    set_peer_behavior("nms", Behavior { path: "/levels", response: :status(404) })
+    run = run_command(north)
+    expect run.exit_code == 3 and run.stdout.contains("0 audited, 0 flagged, 4 not audited")
+    expect FakeLink.all.all(link => run.stdout.contains("\n  {link.name}: "))
+  })
+}
+
+test "with no limit or no links, there's no report" {
+  (arguments, message) = each(
+    ("NMS_TOKEN=wrong {north}", "can't get the request limit"),
+    (Text("--region nowhere --from 2026-11-01 --to 2026-11-02"), "has no links"),
+  )
+  with_api(() => {
+    run = run_command(arguments)
+    expect run.exit_code == 1 and run.stdout == "" and run.stderr.contains(message)
+  })
+}
+
+test "a wrong option or setting is refused before any request" {
+  with_api(() => {
+    for wrong in ["--radius -1", "--threshold -1", "--worst 0", "--max-gap -1m"] {
+      expect run_command("{north} {wrong}").exit_code == 2
+    }
+
+    expect run_command("--region north --from 2026-11-02 --to 2026-11-01").exit_code == 2
+    expect run_command("NMS_URL=nonsense {north}").exit_code == 2
+    expect Peers.arrivals.is_empty()
+  })
+}
