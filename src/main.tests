@@ -21,16 +21,22 @@ table FakeLink | lat: Str | quarter: Int | drop: Int {
 const requests_per_window = 3
 const window = 10s
 
-// It asks for a wait at every fifth request, and checks the two rules about requests at each.
-shared type FakeApi { arrivals: List<Moment> = [], quiet_until: Moment = Moment.epoch() }
+// If it throttles, it asks for a wait at every fifth request. It checks the two rules about
+// requests at each one.
+shared type FakeApi {
+  throttles: Bool = true,
+  arrivals: List<MonotonicTime> = [],
+  quiet_until: MonotonicTime = MonotonicTime.distant_past(),
+}
 
 FakeApi is Peers {
   fn respond(edit self, request: PeerRequest) -> FakeResponse {
-    @arrivals.push(request.at)
-    expect @arrivals.count(at => request.at - at < window) <= requests_per_window
-    expect request.at >= @quiet_until
-    if @arrivals.size % 5 == 0 {
-      @quiet_until = request.at + 25s
+    now = Clock.monotonic()  // A simulation may set the date back.
+    @arrivals.push(now)
+    expect @arrivals.count(at => now - at < window) <= requests_per_window
+    expect now >= @quiet_until
+    if @throttles and @arrivals.size % 5 == 0 {
+      @quiet_until = now + 25s
       return FakeResponse { status: 429, headers: [("retry-after", "25")] }
     }
 
@@ -150,5 +156,31 @@ test "a wrong option or setting is refused before any request" {
     expect run_command("--region north --from 2026-11-02 --to 2026-11-01").exit_code == 2
     expect run_command("NMS_URL=nonsense {north}").exit_code == 2
     expect Peers.arrivals.is_empty()
+  })
+}
+
+// The fake doesn't throttle here, as no program could keep a wait whose reply was lost. The
+// simulation sends 429s of its own.
+test "whatever fails, the report is right or says what it lacks"
+    with Peers = FakeApi { throttles: false } {
+  with_api(() => {
+    run = simulate(() => run_command(north))
+    if ["can't get the request limit", "can't list the links"].any(
+      why => run.stderr.contains(why)
+    ) {
+      expect run.exit_code == 1 and run.stdout == ""
+    } else if run.stderr.contains("the report was lost") {
+      expect run.exit_code == 1 and north_report.starts_with(run.stdout)
+    } else if run.exit_code is 137 | 143 {  // The simulation sent SIGKILL or SIGTERM.
+      expect north_report.starts_with(run.stdout)
+    } else if run.stdout.cut_text("Not audited").1 is some(names) {
+      missing = FakeLink.all.filter(link => names.contains("\n  {link.name}: "))
+      flagged = if missing.has(:hill) or missing.has(:vale) { 0 } else { 1 }
+      counts = "{4 - missing.size} audited, {flagged} flagged, {missing.size} not audited"
+      expect run.exit_code == 3 and run.stdout.contains(counts)
+      expect run.stdout.contains("\nhill: 6.00 dB past") == (flagged == 1)
+    } else {
+      expect run.exit_code == 0 and run.stdout == north_report
+    }
   })
 }
