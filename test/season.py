@@ -1,0 +1,94 @@
+#!/usr/bin/env python3
+"""Runs the built program against a real HTTP server, for thousands of links.
+
+The server checks the limit and its waits as each request arrives, and the report is compared with
+the storms that were planted. For a longer run, pass the numbers of links and days.
+"""
+import datetime, http.server, json, os, re, resource, subprocess, sys, threading, time, urllib.parse
+
+LINKS, DAYS = map(int, sys.argv[1:3]) if len(sys.argv) > 1 else (3000, 7)
+LIMIT, PAGE = 500, 5000
+FIRST_DAY = datetime.datetime(2026, 9, 1)
+TIMES = [
+    f"{FIRST_DAY + datetime.timedelta(minutes=15 * n):%Y-%m-%dT%H:%M:%SZ}" for n in range(DAYS * 96)
+]
+CLEAR = [f'{{"at":"{at}","dbm":{-40 - n % 7 / 10}}}' for n, at in enumerate(TIMES)]
+
+# Links are in towns of 50, which are over 30 km apart. It rains daily on every town but each third.
+# A town's first link fades past its margin in the rain, and its second has a lone dip every day.
+def is_wet(link):
+    return link // 50 % 3 != 0
+
+def entry(link):
+    town, street = divmod(link, 50)
+    lat, lon = 40 + town // 20 * 0.5 + street * 0.001, town % 20 * 0.5
+    a, b = {"lat": lat, "lon": lon}, {"lat": lat, "lon": lon + 0.05}
+    return json.dumps({"id": f"link-{link}", "a": a, "b": b, "margin_db": 30})
+
+def readings(link):
+    items = CLEAR.copy()
+    for midnight in range(0, len(TIMES), 96):
+        dips = {midnight + 10: -80 if link % 50 == 0 else -50} if is_wet(link) else {}
+        if link % 50 == 1:
+            dips[midnight + 50] = -95
+        for n, dbm in dips.items():
+            items[n] = f'{{"at":"{TIMES[n]}","dbm":{dbm}}}'
+    return items
+
+arrivals, waits = [], []
+
+class Api(http.server.BaseHTTPRequestHandler):
+    protocol_version = "HTTP/1.1"
+    disable_nagle_algorithm = True
+
+    def do_GET(self):
+        arrivals.append(time.monotonic())
+        url = urllib.parse.urlsplit(self.path)
+        query = dict(urllib.parse.parse_qsl(url.query))
+        if len(arrivals) % 1200 == 0:
+            waits.append(time.monotonic())
+            return self.reply(429, "", {"Retry-After": "1"})
+        if url.path == "/limit":
+            return self.reply(200, json.dumps({"requests": LIMIT, "window_seconds": 1}))
+        if url.path == "/links":
+            items = [entry(link) for link in range(LINKS)]
+        else:
+            items = readings(int(query["link"].removeprefix("link-")))
+        first = int(query.get("cursor", 0))
+        cursor = json.dumps(str(first + PAGE) if first + PAGE < len(items) else None)
+        self.reply(200, f'{{"items":[{",".join(items[first:first + PAGE])}],"next":{cursor}}}')
+
+    def reply(self, status, body, headers={}):
+        self.send_response(status)
+        for name, value in {**headers, "Content-Length": len(body)}.items():
+            self.send_header(name, value)
+        self.end_headers()
+        self.wfile.write(body.encode())
+
+    def log_message(self, *_):
+        pass
+
+server = http.server.ThreadingHTTPServer(("127.0.0.1", 0), Api)
+threading.Thread(target=server.serve_forever, daemon=True).start()
+
+last_day = FIRST_DAY + datetime.timedelta(days=DAYS - 1)
+span = ["--from", f"{FIRST_DAY:%Y-%m-%d}", "--to", f"{last_day:%Y-%m-%d}"]
+started = time.monotonic()
+report = subprocess.run(
+    [os.environ["PROGRAM"], "--region", "all", *span],
+    env={**os.environ, "NMS_URL": f"http://127.0.0.1:{server.server_port}"},
+    stdout=subprocess.PIPE, text=True, check=True, timeout=600,
+).stdout
+
+assert all(later - at >= 1 for at, later in zip(arrivals, arrivals[LIMIT:])), "over the limit"
+assert waits and not any(wait < at < wait + 1 for wait in waits for at in arrivals), "during a wait"
+
+offenders = [link for link in range(0, LINKS, 50) if is_wet(link)]
+flagged = sorted(int(link) for link in re.findall(r"^link-(\d+):", report, re.MULTILINE))
+assert flagged == offenders, flagged
+assert f"Links: {LINKS} audited, {len(offenders)} flagged, 0 not audited" in report
+assert f"{len(offenders) * DAYS} flagged, {LINKS // 50 * DAYS} left out" in report
+assert report.count("shared by") == len(offenders) * 3 * 49
+
+megabytes = resource.getrusage(resource.RUSAGE_CHILDREN).ru_maxrss // 1024
+print(f"{LINKS * len(TIMES):,} samples took {time.monotonic() - started:.0f} s and {megabytes} MB")
