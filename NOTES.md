@@ -7,6 +7,8 @@
 - **Can a link outside the region corroborate?** No, since only the region's links are fetched. A fade at the region's edge has fewer chances of being shared.
 - **Do fades overlap if their links are polled at different moments?** Only if their spans, from first to last faded sample, share an instant. No slack is added, so two very short fades that were polled a minute apart don't.
 - **May requests run side by side?** They don't. A second request could leave while the API's call for a wait was on its way back, which would break rule 2. So a slow API can keep a run below the limit.
+- **Is a missing reading a fade?** No. A null `dbm` is left out, so a receiver that reports nothing once it loses the signal shows only as deep as its last reading.
+- **Is the limit shared with other callers?** Each run counts only its own requests, and doesn't know of an earlier run's waits. It relies on the API to ask for a wait if others are using the limit up.
 
 ## Rules that must always hold
 1. The API never gets more requests in any window than its published limit.
@@ -14,3 +16,16 @@
 3. A fade is flagged if, and only if, it's deeper than its link's margin and another link within the radius has an overlapping fade.
 4. A fade's start, end and depth come from the link's own samples, and every sample belongs to at most one fade.
 5. A link whose history couldn't be read in full is never passed as sound. The report names it.
+
+## Other rules
+- A request counts against the limit from when it ended. One that timed out, after a minute, is taken not to reach the API any later.
+- Until the limit is known, the request for it is repeated only if the API asks for a wait, and at most once a minute. Any other failure of it ends the run.
+- A 429 with no readable Retry-After is followed by a whole window of quiet. Retry-After is kept on any status, however long it is, and a date in it is measured by the API's Date header.
+- After a lost answer, a 408 or a 5xx, a request is tried again 1, 2, 4 and 8 s later. A 429, or a 503 with Retry-After, uses up none of those tries, but a request is given up after 50 such waits.
+- When ten links in a row are given up like that, get a 401, or meet a lasting fault such as an untrusted certificate, no more are asked for. The report covers those that were read.
+- A link isn't audited if its entry lacks a position or a margin from 0 to 200 dB, if it has no readings in the span, or if any level is outside -200 to 100 dBm. Such a link corroborates nothing.
+- A region with no links, or a list with an entry that has no id, gives no report. A link that's listed twice is taken from its first entry.
+- Levels and margins are rounded to 0.01 dB. Of two samples with the same time, the lower is kept, and samples outside the span are ignored.
+- If a link's margin is below `--threshold`, the margin is its threshold.
+- A neighbour's fade needn't exceed its own margin, and a neighbour exactly at the radius counts.
+- Links are ranked by how far they went past their margin, events by depth and then time, and neighbours by distance. Each neighbour is shown with its deepest overlapping fade.
