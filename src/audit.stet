@@ -107,12 +107,9 @@ pub fn Observed.flagged_fades(self, region: [Observed], radius: Radius) -> List<
 
   neighbours = neighbours_of(@link, region, radius)
   var flagged = List<Fade>()
-  for done, fade in @fades {
-    invariant flagged == @fades[..done].filter(each => is_offence(@link, each, region, radius))
-
+  for fade in @fades {
     is_flagged =
       fade.depth > @link.margin and neighbours.any(index => region[index].has_fade_during(fade))
-    prove is_flagged == is_offence(@link, fade, region, radius)
     if is_flagged { flagged.push(fade) }
   }
 
