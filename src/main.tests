@@ -9,13 +9,24 @@ with scenarios
 
 // ## The fake API
 
-// Each link has a sample for each of the first twelve quarter hours of 2026-11-02. All are at
-// -40 dBm but one, which is `drop` lower. A hundredth of a degree is about 1.1 km.
-table FakeLink | lat: Str | quarter: Int | drop: Int {
-  hill         | "50.00"  | 5            | 36
-  vale         | "50.01"  | 5            | 8
-  faulty       | "50.02"  | 9            | 50
-  remote       | "50.50"  | 5            | 45
+// `drops` has how far below -40 dBm the link is in each quarter hour of 2026-11-02, or none if that
+// poll got no reading. A hundredth of a degree is about 1.1 km.
+data FakeLink { name: Text, lat: Text, margin: Int = 30, drops: List<Int?> }
+
+// A link with twelve samples, of which one is low.
+fn with_dip(name: Str, lat: Str, quarter: Int, drop: Int) -> FakeLink {
+  FakeLink { name, lat, drops: List.filled_by(12, n => some(if n == quarter { drop } else { 0 })) }
+}
+
+const north_links: List<FakeLink> = [
+  with_dip("hill", "50.00", quarter: 5, drop: 36),
+  with_dip("vale", "50.01", quarter: 5, drop: 8),
+  with_dip("faulty", "50.02", quarter: 9, drop: 50),
+  with_dip("remote", "50.50", quarter: 5, drop: 45),
+]
+
+fn quarter_hour(n: Int) -> Moment {
+  (time.parse("2026-11-02T00:00:00Z") else panic("that's a time")) + 15m * n
 }
 
 const requests_per_window = 3
@@ -24,6 +35,7 @@ const window = 10s
 // If it throttles, it asks for a wait at every fifth request. It checks the two rules about
 // requests at each one.
 shared type FakeApi {
+  links: List<FakeLink> = north_links,
   throttles: Bool = true,
   arrivals: List<MonotonicTime> = [],
   quiet_until: MonotonicTime = MonotonicTime.distant_past(),
@@ -48,8 +60,8 @@ FakeApi is Peers {
       ["GET", "limit"] => FakeResponse {
         body: "\{\"requests\":{requests_per_window},\"window_seconds\":{window.seconds()}\}",
       }
-      ["GET", "links"] => links_page(request)
-      ["GET", "levels"] => levels_page(request)
+      ["GET", "links"] => links_page(@links, request)
+      ["GET", "levels"] => levels_page(@links, request)
       else => FakeResponse { status: 404 }
     }
   }
@@ -65,26 +77,26 @@ fn page_of(items: [Text], size: Int, request: PeerRequest) -> FakeResponse {
   }
 }
 
-fn links_page(request: PeerRequest) -> FakeResponse {
+fn links_page(links: [FakeLink], request: PeerRequest) -> FakeResponse {
   if request.query.get("region") != "north" { return page_of([], 3, request) }
-  entries = FakeLink.all.map(link => {
+  entries = links.map(link => {
     ends = "\"a\":\{\"lat\":{link.lat},\"lon\":8\},\"b\":\{\"lat\":{link.lat},\"lon\":8.02\}"
-    "\{\"id\":\"{link.name}\",{ends},\"margin_db\":30\}"
+    "\{\"id\":\"{link.name}\",{ends},\"margin_db\":{link.margin}\}"
   })
 
   page_of(entries, 3, request)
 }
 
-fn levels_page(request: PeerRequest) -> FakeResponse {
-  link = FakeLink.from_name(request.query["link"]) else return FakeResponse { status: 404 }
+fn levels_page(links: [FakeLink], request: PeerRequest) -> FakeResponse {
+  link = links.first_where(each => each.name == request.query["link"])
+    else return FakeResponse { status: 404 }
   from = time.parse(request.query["from"]) else return FakeResponse { status: 400 }
   to = time.parse(request.query["to"]) else return FakeResponse { status: 400 }
-  midnight = time.parse("2026-11-02T00:00:00Z") else panic("that's a time")
 
   var readings = List<Text>()
-  for quarter in 0..12 {
-    at = midnight + 15m * quarter
-    dbm = if quarter == link.quarter { -40 - link.drop } else { -40 }
+  for quarter, polled in link.drops {
+    at = quarter_hour(quarter)
+    dbm = if polled is some(drop) { "{-40 - drop}" } else { "null" }
     if from <= at < to { readings.push("\{\"at\":\"{at}\",\"dbm\":{dbm}\}") }
   }
 
@@ -127,12 +139,70 @@ test "the radius and the threshold decide what corroborates" {
   )
 }
 
+// The depths of the events that a report lists.
+fn listed_depths(report: Str) -> List<Text> {
+  report.lines().filter_map(line => {
+    (depth, rest) = line.trim().cut_text(" dB, ")
+    if rest is not none and depth.to_float() is not none { Text(depth) } else { none }
+  })
+}
+
+// Hill's first two faded samples are 30 minutes apart, and its next two are 45.
+const showery: List<FakeLink> = [
+  FakeLink {
+    name: "hill",
+    lat: "50.00",
+    drops: [31, none, 34, 0, 35, none, none, 32, 0, 33, 0, 0, 0, 0],
+  },
+  FakeLink {
+    name: "vale",
+    lat: "50.01",
+    drops: List.filled(10, some(8)) + List.filled(11, some(0)),
+  },
+]
+
+test "--max-gap decides where a fade ends, and --worst how many are listed"
+    with Peers = FakeApi { links: showery } {
+  (options, flagged, depths) = each(
+    ("", 4, "35.00 34.00 33.00"),
+    ("--worst 1", 4, "35.00"),
+    ("--worst 9", 4, "35.00 34.00 33.00 32.00"),
+    ("--worst 9 --max-gap 29m", 5, "35.00 34.00 33.00 32.00 31.00"),
+    ("--worst 9 --max-gap 44m", 4, "35.00 34.00 33.00 32.00"),
+    ("--worst 9 --max-gap 45m", 3, "35.00 34.00 33.00"),
+  )
+  with_api(() => {
+    run = run_command("{north} {options}")
+    expect run.exit_code == 0 and run.stdout.contains("dBm, {flagged} fades flagged")
+    expect listed_depths(run.stdout).join(" ") == depths
+  })
+}
+
+test "the span is from the start of its first day to the end of its last" {
+  (days, quarter, flagged) = each(
+    ("--from 2026-11-02 --to 2026-11-02", 95, 1),
+    ("--from 2026-11-02 --to 2026-11-02", 96, 0),
+    ("--from 2026-11-03 --to 2026-11-03", 95, 0),
+    ("--from 2026-11-03 --to 2026-11-03", 96, 1),
+  )
+  drops = List.filled_by(100, n => some(if n == quarter { 35 } else { 0 }))
+  links = [
+    FakeLink { name: "a", lat: "50", drops },
+    FakeLink { name: "b", lat: "50", margin: 40, drops },
+  ]
+  with Peers = FakeApi { links } {
+    with_api(() => {
+      expect run_command("--region north {days}").stdout.contains("2 audited, {flagged} flagged")
+    })
+  }
+}
+
 test "links whose history can't be had are named, and the exit code is 3" {
   with_api(() => {
     set_peer_behavior("nms", Behavior { path: "/levels", response: :status(404) })
     run = run_command(north)
     expect run.exit_code == 3 and run.stdout.contains("0 audited, 0 flagged, 4 not audited")
-    expect FakeLink.all.all(link => run.stdout.contains("\n  {link.name}: "))
+    expect north_links.all(link => run.stdout.contains("\n  {link.name}: "))
   })
 }
 
@@ -174,8 +244,8 @@ test "whatever fails, the report is right or says what it lacks"
     } else if run.exit_code is 137 | 143 {  // The simulation sent SIGKILL or SIGTERM.
       expect north_report.starts_with(run.stdout)
     } else if run.stdout.cut_text("Not audited").1 is some(names) {
-      missing = FakeLink.all.filter(link => names.contains("\n  {link.name}: "))
-      flagged = if missing.has(:hill) or missing.has(:vale) { 0 } else { 1 }
+      missing = north_links.map(link => link.name).filter(name => names.contains("\n  {name}: "))
+      flagged = if missing.has("hill") or missing.has("vale") { 0 } else { 1 }
       counts = "{4 - missing.size} audited, {flagged} flagged, {missing.size} not audited"
       expect run.exit_code == 3 and run.stdout.contains(counts)
       expect run.stdout.contains("\nhill: 6.00 dB past") == (flagged == 1)
