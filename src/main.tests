@@ -254,3 +254,129 @@ test "whatever fails, the report is right or says what it lacks"
     }
   })
 }
+
+// ## The whole report, against a model
+
+// There are few places, margins and levels, so that ties, overlaps and silences are common.
+table Poll | drop: Int? {
+  clear    | 0
+  fine     | 0
+  haze     | 3
+  drizzle  | 5
+  rain     | 30
+  storm    | 35
+  silent   | none
+}
+
+table Design | margin: Int {
+  thin       | 2
+  usual      | 30
+}
+
+// Sites are a hundredth of a degree apart. Their distances were worked out separately, with each
+// place in whole metres, and rounded up.
+type Site = Int where 0 <= it <= 2
+const site_distances: [Str] = ["0.000", "1.113", "2.226"]
+
+type Region = List<(Site, Design, [Poll; 8])> where 1 <= it.size <= 5
+type Quarters = Int where 1 <= it <= 2
+type Listed = Int where 1 <= it <= 3
+
+// A fade's first and last quarter hours.
+data ModelFade { first: Int, last: Int, depth: Int }
+
+fn ModelFade.line(self) -> Text {
+  at = [@first, @last].map(n => "2026-11-02T0{n / 4}:{(n % 4 * 15).zero_pad(2)}:00Z")
+  "{@depth}.00 dB, {at[0]} to {at[1]}"
+}
+
+// The link has to be clear for most of the time, so that its median is -40 dBm.
+fn model_fades(link: FakeLink, threshold: Int, max_gap: Quarters) -> List<ModelFade> {
+  var fades = List<ModelFade>()
+  for n, polled in link.drops {
+    drop = polled else continue
+    if drop <= threshold and drop <= link.margin { continue }
+    if edit fades.last() is some(fade)
+        and n - fade.last <= max_gap
+        and link.drops[fade.last + 1..n].all(between => between is none) {
+      fade = ModelFade { first: fade.first, last: n, depth: max(fade.depth, drop) }
+    } else {
+      fades.push(ModelFade { first: n, last: n, depth: drop })
+    }
+  }
+
+  fades
+}
+
+// The lines that name the neighbours that shared a fade of the link at `own`.
+fn model_witnesses(
+  region: Region,
+  fades: [List<ModelFade>],
+  own: Int,
+  fade: ModelFade,
+  reach: Site,
+) -> List<Text> {
+  var lines = List<Text>()
+  for apart in 0..=reach {
+    for other in 0..region.size {
+      if other == own or (region[other].0 - region[own].0).abs() != apart { continue }
+      shared =
+        fades[other].filter(theirs => theirs.first <= fade.last and fade.first <= theirs.last)
+      deepest = shared.sorted_by(theirs => -theirs.depth).first() else continue
+      lines.push("    shared by link{other}, {site_distances[apart]} km away: {deepest.line()}\n")
+    }
+  }
+
+  lines
+}
+
+// All of the report after its title.
+fn model_report(region: Region, fades: [List<ModelFade>], reach: Site, worst: Listed) -> Text {
+  var sections = List<(Int, Text)>(), flagged_total = 0, lone_total = 0
+  for own, (_, design, _) in region {
+    too_deep = fades[own].filter(fade => fade.depth > design.margin).sorted_by(fade => -fade.depth)
+    flagged = too_deep.filter(fade => model_witnesses(region, fades, own, fade, reach).size > 0)
+    flagged_total += flagged.size
+    lone_total += too_deep.size - flagged.size
+    if flagged.is_empty() { continue }
+
+    excess = flagged[0].depth - design.margin
+    var section = "\nlink{own}: {excess}.00 dB past its margin of {design.margin}.00 dB\n"
+      + "  clear sky -40.00 dBm, {flagged.size.with_noun("fade", "fades")} flagged\n"
+    for fade in flagged.first_items(worst) {
+      section += "  {fade.line()}\n" + model_witnesses(region, fades, own, fade, reach).join("")
+    }
+
+    sections.push((excess, section))
+  }
+
+  "Links: {region.size} audited, {sections.size} flagged, 0 not audited\n"
+    + "Fades past the margin: {flagged_total} flagged, "
+    + "{lone_total} left out as no neighbour shared them\n"
+    + sections.sorted_by(section => -section.0).map(section => section.1).join("")
+}
+
+test "the whole report matches a simple model, whatever the options" (
+  region: Region,
+  reach: Site,
+  threshold: Poll,
+  max_gap: Quarters,
+  worst: Listed,
+) {
+  links = List.filled_by(region.size, i => {
+    (site, design, polls) = region[i]
+    drops = polls.map(poll => poll.drop) + List.filled(9, some(0))
+    FakeLink { name: "link{i}", lat: "50.0{site}", margin: design.margin, drops }
+  })
+
+  decibels = threshold.drop else 1
+  fades = links.map(link => model_fades(link, decibels, max_gap))
+  options = "--radius {reach}.5 --threshold {decibels} --max-gap {15 * max_gap}m --worst {worst}"
+  with Peers = FakeApi { links } {
+    with_api(() => {
+      run = run_command("{north} {options}")
+      expect run.exit_code == 0
+      expect run.stdout.cut('\n').1 == model_report(region, fades, reach, worst)[..]
+    })
+  }
+}
