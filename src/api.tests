@@ -60,6 +60,10 @@ test "a link with an impossible or missing plan is skipped, and the others aren'
   expect found.skipped.map(link => link.id) == ["a"] and found.links.map(link => link.id) == ["b"]
 }
 
+test "an entry with no id spoils the whole list, since its link couldn't be named" {
+  expect inventory_from([page([entry("a", "30"), `{"margin_db":30}`])]) fails :unusable(_)
+}
+
 test "pages that go round in a circle are refused" {
   expect inventory_from([page([], "x"), page([], "y"), page([], "x")]) fails Failure.unusable(
     "the pages go round in a circle"
@@ -95,4 +99,14 @@ test "a history is refused as a whole if it's empty, or if any of it can't be us
   )
   expect levels_from([good, bad]) fails :unusable(_)
   expect levels_from([page([])]) fails Failure.unusable("it has no readings in this span")
+}
+
+test "a history is refused if a later page can't be had" {
+  good = web.reply(200, page([reading("1970-01-01T00:00:00Z", "-40")], "2"))
+  var api = connected()
+  with Http = web.FakeHttp {
+    replies: [good] + List.filled(51, web.reply(each(401, 404, 429, 500))),
+  } {
+    expect history(edit api, "a", first_day) fails _
+  }
 }

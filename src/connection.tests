@@ -78,6 +78,15 @@ test "a wait of over a day isn't cut short" {
   expect run(generous, 1, [reply(429, "retry-after: 100000\r\n")]).later_seconds() == [100_000]
 }
 
+test "a wait that's too long to count isn't taken for a short one" {
+  seconds = each("9223372036854", "9223372036854775807", "99999999999999999999999")
+  var connection = Connection.new(web.site("https://nms.example"), none)
+  var http = web.FakeHttp { replies: [web.reply(429, "", [("retry-after", seconds)])] }
+  with Http = edit http { _ = tasks.within(10_000h, () => get_many(connection, 2)) }
+
+  expect http.sent.size == 1
+}
+
 test "a wait until a date is measured by the API's clock" {
   headers = "date: Mon, 01 Jan 2001 00:00:00 GMT\r\nretry-after: Mon, 01 Jan 2001 00:01:30 GMT\r\n"
   expect run(generous, 1, [reply(429, headers)]).later_seconds() == [90]
@@ -103,8 +112,37 @@ test "a failing request is tried five times, and a refused one once" {
   expect run(generous, 1, [reply(each(301, 401, 404))]).arrivals.size == 1
 }
 
+test "a request that times out or can't connect is tried again" {
+  // The minute's timeout and the second's pause count from the start, and not from the arrival.
+  expect run(generous, 1, [List<Step>()]).arrivals.map(at => at / 1000) == [0, 61]
+  expect run(generous, 1, [reply(408)]).later_seconds() == [1]
+  expect run(generous, 1, [], dials: [:silent, :delay(0)]).results == ["7"]
+}
+
+// Makes one call, which has to fail after a single request.
+fn failure_after(answer: web.SendResult) -> Failure {
+  var connection = Connection.new(web.site("https://nms.example"), none)
+  var http = web.FakeHttp { replies: [answer] }
+  with Http = edit http {
+    _ = connection.get<Int>("/n") catch failure {
+      expect Http.sent.size == 1
+      return failure
+    }
+  }
+
+  panic("the call was meant to fail")
+}
+
+test "a lasting fault isn't retried, and an answer that's too large isn't used" {
+  expect failure_after(:not_sent(:tls_mismatch)) is :unavailable(_)
+  expect failure_after(:too_large(200, :headers)) is :unusable(_)
+
+  cut_short = web.Response { status: 200, body: ['7'], truncated: true }
+  expect failure_after(:response(cut_short)) == :unusable("the answer was too large")
+}
+
 test "waits don't use up the retries, but they don't go on for ever" {
-  throttle = reply(429, "retry-after: 1\r\n")
+  throttle = reply(each(429, 503), "retry-after: 1\r\n")
   expect run(generous, 1, List.filled(50, throttle)).results == ["7"]
   expect run(generous, 1, List.filled(51, throttle)).results == ["the API kept asking for waits"]
 }

@@ -29,13 +29,12 @@ fn quarter_hour(n: Int) -> Moment {
   (time.parse("2026-11-02T00:00:00Z") else panic("that's a time")) + 15m * n
 }
 
-const requests_per_window = 3
-const window = 10s
-
 // If it throttles, it asks for a wait at every fifth request. It checks the two rules about
 // requests at each one.
 shared type FakeApi {
   links: List<FakeLink> = north_links,
+  requests: Int = 3,
+  window: Duration = 10s,
   throttles: Bool = true,
   arrivals: List<MonotonicTime> = [],
   quiet_until: MonotonicTime = MonotonicTime.distant_past(),
@@ -45,7 +44,7 @@ FakeApi is Peers {
   fn respond(edit self, request: PeerRequest) -> FakeResponse {
     now = Clock.monotonic()  // A simulation may set the date back.
     @arrivals.push(now)
-    expect @arrivals.count(at => now - at < window) <= requests_per_window
+    expect @arrivals.count(at => now - at < @window) <= @requests
     expect now >= @quiet_until
     if @throttles and @arrivals.size % 5 == 0 {
       @quiet_until = now + 25s
@@ -58,7 +57,7 @@ FakeApi is Peers {
 
     match request.route {
       ["GET", "limit"] => FakeResponse {
-        body: "\{\"requests\":{requests_per_window},\"window_seconds\":{window.seconds()}\}",
+        body: "\{\"requests\":{@requests},\"window_seconds\":{@window.seconds()}\}",
       }
       ["GET", "links"] => links_page(@links, request)
       ["GET", "levels"] => levels_page(@links, request)
@@ -215,6 +214,30 @@ test "with no limit or no links, there's no report" {
     run = run_command(arguments)
     expect run.exit_code == 1 and run.stdout == "" and run.stderr.contains(message)
   })
+}
+
+test "NMS_URL is needed, and NMS_TOKEN is only sent if it's set" {
+  scenarios.run(main, autostart: false, () => {
+    unset = run_command(north)
+    expect unset.exit_code == 2 and unset.stderr.contains("NMS_URL isn't set")
+
+    anonymous = run_command("NMS_URL={peer_address("nms")} {north}")
+    expect anonymous.exit_code == 1 and anonymous.stderr.contains("401")
+  })
+}
+
+// The request for the limit counts too, so the fake checks these from its first request on.
+test "the limit that's kept is the one that the API publishes" {
+  (requests, window) = each((1, 1s), (1, 1h), (2, 7s), (100, 1h))
+  with Peers = FakeApi { throttles: false, requests, window } {
+    with_api(() => {
+      expect run_command(north).stdout == north_report
+
+      // It isn't needlessly slow, either.
+      windows = (Peers.arrivals.size - 1) / requests
+      expect Peers.arrivals[Peers.arrivals.size - 1] - Peers.arrivals[0] < window * windows + 1s
+    })
+  }
 }
 
 test "a wrong option or setting is refused before any request" {
