@@ -19,7 +19,21 @@ pub type Observed {
 // A sample is faded if it's more than `threshold` below the baseline, or more than the link's
 // margin, since a margin can be the smaller of the two.
 pub fn observe(link: Link, history: History, threshold: Decibels, max_gap: Duration) -> Observed {
-  claim result.link == link
+  claim result.link == link and history.has_median(result.baseline)
+
+  // **These are the history's own fades,** so all that `History.fades` claims is true of them.
+  claim result.fades == history.fades(result.baseline, min(threshold, link.margin), max_gap)
+  claim every fade in result.fades {
+    (any sample in history.samples { sample.at == fade.start })
+      and (any sample in history.samples { sample.at == fade.end })
+  }
+
+  // **A fade that's within the margin is kept,** since it may corroborate a neighbour's.
+  claim every sample in history.samples {
+    if result.baseline - sample.level > threshold {
+      any fade in result.fades { fade.covers(sample.at) }
+    }
+  }
 
   // **No breach of the margin is overlooked,** whatever the threshold.
   claim every sample in history.samples {

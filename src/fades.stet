@@ -49,12 +49,26 @@ pub fn History.of(unordered: [Sample]) -> History? {
   if samples.is_empty() { none } else { History { samples } }
 }
 
+// Whether `level` is the middle one of the samples' levels, or the higher of two middle ones.
+pub spec fn History.has_median(self, level: Level) -> Bool {
+  (any sample in @samples { sample.level == level })
+    and @samples.count(sample => sample.level < level) * 2 <= @samples.size
+    and @samples.count(sample => sample.level > level) * 2 < @samples.size
+}
+
 // The clear-sky level, which is the median, since it rains for far less than half of a season. Of
 // two middle levels it's the higher, as rain only ever lowers one.
 pub fn History.baseline(self) -> Level {
+  claim @has_median(result)
+
   var levels = @samples.map(sample => sample.level)
   levels.sort_by_int(level => level.units)
-  levels[levels.size / 2]
+  middle = levels.size / 2
+  prove levels[middle..].count(level => level < levels[middle]) == 0
+  prove levels.count(level => level < levels[middle]) <= middle
+  prove levels[..middle + 1].count(level => level > levels[middle]) == 0
+  prove levels.count(level => level > levels[middle]) < levels.size - middle
+  levels[middle]
 }
 
 // `start` and `end` are the times of the first and last samples in the fade, and `depth` is how far
@@ -101,6 +115,15 @@ pub fn History.fades(self, baseline: Level, threshold: Decibels, max_gap: Durati
   claim every sample in @samples {
     if baseline - sample.level > threshold {
       any fade in result { fade.covers(sample.at) }
+    }
+  }
+
+  // **One fade isn't split in two, and two aren't joined across a silence.**
+  claim every i in 1..@samples.size {
+    (earlier, later) = (@samples[i - 1], @samples[i])
+    if baseline - earlier.level > threshold and baseline - later.level > threshold {
+      (later.at - earlier.at <= max_gap)
+        == any fade in result { fade.covers(earlier.at) and fade.covers(later.at) }
     }
   }
 
