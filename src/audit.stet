@@ -153,21 +153,53 @@ spec fn is_true_witness(
   witness.id != link.id and overlap(fade, witness.fade) and any other in region {
     other.link.id == witness.id
       and places.are_within(link.place, other.link.place, radius)
+      and witness.distance == places.distance(link.place, other.link.place)
       and other.fades.has(witness.fade)
+      and every shared in other.fades {
+        if overlap(fade, shared) { shared.depth <= witness.fade.depth }
+      }
   }
+}
+
+pub spec fn has_distinct_links(region: [Observed]) -> Bool {
+  region.all_distinct(own => own.link.id)
+}
+
+// Whether each neighbour that shared the fade is named once, nearest first.
+spec fn names_every_sharer(
+  witnesses: [Witness],
+  link: Link,
+  fade: Fade,
+  region: [Observed],
+  radius: Radius,
+) -> Bool {
+  witnesses.sorted((a, b) => a.distance < b.distance)
+    and (if has_distinct_links(region) { witnesses.all_distinct(witness => witness.id) })
+    and every other in region {
+      if corroborates(other, link, fade, radius) {
+        any witness in witnesses { witness.id == other.link.id }
+      }
+    }
 }
 
 fn witnesses_of(link: Link, fade: Fade, region: [Observed], radius: Radius) -> List<Witness> {
   proved require fade.start <= fade.end
   claim every witness in result { is_true_witness(witness, link, fade, region, radius) }
-  claim every other in region {
-    if corroborates(other, link, fade, radius) {
-      any witness in result { witness.id == other.link.id }
-    }
-  }
+  claim names_every_sharer(result, link, fade, region, radius)
 
   var witnesses = List<Witness>()
-  for other in region {
+  for done, other in region {
+    invariant every witness in witnesses {
+      any seen in region[..done] { seen.link.id == witness.id }
+    }
+
+    invariant if has_distinct_links(region) { witnesses.all_distinct(witness => witness.id) }
+    invariant every seen in region[..done] {
+      if corroborates(seen, link, fade, radius) {
+        any witness in witnesses { witness.id == seen.link.id }
+      }
+    }
+
     if not are_neighbours(link, other.link, radius) { continue }
     deepest = other.fades_during(fade).max_by(shared => shared.depth) else continue
     distance = places.distance(link.place, other.link.place)
@@ -191,16 +223,64 @@ spec fn is_justified(finding: Finding, own: Observed, region: [Observed], radius
   }
 }
 
+// Whether `a` is listed before `b`, as it's deeper, or as deep and earlier.
+spec fn is_worse(a: Fade, b: Fade) -> Bool {
+  a.depth > b.depth or (a.depth == b.depth and a.start < b.start)
+}
+
+// Whether `shown` has the worst of `flagged`, in order.
+spec fn are_worst_of(shown: [Fade], flagged: [Fade]) -> Bool {
+  (every fade in shown { flagged.has(fade) })
+    and (every j in 0..shown.size {
+      every i in 0..j { is_worse(shown[i], shown[j]) }
+    })
+    and every fade in flagged {
+      shown.has(fade) or every listed in shown { is_worse(listed, fade) }
+    }
+}
+
+fn worst_of(flagged: [Fade], max_events: EventCount) -> List<Fade> {
+  proved require flagged.all_distinct(fade => fade.start)
+  claim result.size == min(flagged.size, max_events) and are_worst_of(result, flagged)
+
+  var worst = copy flagged
+  worst.sort_by(fade => (-fade.depth, fade.start))
+  worst.truncate(max_events)
+  worst
+}
+
+// Whether the finding counts all the link's offences, and shows as many of the worst as were asked
+// for, each with all the neighbours that shared it.
+spec fn is_complete(
+  finding: Finding,
+  own: Observed,
+  region: [Observed],
+  radius: Radius,
+  max_events: EventCount,
+) -> Bool {
+  offences = own.fades.filter(fade => is_offence(own.link, fade, region, radius))
+  finding.baseline == own.baseline
+    and finding.flagged_count == offences.size
+    and finding.worst.size == min(offences.size, max_events)
+    and are_worst_of(finding.worst.map(event => event.fade), offences)
+    and every event in finding.worst {
+      names_every_sharer(event.witnesses, own.link, event.fade, region, radius)
+    }
+}
+
 fn Observed.finding(self, region: [Observed], radius: Radius, max_events: EventCount) -> Finding? {
   claim (result is not none) == any fade in @fades { is_offence(@link, fade, region, radius) }
   claim if result is some(finding) { is_justified(finding, self, region, radius) }
+  claim if result is some(finding) { is_complete(finding, self, region, radius, max_events) }
 
-  var flagged = @flagged_fades(region, radius)
+  flagged = @flagged_fades(region, radius)
   if flagged.is_empty() { return none }
-  flagged.sort_by(fade => -fade.depth)
+  shown = worst_of(flagged, max_events)
 
   var worst = List<Event>()
-  for fade in flagged.first_items(max_events) {
+  for done, fade in shown {
+    invariant worst.map(event => event.fade) == shown[..done]
+
     worst.push(Event { fade, witnesses: witnesses_of(@link, fade, region, radius) })
   }
 
@@ -212,10 +292,17 @@ pub fn Finding.excess(self) -> Decibels { @worst[0].fade.depth - @link.margin }
 
 // Returns the offending links, beginning with the one that went furthest past its margin.
 pub fn findings(region: [Observed], radius: Radius, max_events: EventCount) -> List<Finding> {
-  // **No link is blamed without evidence.**
+  // **No link is blamed without evidence,** and none of the evidence is played down.
   claim every finding in result {
-    any own in region { is_justified(finding, own, region, radius) }
+    any own in region {
+      is_justified(finding, own, region, radius)
+        and is_complete(finding, own, region, radius, max_events)
+    }
   }
+
+  // **No link is listed twice,** and the one that went furthest past its margin is first.
+  claim if has_distinct_links(region) { result.all_distinct(finding => finding.link.id) }
+  claim result.sorted((a, b) => a.excess() > b.excess())
 
   // **No offending link is left out.**
   claim every own in region {
@@ -225,7 +312,18 @@ pub fn findings(region: [Observed], radius: Radius, max_events: EventCount) -> L
   }
 
   var found = List<Finding>()
-  for own in region {
+  for done, own in region {
+    invariant every finding in found {
+      any seen in region[..done] { seen.link == finding.link }
+    }
+
+    invariant if has_distinct_links(region) { found.all_distinct(finding => finding.link.id) }
+    invariant every seen in region[..done] {
+      if any fade in seen.fades { is_offence(seen.link, fade, region, radius) } {
+        any finding in found { finding.link == seen.link }
+      }
+    }
+
     if own.finding(region, radius, max_events) is some(finding) { found.push(finding) }
   }
 
