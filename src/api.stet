@@ -28,8 +28,43 @@ data Page<T> { items: List<T>, next: Text? }
 
 Page<T: Json> is Json
 
+fn next_page(path: Url, cursor: Str) -> Url { "{path}&cursor={cursor}" }
+
 // Returns the items of every page, or fails. `path` has to have a query already.
-fn all_pages<T: Json + Owned>(edit api: Connection, path: Url) -> List<T> {
+fn all_pages<T: Json + Owned + Copy>(edit api: Connection, path: Url) -> List<T> {
+  // **No page is passed over.** Each is asked for by the cursor of the one before, up to the last.
+  claim if succeeds { Connection.get never failed }
+  claim if succeeds {
+    last Connection.get<Page<T>> returned page and (page.next else "").is_empty()
+  }
+
+  claim before Connection.get(_, asked) {
+    if Connection.get called {
+      last Connection.get<Page<T>> returned page
+        and page.next is some(cursor)
+        and identical(asked, next_page(path, cursor))
+    } else {
+      identical(asked, path)
+    }
+  }
+
+  // **The items are those of the pages.**
+  claim if succeeds {
+    every Connection.get<Page<T>> returned page {
+      every item in page.items {
+        any kept in result { identical(kept, item) }
+      }
+    }
+  }
+
+  claim if succeeds {
+    every kept in result {
+      any Connection.get<Page<T>> returned page {
+        any item in page.items { identical(kept, item) }
+      }
+    }
+  }
+
   var items = List<T>(), cursors = Set<Text>()
   var page = api.get<Page<T>>(path)
   loop {
@@ -38,7 +73,7 @@ fn all_pages<T: Json + Owned>(edit api: Connection, path: Url) -> List<T> {
     cursor = next else ""
     if cursor.is_empty() { return items }
     if not cursors.add(cursor) { fail Failure.unusable("the pages go round in a circle") }
-    page = api.get<Page<T>>("{path}&cursor={cursor}")
+    page = api.get<Page<T>>(next_page(path, cursor))
   }
 }
 
@@ -89,9 +124,40 @@ data Reading is Json { at: Moment, dbm: F64? }
 
 fn to_level(dbm: F64) -> Level? { Level.of(try Decibels.from_float(dbm, :half_even)) }
 
-pub fn history(edit api: Connection, id: Str, span: Span) -> History {
+spec fn Reading.counts_in(self, span: Span) -> Bool {
+  @dbm is not none and span.start <= @at < span.end
+}
+
+spec fn Reading.level(self) -> Level? { to_level(try @dbm) }
+
+// Whether there's a sample for each reading that counts, and for nothing else. One sample may stand
+// for several readings that have the same time, if it's the lowest.
+spec fn are_samples_of(samples: [Sample], readings: [Reading], span: Span) -> Bool {
+  (every sample in samples {
+    any reading in readings {
+      reading.counts_in(span) and reading.at == sample.at and reading.level() == sample.level
+    }
+  })
+    and every reading in readings {
+      if reading.counts_in(span) {
+        reading.level() is some(level)
+          and any sample in samples { sample.at == reading.at and sample.level <= level }
+      }
+    }
+}
+
+fn to_history(readings: [Reading], span: Span) -> History {
+  claim if succeeds { are_samples_of(result.samples, readings, span) }
+
+  // It's only refused if it has no readings, or an impossible one.
+  claim fails
+    == ((every reading in readings { not reading.counts_in(span) })
+      or (any reading in readings { reading.counts_in(span) and reading.level() is none }))
+
   var samples = List<Sample>()
-  for reading in all_pages<Reading>(edit api, "/levels?link={id}&from={span.start}&to={span.end}") {
+  for done, reading in readings {
+    invariant are_samples_of(samples, readings[..done], span)
+
     dbm = reading.dbm else continue
     if not (span.start <= reading.at < span.end) { continue }
     level = to_level(dbm)
@@ -100,4 +166,19 @@ pub fn history(edit api: Connection, id: Str, span: Span) -> History {
   }
 
   History.of(samples) else fail Failure.unusable("it has no readings in this span")
+}
+
+fn levels_path(id: Str, span: Span) -> Url { "/levels?link={id}&from={span.start}&to={span.end}" }
+
+pub fn history(edit api: Connection, id: Str, span: Span) -> History {
+  // **A history with a failed page is never used.**
+  claim if succeeds { Connection.get never failed }
+
+  // **It has all of this link's readings in the span, and nothing else.**
+  claim before all_pages(_, path) { identical(path, levels_path(id, span)) }
+  claim if succeeds {
+    last all_pages<Reading> returned readings and are_samples_of(result.samples, readings, span)
+  }
+
+  to_history(all_pages<Reading>(edit api, levels_path(id, span)), span)
 }

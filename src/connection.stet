@@ -116,6 +116,17 @@ fn decode<T: Json + Owned>(response: web.Response) -> T {
 // Gets a JSON document. After a failure that may pass, it tries again up to `retries` times, with a
 // pause that starts at a second and doubles. Being told to wait doesn't use up a retry.
 pub fn Connection.get<T: Json + Owned>(edit self, path: Url, retries: u8 = 4) -> T {
+  // **A document only comes from a whole answer, with status 200, to the request for it.**
+  claim before Connection.send(_, asked) { identical(asked, path) }
+  claim if succeeds {
+    last Connection.send returned attempt
+      and attempt.answer is :response(response)
+      and response.status == 200
+      and not response.truncated
+      and json.decode<T>(response.body) returns document
+      and identical(result, document)
+  }
+
   var waits = 0, failures = 0, pause = 1s
   loop {
     attempt = @send(path)
