@@ -88,7 +88,13 @@ pub data Skipped { id: Text, reason: Text }
 
 pub data Inventory { links: List<Link> = [], skipped: List<Skipped> = [] }
 
+pub spec fn Inventory.has(self, id: Str) -> Bool {
+  (any link in @links { link.id == id }) or (any link in @skipped { link.id == id })
+}
+
 fn to_link(id: Str, entry: RawJson) -> Link {
+  claim if succeeds { result.id == id }
+
   plan = entry.decode<Plan>() catch e { fail Failure.unusable("its entry can't be read: {e}") }
   some(margin) = to_margin(plan.margin_db)
     else fail Failure.unusable("its margin of {plan.margin_db} dB is impossible")
@@ -98,11 +104,30 @@ fn to_link(id: Str, entry: RawJson) -> Link {
 
 fn to_margin(db: F64) -> Margin? { Margin.of(try Decibels.from_float(db, :half_even)) }
 
+spec fn has_each_entry(inventory: Inventory, entries: [RawJson]) -> Bool {
+  every entry in entries {
+    entry.decode<Named>() returns named and inventory.has(named.id)
+  }
+}
+
 // One link's missing position or margin doesn't stop the audit of the others. A link that's listed
 // twice, as it may be if the list shifts between pages, is taken from its first entry.
 pub fn inventory(edit api: Connection, region: Str) -> Inventory {
+  // **No link that the API lists is lost,** and none is audited twice.
+  claim if succeeds { Connection.get never failed }
+  claim if succeeds {
+    last all_pages<RawJson> returned entries and has_each_entry(result, entries)
+  }
+
+  claim if succeeds { result.links.all_distinct(link => link.id) }
+
+  entries = all_pages<RawJson>(edit api, "/links?region={region}")
   var found = Inventory {}, ids = Set<Text>()
-  for entry in all_pages<RawJson>(edit api, "/links?region={region}") {
+  for done, entry in entries {
+    invariant has_each_entry(found, entries[..done])
+    invariant every id: Text { ids.has(id) == found.has(id) }
+    invariant found.links.all_distinct(link => link.id)
+
     named = entry.decode<Named>() catch e { fail Failure.unusable("a link has no id: {e}") }
     if not ids.add(named.id) { continue }
     found.links.push(to_link(named.id, entry) catch e {

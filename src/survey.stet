@@ -27,8 +27,40 @@ pub fn run(
       or (any skipped in result.skipped { skipped.id == link.id })
   }
 
+  // **A link is only judged by its own history,** read in full, and with the options given.
+  claim before api.history(_, _, asked) { asked == span }
+  claim before audit.observe(link, history, its_threshold, its_max_gap) {
+    (last api.history(_, id, _) returned fetched and id == link.id and identical(history, fetched))
+      and its_threshold == threshold
+      and its_max_gap == max_gap
+  }
+
+  claim every own in result.observed {
+    inventory.links.has(own.link) and any audit.observe returned made { identical(made, own) }
+  }
+
+  // **A link whose history couldn't be read is named,** and one whose history was read is audited.
+  claim every api.history(_, id, _) failed _ {
+    any skipped in result.skipped { skipped.id == id }
+  }
+
+  claim every api.history(_, id, _) returned _ {
+    any own in result.observed { own.link.id == id }
+  }
+
+  claim if api.history never failed { result.skipped == inventory.skipped }
+
+  // **No link is audited twice.**
+  claim if inventory.links.all_distinct(link => link.id) {
+    audit.has_distinct_links(result.observed)
+  }
+
   var observed = List<Observed>(), skipped = copy inventory.skipped, unavailable_in_a_row = 0
   for done, link in inventory.links {
+    invariant if api.history never failed {
+      skipped == inventory.skipped and unavailable_in_a_row == 0
+    }
+
     if unavailable_in_a_row == max_unavailable_in_a_row {
       skipped.push(Skipped {
         id: link.id,
