@@ -13,10 +13,22 @@ type RequestCount = Int where 1 <= it <= 0x7fff_ffff
 type WindowSeconds = Int where 1 <= it <= 31_622_400
 data PublishedLimit is Json { requests: RequestCount, window_seconds: WindowSeconds }
 
+pub fn limit_path() -> Url { "/limit" }
+
 // Reads the published limit, and paces all later requests by it. A failure isn't retried, since
 // there's no knowing yet how soon that would be allowed, and no work to lose.
 pub fn adopt_limit(edit api: Connection) -> WindowLimit {
-  published = api.get<PublishedLimit>("/limit", retries: 0)
+  // **The pacer's limit is the published one.**
+  claim if succeeds {
+    last Connection.get<PublishedLimit> returned published
+      and result.n == published.requests
+      and result.per == 1s * published.window_seconds
+      and api.pacer.limit == result
+  }
+
+  claim before Connection.get(_, path, retries) { identical(path, limit_path()) and retries == 0 }
+
+  published = api.get<PublishedLimit>(limit_path(), retries: 0)
   limit = WindowLimit { n: published.requests, per: 1s * published.window_seconds }
   api.set_limit(limit)
   limit

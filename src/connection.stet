@@ -33,20 +33,52 @@ const request = web.Request {
   truncate_body: true,
 }
 
-pub type Connection { client: web.Client, pacer: Pacer, sent: Size = 0 }
+// It can't be copied, as each copy would have the whole limit to itself.
+pub unique type Connection {
+  client: web.Client,
+  pub readonly pacer: Pacer,
+  pub readonly sent: Size = 0,
+}
+  // The client mustn't retry by itself, as the pacer wouldn't count that.
+  claim @client.retry is none
+
+  // **No wait is ever cut short.**
+  claim every method { @pacer.quiet_until >= old @pacer.quiet_until }
+
+  // **The limit stays as it was set,** and no request that was counted is forgotten.
+  claim every method except [set_limit] {
+    @pacer.limit == old @pacer.limit
+      and (old @pacer.ended).is_prefix_of(@pacer.ended)
+      and @pacer.ended.size - (old @pacer.ended).size == @sent - old @sent
+  }
 
 pub fn Connection.new(site: web.Site, auth: web.Auth?) -> Connection {
+  claim result.pacer.limit == provisional_limit and result.sent == 0
+
   Connection { client: web.Client { site, auth }, pacer: Pacer.new(provisional_limit) }
 }
 
 pub fn Connection.set_limit(edit self, limit: WindowLimit) {
   require limit.n >= 1
+  claim @pacer.limit == limit and @sent == old @sent
+
+  // **The earlier requests count against the new limit,** as if they had only just ended.
+  claim @pacer.ended.size == min(@sent, limit.n)
+  claim last Clock.monotonic returned now and @pacer.ended.all(end => end == now)
 
   @pacer = @pacer.with_limit(limit, @sent, Clock.monotonic())
 }
 
 // Returns the wait that an answer asks for. A 429 that names no time gets a whole window.
 fn asked_wait(answer: web.SendResult, window: Duration, now: Moment) -> Duration? {
+  claim if answer.status() == 429 { result is not none }
+  claim if answer is :response(response)
+      and response.header("retry-after") is some(text)
+      and text.parse_digits(10) is some(seconds)
+      and seconds <= 1_000_000_000 {
+    result is some(wait) and wait >= Duration.from_seconds(seconds)
+  }
+
   if answer is :response(response) {
     // A date is measured by the API's own clock, since ours may be ahead of it.
     api_now = time.parse_http(response.header("date") else "", now) else now
@@ -61,18 +93,34 @@ data Attempt { answer: web.SendResult, wait: Duration? }
 
 // Every request goes out here.
 fn Connection.send(edit self, path: Url) -> Attempt {
-  // **Each request is counted.**
-  claim web.Client.send.calls.size <= 1
+  // **Each request is counted,** at a time that's read once it has ended.
+  claim web.Client.send.calls.size <= 1 and web.Http.send.calls.size <= 1
+  claim @sent == old @sent + web.Client.send.calls.size
   claim after web.Client.send(_, _, _) returned _ { Pacer.count_request called }
+  claim after web.Client.send(_, _, _) returned _ {
+    any Clock.monotonic returned now { @pacer.ended == old @pacer.ended + [now] }
+  }
 
-  // **A wait is kept in full,** and a request only goes out when the pacer allows it.
+  // **The wait that the answer asks for is kept in full.**
+  claim if succeeds {
+    last web.Client.send returned answer
+      and identical(result.answer, answer)
+      and any Clock.now returned today {
+        result.wait == asked_wait(answer, @pacer.limit.per, today)
+      }
+  }
+
   claim if succeeds and result.wait is some(wait) {
     last Pacer.count_request(_, now) returned _ and @pacer.quiet_until >= now + wait
   }
 
-  claim @pacer.quiet_until >= old @pacer.quiet_until
+  // **A request only goes out if the clock has just shown that the pacer allows it.**
   claim before web.Client.send(_, _, _) {
     last Pacer.delay(_, now) returned none and now >= old @pacer.quiet_until
+  }
+
+  claim before web.Client.send(_, _, _) {
+    any Clock.monotonic returned now { (old @pacer).allows(now) }
   }
 
   while @pacer.delay(Clock.monotonic()) is some(delay) {

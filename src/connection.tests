@@ -22,8 +22,7 @@ fn run(
   script: [List<Step>],
   dials: List<fake_net.ConnectOutcome> = [],
 ) -> Run {
-  var connection = Connection.new(web.site("http://nms:80"), none), arrivals = List<Int>()
-  connection.set_limit(limit)
+  var arrivals = List<Int>()
   outcome = with_peers(
     100h,
     [test_peers.Server { port: 80, dials }],
@@ -33,14 +32,15 @@ fn run(
       arrivals.push(event.at_ms)
       script.get(arrivals.size - 1) else reply(200)
     },
-    () => get_many(connection, count),
+    () => get_many(limit, count),
   )
 
   Run { results: outcome.result else panic("the calls didn't end"), arrivals }
 }
 
-fn get_many(take connection: Connection, count: Int) -> List<Text> {
-  var results = List<Text>()
+fn get_many(limit: WindowLimit, count: Int) -> List<Text> {
+  var connection = Connection.new(web.site("http://nms:80"), none), results = List<Text>()
+  connection.set_limit(limit)
   for _ in 0..count {
     results.push("{connection.get<Int>("/n")}" catch e { Text(e.reason()) })
   }
@@ -80,9 +80,8 @@ test "a wait of over a day isn't cut short" {
 
 test "a wait that's too long to count isn't taken for a short one" {
   seconds = each("9223372036854", "9223372036854775807", "99999999999999999999999")
-  var connection = Connection.new(web.site("https://nms.example"), none)
   var http = web.FakeHttp { replies: [web.reply(429, "", [("retry-after", seconds)])] }
-  with Http = edit http { _ = tasks.within(10_000h, () => get_many(connection, 2)) }
+  with Http = edit http { _ = tasks.within(10_000h, () => get_many(generous, 2)) }
 
   expect http.sent.size == 1
 }

@@ -20,6 +20,18 @@ import ./survey
 
 // **No request gets round the pacer.**
 claim never uses web.Http except [connection.Connection.send]
+claim before Connection.new(_, _) { Connection.new never called }
+
+// **Every request but the one for the limit is paced by the published limit.**
+claim never uses Connection.set_limit except [api.adopt_limit]
+
+claim before Connection.send(nms, path) {
+  if last api.adopt_limit returned limit {
+    nms.pacer.limit == limit
+  } else {
+    identical(path, api.limit_path())
+  }
+}
 
 // Flags the links whose rain fades were deeper than their planned margin. Set NMS_URL to the
 // management API's address, and NMS_TOKEN to its token if it needs one.

@@ -6,13 +6,16 @@
 // when a request starts, and would have to guess at that delay.
 import rate_limit { Window, WindowLimit }
 
-// `ended` has the time at which each request so far is counted as having ended.
+// `ended` has the time at which each request so far is counted as having ended, and `latest` is the
+// latest of those.
 pub type Pacer {
   pub readonly limit: WindowLimit,
   pub readonly quiet_until: MonotonicTime,
   pub readonly ended: ProofOnly<List<MonotonicTime>>,
+  latest: MonotonicTime,
   window: Window,
 }
+  claim @window.last_seen_micros() == rate_limit.micros_of(@latest)
   claim @limit.n >= 1 and @window.is_well_formed(@limit)
   claim every t: Int {
     if t >= @window.last_seen_micros() { @recent(t) <= @window.used_at(@limit, t) }
@@ -23,9 +26,9 @@ pub spec fn Pacer.recent(self, t: Int) -> Int {
   @ended.count(end => t - rate_limit.micros_of(end) < @limit.per.micros())
 }
 
-// Whether `now` is no earlier than the times that the pacer has been given.
-pub spec fn Pacer.is_current(self, now: MonotonicTime) -> Bool {
-  rate_limit.micros_of(now) >= @window.last_seen_micros()
+// Whether a request at `now` would be outside every wait, and keep its window within the limit.
+pub spec fn Pacer.allows(self, now: MonotonicTime) -> Bool {
+  now >= @quiet_until and @recent(rate_limit.micros_of(now)) < @limit.n
 }
 
 pub fn Pacer.new(limit: WindowLimit) -> Pacer {
@@ -36,19 +39,19 @@ pub fn Pacer.new(limit: WindowLimit) -> Pacer {
     limit,
     quiet_until: MonotonicTime.distant_past(),
     ended: proof_only([]),
+    latest: MonotonicTime.distant_past(),
     window: Window.new(),
   }
 }
 
 // Returns none if a request may go out now, and otherwise how long to sleep before asking again.
 pub fn Pacer.delay(self, now: MonotonicTime) -> Duration? {
-  // **No request during a wait.**
-  claim if result is none { now >= @quiet_until }
+  // **No request during a wait, or in a full window,** whatever time it's given.
+  claim if result is none { @allows(now) }
 
-  // **One more request keeps the window within the limit.**
-  claim if result is none and @is_current(now) { @recent(rate_limit.micros_of(now)) < @limit.n }
-
-  if now < @quiet_until { return @quiet_until - now }
+  // A window says nothing about the time before its latest request.
+  earliest = max(@quiet_until, @latest)
+  if now < earliest { return earliest - now }
   if @window.remaining(@limit, now) == 0 { return @window.time_until_refill(@limit, now) }
   none
 }
@@ -61,6 +64,7 @@ pub fn Pacer.count_request(edit self, now: MonotonicTime) {
   spec before = @window
   if @window.try_take(@limit, now) is not :allowed { panic("there was room when the request left") }
   @ended = proof_only(@ended + [now])
+  @latest = max(@latest, now)
   proof rate_limit.take_keeps_well_formed(before, @window, @limit, now, 1)
   prove every t: Int {
     @window.has_counted_take(before, @limit, rate_limit.micros_of(now), 1, t)
