@@ -76,6 +76,39 @@ fn no_report(what: LogLine, failure: connection.Failure) -> Stop {
 }
 
 fn run(options: Options) {
+  // **Each stage gets the options that were given, and all that the stage before it found.**
+  claim before survey.run(_, inventory, span, threshold, max_gap) {
+    (last api.inventory(_, region) returned listed
+        and region == options.region
+        and identical(inventory, listed))
+      and span.start == options.from.start_of_day()
+      and span.end == options.to.start_of_day() + 24h
+      and threshold == options.threshold
+      and max_gap == options.max_gap
+  }
+
+  claim before audit.findings(region, radius, worst) {
+    (last survey.run returned surveyed and identical(region, surveyed.observed))
+      and audit.has_distinct_links(region)
+      and radius == options.radius
+      and worst == options.worst
+  }
+
+  claim before report.text(_, region, findings) {
+    (last survey.run returned surveyed and identical(region, surveyed))
+      and (last audit.findings returned found and identical(findings, found))
+  }
+
+  // **It only succeeds if every link was audited, and the report was written.**
+  claim if succeeds {
+    (last survey.run returned surveyed and surveyed.skipped.is_empty())
+      and (last report.text returned text
+        and last io.write_stdout(bytes) returned _
+        and bytes == text.bytes)
+  }
+
+  claim if fails Stop(stop) { stop.ending.exit_code != 0 }
+
   var nms = connect() catch e { fail Stop { ending: :bad_setting, message: "{e}" } }
   limit = api.adopt_limit(edit nms) catch e { fail no_report("can't get the request limit", e) }
   inventory = api.inventory(edit nms, options.region) catch e {
@@ -103,6 +136,8 @@ fn run(options: Options) {
 }
 
 fn main() -> u8 {
+  claim if run failed _ { result != 0 }
+
   options = cli.read<Options>("fade-audit") catch e { return cli.report(e) }
 
   // Each failure that matters is in the report, so the client needn't log them too.

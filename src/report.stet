@@ -1,14 +1,37 @@
 // Writes the report for a planner to read.
 import printf
 import time
+import ./api { Skipped }
 import ./audit { Finding }
 import ./fades { Fade }
 import ./survey { Survey }
 
+spec fn has_line(report: Str, line: Str) -> Bool {
+  any at in 0..report.size {
+    appears_at(report.bytes, printf.replace_control_chars(line).bytes + ['\n'], at)
+  }
+}
+
 // Ids and reasons come from the API, and mustn't be able to forge a line or control the terminal.
 fn add_line(edit report: Text, line: Str) {
+  claim has_line(report, line)
+  claim every earlier: Text {
+    if has_line(old report, earlier) { has_line(report, earlier) }
+  }
+
+  spec start = report.size
   report.add(printf.replace_control_chars(line))
   report.add("\n")
+  prove appears_at(report.bytes, printf.replace_control_chars(line).bytes + ['\n'], start)
+  prove every part: List<u8>, at: Size {
+    if appears_at(old report.bytes, part, at) { appears_at(report.bytes, part, at) }
+  }
+}
+
+fn skipped_line(link: Skipped) -> Text {
+  claim appears_at(result.bytes, link.id.bytes, 2)
+
+  "  {link.id}: {link.reason}"
 }
 
 // A Timestamp leaves out a fraction of a second that's zero.
@@ -36,6 +59,9 @@ fn add_finding(edit report: Text, finding: Finding) {
 }
 
 pub fn text(title: Str, survey: Survey, findings: [Finding]) -> Text {
+  // **A link that wasn't audited is named.**
+  claim every link in survey.skipped { has_line(result, skipped_line(link)) }
+
   too_deep = survey.observed.sum(own => own.fades.count(fade => fade.depth > own.link.margin))
   flagged = findings.sum(finding => finding.flagged_count)
 
@@ -57,7 +83,11 @@ pub fn text(title: Str, survey: Survey, findings: [Finding]) -> Text {
 
   if not survey.skipped.is_empty() {
     report.add("\nNot audited, so these can't corroborate their neighbours either:\n")
-    for link in survey.skipped { add_line(edit report, "  {link.id}: {link.reason}") }
+    for done, link in survey.skipped {
+      invariant every named in survey.skipped[..done] { has_line(report, skipped_line(named)) }
+
+      add_line(edit report, skipped_line(link))
+    }
   }
 
   report
