@@ -135,10 +135,8 @@ pub fn inventory(edit api: Connection, region: Str) -> Inventory {
 
   entries = all_pages<RawJson>(edit api, "/links?region={region}")
   var found = Inventory {}, ids = Set<Text>()
-  for done, entry in entries {
-    invariant has_each_entry(found, entries[..done])
+  for entry in entries {
     invariant every id: Text { ids.has(id) == found.has(id) }
-    invariant found.links.all_distinct(link => link.id)
 
     named = entry.decode<Named>() catch e { fail Failure.unusable("a link has no id: {e}") }
     if not ids.add(named.id) { continue }

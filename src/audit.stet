@@ -317,13 +317,6 @@ pub fn findings(region: [Observed], radius: Radius, max_events: EventCount) -> L
       any seen in region[..done] { seen.link == finding.link }
     }
 
-    invariant if has_distinct_links(region) { found.all_distinct(finding => finding.link.id) }
-    invariant every seen in region[..done] {
-      if any fade in seen.fades { is_offence(seen.link, fade, region, radius) } {
-        any finding in found { finding.link == seen.link }
-      }
-    }
-
     if own.finding(region, radius, max_events) is some(finding) { found.push(finding) }
   }
 

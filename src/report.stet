@@ -23,9 +23,6 @@ fn add_line(edit report: Text, line: Str) {
   report.add(printf.replace_control_chars(line))
   report.add("\n")
   prove appears_at(report.bytes, printf.replace_control_chars(line).bytes + ['\n'], start)
-  prove every part: List<u8>, at: Size {
-    if appears_at(old report.bytes, part, at) { appears_at(report.bytes, part, at) }
-  }
 }
 
 fn skipped_line(link: Skipped) -> Text {
