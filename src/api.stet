@@ -132,6 +132,11 @@ pub fn inventory(edit api: Connection, region: Str) -> Inventory {
   }
 
   claim if succeeds { result.links.all_distinct(link => link.id) }
+  claim if succeeds {
+    every link in result.links {
+      every skipped in result.skipped { link.id != skipped.id }
+    }
+  }
 
   entries = all_pages<RawJson>(edit api, "/links?region={region}")
   var found = Inventory {}, ids = Set<Text>()

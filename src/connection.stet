@@ -101,6 +101,11 @@ fn Connection.send(edit self, path: Url) -> Attempt {
     any Clock.monotonic returned now { @pacer.ended == old @pacer.ended + [now] }
   }
 
+  // **The client makes only the request that's counted,** with no repeat and no redirect.
+  claim before web.Client.send(_, asked, call) {
+    identical(asked, path) and call.effect is :once and call.max_redirects == 0
+  }
+
   // **The wait that the answer asks for is kept in full.**
   claim if succeeds {
     last web.Client.send returned answer

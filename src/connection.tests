@@ -68,6 +68,10 @@ test "a request that's repeated after its connection closed is counted too" {
   expect calls.results == ["7", "7"] and calls.later_seconds() == [0, 10]
 }
 
+test "a redirect isn't followed, as the pacer wouldn't count that" {
+  expect run(generous, 1, [reply(each(301, 302, 307), "location: /m\r\n")]).arrivals.size == 1
+}
+
 test "a wait is kept, whichever status asks for it" {
   expect run(generous, 2, [reply(each(429, 503, 500, 404, 200), "retry-after: 45\r\n")])
       .later_seconds()[0]

@@ -136,6 +136,10 @@ fn run(options: Options) {
 }
 
 fn main() -> u8 {
+  claim before run(options) {
+    last cli.read<Options>(_, _, _, _, _) returned parsed and identical(options, parsed)
+  }
+
   claim if run failed _ { result != 0 }
 
   options = cli.read<Options>("fade-audit") catch e { return cli.report(e) }
