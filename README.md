@@ -50,23 +50,59 @@ To fit another API, change src/api.stet.
 ## How far to trust it
 
 **Proved**
-- A fade's start, end and depth come from the link's own samples. No sample is in two fades, and
-  every sample that's further below the baseline than the margin is in one.
+
+*Requests*
+- Every request goes through one function, on one connection. It's only sent once the clock has
+  shown that no recorded wait is running, and that the requests counted so far leave room in the
+  window. It's then counted, from a time that's read after it ended.
+- Every request but the one for the limit is paced by the limit that the API published. The requests
+  for the limit count against it too.
+- A Retry-After in seconds, up to a billion, is recorded in full. A 429 always gets a wait, and no
+  recorded wait is ever shortened.
+
+*Histories*
+- A history is only used if each of its pages, up to the last, came whole and with status 200. It
+  has that link's readings in the span, the lowest for each time, and nothing else.
+- Each listed link is either audited, once and by its own history, or named in the report as not
+  audited. If any is named, the exit code isn't 0.
+
+*Fades*
+- The baseline is the median of the link's samples.
+- A fade's start, end and depth come from the link's own samples. It has only faded samples, and
+  every faded sample is in exactly one fade, even if it's within the margin. Two faded samples in a
+  row are in the same fade unless they're more than `--max-gap` apart.
+
+*Findings*
 - A fade is flagged if, and only if, it's deeper than the margin and another link within the radius
-  has an overlapping fade. Every link with such a fade is among the findings, and each event in them
-  names at least one neighbour, and only neighbours that shared it.
-- Each listed link ends up either audited or among those that weren't.
-- Every request goes through one function, which sends it only when the pacer allows, and then has
-  the pacer count it and record any wait. The pacer allows none during a recorded wait, or while the
-  requests that it has counted fill the window, given a clock that doesn't go back.
+  has an overlapping fade.
+- Each link with such a fade is among the findings once, and no other link is. A finding has the
+  number of its flagged fades, and the `--worst` deepest of them, in order.
+- Each event names all the neighbours that shared it and no others, nearest first, each with its
+  deepest overlapping fade.
+- The region, the days and the four options are passed on as they were parsed.
+
+**Where the proofs stop**
+- They're about the times on our own clock. That the API sees no request over its limit or during a
+  wait also needs each request to reach it before we count it as ended. That's tested against
+  scripted, simulated and real servers.
+- They don't say that a request is ever sent, or that a good answer is accepted. A program that
+  named every link as not audited would pass them, so that's tested too.
+- They start from the decoded answers, and end at the findings. Of the report's text, they only
+  cover the lines for links that weren't audited.
 
 **Only tested**
-- That the API itself sees no request over its limit or during a wait. That includes reading the
-  limit and the waits, and is tested against scripted, simulated and real servers.
-- Reading the API's answers, retrying, and leaving out a history that's incomplete.
-- That the baseline is the median, that one fade isn't split in two, and turning latitudes and
-  longitudes into distances.
-- Which events are the worst, the order of the report, its counts and its wording.
+- The addresses that are asked for, decoding the JSON, rounding levels, and taking a link's margin
+  and position from its entry.
+- A Retry-After that's a date, how long a bare 429 waits, retrying, and giving up.
+- Turning latitudes and longitudes into distances.
+- How far a link is said to be past its margin, which is what the links are ranked by, and how ties
+  between links or neighbours are broken.
+- The rest of the report's text, including its totals, and which nonzero exit code is given. The
+  whole report is compared with a simple model's, on generated regions and options.
+
+**Checked as it runs**
+- The pacer's window still has room for a request when it's counted, and a position is on the earth.
+  The program panics if either is false.
 
 With a local server that allowed 500 requests a second, 5,000 links with 120 days of quarter-hour
 samples (58 million in all) took 41 s and 23 MB.
