@@ -240,6 +240,28 @@ test "the limit that's kept is the one that the API publishes" {
   }
 }
 
+// Another caller has used the limit up for the 900 ms after the first request for a history. The
+// API rounds what's left of that down to whole seconds.
+shared type BrieflyBusy { since: MonotonicTime? = none }
+
+BrieflyBusy is Peers {
+  fn respond(edit self, request: PeerRequest) -> FakeResponse {
+    if request.route is ["GET", "limit"] {
+      return FakeResponse { body: `{"requests":600,"window_seconds":60}` }
+    }
+
+    if request.route is ["GET", "links"] { return links_page(north_links, request) }
+    since = @since else Clock.monotonic()
+    @since = since
+    if Clock.monotonic() - since >= 900ms { return levels_page(north_links, request) }
+    FakeResponse { status: 429, headers: [("retry-after", "0")] }
+  }
+}
+
+test "an API that's busy for under a second costs no links" with Peers = BrieflyBusy {} {
+  with_api(() => expect run_command(north).stdout == north_report)
+}
+
 test "a wrong option or setting is refused before any request" {
   with_api(() => {
     for wrong in ["--radius -1", "--threshold -1", "--worst 0", "--max-gap -1m"] {
