@@ -180,6 +180,13 @@ pub fn Connection.get<T: Json + Owned>(edit self, path: Url, retries: u8 = 4) ->
       and identical(result, document)
   }
 
+  // **The tries aren't used up in a rush.** A request is only repeated after a second of quiet.
+  claim before Connection.send(nms, _) {
+    if Connection.send called {
+      last Pacer.count_request(_, ended) returned _ and nms.pacer.quiet_until >= ended + 1s
+    }
+  }
+
   var waits = 0, failures = 0, pause = 1s
   loop {
     attempt = @send(path)
