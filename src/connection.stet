@@ -22,6 +22,10 @@ const provisional_limit = WindowLimit { n: 1, per: 1m }
 // ever.
 const max_waits = 50
 
+// A request isn't repeated sooner than this. An API that rounds its wait down asks for one of 0 s,
+// and asking again at once would use up all the waits before it was over.
+const min_pause = 1s
+
 // The client mustn't repeat a request by itself, as the pacer wouldn't count that. Without `:once`
 // it would, when a pooled connection has closed. `truncate_body` keeps the Retry-After header of a
 // refusal whose body breaks off.
@@ -89,7 +93,7 @@ fn asked_wait(answer: web.SendResult, window: Duration, now: Moment) -> Duration
 }
 
 // `wait` is how long the answer asked us to keep quiet.
-data Attempt { answer: web.SendResult, wait: Duration? }
+data Attempt { answer: web.SendResult, ended: MonotonicTime, wait: Duration? }
 
 // Every request goes out here.
 fn Connection.send(edit self, path: Url) -> Attempt {
@@ -115,9 +119,11 @@ fn Connection.send(edit self, path: Url) -> Attempt {
       }
   }
 
-  claim if succeeds and result.wait is some(wait) {
-    last Pacer.count_request(_, now) returned _ and @pacer.quiet_until >= now + wait
+  claim if succeeds {
+    last Pacer.count_request(_, now) returned _ and result.ended == now
   }
+
+  claim if succeeds and result.wait is some(wait) { @pacer.quiet_until >= result.ended + wait }
 
   // **A request only goes out if the clock has just shown that the pacer allows it.**
   claim before web.Client.send(_, _, _) {
@@ -143,7 +149,7 @@ fn Connection.send(edit self, path: Url) -> Attempt {
     Log.line("the API asked for a wait of {wait}")
   }
 
-  Attempt { answer, wait: asked }
+  Attempt { answer, ended: now, wait: asked }
 }
 
 type Outcome = answered(read web.Response) | told_to_wait | may_pass | locked_out | refused
@@ -187,7 +193,7 @@ pub fn Connection.get<T: Json + Owned>(edit self, path: Url, retries: u8 = 4) ->
     }
   }
 
-  var waits = 0, failures = 0, pause = 1s
+  var waits = 0, failures = 0, pause = min_pause
   loop {
     attempt = @send(path)
     match attempt.outcome() {
@@ -197,11 +203,12 @@ pub fn Connection.get<T: Json + Owned>(edit self, path: Url, retries: u8 = 4) ->
       :told_to_wait => {
         if waits == max_waits { fail Failure.unavailable("the API kept asking for waits") }
         waits += 1
+        @pacer.keep_quiet(attempt.ended + min_pause)
       }
       :may_pass => {
         if failures == retries { fail Failure.unavailable(attempt.answer.describe()) }
         failures += 1
-        @pacer.keep_quiet(Clock.monotonic() + pause)
+        @pacer.keep_quiet(attempt.ended + pause)
         pause *= 2
       }
     }
