@@ -78,6 +78,12 @@ test "a wait is kept, whichever status asks for it" {
     == 45
 }
 
+// A gateway may add its own to the API's, and a proxy may join the two.
+test "of two waits in one answer, the longer is kept" {
+  headers = each("retry-after: 1\r\nretry-after: 45\r\n", "retry-after: 1, 45\r\n")
+  expect run(generous, 1, [reply(each(429, 503), headers)]).later_seconds() == [45]
+}
+
 test "a wait of over a day isn't cut short" {
   expect run(generous, 1, [reply(429, "retry-after: 100000\r\n")]).later_seconds() == [100_000]
 }
