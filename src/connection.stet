@@ -76,11 +76,12 @@ pub fn Connection.set_limit(edit self, limit: WindowLimit) {
 // Returns the wait that an answer asks for. A 429 that names no time gets a whole window.
 fn asked_wait(answer: web.SendResult, window: Duration, now: Moment) -> Duration? {
   claim if answer.status() == 429 { result is not none }
-  claim if answer is :response(response)
-      and response.header("retry-after") is some(text)
-      and text.parse_digits(10) is some(seconds)
-      and seconds <= 1_000_000_000 {
-    result is some(wait) and wait >= Duration.from_seconds(seconds)
+  claim if answer is :response(response) {
+    every text in response.headers.all("retry-after") {
+      if text.parse_digits(10) is some(seconds) and seconds <= 1_000_000_000 {
+        result is some(wait) and wait >= Duration.from_seconds(seconds)
+      }
+    }
   }
 
   if answer is :response(response) {

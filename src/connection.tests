@@ -84,6 +84,55 @@ test "of two waits in one answer, the longer is kept" {
   expect run(generous, 1, [reply(each(429, 503), headers)]).later_seconds() == [45]
 }
 
+type Wording = seconds | fraction | date
+
+fn worded(seconds: u8, wording: Wording) -> Text {
+  match wording {
+    :seconds => "{seconds}"
+    :fraction => "{seconds}.0"
+    :date => "Mon, 01 Jan 2001 00:0{seconds / 60}:{(seconds % 60).zero_pad(2)} GMT"
+  }
+}
+
+// Each wait says whether it's joined to the header before it, or has a header of its own.
+test "the longest wait in an answer is kept, however its waits are written" (
+  waits: List<(u8, Wording, Bool)>,
+) {
+  var headers = "date: Mon, 01 Jan 2001 00:00:00 GMT\r\nretry-after: 1"
+  for (seconds, wording, is_joined) in waits {
+    headers += if is_joined { ", " } else { "\r\nretry-after: " }
+    headers += worded(seconds, wording)
+  }
+
+  longest = max(waits.map(wait => Int(wait.0)).max() else 0, 1)
+  expect run(generous, 2, [reply(each(200, 429, 503), "{headers}\r\n")]).later_seconds()[0]
+    == longest
+}
+
+test "a single wait is read as std/web reads it" {
+  value = each(
+    "0",
+    "007",
+    "5.0",
+    "5.001",
+    "-1",
+    "+5",
+    "1e3",
+    "inf",
+    "5s",
+    "1.2.3",
+    ".",
+    "",
+    "99999999999999999999999",
+    "Wed, 31 Dec 1969 23:59:00 GMT",
+    "Thursday, 01-Jan-70 00:01:30 GMT",
+    "Thu Jan  1 00:01:30 1970",
+  )
+  response = web.Response { status: 503, headers: web.Headers.of([("retry-after", value)]) }
+  expect asked_wait(:response(response), 1m, Moment.epoch())
+    == response.retry_after(Moment.epoch(), limit: forever)
+}
+
 test "a wait of over a day isn't cut short" {
   expect run(generous, 1, [reply(429, "retry-after: 100000\r\n")]).later_seconds() == [100_000]
 }
