@@ -73,7 +73,27 @@ pub fn Connection.set_limit(edit self, limit: WindowLimit) {
   @pacer = @pacer.with_limit(limit, @sent, Clock.monotonic())
 }
 
-// Returns the wait that an answer asks for. A 429 that names no time gets a whole window.
+// Reads one value of Retry-After, which is a number of seconds or a date. `Response.retry_after`
+// won't do, as it only reads an answer's first.
+fn named_wait(value: Str, now: Moment) -> Duration? {
+  if value.parse_digits(10) is some(seconds) { return Duration.from_seconds(seconds) }
+  if time.parse_http(value, now) is some(date) { return max(date - now, 0s) }
+
+  // What's left is a number with a fraction, which is rounded up, or one that's too large to count.
+  if not value.bytes.all(byte => byte.is_digit() or byte == '.') { return none }
+  Duration.from_seconds((try value.to_float()).ceil().to_int() else return forever)
+}
+
+// Reads one Retry-After header, in which a proxy may have joined several with commas. A date has a
+// comma of its own, so each pair of parts is tried as well as each part.
+fn header_wait(header: Str, now: Moment) -> Duration? {
+  if not header.has(',') { return named_wait(header, now) }
+  parts = header.split(',').map(part => Text(part.trim()))
+  pairs = List.filled_by(parts.size - 1, i => "{parts[i]}, {parts[i + 1]}")
+  (parts + pairs).filter_map(value => named_wait(value, now)).max()
+}
+
+// Returns the longest wait that an answer asks for. A 429 that names no time gets a whole window.
 fn asked_wait(answer: web.SendResult, window: Duration, now: Moment) -> Duration? {
   claim if answer.status() == 429 { result is not none }
   claim if answer is :response(response) {
@@ -87,7 +107,8 @@ fn asked_wait(answer: web.SendResult, window: Duration, now: Moment) -> Duration
   if answer is :response(response) {
     // A date is measured by the API's own clock, since ours may be ahead of it.
     api_now = time.parse_http(response.header("date") else "", now) else now
-    if response.retry_after(api_now, limit: forever) is some(wait) { return wait }
+    waits = response.headers.all("retry-after").filter_map(header => header_wait(header, api_now))
+    if waits.max() is some(wait) { return wait }
   }
 
   if answer.status() == 429 { window } else { none }
