@@ -159,6 +159,12 @@ test "a wait is kept when its body breaks off" {
   expect run(generous, 1, [[test_peers.send(0, head)] + hang_up()]).later_seconds() == [45]
 }
 
+test "a wait is kept when a 200 breaks off, or a refusal's body isn't the gzip that it says" {
+  broken = [test_peers.send(0, "HTTP/1.1 200 X\r\nretry-after: 45\r\ncontent-length: 99\r\n\r\n")]
+  mislabelled = reply(each(429, 503), "retry-after: 45\r\ncontent-encoding: gzip\r\n")
+  expect run(generous, 1, [each(broken + hang_up(), mislabelled)]).later_seconds() == [45]
+}
+
 test "an answer that breaks off is asked for again" {
   head = "HTTP/1.1 200 X\r\ncontent-length: 2\r\n\r\n1"
   expect run(generous, 1, [[test_peers.send(0, head)] + hang_up()]).results == ["7"]
