@@ -1,6 +1,7 @@
 // The API here is a scripted peer on a simulated network, so the times are those that it sees.
 import client
 import fake_net
+import gzip
 import test_peers { Step, with_peers }
 
 with fake_net, Http = client.new_pool(quiet: true)
@@ -163,6 +164,34 @@ test "a wait is kept when a 200 breaks off, or a refusal's body isn't the gzip t
   broken = [test_peers.send(0, "HTTP/1.1 200 X\r\nretry-after: 45\r\ncontent-length: 99\r\n\r\n")]
   mislabelled = reply(each(429, 503), "retry-after: 45\r\ncontent-encoding: gzip\r\n")
   expect run(generous, 1, [each(broken + hang_up(), mislabelled)]).later_seconds() == [45]
+}
+
+// Each is the end of an answer's headers, and what follows them.
+table Body   | rest: Str {
+  cut_short  | "content-length: 99\r\n\r\n7"
+  unfinished | "transfer-encoding: chunked\r\n\r\n1\r\n7\r\n"
+  bad_chunk  | "transfer-encoding: chunked\r\n\r\nzz\r\n"
+  not_gzip   | "content-encoding: gzip\r\ncontent-length: 1\r\n\r\n7"
+  not_json   | "content-length: 1\r\n\r\n<"
+  too_large  | "content-length: 9999999999\r\n\r\n7"
+  no_length  | "\r\n7"
+}
+
+// Redirects are left out, since the client has no way to give the headers of one that breaks off.
+test "a wait is kept, whatever becomes of the body after it" {
+  status = each(200, 202, 401, 404, 408, 429, 500, 503)
+  start = "HTTP/1.1 {status} X\r\nretry-after: 100\r\n{each(Body.all).rest}"
+  ending = each(hang_up(), [Step { after_ms: 10, action: :reset }], List<Step>())
+  expect run(generous, 2, [[test_peers.send(0, start)] + ending]).later_seconds()[0] >= 100
+}
+
+test "gzip is undone, and an answer that's damaged is asked for again" {
+  var zipped = gzip.compress("42".bytes)
+  is_damaged = each(false, true)
+  if is_damaged { zipped.truncate(zipped.size - 1) }
+  head = "HTTP/1.1 200 X\r\ncontent-encoding: {each("gzip", "GZip", "x-gzip")}\r\ncontent-length: {zipped.size}\r\n\r\n"
+  calls = run(generous, 1, [[Step { action: :send(concat([head, zipped])) }]])
+  expect calls.results == [if is_damaged { "7" } else { "42" }]
 }
 
 test "an answer that breaks off is asked for again" {
