@@ -4,6 +4,7 @@ import rate_limit { WindowLimit }
 import tasks
 import time
 import web
+import ./exchange { Reply }
 import ./pacer { Pacer }
 
 // Why there's no answer to use. After `:unavailable`, other requests are likely to fail too.
@@ -25,17 +26,6 @@ const max_waits = 50
 // A request isn't repeated sooner than this. An API that rounds its wait down asks for one of 0 s,
 // and asking again at once would use up all the waits before it was over.
 const min_pause = 1s
-
-// The client mustn't repeat a request by itself, as the pacer wouldn't count that. Without `:once`
-// it would, when a pooled connection has closed. `truncate_body` keeps the Retry-After header of a
-// refusal whose body breaks off.
-const request = web.Request {
-  effect: :once,
-  timeout: 1m,
-  decompress: true,
-  max_body: 1 << 30,
-  truncate_body: true,
-}
 
 // It can't be copied, as each copy would have the whole limit to itself.
 pub unique type Connection {
@@ -94,24 +84,19 @@ fn header_wait(header: Str, now: Moment) -> Duration? {
 }
 
 // Returns the longest wait that an answer asks for. A 429 that names no time gets a whole window.
-fn asked_wait(answer: web.SendResult, window: Duration, now: Moment) -> Duration? {
-  claim if answer.status() == 429 { result is not none }
-  claim if answer is :response(response) {
-    every text in response.headers.all("retry-after") {
-      if text.parse_digits(10) is some(seconds) and seconds <= 1_000_000_000 {
-        result is some(wait) and wait >= Duration.from_seconds(seconds)
-      }
+fn asked_wait(reply: Reply, window: Duration, now: Moment) -> Duration? {
+  claim if reply.answer.status() == 429 { result is not none }
+  claim every text in reply.headers.all("retry-after") {
+    if text.parse_digits(10) is some(seconds) and seconds <= 1_000_000_000 {
+      result is some(wait) and wait >= Duration.from_seconds(seconds)
     }
   }
 
-  if answer is :response(response) {
-    // A date is measured by the API's own clock, since ours may be ahead of it.
-    api_now = time.parse_http(response.header("date") else "", now) else now
-    waits = response.headers.all("retry-after").filter_map(header => header_wait(header, api_now))
-    if waits.max() is some(wait) { return wait }
-  }
-
-  if answer.status() == 429 { window } else { none }
+  // A date is measured by the API's own clock, since ours may be ahead of it.
+  api_now = time.parse_http(reply.headers.get("date") else "", now) else now
+  waits = reply.headers.all("retry-after").filter_map(header => header_wait(header, api_now))
+  if waits.max() is some(wait) { return wait }
+  if reply.answer.status() == 429 { window } else { none }
 }
 
 // `wait` is how long the answer asked us to keep quiet.
@@ -120,25 +105,20 @@ data Attempt { answer: web.SendResult, ended: MonotonicTime, wait: Duration? }
 // Every request goes out here.
 fn Connection.send(edit self, path: Url) -> Attempt {
   // **Each request is counted,** at a time that's read once it has ended.
-  claim web.Client.send.calls.size <= 1 and web.Http.send.calls.size <= 1
-  claim @sent == old @sent + web.Client.send.calls.size
-  claim after web.Client.send(_, _, _) returned _ { Pacer.count_request called }
-  claim after web.Client.send(_, _, _) returned _ {
+  claim exchange.get.calls.size <= 1 and web.Http.send.calls.size <= 1
+  claim @sent == old @sent + exchange.get.calls.size
+  claim after exchange.get(_, _) returned _ { Pacer.count_request called }
+  claim after exchange.get(_, _) returned _ {
     any Clock.monotonic returned now { @pacer.ended == old @pacer.ended + [now] }
   }
 
-  // **The client makes only the request that's counted,** with no repeat and no redirect.
-  claim before web.Client.send(_, asked, call) {
-    identical(asked, path) and call.effect is :once and call.max_redirects == 0
-  }
+  claim before exchange.get(_, asked) { identical(asked, path) }
 
   // **The wait that the answer asks for is kept in full.**
   claim if succeeds {
-    last web.Client.send returned answer
-      and identical(result.answer, answer)
-      and any Clock.now returned today {
-        result.wait == asked_wait(answer, @pacer.limit.per, today)
-      }
+    last exchange.get returned reply
+      and identical(result.answer, reply.answer)
+      and any Clock.now returned today { result.wait == asked_wait(reply, @pacer.limit.per, today) }
   }
 
   claim if succeeds {
@@ -148,11 +128,11 @@ fn Connection.send(edit self, path: Url) -> Attempt {
   claim if succeeds and result.wait is some(wait) { @pacer.quiet_until >= result.ended + wait }
 
   // **A request only goes out if the clock has just shown that the pacer allows it.**
-  claim before web.Client.send(_, _, _) {
+  claim before exchange.get(_, _) {
     last Pacer.delay(_, now) returned none and now >= old @pacer.quiet_until
   }
 
-  claim before web.Client.send(_, _, _) {
+  claim before exchange.get(_, _) {
     any Clock.monotonic returned now { (old @pacer).allows(now) }
   }
 
@@ -160,18 +140,18 @@ fn Connection.send(edit self, path: Url) -> Attempt {
     if tasks.sleep(delay) is not :woke { fail Failure.unavailable("the audit was interrupted") }
   }
 
-  answer = @client.send(path, request)
+  reply = exchange.get(@client, path)
   now = Clock.monotonic()
   @pacer.count_request(now)
   @sent += 1
 
-  asked = asked_wait(answer, @pacer.limit.per, Clock.now())
+  asked = asked_wait(reply, @pacer.limit.per, Clock.now())
   if asked is some(wait) {
     @pacer.keep_quiet(now + wait)
     Log.line("the API asked for a wait of {wait}")
   }
 
-  Attempt { answer, ended: now, wait: asked }
+  Attempt { answer: reply.answer, ended: now, wait: asked }
 }
 
 type Outcome = answered(read web.Response) | told_to_wait | may_pass | locked_out | refused
@@ -211,12 +191,14 @@ pub fn Connection.get<T: Json + Owned>(edit self, path: Url, retries: u8 = 4) ->
   // **The tries aren't used up in a rush.** A request is only repeated after a second of quiet.
   claim before Connection.send(nms, _) {
     if Connection.send called {
-      last Pacer.count_request(_, ended) returned _ and nms.pacer.quiet_until >= ended + 1s
+      last Connection.send returned attempt and nms.pacer.quiet_until >= attempt.ended + 1s
     }
   }
 
   var waits = 0, failures = 0, pause = min_pause
   loop {
+    invariant pause >= 1s
+
     attempt = @send(path)
     match attempt.outcome() {
       :answered(response) => return decode<T>(response)

@@ -130,8 +130,11 @@ test "a single wait is read as std/web reads it" {
     "Thu Jan  1 00:01:30 1970",
   )
   response = web.Response { status: 503, headers: web.Headers.of([("retry-after", value)]) }
-  expect asked_wait(:response(response), 1m, Moment.epoch())
-    == response.retry_after(Moment.epoch(), limit: forever)
+  expect asked_wait(
+    Reply { answer: :response(response), headers: response.headers },
+    1m,
+    Moment.epoch(),
+  ) == response.retry_after(Moment.epoch(), limit: forever)
 }
 
 test "a wait of over a day isn't cut short" {
@@ -194,6 +197,11 @@ test "gzip is undone, and an answer that's damaged is asked for again" {
   expect calls.results == [if is_damaged { "7" } else { "42" }]
 }
 
+test "an empty answer isn't taken for damaged gzip" {
+  empty = test_peers.send(0, "HTTP/1.1 204 X\r\ncontent-encoding: gzip\r\n\r\n")
+  expect run(generous, 1, [[empty]]).results == ["answered 204"]
+}
+
 test "an answer that breaks off is asked for again" {
   head = "HTTP/1.1 200 X\r\ncontent-length: 2\r\n\r\n1"
   expect run(generous, 1, [[test_peers.send(0, head)] + hang_up()]).results == ["7"]
@@ -228,10 +236,11 @@ fn failure_after(answer: web.SendResult) -> Failure {
 
 test "a lasting fault isn't retried, and an answer that's too large isn't used" {
   expect failure_after(:not_sent(:tls_mismatch)) is :unavailable(_)
-  expect failure_after(:too_large(200, :headers)) is :unusable(_)
+  expect failure_after(:too_large(200, each(:headers, :body))) is :unusable(_)
 
-  cut_short = web.Response { status: 200, body: ['7'], truncated: true }
-  expect failure_after(:response(cut_short)) == :unusable("the answer was too large")
+  huge = run(generous, 1, [[test_peers.send(0, "HTTP/1.1 200 X\r\n{Body.too_large.rest}")]])
+  expect huge.arrivals.size == 1
+  expect huge.results == ["responded with 200, but its body is over the call's max_body"]
 }
 
 test "waits don't use up the retries, but they don't go on for ever" {

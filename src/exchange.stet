@@ -1,0 +1,65 @@
+// Makes one request, and keeps its answer's headers even if the body can't be read, since they may
+// ask for a wait.
+import gzip
+import web
+
+const time_limit = 1m
+const max_body = 1 << 30
+
+// The client mustn't repeat a request by itself, as the pacer wouldn't count that. Without `:once`
+// it would, when a pooled connection has closed. `truncate_body` keeps the headers of a refusal
+// whose body breaks off. `decompress` would lose them if its gzip was bad, so that's undone here.
+const request = web.Request {
+  headers: [("accept-encoding", "gzip")],
+  effect: :once,
+  timeout: time_limit,
+  max_body,
+  truncate_body: true,
+}
+
+// `headers` is empty if the client gave none.
+pub data Reply { answer: web.SendResult, headers: web.Headers = web.Headers {} }
+
+fn is_gzipped(response: web.Response) -> Bool {
+  coding = response.header("content-encoding") else return false
+  coding.equals_no_case_ascii("gzip") or coding.equals_no_case_ascii("x-gzip")
+}
+
+fn read_to_end(edit call: web.Call) -> web.Response fails web.SendResult {
+  claim if succeeds { last web.Call.next returned false }
+
+  var body = List<u8>(), piece = List<u8>()
+  while call.next(edit piece) { body.extend(piece) }
+  if is_gzipped(call.response) and not body.is_empty() {
+    body = gzip.decompress(body, max_output: max_body) catch _ {
+      fail web.SendResult.truncated(call.response.status, :bad_gzip)
+    }
+  }
+
+  web.Response { ..call.response, body }
+}
+
+pub fn get(client: web.Client, path: Url) -> Reply {
+  // **The client makes just this request,** with no repeat and no redirect.
+  claim web.Client.open.calls.size == 1
+  claim if client.retry is none { web.Http.send.calls.size <= 1 }
+  claim before web.Client.open(_, asked, call, _) {
+    identical(asked, path) and call.effect is :once and call.max_redirects == 0
+  }
+
+  // **No headers that the client gave are lost.**
+  claim every web.Client.open failed refusal {
+    if refusal is :response(response) { identical(result.headers, response.headers) }
+  }
+
+  claim every web.Client.open returned call { identical(result.headers, call.response.headers) }
+
+  var call = client.open(path, request, time_limit) catch refusal {
+    :response(response) = refusal else return Reply { answer: refusal }
+    return Reply { answer: refusal, headers: response.headers }
+  }
+
+  headers = call.response.headers
+  response = read_to_end(edit call) catch fault { return Reply { answer: fault, headers } }
+  Reply { answer: :response(response), headers }
+}
