@@ -207,6 +207,11 @@ test "an answer that breaks off is asked for again" {
   expect run(generous, 1, [[test_peers.send(0, head)] + hang_up()]).results == ["7"]
 }
 
+test "an answer with no length that breaks off is asked for again" {
+  start = "HTTP/1.0 200 X\r\n\r\n" + `{"items":[{"at":"2026-`
+  expect run(generous, 1, [[test_peers.send(0, start)] + hang_up()]).results == ["7"]
+}
+
 test "a failing request is tried five times, and a refused one once" {
   failing = run(generous, 1, List.filled(9, reply(500)))
   expect failing.later_seconds() == [1, 3, 7, 15] and failing.results[0].contains("500")
