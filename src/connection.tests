@@ -212,6 +212,27 @@ test "an answer with no length that breaks off is asked for again" {
   expect run(generous, 1, [[test_peers.send(0, start)] + hang_up()]).results == ["7"]
 }
 
+const document = `{"items":[{"id":"Münster","dbm":-4.05e1,"up":true}],"next":null}`
+
+// Each is the end of the headers of an answer that has `document` as its body.
+const framings: List<Text> = [
+  "content-length: {document.size}\r\n\r\n",
+  "transfer-encoding: chunked\r\n\r\n{document.size.to_radix(16, 1)}\r\n",
+  "\r\n",
+]
+
+test "an answer is asked for again wherever it breaks off, however its end is marked" {
+  whole = concat(["HTTP/1.1 200 X\r\n{each(framings)}", document])
+  start = Step { action: :send(whole[..each(0..whole.size)]) }
+  expect run(generous, 1, [[start] + hang_up()]).results == ["7"]
+}
+
+test "a whole answer with no length isn't asked for again, even if it can't be used" {
+  (body, expected) = each(("42", "42"), (document, "can't be read"), ("<html>", "can't be read"))
+  calls = run(generous, 1, [[test_peers.send(0, "HTTP/1.0 200 X\r\n\r\n{body}")] + hang_up()])
+  expect calls.arrivals.size == 1 and calls.results[0].contains(expected)
+}
+
 test "a failing request is tried five times, and a refused one once" {
   failing = run(generous, 1, List.filled(9, reply(500)))
   expect failing.later_seconds() == [1, 3, 7, 15] and failing.results[0].contains("500")
