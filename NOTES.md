@@ -21,7 +21,7 @@
 - A request counts against the limit from when it ended. One that timed out, after a minute, is taken not to reach the API any later.
 - Until the limit is known, the request for it is repeated only if the API asks for a wait, and at most once a minute. Any other failure of it ends the run.
 - A 429 with no readable Retry-After is followed by a whole window of quiet. Retry-After is kept on any status, however long it is, and a date in it is measured by the API's Date header. Of several in one answer, the longest is kept.
-- After a lost answer, a 408 or a 5xx, a request is tried again 1, 2, 4 and 8 s later. A 429, or a 503 with Retry-After, uses up none of those tries, but a request is given up after 50 such waits. Each lasts at least a second, even if the API asks for less.
+- After an answer that's lost, cut short or badly zipped, a 408 or a 5xx, a request is tried again 1, 2, 4 and 8 s later. A 429, or a 503 with Retry-After, uses up none of those tries, but a request is given up after 50 such waits. Each lasts at least a second, even if the API asks for less.
 - When ten links in a row are given up like that, get a 401, or meet a lasting fault such as an untrusted certificate, no more are asked for. The report covers those that were read.
 - A link isn't audited if its entry lacks a position or a margin from 0 to 200 dB, if it has no readings in the span, or if any level is outside -200 to 100 dBm. Such a link corroborates nothing.
 - A region with no links, or a list with an entry that has no id, gives no report. A link that's listed twice is taken from its first entry.

@@ -1,6 +1,7 @@
-// Makes one request, and keeps its answer's headers even if the body can't be read, since they may
-// ask for a wait.
+// Makes one request for a JSON document. It keeps the answer's headers even if the body can't be
+// read, since they may ask for a wait.
 import gzip
+import json
 import web
 
 const time_limit = 1m
@@ -25,6 +26,12 @@ fn is_gzipped(response: web.Response) -> Bool {
   coding.equals_no_case_ascii("gzip") or coding.equals_no_case_ascii("x-gzip")
 }
 
+// Whether the body may be just the start of a JSON object, which each of the API's answers is.
+fn may_be_cut_short(body: [u8]) -> Bool {
+  start = body.trim_start().first() else return true
+  start == '{' and json.find_error(body, from_request: false)?.cause is some(:not_json)
+}
+
 fn read_to_end(edit call: web.Call) -> web.Response fails web.SendResult {
   claim if succeeds { last web.Call.next returned false }
 
@@ -34,6 +41,11 @@ fn read_to_end(edit call: web.Call) -> web.Response fails web.SendResult {
     body = gzip.decompress(body, max_output: max_body) catch _ {
       fail web.SendResult.truncated(call.response.status, :bad_gzip)
     }
+  }
+
+  // If only the connection's closing marked its end, a body that broke off looks whole.
+  if call.response.maybe_truncated and may_be_cut_short(body) {
+    fail web.SendResult.truncated(call.response.status, :ended_early)
   }
 
   web.Response { ..call.response, body }
