@@ -188,6 +188,12 @@ test "a wait is kept, whatever becomes of the body after it" {
   expect run(generous, 2, [[test_peers.send(0, start)] + ending]).later_seconds()[0] >= 100
 }
 
+test "gzip is asked for" {
+  with Http = web.FakeHttp { replies: [web.reply(200, "7")] } {
+    expect get_many(generous, 1) == ["7"] and Http.sent[0].header("accept-encoding") == "gzip"
+  }
+}
+
 test "gzip is undone, and an answer that's damaged is asked for again" {
   var zipped = gzip.compress("42".bytes)
   is_damaged = each(false, true)
