@@ -2,12 +2,18 @@
 
 ## Open questions about the spec
 - **Which management API?** The spec names none, so README.md defines a small one.
-- **Where does the clear-sky baseline come from?** It's taken to be the median of the link's own samples in the span. If a link was faded for over half of the span, its fades look too shallow, so audit weeks and not one wet day.
-- **Between which points is a neighbour's distance measured?** Between the midpoints of the two paths. Two long links that share a mast may therefore not be neighbours.
+- **Where does the clear-sky baseline come from?** It's taken to be the median of the link's own samples in the span. If a link was faded for over half of the span, its fades look too shallow, and it can pass as sound with no warning, so audit weeks and not one wet day. A lasting drop, as after a power change, is one long fade, and corroborates any neighbour's dip during it. The alternative is a planned level from the API, or a moving median.
+- **Between which points is a neighbour's distance measured?** Between the midpoints of the two paths. Two long links that share a mast may therefore not be neighbours. An end that's entered as 0, 0 is believed, and leaves its link with none.
 - **Can a link outside the region corroborate?** No, since only the region's links are fetched. A fade at the region's edge has fewer chances of being shared.
-- **Do fades overlap if their links are polled at different moments?** Only if their spans, from first to last faded sample, share an instant. No slack is added, so two very short fades that were polled a minute apart don't.
+- **Do fades overlap if their links are polled at different moments?** Only if their spans, from first to last faded sample, share an instant. No slack is added, so two one-sample fades that were polled a second apart don't, and the breach is left out as unshared. If such links are polled less often than `--max-gap`, no fade is ever flagged. The alternative is to allow one polling interval of slack.
 - **May requests run side by side?** They don't. A second request could leave while the API's call for a wait was on its way back, which would break rule 2. So a slow API can keep a run below the limit.
-- **Is a missing reading a fade?** No. A null `dbm` is left out, so a receiver that reports nothing once it loses the signal shows only as deep as its last reading.
+- **Is a missing reading a fade?** No. A null `dbm` is left out, so a receiver that reports nothing once it loses the signal shows only as deep as its last reading. The worst outages can therefore pass as sound, with no warning. The alternative is to count a null in the middle of a fade as past the margin.
+- **How many readings make an audit?** One is enough, so a link that was silent for nearly all of the span can pass as sound. The alternative is to name links below some coverage as not audited.
+- **Can a link's other direction corroborate it?** Yes, if it has its own id. A knocked antenna then flags both as rain. The alternative is to ignore neighbours that have the same two ends.
+- **Is a margin of 0 a real one?** It's taken to be, so that link's slightest wobble is a fade, whatever `--threshold` says, and corroborates its neighbours' dips. If the API uses 0 for "not planned", such links should be named as not audited.
+- **How long an outage should a run outlast?** A link is lost after 15 s of errors or 50 waits, and isn't asked for again at the end. Ten in a row end the fetching, even if only those ten are at fault. The alternative is a second pass.
+- **Can a list's pages go on for ever?** Only a repeated cursor is noticed. An API that always gives a new one keeps the run going, as there's no limit on pages.
+- **What if a wait can't be read?** Retry-After is lost if an answer's headers break off, or a redirect's body does, and isn't understood if it's not seconds or an HTTP date. The next request may then come a second later, or a window later if the status is known to be 429. The alternative is a longer pause after any such answer.
 - **Is the limit shared with other callers?** Each run counts only its own requests, and doesn't know of an earlier run's waits. It relies on the API to ask for a wait if others are using the limit up.
 
 ## Rules that must always hold

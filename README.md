@@ -28,7 +28,7 @@ Both days are included, and are in UTC. Progress and waits go to standard error.
 | Option | Default | Meaning |
 |-|-|-|
 | `--radius KM` | 10 | How near a neighbour has to be, from the middle of one path to the middle of the other |
-| `--threshold DB` | 3 | A fade is a run of samples that are more than this below the link's median level |
+| `--threshold DB` | 3 | A fade is a run of samples that are more than this below the link's median level, or more than its margin if that's less |
 | `--max-gap TIME` | 30m | A longer silence between samples ends a fade. Set it above the polling interval |
 | `--worst N` | 3 | How many events to list for each link |
 
@@ -57,8 +57,9 @@ To fit another API, change src/api.stet.
   window. It's then counted, from a time that's read after it ended.
 - Every request but the one for the limit is paced by the limit that the API published. The requests
   for the limit count against it too.
-- A Retry-After in seconds, up to a billion, is recorded in full. A 429 always gets a wait, and no
-  recorded wait is ever shortened.
+- Each Retry-After header that the HTTP client gives us is recorded in full, if it's a whole number
+  of seconds up to a billion. A 429 always gets a wait, and no recorded wait is ever shortened.
+- A request is only repeated after at least a second of quiet.
 
 *Histories*
 - A history is only used if each of its pages, up to the last, came whole and with status 200. It
@@ -85,15 +86,18 @@ To fit another API, change src/api.stet.
 - They're about the times on our own clock. That the API sees no request over its limit or during a
   wait also needs each request to reach it before we count it as ended. That's tested against
   scripted, simulated and real servers.
+- They take the HTTP client's word for an answer's headers, and for whether it came whole. That a
+  wait survives a damaged body is tested, and NOTES.md has the cases in which one is still missed.
 - They don't say that a request is ever sent, or that a good answer is accepted. A program that
   named every link as not audited would pass them, so that's tested too.
 - They start from the decoded answers, and end at the findings. Of the report's text, they only
   cover the lines for links that weren't audited.
 
 **Only tested**
-- The addresses that are asked for, decoding the JSON, rounding levels, and taking a link's margin
-  and position from its entry.
-- A Retry-After that's a date, how long a bare 429 waits, retrying, and giving up.
+- The addresses that are asked for, putting a body together, undoing gzip, decoding the JSON,
+  rounding levels, and taking a link's margin and position from its entry.
+- A Retry-After that's a date, a fraction or a list, how long a bare 429 waits, which failures are
+  retried, and giving up.
 - Turning latitudes and longitudes into distances.
 - How far a link is said to be past its margin, which is what the links are ranked by, and how ties
   between links or neighbours are broken.
