@@ -63,6 +63,10 @@ pub fn Connection.set_limit(edit self, limit: WindowLimit) {
   @pacer = @pacer.with_limit(limit, @sent, Clock.monotonic())
 }
 
+fn is_digits(text: Str) -> Bool {
+  not text.is_empty() and text.bytes.all(byte => byte.is_digit())
+}
+
 // Reads one value of Retry-After, which is a number of seconds or a date. `Response.retry_after`
 // won't do, as it only reads an answer's first.
 fn named_wait(value: Str, now: Moment) -> Duration? {
@@ -70,8 +74,11 @@ fn named_wait(value: Str, now: Moment) -> Duration? {
   if time.parse_http(value, now) is some(date) { return max(date - now, 0s) }
 
   // What's left is a number with a fraction, which is rounded up, or one that's too large to count.
-  if not value.bytes.all(byte => byte.is_digit() or byte == '.') { return none }
-  Duration.from_seconds((try value.to_float()).ceil().to_int() else return forever)
+  (whole, after_point) = value.cut('.')
+  fraction = after_point else "0"
+  if not is_digits(whole) or not is_digits(fraction) { return none }
+  seconds = whole.parse_digits(10) else return forever
+  Duration.from_seconds(seconds) + if fraction.trim_chars("0").is_empty() { 0s } else { 1s }
 }
 
 // Reads one Retry-After header, in which a proxy may have joined several with commas. A date has a

@@ -111,6 +111,7 @@ test "the longest wait in an answer is kept, however its waits are written" (
 }
 
 test "a single wait is read as std/web reads it" {
+  endless = "9".repeat(400)
   value = each(
     "0",
     "007",
@@ -124,7 +125,10 @@ test "a single wait is read as std/web reads it" {
     "1.2.3",
     ".",
     "",
+    ".5",
+    "5.",
     "99999999999999999999999",
+    endless,
     "Wed, 31 Dec 1969 23:59:00 GMT",
     "Thursday, 01-Jan-70 00:01:30 GMT",
     "Thu Jan  1 00:01:30 1970",
@@ -142,7 +146,8 @@ test "a wait of over a day isn't cut short" {
 }
 
 test "a wait that's too long to count isn't taken for a short one" {
-  seconds = each("9223372036854", "9223372036854775807", "99999999999999999999999")
+  seconds =
+    each("9223372036854", "9223372036854775807", "9223372036854775807.5", "99999999999999999999999")
   var http = web.FakeHttp { replies: [web.reply(429, "", [("retry-after", seconds)])] }
   with Http = edit http { _ = tasks.within(10_000h, () => get_many(generous, 2)) }
 
