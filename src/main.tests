@@ -9,13 +9,23 @@ with scenarios
 
 // ## The fake API
 
-// `drops` has how far below -40 dBm the link is in each quarter hour of 2026-11-02, or none if that
-// poll got no reading. A hundredth of a degree is about 1.1 km.
-data FakeLink { name: Text, lat: Text, margin: Int = 30, drops: List<Int?> }
+// `drop` is how far the level is below -40 dBm, or none for a null.
+data FakeReading { at: Moment, drop: Decibels? }
+
+// The path runs along `lat`, where a hundredth of a degree is about 1.1 km.
+data FakeLink { name: Text, lat: Text, margin: Int = 30, readings: List<FakeReading> }
+
+// A reading for each quarter hour from the start of 2026-11-02.
+fn polled(drops: [Int?]) -> List<FakeReading> {
+  List.filled_by(drops.size, n => {
+    FakeReading { at: quarter_hour(n), drop: drops[n].map(drop => Decibels(drop)) }
+  })
+}
 
 // A link with twelve samples, of which one is low.
 fn with_dip(name: Str, lat: Str, quarter: Int, drop: Int) -> FakeLink {
-  FakeLink { name, lat, drops: List.filled_by(12, n => some(if n == quarter { drop } else { 0 })) }
+  drops = List.filled_by(12, n => some(if n == quarter { drop } else { 0 }))
+  FakeLink { name, lat, readings: polled(drops) }
 }
 
 const north_links: List<FakeLink> = [
@@ -92,14 +102,13 @@ fn levels_page(links: [FakeLink], request: PeerRequest) -> FakeResponse {
   from = time.parse(request.query["from"]) else return FakeResponse { status: 400 }
   to = time.parse(request.query["to"]) else return FakeResponse { status: 400 }
 
-  var readings = List<Text>()
-  for quarter, polled in link.drops {
-    at = quarter_hour(quarter)
-    dbm = if polled is some(drop) { "{-40 - drop}" } else { "null" }
-    if from <= at < to { readings.push("\{\"at\":\"{at}\",\"dbm\":{dbm}\}") }
-  }
+  readings = link.readings.filter(reading => from <= reading.at < to).map(reading => {
+    dbm = if reading.drop is some(drop) { "{-40 - drop}" } else { "null" }
+    "\{\"at\":\"{reading.at}\",\"dbm\":{dbm}\}"
+  })
 
-  page_of(readings, 8, request)
+  // A long history has longer pages, so that it doesn't slow its test down.
+  page_of(readings, max(8, readings.size / 3), request)
 }
 
 // ## Tests
@@ -151,12 +160,12 @@ const showery: List<FakeLink> = [
   FakeLink {
     name: "hill",
     lat: "50.00",
-    drops: [31, none, 34, 0, 35, none, none, 32, 0, 33, 0, 0, 0, 0],
+    readings: polled([31, none, 34, 0, 35, none, none, 32, 0, 33, 0, 0, 0, 0]),
   },
   FakeLink {
     name: "vale",
     lat: "50.01",
-    drops: List.filled(10, some(8)) + List.filled(11, some(0)),
+    readings: polled(List.filled(10, some(8)) + List.filled(11, some(0))),
   },
 ]
 
@@ -184,10 +193,10 @@ test "the span is from the start of its first day to the end of its last" {
     ("--from 2026-11-03 --to 2026-11-03", 95, 0),
     ("--from 2026-11-03 --to 2026-11-03", 96, 1),
   )
-  drops = List.filled_by(100, n => some(if n == quarter { 35 } else { 0 }))
+  readings = polled(List.filled_by(100, n => some(if n == quarter { 35 } else { 0 })))
   links = [
-    FakeLink { name: "a", lat: "50", drops },
-    FakeLink { name: "b", lat: "50", margin: 40, drops },
+    FakeLink { name: "a", lat: "50", readings },
+    FakeLink { name: "b", lat: "50", margin: 40, readings },
   ]
   with Peers = FakeApi { links } {
     with_api(() => {
@@ -327,26 +336,28 @@ type Region = List<(Site, Design, [Poll; 8])> where 1 <= it.size <= 5
 type Quarters = Int where 1 <= it <= 2
 type Listed = Int where 1 <= it <= 3
 
-// A fade's first and last quarter hours.
-data ModelFade { first: Int, last: Int, depth: Int }
+// The times of a fade's first and last samples.
+data ModelFade { first: Moment, last: Moment, depth: Decibels }
 
-fn ModelFade.line(self) -> Text {
-  at = [@first, @last].map(n => "2026-11-02T0{n / 4}:{(n % 4 * 15).zero_pad(2)}:00Z")
-  "{@depth}.00 dB, {at[0]} to {at[1]}"
-}
+fn printed(at: Moment) -> Text { "{at}".replace(".000Z", "Z") }
 
-// The link has to be clear for most of the time, so that its median is -40 dBm.
-fn model_fades(link: FakeLink, threshold: Int, max_gap: Quarters) -> List<ModelFade> {
+fn ModelFade.line(self) -> Text { "{@depth} dB, {printed(@first)} to {printed(@last)}" }
+
+// The link has to be clear for most of the time, so that its median is -40 dBm, and its levels have
+// to be in order of time.
+fn model_fades(link: FakeLink, threshold: Int, max_gap: Duration) -> List<ModelFade> {
   var fades = List<ModelFade>()
-  for n, polled in link.drops {
-    drop = polled else continue
-    if drop <= threshold and drop <= link.margin { continue }
+  for reading in link.readings {
+    drop = reading.drop else continue
+    if drop <= Decibels(threshold) and drop <= Decibels(link.margin) { continue }
     if edit fades.last() is some(fade)
-        and n - fade.last <= max_gap
-        and link.drops[fade.last + 1..n].all(between => between is none) {
-      fade = ModelFade { first: fade.first, last: n, depth: max(fade.depth, drop) }
+        and reading.at - fade.last <= max_gap
+        and not link.readings.any(
+          other => other.drop is not none and fade.last < other.at < reading.at
+        ) {
+      fade = ModelFade { first: fade.first, last: reading.at, depth: max(fade.depth, drop) }
     } else {
-      fades.push(ModelFade { first: n, last: n, depth: drop })
+      fades.push(ModelFade { first: reading.at, last: reading.at, depth: drop })
     }
   }
 
@@ -377,16 +388,17 @@ fn model_witnesses(
 
 // All of the report after its title.
 fn model_report(region: Region, fades: [List<ModelFade>], reach: Site, worst: Listed) -> Text {
-  var sections = List<(Int, Text)>(), flagged_total = 0, lone_total = 0
+  var sections = List<(Decibels, Text)>(), flagged_total = 0, lone_total = 0
   for own, (_, design, _) in region {
-    too_deep = fades[own].filter(fade => fade.depth > design.margin).sorted_by(fade => -fade.depth)
+    too_deep =
+      fades[own].filter(fade => fade.depth > Decibels(design.margin)).sorted_by(fade => -fade.depth)
     flagged = too_deep.filter(fade => model_witnesses(region, fades, own, fade, reach).size > 0)
     flagged_total += flagged.size
     lone_total += too_deep.size - flagged.size
     if flagged.is_empty() { continue }
 
-    excess = flagged[0].depth - design.margin
-    var section = "\nlink{own}: {excess}.00 dB past its margin of {design.margin}.00 dB\n"
+    excess = flagged[0].depth - Decibels(design.margin)
+    var section = "\nlink{own}: {excess} dB past its margin of {design.margin}.00 dB\n"
       + "  clear sky -40.00 dBm, {flagged.size.with_noun("fade", "fades")} flagged\n"
     for fade in flagged.first_items(worst) {
       section += "  {fade.line()}\n" + model_witnesses(region, fades, own, fade, reach).join("")
@@ -411,11 +423,11 @@ test "the whole report matches a simple model, whatever the options" (
   links = List.filled_by(region.size, i => {
     (site, design, polls) = region[i]
     drops = polls.map(poll => poll.drop) + List.filled(9, some(0))
-    FakeLink { name: "link{i}", lat: "50.0{site}", margin: design.margin, drops }
+    FakeLink { name: "link{i}", lat: "50.0{site}", margin: design.margin, readings: polled(drops) }
   })
 
   decibels = threshold.drop else 1
-  fades = links.map(link => model_fades(link, decibels, max_gap))
+  fades = links.map(link => model_fades(link, decibels, 15m * max_gap))
   options = "--radius {reach}.5 --threshold {decibels} --max-gap {15 * max_gap}m --worst {worst}"
   with Peers = FakeApi { links } {
     with_api(() => {
