@@ -309,6 +309,64 @@ test "whatever fails, the report is right or says what it lacks"
   })
 }
 
+// ## Outages and witnesses
+
+fn november(day: Int, clock: Str) -> Moment {
+  time.parse("2026-11-{day.zero_pad(2)}T{clock}Z") else panic("that's a time")
+}
+
+// A link that reads -40 dBm at every quarter hour of the first `days` of November.
+fn steady(name: Str, lat: Str, days: Int = 1) -> FakeLink {
+  first = november(1, "00:00:00")
+  readings = List.filled_by(96 * days, n => FakeReading { at: first + 15m * n, drop: 0 })
+  FakeLink { name, lat, readings }
+}
+
+fn hill(days: Int = 1) -> FakeLink { steady("hill", "50", days) }
+fn vale(days: Int = 1) -> FakeLink { steady("vale", "50.01", days) }
+
+// Replaces the reading at a time on a day of November.
+fn FakeLink.reads(take self, clock: Str, dbm: Decibels?, day: Int = 1) -> FakeLink {
+  for edit reading in @readings {
+    if reading.at == november(day, clock) { reading.drop = dbm.map(level => -40 - level) }
+  }
+
+  self
+}
+
+// Audits the first `days` of November, which has to succeed. Returns the report after its title.
+fn report_on(links: [FakeLink], days: Int = 1, options: Str = "") -> Text {
+  var lines = ""
+  with Peers = FakeApi { links } {
+    with_api(() => {
+      run = run_command(
+        "--region north --from 2026-11-01 --to 2026-11-{days.zero_pad(2)} {options}"
+      )
+      expect run.exit_code == 0
+      lines = run.stdout.cut('\n').1 else panic("there's a title")
+    })
+  }
+
+  lines
+}
+
+test "a link that lost its signal in a fade is named, but not flagged" {
+  outage = hill()
+    .reads("01:00:00", -60)
+    .reads("01:15:00", none)
+    .reads("01:30:00", none)
+    .reads("01:45:00", -55)
+    .reads("12:00:00", none)
+  expect report_on([outage, vale().reads("01:15:00", -48)]) == """
+    Links: 2 audited, 0 flagged, 0 not audited
+    Fades past the margin: 0 flagged, 0 left out as no neighbour shared them
+
+    Check by hand, as these may have faded deeper than they show:
+      hill: 2 null readings in or near a fade, the first at 2026-11-01T01:15:00Z
+
+    """
+}
+
 // ## The whole report, against a model
 
 // There are few places, margins and levels, so that ties, overlaps and silences are common.
