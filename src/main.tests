@@ -394,6 +394,9 @@ type Region = List<(Site, Design, [Poll; 8])> where 1 <= it.size <= 5
 type Quarters = Int where 1 <= it <= 2
 type Listed = Int where 1 <= it <= 3
 
+// A null that's listed out of order. It's at one of the polls, or a second before or after it.
+data StrayNull { poll: Int, seconds: Int } where -2 <= poll <= 10 and -1 <= seconds <= 1
+
 // The times of a fade's first and last samples.
 data ModelFade { first: Moment, last: Moment, depth: Decibels }
 
@@ -444,7 +447,19 @@ fn model_witnesses(
   lines
 }
 
-// All of the report after its title.
+// The lines that ask for a link to be checked by hand.
+fn model_doubts(link: FakeLink, fades: [ModelFade], max_gap: Duration) -> Text {
+  nulls = Set.of(link.readings.map(reading => reading.at)).keys().filter(at => {
+    link.readings.all(reading => reading.at != at or reading.drop is none)
+      and fades.any(fade => fade.first - max_gap <= at <= fade.last + max_gap)
+  })
+
+  first = nulls.min() else return ""
+  noun = if nulls.size == 1 { "reading" } else { "readings" }
+  "  {link.name}: {nulls.size} null {noun} in or near a fade, the first at {printed(first)}\n"
+}
+
+// The totals and the flagged links.
 fn model_report(region: Region, fades: [List<ModelFade>], reach: Site, worst: Listed) -> Text {
   var sections = List<(Decibels, Text)>(), flagged_total = 0, lone_total = 0
   for own, (_, design, _) in region {
@@ -477,21 +492,38 @@ test "the whole report matches a simple model, whatever the options" (
   threshold: Poll,
   max_gap: Quarters,
   worst: Listed,
+  strays: List<StrayNull>,
 ) {
+  nulls = strays.map(stray => FakeReading {
+    at: quarter_hour(stray.poll) + 1s * stray.seconds,
+    drop: none,
+  })
+
   links = List.filled_by(region.size, i => {
     (site, design, polls) = region[i]
     drops = polls.map(poll => poll.drop) + List.filled(9, some(0))
-    FakeLink { name: "link{i}", lat: "50.0{site}", margin: design.margin, readings: polled(drops) }
+    FakeLink {
+      name: "link{i}",
+      lat: "50.0{site}",
+      margin: design.margin,
+      readings: polled(drops) + nulls,
+    }
   })
 
   decibels = threshold.drop else 1
   fades = links.map(link => model_fades(link, decibels, 15m * max_gap))
+  doubts = List.filled_by(links.size, i => model_doubts(links[i], fades[i], 15m * max_gap)).join("")
+  var expected = model_report(region, fades, reach, worst)
+  if not doubts.is_empty() {
+    expected += "\nCheck by hand, as these may have faded deeper than they show:\n{doubts}"
+  }
+
   options = "--radius {reach}.5 --threshold {decibels} --max-gap {15 * max_gap}m --worst {worst}"
   with Peers = FakeApi { links } {
     with_api(() => {
       run = run_command("{north} {options}")
       expect run.exit_code == 0
-      expect run.stdout.cut('\n').1 == model_report(region, fades, reach, worst)[..]
+      expect run.stdout.cut('\n').1 == expected[..]
     })
   }
 }
