@@ -7,7 +7,6 @@
 - **Can a link outside the region corroborate?** No, since only the region's links are fetched. A fade at the region's edge has fewer chances of being shared.
 - **Do fades overlap if their links are polled at different moments?** Only if their spans, from first to last faded sample, share an instant. No slack is added, so two one-sample fades that were polled a second apart don't, and the breach is left out as unshared. If such links are polled less often than `--max-gap`, no fade is ever flagged. The alternative is to allow one polling interval of slack.
 - **May requests run side by side?** They don't. A second request could leave while the API's call for a wait was on its way back, which would break rule 2. So a slow API can keep a run below the limit.
-- **Is a missing reading a fade?** No. A null `dbm` is left out, so a receiver that reports nothing once it loses the signal shows only as deep as its last reading. The worst outages can therefore pass as sound, with no warning. The alternative is to count a null in the middle of a fade as past the margin.
 - **How many readings make an audit?** One is enough, so a link that was silent for nearly all of the span can pass as sound. The alternative is to name links below some coverage as not audited.
 - **Can a link's other direction corroborate it?** Yes, if it has its own id. A knocked antenna then flags both as rain. The alternative is to ignore neighbours that have the same two ends.
 - **Is a margin of 0 a real one?** It's taken to be, so that link's slightest wobble is a fade, whatever `--threshold` says, and corroborates its neighbours' dips. If the API uses 0 for "not planned", such links should be named as not audited.
@@ -22,6 +21,7 @@
 3. A fade is flagged if, and only if, it's deeper than its link's margin and another link within the radius has an overlapping fade.
 4. A fade's start, end and depth come from the link's own samples, and every sample belongs to at most one fade.
 5. A link whose history couldn't be read in full is never passed as sound. The report names it.
+6. A link that lost its signal in a fade never passes without a word.
 
 ## Other rules
 - A request counts against the limit from when it ended. One that timed out, after a minute, is taken not to reach the API any later.
@@ -32,6 +32,7 @@
 - A link isn't audited if its entry lacks a position or a margin from 0 to 200 dB, if it has no readings in the span, or if any level is outside -200 to 100 dBm. Such a link corroborates nothing.
 - A region with no links, or a list with an entry that has no id, gives no report. A link that's listed twice is taken from its first entry.
 - Levels and margins are rounded to 0.01 dB. Of two samples with the same time, the lower is kept, and samples outside the span are ignored.
+- A null has no depth, flags nothing and doesn't end a fade. A link with only nulls has no readings, and a reading with no `dbm` is a null.
 - If a link's margin is below `--threshold`, the margin is its threshold.
 - A neighbour's fade needn't exceed its own margin, and a neighbour exactly at the radius counts.
 - Links are ranked by how far they went past their margin, events by depth and then time, and neighbours by distance. Each neighbour is shown with its deepest overlapping fade.

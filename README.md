@@ -35,6 +35,21 @@ Both days are included, and are in UTC. Progress and waits go to standard error.
 The exit code is 0 if every link was audited, whether or not any was flagged. It's 1 if there's no
 report, 2 for a wrong option or setting, and 3 if the report names links that couldn't be audited.
 
+### Links to check by hand
+
+After the flagged links, and before any that weren't audited, the report may have this section:
+
+```
+Check by hand, as these may have faded deeper than they show:
+  hill: 2 null readings in or near a fade, the first at 2026-11-01T01:15:00Z
+```
+
+A receiver that loses its signal reports null. The line counts each time in the span that has a null
+and no level, and is inside one of the link's fades or at most `--max-gap` from its start or end.
+
+Any audited link can be named, flagged or not, in the API's order. It still corroborates others, and
+the totals and the exit code are the same.
+
 ## The API that it expects
 
 | GET | Answer |

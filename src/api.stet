@@ -186,26 +186,46 @@ spec fn are_samples_of(samples: [Sample], readings: [Reading], span: Span) -> Bo
     }
 }
 
+spec fn has_null_at(readings: [Reading], at: Moment, span: Span) -> Bool {
+  span.start <= at < span.end
+    and any reading in readings { reading.at == at and reading.dbm is none }
+}
+
+// Whether `nulls` has each time in the span that has a null and no level, and no other.
+spec fn are_nulls_of(nulls: [Moment], readings: [Reading], span: Span) -> Bool {
+  every at: Moment {
+    nulls.has(at)
+      == (has_null_at(readings, at, span)
+        and every reading in readings { reading.at != at or reading.dbm is none })
+  }
+}
+
 fn to_history(readings: [Reading], span: Span) -> History {
   claim if succeeds { are_samples_of(result.samples, readings, span) }
+  claim if succeeds { are_nulls_of(result.nulls, readings, span) }
 
   // It's only refused if it has no readings, or an impossible one.
   claim fails
     == ((every reading in readings { not reading.counts_in(span) })
       or (any reading in readings { reading.counts_in(span) and reading.level() is none }))
 
-  var samples = List<Sample>()
+  var samples = List<Sample>(), nulls = List<Moment>()
   for done, reading in readings {
     invariant are_samples_of(samples, readings[..done], span)
+    invariant every at: Moment { nulls.has(at) == has_null_at(readings[..done], at, span) }
 
-    dbm = reading.dbm else continue
     if not (span.start <= reading.at < span.end) { continue }
+    dbm = reading.dbm else {
+      nulls.push(reading.at)
+      continue
+    }
+
     level = to_level(dbm)
       else fail Failure.unusable("its level of {dbm} dBm at {reading.at} is impossible")
     samples.push(Sample { at: reading.at, level })
   }
 
-  History.of(samples) else fail Failure.unusable("it has no readings in this span")
+  History.of(samples, nulls) else fail Failure.unusable("it has no readings in this span")
 }
 
 fn levels_path(id: Str, span: Span) -> Url { "/levels?link={id}&from={span.start}&to={span.end}" }
@@ -217,7 +237,9 @@ pub fn history(edit api: Connection, id: Str, span: Span) -> History {
   // **It has all of this link's readings in the span, and nothing else.**
   claim before all_pages(_, path) { identical(path, levels_path(id, span)) }
   claim if succeeds {
-    last all_pages<Reading> returned readings and are_samples_of(result.samples, readings, span)
+    last all_pages<Reading> returned readings
+      and are_samples_of(result.samples, readings, span)
+      and are_nulls_of(result.nulls, readings, span)
   }
 
   to_history(all_pages<Reading>(edit api, levels_path(id, span)), span)

@@ -90,6 +90,18 @@ test "levels are rounded and put in order, without empty polls or those outside 
   ]) == [-40, -41.13]
 }
 
+test "each time in the span that has a null and no level is kept once" {
+  nulls = [
+    "1970-01-01T02:00:00Z", "1970-01-01T01:00:00Z", "1970-01-01T03:00:00+01:00",
+    "1970-01-01T00:00:00Z", "1969-12-31T23:59:59Z", "1970-01-02T00:00:00Z",
+  ]
+  items = nulls.map(at => reading(at, "null")).join(",")
+  var api = connected()
+  with Http = answering([page([items, reading("1970-01-01T00:00:00Z", "-40")])]) {
+    expect history(edit api, "a", first_day).nulls == [first_day.start + 1h, first_day.start + 2h]
+  }
+}
+
 test "a history is refused as a whole if it's empty, or if any of it can't be used" {
   good = page([reading("1970-01-01T00:00:00Z", "-40")], "2")
   bad = each(
@@ -98,7 +110,8 @@ test "a history is refused as a whole if it's empty, or if any of it can't be us
     Text("\{\}"),
   )
   expect levels_from([good, bad]) fails :unusable(_)
-  expect levels_from([page([])]) fails Failure.unusable("it has no readings in this span")
+  empty = each(page([]), page([reading("1970-01-01T00:00:00Z", "null")]))
+  expect levels_from([empty]) fails Failure.unusable("it has no readings in this span")
 }
 
 test "a history is refused if a later page can't be had" {

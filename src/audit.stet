@@ -1,5 +1,5 @@
 // Decides which fades to flag. Nothing here calls the API.
-import ./fades { Decibels, Fade, History, Level }
+import ./fades { Decibels, Fade, History, Level, Outage }
 import ./places { Kilometres, Place, Radius }
 
 pub type Margin = Decibels where 0 <= it <= 200
@@ -13,6 +13,7 @@ pub type Observed {
   pub readonly link: Link,
   pub readonly baseline: Level,
   pub readonly fades: List<Fade>,
+  pub readonly outage: Outage?,
 }
   claim fades.are_in_order(@fades)
 
@@ -49,8 +50,15 @@ pub fn observe(link: Link, history: History, threshold: Decibels, max_gap: Durat
     }
   }
 
+  // **A signal that was lost in a fade is never passed over.**
+  claim result.outage == history.outage(result.fades, max_gap)
+  claim every at in history.nulls {
+    if max_gap >= 0s and any fade in result.fades { fade.covers(at) } { result.outage is not none }
+  }
+
   baseline = history.baseline()
-  Observed { link, baseline, fades: history.fades(baseline, min(threshold, link.margin), max_gap) }
+  found = history.fades(baseline, min(threshold, link.margin), max_gap)
+  Observed { link, baseline, fades: found, outage: history.outage(found, max_gap) }
 }
 
 // ## The rule, as the spec gives it

@@ -8,20 +8,32 @@ pub type Level = Decibels where -200 <= it <= 100
 
 pub data Sample { at: Moment, level: Level }
 
-// One link's samples. There is at least one, and they're in order of time.
-pub type History { pub readonly samples: List<Sample> }
+// One link's samples. There is at least one, and they're in order of time. `nulls` has the times at
+// which the link reported no level, as a receiver does once it has lost its signal.
+pub type History { pub readonly samples: List<Sample>, pub readonly nulls: List<Moment> }
   claim @samples.size > 0
   claim every j in 0..@samples.size {
     every i in 0..j { @samples[i].at < @samples[j].at }
   }
 
+  claim every j in 0..@nulls.size {
+    every i in 0..j { @nulls[i] < @nulls[j] }
+  }
+
+fn has_sample_at(samples: [Sample], at: Moment) -> Bool {
+  proved require samples.sorted((a, b) => a.at < b.at)
+  claim result == any sample in samples { sample.at == at }
+
+  samples.get(samples.partition_point(sample => sample.at < at)) is some(sample) and sample.at == at
+}
+
 spec fn stands_for(samples: [Sample], given: Sample) -> Bool {
   any kept in samples { kept.at == given.at and kept.level <= given.level }
 }
 
-// Accepts samples in any order, and keeps the lowest of those that have the same time. Returns none
-// if there are no samples.
-pub fn History.of(unordered: [Sample]) -> History? {
+// Accepts samples in any order, and keeps the lowest of those that have the same time. A null at
+// the time of a sample is dropped. Returns none if there are no samples.
+pub fn History.of(unordered: [Sample], null_times: [Moment] = []) -> History? {
   claim (result is none) == unordered.is_empty()
   claim if result is some(history) {
     every kept in history.samples { unordered.has(kept) }
@@ -29,6 +41,12 @@ pub fn History.of(unordered: [Sample]) -> History? {
 
   claim if result is some(history) {
     every given in unordered { stands_for(history.samples, given) }
+  }
+
+  claim if result is some(history) {
+    every at: Moment {
+      history.nulls.has(at) == (null_times.has(at) and every given in unordered { given.at != at })
+    }
   }
 
   var ordered = copy unordered
@@ -46,7 +64,10 @@ pub fn History.of(unordered: [Sample]) -> History? {
     }
   }
 
-  if samples.is_empty() { none } else { History { samples } }
+  var nulls = null_times.filter(at => not has_sample_at(samples, at))
+  nulls.sort()
+  nulls.dedup()
+  if samples.is_empty() { none } else { History { samples, nulls } }
 }
 
 // Whether `level` is the middle one of the samples' levels, or the higher of two middle ones.
@@ -143,4 +164,34 @@ pub fn History.fades(self, baseline: Level, threshold: Decibels, max_gap: Durati
   }
 
   fades
+}
+
+// Whether `at` is inside one of the fades, or at most `max_gap` from its start or end.
+pub spec fn is_by_a_fade(at: Moment, fades: [Fade], max_gap: Duration) -> Bool {
+  any fade in fades { fade.start - at <= max_gap and at - fade.end <= max_gap }
+}
+
+// The nulls in or near a link's fades, during which it may have been deeper than its levels show.
+pub data Outage { null_count: Size, first: Moment }
+
+pub fn History.outage(self, fades: [Fade], max_gap: Duration) -> Outage? {
+  proved require are_in_order(fades)
+  claim (result is not none) == any at in @nulls { is_by_a_fade(at, fades, max_gap) }
+  claim if result is some(outage) {
+    near = @nulls.filter(at => is_by_a_fade(at, fades, max_gap))
+    outage.null_count == near.size
+      and near.has(outage.first)
+      and every at in near { outage.first <= at }
+  }
+
+  near = @nulls.filter(at => has_fade_near(fades, at, max_gap))
+  Outage { null_count: near.size, first: try near.first() }
+}
+
+fn has_fade_near(fades: [Fade], at: Moment, max_gap: Duration) -> Bool {
+  proved require are_in_order(fades)
+  claim result == is_by_a_fade(at, fades, max_gap)
+
+  next = fades.partition_point(fade => at - fade.end > max_gap)
+  fades.get(next) is some(fade) and fade.start - at <= max_gap
 }

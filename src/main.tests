@@ -367,6 +367,17 @@ test "a link that lost its signal in a fade is named, but not flagged" {
     """
 }
 
+test "a count of nulls is written in plain digits, however large" {
+  first = november(1, "01:00:01")
+  var outage = hill().reads("01:00:00", -60)
+  outage.readings.append(List.filled_by(1000, n => FakeReading {
+    at: first + 100ms * n,
+    drop: none,
+  }))
+
+  expect report_on([outage]).contains("hill: 1000 null readings in or near a fade")
+}
+
 // ## The whole report, against a model
 
 // There are few places, margins and levels, so that ties, overlaps and silences are common.

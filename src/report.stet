@@ -2,7 +2,7 @@
 import printf
 import time
 import ./api { Skipped }
-import ./audit { Finding }
+import ./audit { Finding, Observed }
 import ./fades { Fade }
 import ./survey { Survey }
 
@@ -29,6 +29,36 @@ fn skipped_line(link: Skipped) -> Text {
   claim appears_at(result.bytes, link.id.bytes, 2)
 
   "  {link.id}: {link.reason}"
+}
+
+// Adds nothing if there are no lines.
+fn add_section(edit report: Text, heading: Str, lines: [Text]) {
+  claim every line in lines { has_line(report, line) }
+  claim every earlier: Text {
+    if has_line(old report, earlier) { has_line(report, earlier) }
+  }
+
+  if lines.is_empty() { return }
+  add_line(edit report, "")
+  add_line(edit report, heading)
+  for line in lines { add_line(edit report, line) }
+}
+
+// The reasons to check a link by hand.
+fn doubt_lines(own: Observed) -> List<Text> {
+  claim result.is_empty() == (own.outage is none)
+  claim every line in result { appears_at(line.bytes, own.link.id.bytes, 2) }
+
+  var lines = List<Text>()
+  if own.outage is some(outage) {
+    noun = if outage.null_count == 1 { "reading" } else { "readings" }
+    first = time.Timestamp.of(outage.first)
+    lines.push(
+      "  {own.link.id}: {outage.null_count} null {noun} in or near a fade, the first at {first}"
+    )
+  }
+
+  lines
 }
 
 // A Timestamp leaves out a fraction of a second that's zero.
@@ -59,6 +89,11 @@ pub fn text(title: Str, survey: Survey, findings: [Finding]) -> Text {
   // **A link that wasn't audited is named.**
   claim every link in survey.skipped { has_line(result, skipped_line(link)) }
 
+  // **So is one that may have faded deeper than it shows.**
+  claim every own in survey.observed {
+    every line in doubt_lines(own) { has_line(result, line) }
+  }
+
   too_deep = survey.observed.sum(own => own.fades.count(fade => fade.depth > own.link.margin))
   flagged = findings.sum(finding => finding.flagged_count)
 
@@ -78,14 +113,16 @@ pub fn text(title: Str, survey: Survey, findings: [Finding]) -> Text {
     add_finding(edit report, finding)
   }
 
-  if not survey.skipped.is_empty() {
-    report.add("\nNot audited, so these can't corroborate their neighbours either:\n")
-    for done, link in survey.skipped {
-      invariant every named in survey.skipped[..done] { has_line(report, skipped_line(named)) }
-
-      add_line(edit report, skipped_line(link))
-    }
-  }
+  add_section(
+    edit report,
+    "Check by hand, as these may have faded deeper than they show:",
+    survey.observed.flat_map(own => doubt_lines(own)),
+  )
+  add_section(
+    edit report,
+    "Not audited, so these can't corroborate their neighbours either:",
+    survey.skipped.map(link => skipped_line(link)),
+  )
 
   report
 }
