@@ -378,6 +378,19 @@ test "a count of nulls is written in plain digits, however large" {
   expect report_on([outage]).contains("hill: 1000 null readings in or near a fade")
 }
 
+test "a link with levels on fewer than half of the days is named" {
+  var silent = hill()
+  silent.readings.truncate(1)
+  expect report_on([silent, vale(days: 15)], days: 30) == """
+    Links: 2 audited, 0 flagged, 0 not audited
+    Fades past the margin: 0 flagged, 0 left out as no neighbour shared them
+
+    Check by hand, as these may have faded deeper than they show:
+      hill: levels on only 1 of 30 days
+
+    """
+}
+
 // ## The whole report, against a model
 
 // There are few places, margins and levels, so that ties, overlaps and silences are common.
