@@ -414,7 +414,18 @@ table Design | margin: Int {
 type Site = Int where 0 <= it <= 2
 const site_distances: [Str] = ["0.000", "1.113", "2.226"]
 
-type Region = List<(Site, Design, [Poll; 8])> where 1 <= it.size <= 5
+// A clear level or a null, in the first or the last second of a day of November.
+data DayEdge { day: Int, is_late: Bool, is_null: Bool } where 1 <= day <= 7
+
+fn DayEdge.reading(self) -> FakeReading {
+  at = november(@day, if @is_late { "23:59:59" } else { "00:00:00" })
+  FakeReading { at, drop: if @is_null { none } else { 0 } }
+}
+
+data Drawn { site: Site, design: Design, polls: [Poll; 8], edges: List<DayEdge> }
+
+type Region = List<Drawn> where 1 <= it.size <= 5
+type Days = Int where 2 <= it <= 6
 type Quarters = Int where 1 <= it <= 2
 type Listed = Int where 1 <= it <= 3
 
@@ -460,7 +471,7 @@ fn model_witnesses(
   var lines = List<Text>()
   for apart in 0..=reach {
     for other in 0..region.size {
-      if other == own or (region[other].0 - region[own].0).abs() != apart { continue }
+      if other == own or (region[other].site - region[own].site).abs() != apart { continue }
       shared =
         fades[other].filter(theirs => theirs.first <= fade.last and fade.first <= theirs.last)
       deepest = shared.sorted_by(theirs => -theirs.depth).first() else continue
@@ -472,21 +483,35 @@ fn model_witnesses(
 }
 
 // The lines that ask for a link to be checked by hand.
-fn model_doubts(link: FakeLink, fades: [ModelFade], max_gap: Duration) -> Text {
+fn model_doubts(link: FakeLink, fades: [ModelFade], max_gap: Duration, days: Days) -> Text {
   nulls = Set.of(link.readings.map(reading => reading.at)).keys().filter(at => {
     link.readings.all(reading => reading.at != at or reading.drop is none)
       and fades.any(fade => fade.first - max_gap <= at <= fade.last + max_gap)
   })
 
-  first = nulls.min() else return ""
-  noun = if nulls.size == 1 { "reading" } else { "readings" }
-  "  {link.name}: {nulls.size} null {noun} in or near a fade, the first at {printed(first)}\n"
+  var lines = "", heard = 0
+  if nulls.min() is some(first) {
+    noun = if nulls.size == 1 { "reading" } else { "readings" }
+    lines += "  {link.name}: {nulls.size} null {noun} in or near a fade, the first at {printed(first)}\n"
+  }
+
+  levels = link.readings.filter(reading => reading.drop is not none)
+  for day in 1..=days {
+    if levels.any(level => printed(level.at).starts_with("2026-11-0{day}")) { heard += 1 }
+  }
+
+  if heard < days - heard {
+    lines += "  {link.name}: levels on only {heard} of {days} days\n"
+  }
+
+  lines
 }
 
 // The totals and the flagged links.
 fn model_report(region: Region, fades: [List<ModelFade>], reach: Site, worst: Listed) -> Text {
   var sections = List<(Decibels, Text)>(), flagged_total = 0, lone_total = 0
-  for own, (_, design, _) in region {
+  for own, drawn in region {
+    design = drawn.design
     too_deep =
       fades[own].filter(fade => fade.depth > Decibels(design.margin)).sorted_by(fade => -fade.depth)
     flagged = too_deep.filter(fade => model_witnesses(region, fades, own, fade, reach).size > 0)
@@ -517,6 +542,7 @@ test "the whole report matches a simple model, whatever the options" (
   max_gap: Quarters,
   worst: Listed,
   strays: List<StrayNull>,
+  days: Days,
 ) {
   nulls = strays.map(stray => FakeReading {
     at: quarter_hour(stray.poll) + 1s * stray.seconds,
@@ -524,30 +550,21 @@ test "the whole report matches a simple model, whatever the options" (
   })
 
   links = List.filled_by(region.size, i => {
-    (site, design, polls) = region[i]
-    drops = polls.map(poll => poll.drop) + List.filled(9, some(0))
-    FakeLink {
-      name: "link{i}",
-      lat: "50.0{site}",
-      margin: design.margin,
-      readings: polled(drops) + nulls,
-    }
+    drawn = region[i]
+    drops = drawn.polls.map(poll => poll.drop) + List.filled(9, some(0))
+    readings = polled(drops) + nulls + drawn.edges.map(edge => edge.reading())
+    FakeLink { name: "link{i}", lat: "50.0{drawn.site}", margin: drawn.design.margin, readings }
   })
 
   decibels = threshold.drop else 1
   fades = links.map(link => model_fades(link, decibels, 15m * max_gap))
-  doubts = List.filled_by(links.size, i => model_doubts(links[i], fades[i], 15m * max_gap)).join("")
+  doubts =
+    List.filled_by(links.size, i => model_doubts(links[i], fades[i], 15m * max_gap, days)).join("")
   var expected = model_report(region, fades, reach, worst)
   if not doubts.is_empty() {
     expected += "\nCheck by hand, as these may have faded deeper than they show:\n{doubts}"
   }
 
   options = "--radius {reach}.5 --threshold {decibels} --max-gap {15 * max_gap}m --worst {worst}"
-  with Peers = FakeApi { links } {
-    with_api(() => {
-      run = run_command("{north} {options}")
-      expect run.exit_code == 0
-      expect run.stdout.cut('\n').1 == expected[..]
-    })
-  }
+  expect report_on(links, days, options) == expected
 }
