@@ -7,7 +7,6 @@
 - **Can a link outside the region corroborate?** No, since only the region's links are fetched. A fade at the region's edge has fewer chances of being shared.
 - **Do fades overlap if their links are polled at different moments?** Only if their spans, from first to last faded sample, share an instant. No slack is added, so two one-sample fades that were polled a second apart don't, and the breach is left out as unshared. If such links are polled less often than `--max-gap`, no fade is ever flagged. The alternative is to allow one polling interval of slack.
 - **May requests run side by side?** They don't. A second request could leave while the API's call for a wait was on its way back, which would break rule 2. So a slow API can keep a run below the limit.
-- **How many readings make an audit?** One is enough, so a link that was silent for nearly all of the span can pass as sound. The alternative is to name links below some coverage as not audited.
 - **Can a link's other direction corroborate it?** Yes, if it has its own id. A knocked antenna then flags both as rain. The alternative is to ignore neighbours that have the same two ends.
 - **Is a margin of 0 a real one?** It's taken to be, so that link's slightest wobble is a fade, whatever `--threshold` says, and corroborates its neighbours' dips. If the API uses 0 for "not planned", such links should be named as not audited.
 - **How long an outage should a run outlast?** A link is lost after 15 s of errors or 50 waits, and isn't asked for again at the end. Ten in a row end the fetching, even if only those ten are at fault. The alternative is a second pass.
@@ -21,7 +20,7 @@
 3. A fade is flagged if, and only if, it's deeper than its link's margin and another link within the radius has an overlapping fade.
 4. A fade's start, end and depth come from the link's own samples, and every sample belongs to at most one fade.
 5. A link whose history couldn't be read in full is never passed as sound. The report names it.
-6. A link that lost its signal in a fade never passes without a word.
+6. A link that lost its signal in a fade, or was silent on most days, never passes without a word.
 
 ## Other rules
 - A request counts against the limit from when it ended. One that timed out, after a minute, is taken not to reach the API any later.

@@ -42,10 +42,12 @@ After the flagged links, and before any that weren't audited, the report may hav
 ```
 Check by hand, as these may have faded deeper than they show:
   hill: 2 null readings in or near a fade, the first at 2026-11-01T01:15:00Z
+  hill: levels on only 1 of 30 days
 ```
 
-A receiver that loses its signal reports null. The line counts each time in the span that has a null
-and no level, and is inside one of the link's fades or at most `--max-gap` from its start or end.
+A receiver that loses its signal reports null. The first line counts each time in the span that has
+a null and no level, and is inside one of the link's fades or at most `--max-gap` from its start or
+end. The second is for a link that has levels on fewer than half of the span's days.
 
 Any audited link can be named, flagged or not, in the API's order. It still corroborates others, and
 the totals and the exit code are the same.

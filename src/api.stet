@@ -159,6 +159,8 @@ pub fn inventory(edit api: Connection, region: Str) -> Inventory {
 // From `start` until just before `end`.
 pub data Span { start: Moment, end: Moment }
 
+pub fn Span.days(self) -> Int { (@end - @start) / 24h }
+
 // `dbm` is none if the poll got no reading.
 data Reading is Json { at: Moment, dbm: F64? }
 

@@ -7,6 +7,11 @@ pub type Margin = Decibels where 0 <= it <= 200
 // `place` is the midpoint of the link's path.
 pub data Link { id: Text, place: Place, margin: Margin }
 
+// On how many of the span's UTC days a link has levels.
+pub data Coverage { days: Size, span_days: Int }
+
+pub fn Coverage.is_sparse(self) -> Bool { @days * 2 < @span_days }
+
 // What the audit keeps of a link's history. A season's samples for thousands of links would be
 // gigabytes, and their fades are a small part of that.
 pub type Observed {
@@ -14,13 +19,21 @@ pub type Observed {
   pub readonly baseline: Level,
   pub readonly fades: List<Fade>,
   pub readonly outage: Outage?,
+  pub readonly coverage: Coverage,
 }
   claim fades.are_in_order(@fades)
 
 // A sample is faded if it's more than `threshold` below the baseline, or more than the link's
 // margin, since a margin can be the smaller of the two.
-pub fn observe(link: Link, history: History, threshold: Decibels, max_gap: Duration) -> Observed {
+pub fn observe(
+  link: Link,
+  history: History,
+  span_days: Int,
+  threshold: Decibels,
+  max_gap: Duration,
+) -> Observed {
   claim result.link == link and history.has_median(result.baseline)
+  claim result.coverage.days == history.days().size and result.coverage.span_days == span_days
 
   // **These are the history's own fades,** so all that `History.fades` claims is true of them.
   claim result.fades == history.fades(result.baseline, min(threshold, link.margin), max_gap)
@@ -58,7 +71,8 @@ pub fn observe(link: Link, history: History, threshold: Decibels, max_gap: Durat
 
   baseline = history.baseline()
   found = history.fades(baseline, min(threshold, link.margin), max_gap)
-  Observed { link, baseline, fades: found, outage: history.outage(found, max_gap) }
+  coverage = Coverage { days: history.days().size, span_days }
+  Observed { link, baseline, fades: found, outage: history.outage(found, max_gap), coverage }
 }
 
 // ## The rule, as the spec gives it

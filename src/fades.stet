@@ -92,6 +92,19 @@ pub fn History.baseline(self) -> Level {
   levels[middle]
 }
 
+// Returns the start of each UTC day on which the link has a level.
+pub fn History.days(self) -> List<Moment> {
+  claim result.all_distinct(day => day)
+  claim every sample in @samples { result.has(sample.at.round_down(24h)) }
+  claim every day in result {
+    any sample in @samples { sample.at.round_down(24h) == day }
+  }
+
+  var days = @samples.map(sample => sample.at.round_down(24h))
+  days.dedup()
+  days
+}
+
 // `start` and `end` are the times of the first and last samples in the fade, and `depth` is how far
 // the lowest of them is below the baseline.
 pub data Fade { start: Moment, end: Moment, depth: Decibels }

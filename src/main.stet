@@ -83,6 +83,7 @@ fn run(options: Options) {
         and identical(inventory, listed))
       and span.start == options.from.start_of_day()
       and span.end == options.to.start_of_day() + 24h
+      and span.days() == options.to.day_number() - options.from.day_number() + 1
       and threshold == options.threshold
       and max_gap == options.max_gap
   }

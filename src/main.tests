@@ -391,6 +391,32 @@ test "a link with levels on fewer than half of the days is named" {
     """
 }
 
+test "links to check by hand come between the flagged and the unaudited, and still corroborate" {
+  links = [
+    FakeLink { name: "mill", lat: "50.02", readings: [] },
+    vale().reads("01:15:00", -48),
+    hill().reads("01:15:00", -76).reads("01:30:00", none),
+  ]
+  with Peers = FakeApi { links } {
+    with_api(() => {
+      run = run_command("--region north --from 2026-11-01 --to 2026-11-03")
+      expect run.exit_code == 3 and run.stdout.contains("2 audited, 1 flagged, 1 not audited")
+      expect run.stdout.cut_text("    shared by ").1 == """
+        vale, 1.113 km away: 8.00 dB, 2026-11-01T01:15:00Z to 2026-11-01T01:15:00Z
+
+        Check by hand, as these may have faded deeper than they show:
+          vale: levels on only 1 of 3 days
+          hill: 1 null reading in or near a fade, the first at 2026-11-01T01:30:00Z
+          hill: levels on only 1 of 3 days
+
+        Not audited, so these can't corroborate their neighbours either:
+          mill: it has no readings in this span
+
+        """
+    })
+  }
+}
+
 // ## The whole report, against a model
 
 // There are few places, margins and levels, so that ties, overlaps and silences are common.

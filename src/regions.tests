@@ -13,5 +13,5 @@ pub fn observed(id: Str, metres: u16, margin: Margin, drops: [Decibels]) -> Obse
   })
 
   history = History.of(samples) else panic("there's a sample")
-  audit.observe(Link { id, place: Place { x: metres, y: 0, z: 0 }, margin }, history, 3, 30m)
+  audit.observe(Link { id, place: Place { x: metres, y: 0, z: 0 }, margin }, history, 1, 3, 30m)
 }

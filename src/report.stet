@@ -46,7 +46,9 @@ fn add_section(edit report: Text, heading: Str, lines: [Text]) {
 
 // The reasons to check a link by hand.
 fn doubt_lines(own: Observed) -> List<Text> {
-  claim result.is_empty() == (own.outage is none)
+  // **A link is only passed over if it has no outage, and levels on half of the days or more.**
+  claim result.is_empty()
+    == (own.outage is none and own.coverage.days * 2 >= own.coverage.span_days)
   claim every line in result { appears_at(line.bytes, own.link.id.bytes, 2) }
 
   var lines = List<Text>()
@@ -55,6 +57,12 @@ fn doubt_lines(own: Observed) -> List<Text> {
     first = time.Timestamp.of(outage.first)
     lines.push(
       "  {own.link.id}: {outage.null_count} null {noun} in or near a fade, the first at {first}"
+    )
+  }
+
+  if own.coverage.is_sparse() {
+    lines.push(
+      "  {own.link.id}: levels on only {own.coverage.days} of {own.coverage.span_days} days"
     )
   }
 

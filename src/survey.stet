@@ -29,8 +29,9 @@ pub fn run(
 
   // **A link is only judged by its own history,** read in full, and with the options given.
   claim before api.history(_, _, asked) { asked == span }
-  claim before audit.observe(link, history, its_threshold, its_max_gap) {
+  claim before audit.observe(link, history, span_days, its_threshold, its_max_gap) {
     (last api.history(_, id, _) returned fetched and id == link.id and identical(history, fetched))
+      and span_days == span.days()
       and its_threshold == threshold
       and its_max_gap == max_gap
   }
@@ -81,7 +82,7 @@ pub fn run(
     }
 
     unavailable_in_a_row = 0
-    observed.push(audit.observe(link, history, threshold, max_gap))
+    observed.push(audit.observe(link, history, span.days(), threshold, max_gap))
   }
 
   Survey { observed, skipped }
