@@ -417,6 +417,30 @@ test "links to check by hand come between the flagged and the unaudited, and sti
   }
 }
 
+fn FakeLink.polled_later(take self, lag: Duration) -> FakeLink {
+  for edit reading in @readings { reading.at += lag }
+  self
+}
+
+test "links that are polled a second apart share a short fade" {
+  late = vale().reads("01:15:00", -48).polled_later(1s)
+  expect report_on([hill().reads("01:15:00", -76), late]) == """
+    Links: 2 audited, 1 flagged, 0 not audited
+    Fades past the margin: 1 flagged, 0 left out as no neighbour shared them
+
+    hill: 6.00 dB past its margin of 30.00 dB
+      clear sky -40.00 dBm, 1 fade flagged
+      36.00 dB, 2026-11-01T01:15:00Z to 2026-11-01T01:15:00Z
+        shared by vale, 1.113 km away: 8.00 dB, 2026-11-01T01:15:01Z to 2026-11-01T01:15:01Z
+
+    """
+}
+
+test "a fade that begins as its neighbour is seen to be clear isn't shared" {
+  expect report_on([hill().reads("01:15:00", -76), vale().reads("01:30:00", -48)])
+    .contains("margin: 0 flagged, 1 left out")
+}
+
 // ## The whole report, against a model
 
 // There are few places, margins and levels, so that ties, overlaps and silences are common.
