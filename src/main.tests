@@ -472,11 +472,18 @@ fn DayEdge.reading(self) -> FakeReading {
   FakeReading { at, drop: if @is_null { none } else { 0 } }
 }
 
-data Drawn { site: Site, design: Design, polls: [Poll; 8], edges: List<DayEdge> }
+// How long after each quarter hour a link is polled.
+table Stagger  | lag: Duration {
+  in_step      | 0s
+  slightly     | 1s
+  nearly_whole | 15m - 1s
+}
+
+data Drawn { site: Site, design: Design, stagger: Stagger, polls: [Poll; 8], edges: List<DayEdge> }
 
 type Region = List<Drawn> where 1 <= it.size <= 5
 type Days = Int where 2 <= it <= 6
-type Quarters = Int where 1 <= it <= 2
+type Quarters = Int where 0 <= it <= 2
 type Listed = Int where 1 <= it <= 3
 
 // A null that's listed out of order. It's at one of the polls, or a second before or after it.
@@ -484,6 +491,22 @@ data StrayNull { poll: Int, seconds: Int } where -2 <= poll <= 10 and -1 <= seco
 
 // The times of a fade's first and last samples.
 data ModelFade { first: Moment, last: Moment, depth: Decibels }
+
+// Whether the link's fade is still going at `at`, as far as sharing it goes.
+fn ModelFade.is_on(self, at: Moment, link: FakeLink, max_gap: Duration) -> Bool {
+  if at <= @last { return @first <= at }
+  at - @last < max_gap
+    and not link.readings.any(reading => reading.drop is not none and @last < reading.at <= at)
+}
+
+// The links that were drawn, with their fades and the options that decide what's shared.
+data Model {
+  region: Region,
+  links: List<FakeLink>,
+  fades: List<List<ModelFade>>,
+  reach: Site,
+  max_gap: Duration,
+}
 
 fn printed(at: Moment) -> Text { "{at}".replace(".000Z", "Z") }
 
@@ -511,19 +534,17 @@ fn model_fades(link: FakeLink, threshold: Int, max_gap: Duration) -> List<ModelF
 }
 
 // The lines that name the neighbours that shared a fade of the link at `own`.
-fn model_witnesses(
-  region: Region,
-  fades: [List<ModelFade>],
-  own: Int,
-  fade: ModelFade,
-  reach: Site,
-) -> List<Text> {
+fn Model.witnesses(self, own: Int, fade: ModelFade) -> List<Text> {
   var lines = List<Text>()
-  for apart in 0..=reach {
-    for other in 0..region.size {
-      if other == own or (region[other].site - region[own].site).abs() != apart { continue }
-      shared =
-        fades[other].filter(theirs => theirs.first <= fade.last and fade.first <= theirs.last)
+  for apart in 0..=@reach {
+    for other in 0..@region.size {
+      if other == own or (@region[other].site - @region[own].site).abs() != apart { continue }
+      shared = @fades[other].filter(theirs => {
+        [fade.first, theirs.first].any(at => {
+          fade.is_on(at, @links[own], @max_gap) and theirs.is_on(at, @links[other], @max_gap)
+        })
+      })
+
       deepest = shared.sorted_by(theirs => -theirs.depth).first() else continue
       lines.push("    shared by link{other}, {site_distances[apart]} km away: {deepest.line()}\n")
     }
@@ -558,13 +579,14 @@ fn model_doubts(link: FakeLink, fades: [ModelFade], max_gap: Duration, days: Day
 }
 
 // The totals and the flagged links.
-fn model_report(region: Region, fades: [List<ModelFade>], reach: Site, worst: Listed) -> Text {
+fn Model.report(self, worst: Listed) -> Text {
   var sections = List<(Decibels, Text)>(), flagged_total = 0, lone_total = 0
-  for own, drawn in region {
+  for own, drawn in @region {
     design = drawn.design
-    too_deep =
-      fades[own].filter(fade => fade.depth > Decibels(design.margin)).sorted_by(fade => -fade.depth)
-    flagged = too_deep.filter(fade => model_witnesses(region, fades, own, fade, reach).size > 0)
+    too_deep = @fades[own]
+      .filter(fade => fade.depth > Decibels(design.margin))
+      .sorted_by(fade => -fade.depth)
+    flagged = too_deep.filter(fade => @witnesses(own, fade).size > 0)
     flagged_total += flagged.size
     lone_total += too_deep.size - flagged.size
     if flagged.is_empty() { continue }
@@ -573,13 +595,13 @@ fn model_report(region: Region, fades: [List<ModelFade>], reach: Site, worst: Li
     var section = "\nlink{own}: {excess} dB past its margin of {design.margin}.00 dB\n"
       + "  clear sky -40.00 dBm, {flagged.size.with_noun("fade", "fades")} flagged\n"
     for fade in flagged.first_items(worst) {
-      section += "  {fade.line()}\n" + model_witnesses(region, fades, own, fade, reach).join("")
+      section += "  {fade.line()}\n" + @witnesses(own, fade).join("")
     }
 
     sections.push((excess, section))
   }
 
-  "Links: {region.size} audited, {sections.size} flagged, 0 not audited\n"
+  "Links: {@region.size} audited, {sections.size} flagged, 0 not audited\n"
     + "Fades past the margin: {flagged_total} flagged, "
     + "{lone_total} left out as no neighbour shared them\n"
     + sections.sorted_by(section => -section.0).map(section => section.1).join("")
@@ -602,7 +624,8 @@ test "the whole report matches a simple model, whatever the options" (
   links = List.filled_by(region.size, i => {
     drawn = region[i]
     drops = drawn.polls.map(poll => poll.drop) + List.filled(9, some(0))
-    readings = polled(drops) + nulls + drawn.edges.map(edge => edge.reading())
+    polls = polled(drops).map(poll => FakeReading { ..poll, at: poll.at + drawn.stagger.lag })
+    readings = polls + nulls + drawn.edges.map(edge => edge.reading())
     FakeLink { name: "link{i}", lat: "50.0{drawn.site}", margin: drawn.design.margin, readings }
   })
 
@@ -610,7 +633,7 @@ test "the whole report matches a simple model, whatever the options" (
   fades = links.map(link => model_fades(link, decibels, 15m * max_gap))
   doubts =
     List.filled_by(links.size, i => model_doubts(links[i], fades[i], 15m * max_gap, days)).join("")
-  var expected = model_report(region, fades, reach, worst)
+  var expected = Model { region, links, fades, reach, max_gap: 15m * max_gap }.report(worst)
   if not doubts.is_empty() {
     expected += "\nCheck by hand, as these may have faded deeper than they show:\n{doubts}"
   }
