@@ -5,7 +5,6 @@
 - **Where does the clear-sky baseline come from?** It's taken to be the median of the link's own samples in the span. If a link was faded for over half of the span, its fades look too shallow, and it can pass as sound with no warning, so audit weeks and not one wet day. A lasting drop, as after a power change, is one long fade, and corroborates any neighbour's dip during it. The alternative is a planned level from the API, or a moving median.
 - **Between which points is a neighbour's distance measured?** Between the midpoints of the two paths. Two long links that share a mast may therefore not be neighbours. An end that's entered as 0, 0 is believed, and leaves its link with none.
 - **Can a link outside the region corroborate?** No, since only the region's links are fetched. A fade at the region's edge has fewer chances of being shared.
-- **Do fades overlap if their links are polled at different moments?** Only if their spans, from first to last faded sample, share an instant. No slack is added, so two one-sample fades that were polled a second apart don't, and the breach is left out as unshared. If such links are polled less often than `--max-gap`, no fade is ever flagged. The alternative is to allow one polling interval of slack.
 - **May requests run side by side?** They don't. A second request could leave while the API's call for a wait was on its way back, which would break rule 2. So a slow API can keep a run below the limit.
 - **Can a link's other direction corroborate it?** Yes, if it has its own id. A knocked antenna then flags both as rain. The alternative is to ignore neighbours that have the same two ends.
 - **Is a margin of 0 a real one?** It's taken to be, so that link's slightest wobble is a fade, whatever `--threshold` says, and corroborates its neighbours' dips. If the API uses 0 for "not planned", such links should be named as not audited.
@@ -33,5 +32,6 @@
 - Levels and margins are rounded to 0.01 dB. Of two samples with the same time, the lower is kept, and samples outside the span are ignored.
 - A null has no depth, flags nothing and doesn't end a fade. A link with only nulls has no readings, and a reading with no `dbm` is a null.
 - If a link's margin is below `--threshold`, the margin is its threshold.
+- Two fades overlap if they have an instant in common. For that alone, each runs on past its last sample, up to but not including its link's next level or `--max-gap` later, whichever comes first.
 - A neighbour's fade needn't exceed its own margin, and a neighbour exactly at the radius counts.
 - Links are ranked by how far they went past their margin, events by depth and then time, and neighbours by distance. Each neighbour is shown with its deepest overlapping fade.

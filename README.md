@@ -29,7 +29,7 @@ Both days are included, and are in UTC. Progress and waits go to standard error.
 |-|-|-|
 | `--radius KM` | 10 | How near a neighbour has to be, from the middle of one path to the middle of the other |
 | `--threshold DB` | 3 | A fade is a run of samples that are more than this below the link's median level, or more than its margin if that's less |
-| `--max-gap TIME` | 30m | A longer silence between samples ends a fade. Set it above the polling interval |
+| `--max-gap TIME` | 30m | A longer silence between samples ends a fade, and a neighbour can share one for this long after its last sample, until the next level. Set it above the polling interval |
 | `--worst N` | 3 | How many events to list for each link |
 
 The exit code is 0 if every link was audited, whether or not any was flagged. It's 1 if there's no

@@ -77,7 +77,12 @@ pub fn observe(
 
 // ## The rule, as the spec gives it
 
-spec fn overlap(a: Fade, b: Fade) -> Bool { max(a.start, b.start) <= min(a.end, b.end) }
+spec fn is_on(fade: Fade, at: Moment) -> Bool { fade.covers(at) or fade.end < at < fade.until }
+
+// Two fades have an instant in common if they have the later of their starts.
+spec fn overlap(a: Fade, b: Fade) -> Bool {
+  is_on(a, max(a.start, b.start)) and is_on(b, max(a.start, b.start))
+}
 
 spec fn corroborates(other: Observed, link: Link, fade: Fade, radius: Radius) -> Bool {
   other.link.id != link.id
@@ -121,8 +126,8 @@ fn Observed.fades_during(self, fade: Fade) -> [Fade] {
     if overlap(fade, shared) { result.has(shared) }
   }
 
-  first = @fades.partition_point(own => own.end < fade.start)
-  after = @fades.partition_point(own => own.start <= fade.end)
+  first = @fades.partition_point(own => own.is_over_by(fade.start))
+  after = @fades.partition_point(own => not fade.is_over_by(own.start))
   @fades[first..after]
 }
 

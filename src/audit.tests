@@ -97,8 +97,12 @@ test "an event names each neighbour that shared it, nearest first, with its deep
     Witness {
       id: "near",
       distance: 0.25,
-      fade: Fade { start: minute(1), end: minute(1), depth: 6 },
+      fade: Fade { start: minute(1), end: minute(1), depth: 6, until: minute(2) },
     },
-    Witness { id: "far", distance: 4, fade: Fade { start: minute(2), end: minute(2), depth: 8 } },
+    Witness {
+      id: "far",
+      distance: 4,
+      fade: Fade { start: minute(2), end: minute(2), depth: 8, until: minute(3) },
+    },
   ]
 }

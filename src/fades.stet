@@ -106,16 +106,28 @@ pub fn History.days(self) -> List<Moment> {
 }
 
 // `start` and `end` are the times of the first and last samples in the fade, and `depth` is how far
-// the lowest of them is below the baseline.
-pub data Fade { start: Moment, end: Moment, depth: Decibels }
+// the lowest of them is below the baseline. Links are polled at different moments, so for sharing
+// with a neighbour, the fade runs on past `end` until just before `until`.
+pub data Fade { start: Moment, end: Moment, depth: Decibels, until: Moment }
 
 pub spec fn Fade.covers(self, at: Moment) -> Bool { @start <= at <= @end }
+
+// With a `max_gap` of 0, `until` is `end`, and the fade still has its last sample.
+pub fn Fade.is_over_by(self, at: Moment) -> Bool { at > @end and at >= @until }
 
 // Whether each fade is over before the next begins.
 pub spec fn are_in_order(fades: [Fade]) -> Bool {
   every j in 0..fades.size {
-    fades[j].start <= fades[j].end and every i in 0..j { fades[i].end < fades[j].start }
+    fades[j].start <= fades[j].end and every i in 0..j { fades[i].is_over_by(fades[j].start) }
   }
+}
+
+// When a fade stops being shared, if its last sample is the one at `index`.
+fn History.runs_on_until(self, index: Size, max_gap: Duration) -> Moment {
+  proved require index < @samples.size
+
+  latest = @samples[index].at + max_gap
+  if @samples.get(index + 1) is some(next) { min(next.at, latest) } else { latest }
 }
 
 // Returns each run of samples that are more than `threshold` below `baseline`. A silence of over
@@ -161,15 +173,29 @@ pub fn History.fades(self, baseline: Level, threshold: Decibels, max_gap: Durati
     }
   }
 
+  // **A fade runs on to the link's next level, or for `max_gap`,** whichever is over first.
+  claim every fade in result {
+    fade.until <= fade.end + max_gap and every sample in @samples {
+      if sample.at > fade.end { fade.until <= sample.at }
+    }
+  }
+
+  claim every fade in result {
+    fade.until == fade.end + max_gap
+      or any sample in @samples { sample.at > fade.end and sample.at == fade.until }
+  }
+
   var fades = List<Fade>(), was_faded = false
-  for sample in @samples {
+  for index, sample in @samples {
     depth = baseline - sample.level
     if depth > threshold {
+      until = @runs_on_until(index, max_gap)
       if was_faded and edit fades.last() is some(fade) and sample.at - fade.end <= max_gap {
         fade.end = sample.at
+        fade.until = until
         fade.depth = max(fade.depth, depth)
       } else {
-        fades.push(Fade { start: sample.at, end: sample.at, depth })
+        fades.push(Fade { start: sample.at, end: sample.at, depth, until })
       }
     }
 

@@ -6,8 +6,8 @@ fn history(readings: [(Int, Level)]) -> History {
     else panic("the test gives a sample")
 }
 
-fn fade(start: Int, end: Int, depth: Decibels) -> Fade {
-  Fade { start: minute(start), end: minute(end), depth }
+fn fade(start: Int, end: Int, depth: Decibels, until: Int) -> Fade {
+  Fade { start: minute(start), end: minute(end), depth, until: minute(until) }
 }
 
 expect History.of([]) is none
@@ -24,16 +24,16 @@ test "the baseline is the median, so neither a deep fade nor a spike moves it" {
 
 test "a fade runs from its first faded sample to its last, at the depth of its lowest" {
   link = history([(0, -40), (1, -44), (2, -71.25), (3, -45), (4, -40), (5, -50)])
-  expect link.fades(-40, 3, 30m) == [fade(1, 3, 31.25), fade(5, 5, 10)]
+  expect link.fades(-40, 3, 30m) == [fade(1, 3, 31.25, until: 4), fade(5, 5, 10, until: 35)]
 }
 
 test "a sample that's exactly at the threshold isn't faded" {
-  expect history([(0, -43), (1, -43.01)]).fades(-40, 3, 30m) == [fade(1, 1, 3.01)]
+  expect history([(0, -43), (1, -43.01)]).fades(-40, 3, 30m) == [fade(1, 1, 3.01, until: 31)]
 }
 
 test "a long silence ends a fade" {
   link = history([(0, -50), (30, -60), (61, -55)])
-  expect link.fades(-40, 3, 30m) == [fade(0, 30, 20), fade(61, 61, 15)]
+  expect link.fades(-40, 3, 30m) == [fade(0, 30, 20, until: 60), fade(61, 61, 15, until: 91)]
 }
 
 // There are few times and levels, so that repeats, gaps and ties are common.
@@ -64,7 +64,9 @@ test "matches a simple model" (first: (Minute, Drop), rest: List<(Minute, Drop)>
     .filter(s => stretches.count(other => other.0 <= s.0 and s.1 <= other.1) == 1)
     .map(((i, j)) => {
       deepest = drops[i..j + 1].map(d => d.1).max() else panic("a stretch has a sample")
-      fade(drops[i].0, drops[j].0, Decibels(deepest))
+      last = drops[j].0
+      until = if drops.any(d => d.0 == last + 1) { last + 1 } else { last + 2 }
+      fade(drops[i].0, last, Decibels(deepest), until)
     })
 
   expect link.fades(-40, 2, 2m) == expected

@@ -441,6 +441,14 @@ test "a fade that begins as its neighbour is seen to be clear isn't shared" {
     .contains("margin: 0 flagged, 1 left out")
 }
 
+test "a fade runs on for --max-gap at most, and keeps its last sample even if that's 0" {
+  (lag, max_gap, flagged) = each((5m - 1ms, "5m", 1), (5m, "5m", 0), (0s, "0s", 1), (1ms, "0s", 0))
+  deep = hill().reads("01:15:00", -76)
+  shallow = vale().reads("01:15:00", -48)
+  links = each([deep, shallow.polled_later(lag)], [deep.polled_later(lag), shallow])
+  expect report_on(links, options: "--max-gap {max_gap}").contains("2 audited, {flagged} flagged")
+}
+
 // ## The whole report, against a model
 
 // There are few places, margins and levels, so that ties, overlaps and silences are common.
