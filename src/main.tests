@@ -12,8 +12,15 @@ with scenarios
 // `drop` is how far the level is below -40 dBm, or none for a null.
 data FakeReading { at: Moment, drop: Decibels? }
 
-// The path runs along `lat`, where a hundredth of a degree is about 1.1 km.
-data FakeLink { name: Text, lat: Text, margin: Int = 30, readings: List<FakeReading> }
+// The path runs along `lat`, from one of `lons` to the other. A hundredth of a degree of latitude
+// is about 1.1 km.
+data FakeLink {
+  name: Text,
+  lat: Text,
+  lons: (Text, Text) = ("8", "8.02"),
+  margin: Int = 30,
+  readings: List<FakeReading>,
+}
 
 // A reading for each quarter hour from the start of 2026-11-02.
 fn polled(drops: [Int?]) -> List<FakeReading> {
@@ -89,8 +96,9 @@ fn page_of(items: [Text], size: Int, request: PeerRequest) -> FakeResponse {
 fn links_page(links: [FakeLink], request: PeerRequest) -> FakeResponse {
   if request.query.get("region") != "north" { return page_of([], 3, request) }
   entries = links.map(link => {
-    ends = "\"a\":\{\"lat\":{link.lat},\"lon\":8\},\"b\":\{\"lat\":{link.lat},\"lon\":8.02\}"
-    "\{\"id\":\"{link.name}\",{ends},\"margin_db\":{link.margin}\}"
+    a = "\{\"lat\":{link.lat},\"lon\":{link.lons.0}\}"
+    b = "\{\"lat\":{link.lat},\"lon\":{link.lons.1}\}"
+    "\{\"id\":\"{link.name}\",\"a\":{a},\"b\":{b},\"margin_db\":{link.margin}\}"
   })
 
   page_of(entries, 3, request)
@@ -447,6 +455,42 @@ test "a fade runs on for --max-gap at most, and keeps its last sample even if th
   shallow = vale().reads("01:15:00", -48)
   links = each([deep, shallow.polled_later(lag)], [deep.polled_later(lag), shallow])
   expect report_on(links, options: "--max-gap {max_gap}").contains("2 audited, {flagged} flagged")
+}
+
+test "a link's other direction doesn't corroborate it" {
+  forth = hill().reads("01:15:00", -76)
+  back = FakeLink { ..forth, name: "hill-back", lons: ("8.02", "8") }
+  expect report_on([forth, back]).contains("margin: 0 flagged, 2 left out")
+
+  report = report_on([forth, back, vale().reads("01:15:00", -48)])
+  expect report.contains("3 audited, 2 flagged") and report.contains("2 flagged, 0 left out")
+  expect report.count("shared by") == 2 and report.count("shared by vale,") == 2
+}
+
+test "a drop that lasts for over 24 hours corroborates nothing" {
+  (since, totals) =
+    each(("01:00:00", "0 flagged, 1 left out"), ("01:15:00", "1 flagged, 0 left out"))
+  var lowered = vale(days: 10)
+  for edit reading in lowered.readings {
+    if november(8, since) <= reading.at <= november(9, "01:15:00") { reading.drop = 5 }
+  }
+
+  links = [hill(days: 10).reads("01:15:00", -76, day: 9), lowered]
+  expect report_on(links, days: 10).contains("margin: {totals}")
+}
+
+test "a fade that's no deeper than the threshold corroborates nothing, but can be flagged" {
+  unplanned = FakeLink { ..vale().reads("01:15:00", -40.1), margin: 0 }
+  expect report_on([hill().reads("01:15:00", -76), unplanned]) == """
+    Links: 2 audited, 1 flagged, 0 not audited
+    Fades past the margin: 1 flagged, 1 left out as no neighbour shared them
+
+    vale: 0.10 dB past its margin of 0.00 dB
+      clear sky -40.00 dBm, 1 fade flagged
+      0.10 dB, 2026-11-01T01:15:00Z to 2026-11-01T01:15:00Z
+        shared by hill, 1.113 km away: 36.00 dB, 2026-11-01T01:15:00Z to 2026-11-01T01:15:00Z
+
+    """
 }
 
 // ## The whole report, against a model
