@@ -22,10 +22,14 @@ data FakeLink {
   readings: List<FakeReading>,
 }
 
-// A reading for each quarter hour from the start of 2026-11-02.
-fn polled(drops: [Int?]) -> List<FakeReading> {
+// Unless it's told otherwise, these are the quarter hours from the start of 2026-11-02.
+fn polled(
+  drops: [Int?],
+  first: Moment = quarter_hour(0),
+  interval: Duration = 15m,
+) -> List<FakeReading> {
   List.filled_by(drops.size, n => {
-    FakeReading { at: quarter_hour(n), drop: drops[n].map(drop => Decibels(drop)) }
+    FakeReading { at: first + interval * n, drop: drops[n].map(drop => Decibels(drop)) }
   })
 }
 
@@ -524,18 +528,41 @@ fn DayEdge.reading(self) -> FakeReading {
   FakeReading { at, drop: if @is_null { none } else { 0 } }
 }
 
-// How long after each quarter hour a link is polled.
-table Stagger  | lag: Duration {
-  in_step      | 0s
-  slightly     | 1s
-  nearly_whole | 15m - 1s
+table Pace    | interval: Duration | extra_days: Int {
+  often       | 15m                | 0
+  twice_daily | 12h                | 10
 }
 
-data Drawn { site: Site, design: Design, stagger: Stagger, polls: [Poll; 8], edges: List<DayEdge> }
+// How long after the others a link is polled.
+type Stagger = in_step | slightly | nearly_whole
+
+fn Stagger.lag(self, interval: Duration) -> Duration {
+  match self {
+    :in_step => 0s
+    :slightly => 1s
+    :nearly_whole => interval - 1s
+  }
+}
+
+// The last is a hair's breadth from the others, so only its entry tells it apart.
+table Route | lons: (Str, Str)        | path: Int {
+  eastward  | ("8", "8.02")           | 1
+  westward  | ("8.020", "8.0")        | 1
+  beside    | ("8", "8.020000000001") | 2
+}
+
+data Drawn {
+  site: Site,
+  route: Route,
+  design: Design,
+  stagger: Stagger,
+  polls: [Poll; 8],
+  edges: List<DayEdge>,
+}
 
 type Region = List<Drawn> where 1 <= it.size <= 5
 type Days = Int where 2 <= it <= 6
-type Quarters = Int where 0 <= it <= 2
+type Intervals = Int where 0 <= it <= 2
 type Listed = Int where 1 <= it <= 3
 
 // A null that's listed out of order. It's at one of the polls, or a second before or after it.
@@ -557,6 +584,7 @@ data Model {
   links: List<FakeLink>,
   fades: List<List<ModelFade>>,
   reach: Site,
+  threshold: Decibels,
   max_gap: Duration,
 }
 
@@ -591,7 +619,11 @@ fn Model.witnesses(self, own: Int, fade: ModelFade) -> List<Text> {
   for apart in 0..=@reach {
     for other in 0..@region.size {
       if other == own or (@region[other].site - @region[own].site).abs() != apart { continue }
-      shared = @fades[other].filter(theirs => {
+      if apart == 0 and @region[other].route.path == @region[own].route.path { continue }
+      rain = @fades[other].filter(
+        theirs => theirs.depth > @threshold and theirs.last <= theirs.first + 24h
+      )
+      shared = rain.filter(theirs => {
         [fade.first, theirs.first].any(at => {
           fade.is_on(at, @links[own], @max_gap) and theirs.is_on(at, @links[other], @max_gap)
         })
@@ -606,7 +638,7 @@ fn Model.witnesses(self, own: Int, fade: ModelFade) -> List<Text> {
 }
 
 // The lines that ask for a link to be checked by hand.
-fn model_doubts(link: FakeLink, fades: [ModelFade], max_gap: Duration, days: Days) -> Text {
+fn model_doubts(link: FakeLink, fades: [ModelFade], max_gap: Duration, days: Int) -> Text {
   nulls = Set.of(link.readings.map(reading => reading.at)).keys().filter(at => {
     link.readings.all(reading => reading.at != at or reading.drop is none)
       and fades.any(fade => fade.first - max_gap <= at <= fade.last + max_gap)
@@ -620,7 +652,9 @@ fn model_doubts(link: FakeLink, fades: [ModelFade], max_gap: Duration, days: Day
 
   levels = link.readings.filter(reading => reading.drop is not none)
   for day in 1..=days {
-    if levels.any(level => printed(level.at).starts_with("2026-11-0{day}")) { heard += 1 }
+    if levels.any(level => printed(level.at).starts_with("2026-11-{day.zero_pad(2)}")) {
+      heard += 1
+    }
   }
 
   if heard < days - heard {
@@ -663,33 +697,43 @@ test "the whole report matches a simple model, whatever the options" (
   region: Region,
   reach: Site,
   threshold: Poll,
-  max_gap: Quarters,
+  gap_intervals: Intervals,
   worst: Listed,
   strays: List<StrayNull>,
-  days: Days,
+  least_days: Days,
+  pace: Pace,
 ) {
+  (first, interval) = (quarter_hour(0), pace.interval)
   nulls = strays.map(stray => FakeReading {
-    at: quarter_hour(stray.poll) + 1s * stray.seconds,
+    at: first + interval * stray.poll + 1s * stray.seconds,
     drop: none,
   })
 
   links = List.filled_by(region.size, i => {
     drawn = region[i]
     drops = drawn.polls.map(poll => poll.drop) + List.filled(9, some(0))
-    polls = polled(drops).map(poll => FakeReading { ..poll, at: poll.at + drawn.stagger.lag })
-    readings = polls + nulls + drawn.edges.map(edge => edge.reading())
-    FakeLink { name: "link{i}", lat: "50.0{drawn.site}", margin: drawn.design.margin, readings }
+    FakeLink {
+      name: "link{i}",
+      lat: "50.0{drawn.site}",
+      lons: (drawn.route.lons.0, drawn.route.lons.1),
+      margin: drawn.design.margin,
+      readings: polled(drops, first + drawn.stagger.lag(interval), interval)
+        + nulls
+        + drawn.edges.map(edge => edge.reading()),
+    }
   })
 
   decibels = threshold.drop else 1
-  fades = links.map(link => model_fades(link, decibels, 15m * max_gap))
-  doubts =
-    List.filled_by(links.size, i => model_doubts(links[i], fades[i], 15m * max_gap, days)).join("")
-  var expected = Model { region, links, fades, reach, max_gap: 15m * max_gap }.report(worst)
+  max_gap = interval * gap_intervals
+  days = least_days + pace.extra_days
+  fades = links.map(link => model_fades(link, decibels, max_gap))
+  model = Model { region, links, fades, reach, threshold: Decibels(decibels), max_gap }
+  var expected = model.report(worst)
+  doubts = List.filled_by(links.size, i => model_doubts(links[i], fades[i], max_gap, days)).join("")
   if not doubts.is_empty() {
     expected += "\nCheck by hand, as these may have faded deeper than they show:\n{doubts}"
   }
 
-  options = "--radius {reach}.5 --threshold {decibels} --max-gap {15 * max_gap}m --worst {worst}"
+  options = "--radius {reach}.5 --threshold {decibels} --max-gap {max_gap} --worst {worst}"
   expect report_on(links, days, options) == expected
 }
