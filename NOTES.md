@@ -2,12 +2,10 @@
 
 ## Open questions about the spec
 - **Which management API?** The spec names none, so README.md defines a small one.
-- **Where does the clear-sky baseline come from?** It's taken to be the median of the link's own samples in the span. If a link was faded for over half of the span, its fades look too shallow, and it can pass as sound with no warning, so audit weeks and not one wet day. A lasting drop, as after a power change, is one long fade, and corroborates any neighbour's dip during it. The alternative is a planned level from the API, or a moving median.
+- **Where does the clear-sky baseline come from?** It's taken to be the median of the link's own samples in the span. If a link was faded for over half of the span, its fades look too shallow, and it can pass as sound with no warning, so audit weeks and not one wet day. The alternative is a planned level from the API, or a moving median.
 - **Between which points is a neighbour's distance measured?** Between the midpoints of the two paths. Two long links that share a mast may therefore not be neighbours. An end that's entered as 0, 0 is believed, and leaves its link with none.
 - **Can a link outside the region corroborate?** No, since only the region's links are fetched. A fade at the region's edge has fewer chances of being shared.
 - **May requests run side by side?** They don't. A second request could leave while the API's call for a wait was on its way back, which would break rule 2. So a slow API can keep a run below the limit.
-- **Can a link's other direction corroborate it?** Yes, if it has its own id. A knocked antenna then flags both as rain. The alternative is to ignore neighbours that have the same two ends.
-- **Is a margin of 0 a real one?** It's taken to be, so that link's slightest wobble is a fade, whatever `--threshold` says, and corroborates its neighbours' dips. If the API uses 0 for "not planned", such links should be named as not audited.
 - **How long an outage should a run outlast?** A link is lost after 15 s of errors or 50 waits, and isn't asked for again at the end. Ten in a row end the fetching, even if only those ten are at fault. The alternative is a second pass.
 - **Can a list's pages go on for ever?** Only a repeated cursor is noticed. An API that always gives a new one keeps the run going, as there's no limit on pages.
 - **What if a wait can't be read?** Retry-After is lost if an answer's headers break off, or a redirect's body does, and isn't understood if it's not seconds or an HTTP date. The next request may then come a second later, or a window later if the status is known to be 429. The alternative is a longer pause after any such answer.
@@ -16,7 +14,7 @@
 ## Rules that must always hold
 1. The API never gets more requests in any window than its published limit.
 2. No request goes out during a wait that the API asked for.
-3. A fade is flagged if, and only if, it's deeper than its link's margin and another link within the radius has an overlapping fade.
+3. A fade is flagged if, and only if, it's deeper than its link's margin and a neighbour within the radius shares it, by the rules below.
 4. A fade's start, end and depth come from the link's own samples, and every sample belongs to at most one fade.
 5. A link whose history couldn't be read in full is never passed as sound. The report names it.
 6. A link that lost its signal in a fade, or was silent on most days, never passes without a word.
@@ -31,7 +29,9 @@
 - A region with no links, or a list with an entry that has no id, gives no report. A link that's listed twice is taken from its first entry.
 - Levels and margins are rounded to 0.01 dB. Of two samples with the same time, the lower is kept, and samples outside the span are ignored.
 - A null has no depth, flags nothing and doesn't end a fade. A link with only nulls has no readings, and a reading with no `dbm` is a null.
-- If a link's margin is below `--threshold`, the margin is its threshold.
+- If a link's margin is below `--threshold`, the margin is its threshold. A margin of 0 is a real one.
 - Two fades overlap if they have an instant in common. For that alone, each runs on past its last sample, up to but not including its link's next level or `--max-gap` later, whichever comes first.
+- A neighbour shares a fade if it has an overlapping one, which is deeper than `--threshold` and whose last sample is at most 24 hours after its first. A fade that's shallower or longer can still be flagged itself.
+- A link with the same two ends, in either order, shares nothing. Ends are compared as the numbers that were entered, with no rounding to metres.
 - A neighbour's fade needn't exceed its own margin, and a neighbour exactly at the radius counts.
-- Links are ranked by how far they went past their margin, events by depth and then time, and neighbours by distance. Each neighbour is shown with its deepest overlapping fade.
+- Links are ranked by how far they went past their margin, events by depth and then time, and neighbours by distance. Each neighbour is shown with the deepest of its fades that corroborate the event.

@@ -2,7 +2,9 @@
 
 Pulls the received-level history of every link in a region from the network management API, and
 flags the links whose fades were deeper than their planned margin. A fade only counts if a nearby
-link faded at the same time, since a lone dip usually means hardware trouble and not rain.
+link faded at the same time, since a lone dip usually means hardware trouble and not rain. For
+the same reason, a fade corroborates nothing if it's on a link with the same two ends, lasts for over
+24 hours, or is no deeper than `--threshold`.
 
 ## Running it
 

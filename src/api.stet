@@ -4,7 +4,7 @@ import rate_limit { WindowLimit }
 import ./audit { Link, Margin }
 import ./connection { Connection, Failure }
 import ./fades { Decibels, History, Level, Sample }
-import ./places { Latitude, Longitude, Place }
+import ./places { End, Place }
 
 // ## The limit
 
@@ -92,7 +92,6 @@ fn all_pages<T: Json + Owned + Copy>(edit api: Connection, path: Url) -> List<T>
 // ## Links
 
 data Named is Json { id: Text }
-data End is Json { lat: Latitude, lon: Longitude }
 data Plan is Json { a: End, b: End, margin_db: F64 }
 
 // A link that the audit can say nothing about.
@@ -111,7 +110,7 @@ fn to_link(id: Str, entry: RawJson) -> Link {
   some(margin) = to_margin(plan.margin_db)
     else fail Failure.unusable("its margin of {plan.margin_db} dB is impossible")
   place = places.midpoint(Place.at(plan.a.lat, plan.a.lon), Place.at(plan.b.lat, plan.b.lon))
-  Link { id, place, margin }
+  Link { id, ends: (plan.a, plan.b), place, margin }
 }
 
 fn to_margin(db: F64) -> Margin? { Margin.of(try Decibels.from_float(db, :half_even)) }

@@ -1,11 +1,11 @@
 // Decides which fades to flag. Nothing here calls the API.
 import ./fades { Decibels, Fade, History, Level, Outage }
-import ./places { Kilometres, Place, Radius }
+import ./places { End, Kilometres, Place, Radius }
 
 pub type Margin = Decibels where 0 <= it <= 200
 
 // `place` is the midpoint of the link's path.
-pub data Link { id: Text, place: Place, margin: Margin }
+pub data Link { id: Text, ends: (End, End), place: Place, margin: Margin }
 
 // On how many of the span's UTC days a link has levels.
 pub data Coverage { days: Size, span_days: Int }
@@ -17,6 +17,7 @@ pub fn Coverage.is_sparse(self) -> Bool { @days * 2 < @span_days }
 pub type Observed {
   pub readonly link: Link,
   pub readonly baseline: Level,
+  pub readonly threshold: Decibels,
   pub readonly fades: List<Fade>,
   pub readonly outage: Outage?,
   pub readonly coverage: Coverage,
@@ -32,7 +33,9 @@ pub fn observe(
   threshold: Decibels,
   max_gap: Duration,
 ) -> Observed {
-  claim result.link == link and history.has_median(result.baseline)
+  claim result.link == link
+    and result.threshold == threshold
+    and history.has_median(result.baseline)
   claim result.coverage.days == history.days().size and result.coverage.span_days == span_days
 
   // **These are the history's own fades,** so all that `History.fades` claims is true of them.
@@ -72,10 +75,17 @@ pub fn observe(
   baseline = history.baseline()
   found = history.fades(baseline, min(threshold, link.margin), max_gap)
   coverage = Coverage { days: history.days().size, span_days }
-  Observed { link, baseline, fades: found, outage: history.outage(found, max_gap), coverage }
+  Observed {
+    link,
+    baseline,
+    threshold,
+    fades: found,
+    outage: history.outage(found, max_gap),
+    coverage,
+  }
 }
 
-// ## The rule, as the spec gives it
+// ## The rule
 
 spec fn is_on(fade: Fade, at: Moment) -> Bool { fade.covers(at) or fade.end < at < fade.until }
 
@@ -84,10 +94,20 @@ spec fn overlap(a: Fade, b: Fade) -> Bool {
   is_on(a, max(a.start, b.start)) and is_on(b, max(a.start, b.start))
 }
 
+spec fn have_same_ends(a: Link, b: Link) -> Bool {
+  (a.ends.0 == b.ends.0 and a.ends.1 == b.ends.1) or (a.ends.0 == b.ends.1 and a.ends.1 == b.ends.0)
+}
+
+// Whether `shared`, a fade of `other`'s, is evidence that it rained during `fade`.
+spec fn is_evidence(other: Observed, shared: Fade, fade: Fade) -> Bool {
+  overlap(fade, shared) and shared.depth > other.threshold and shared.end - shared.start <= 24h
+}
+
 spec fn corroborates(other: Observed, link: Link, fade: Fade, radius: Radius) -> Bool {
   other.link.id != link.id
+    and not have_same_ends(link, other.link)
     and places.are_within(link.place, other.link.place, radius)
-    and any shared in other.fades { overlap(fade, shared) }
+    and any shared in other.fades { is_evidence(other, shared, fade) }
 }
 
 spec fn is_offence(link: Link, fade: Fade, region: [Observed], radius: Radius) -> Bool {
@@ -96,8 +116,15 @@ spec fn is_offence(link: Link, fade: Fade, region: [Observed], radius: Radius) -
 
 // ## Applying it
 
+// A longer drop is taken for a lasting change in the link, as after its power is turned down.
+const longest_rain_fade = 24h
+
+// Links with the same ends may share an antenna, and so its faults.
 fn are_neighbours(a: Link, b: Link, radius: Radius) -> Bool {
-  places.are_within(a.place, b.place, radius) and a.id != b.id
+  places.are_within(a.place, b.place, radius)
+    and a.id != b.id
+    and a.ends != b.ends
+    and a.ends != (b.ends.1, b.ends.0)
 }
 
 // Returns the neighbours' positions in `region`.
@@ -131,11 +158,17 @@ fn Observed.fades_during(self, fade: Fade) -> [Fade] {
   @fades[first..after]
 }
 
-fn Observed.has_fade_during(self, fade: Fade) -> Bool {
-  proved require fade.start <= fade.end
-  claim result == any shared in @fades { overlap(fade, shared) }
+// Whether one of this link's fades can corroborate another's. A link whose margin is below the
+// threshold has fades that are only wobbles.
+fn Observed.can_be_rain(self, own: Fade) -> Bool {
+  own.depth > @threshold and own.end - own.start <= longest_rain_fade
+}
 
-  not @fades_during(fade).is_empty()
+fn Observed.has_rain_during(self, fade: Fade) -> Bool {
+  proved require fade.start <= fade.end
+  claim result == any shared in @fades { is_evidence(self, shared, fade) }
+
+  @fades_during(fade).any(own => @can_be_rain(own))
 }
 
 // Returns the fades to flag, in order of time.
@@ -146,11 +179,14 @@ pub fn Observed.flagged_fades(self, region: [Observed], radius: Radius) -> List<
   // **A link never vouches for itself,** even if the region lists it twice.
   claim if region.all(other => other.link.id == @link.id) { result.is_empty() }
 
+  // **A fault in one path's hardware isn't blamed on rain,** however many radios it dims.
+  claim if region.all(other => have_same_ends(@link, other.link)) { result.is_empty() }
+
   neighbours = neighbours_of(@link, region, radius)
   var flagged = List<Fade>()
   for fade in @fades {
     is_flagged =
-      fade.depth > @link.margin and neighbours.any(index => region[index].has_fade_during(fade))
+      fade.depth > @link.margin and neighbours.any(index => region[index].has_rain_during(fade))
     if is_flagged { flagged.push(fade) }
   }
 
@@ -159,7 +195,7 @@ pub fn Observed.flagged_fades(self, region: [Observed], radius: Radius) -> List<
 
 // ## The findings
 
-// A neighbour, with the deepest of its fades that overlap the flagged one.
+// A neighbour, with the deepest of its fades that corroborate the flagged one.
 pub data Witness { id: Text, distance: Kilometres, fade: Fade }
 
 // A flagged fade, and the neighbours that shared it, nearest first.
@@ -177,13 +213,15 @@ spec fn is_true_witness(
   region: [Observed],
   radius: Radius,
 ) -> Bool {
-  witness.id != link.id and overlap(fade, witness.fade) and any other in region {
+  witness.id != link.id and any other in region {
     other.link.id == witness.id
+      and not have_same_ends(link, other.link)
       and places.are_within(link.place, other.link.place, radius)
       and witness.distance == places.distance(link.place, other.link.place)
       and other.fades.has(witness.fade)
+      and is_evidence(other, witness.fade, fade)
       and every shared in other.fades {
-        if overlap(fade, shared) { shared.depth <= witness.fade.depth }
+        if is_evidence(other, shared, fade) { shared.depth <= witness.fade.depth }
       }
   }
 }
@@ -228,7 +266,8 @@ fn witnesses_of(link: Link, fade: Fade, region: [Observed], radius: Radius) -> L
     }
 
     if not are_neighbours(link, other.link, radius) { continue }
-    deepest = other.fades_during(fade).max_by(shared => shared.depth) else continue
+    rain = other.fades_during(fade).filter(shared => other.can_be_rain(shared))
+    deepest = rain.max_by(shared => shared.depth) else continue
     distance = places.distance(link.place, other.link.place)
     witnesses.push(Witness { id: other.link.id, distance, fade: deepest })
   }

@@ -13,6 +13,7 @@ test "a lone dip isn't flagged" {
   link = observed("a", 0, 30, [0, 35, 0])
   expect flagged_depths([link]).is_empty()
   expect flagged_depths([link, link]).is_empty()
+  expect flagged_depths([link, observed("a", 100, 30, [0, 35, 0])]).is_empty()
   expect flagged_depths([link, observed("b", 100, 30, [40, 0, 40])]).is_empty()
 }
 
@@ -52,8 +53,8 @@ test "matches a simple model" (links: List<(Position, [Weather; 6])>) {
 
   for i, own in region {
     var shared_minutes = List<Moment>()
-    for j, (position, weather) in links {
-      if j == i or (position - links[i].0).abs() > 2 { continue }
+    for (position, weather) in links {
+      if position == links[i].0 or (position - links[i].0).abs() > 2 { continue }
       for n, now in weather {
         if now is not :clear { shared_minutes.push(minute(n)) }
       }
@@ -68,10 +69,10 @@ test "matches a simple model" (links: List<(Position, [Weather; 6])>) {
 test "links are ranked by how far they went past their margin, and then by id" {
   region = [
     observed("sound", 0, 30, [29]),
-    observed("deepest", 0, 45, [46]),
-    observed("tied-b", 0, 30, [32]),
-    observed("tied-a", 0, 20, [22]),
-    observed("furthest", 0, 10, [20]),
+    observed("deepest", 1, 45, [46]),
+    observed("tied-b", 2, 30, [32]),
+    observed("tied-a", 3, 20, [22]),
+    observed("furthest", 4, 10, [20]),
   ]
   expect findings(region, 5, 3).map(finding => finding.link.id)
     == ["furthest", "tied-a", "tied-b", "deepest"]

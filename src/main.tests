@@ -208,7 +208,7 @@ test "the span is from the start of its first day to the end of its last" {
   readings = polled(List.filled_by(100, n => some(if n == quarter { 35 } else { 0 })))
   links = [
     FakeLink { name: "a", lat: "50", readings },
-    FakeLink { name: "b", lat: "50", margin: 40, readings },
+    FakeLink { name: "b", lat: "50.01", margin: 40, readings },
   ]
   with Peers = FakeApi { links } {
     with_api(() => {
@@ -469,6 +469,28 @@ test "a link's other direction doesn't corroborate it" {
   report = report_on([forth, back, vale().reads("01:15:00", -48)])
   expect report.contains("3 audited, 2 flagged") and report.contains("2 flagged, 0 left out")
   expect report.count("shared by") == 2 and report.count("shared by vale,") == 2
+}
+
+test "a link that has only one of the same ends, or nearly the same two, does corroborate" {
+  forth = hill().reads("01:15:00", -76)
+  (a, b) = each(("8", "8.03"), ("8.02", "8.03"), ("8.02", "8.000000000001"))
+  expect report_on([forth, FakeLink { ..forth, name: "spur", lons: (a, b) }])
+    .contains("2 flagged, 0 left out")
+}
+
+test "a neighbour is shown with its deepest fade that can be rain, and a lasting drop can be flagged" {
+  var lowered = FakeLink { ..vale(days: 4), margin: 8 }
+  for edit reading in lowered.readings[..100] { reading.drop = 9 }
+  links = [
+    hill(days: 4)
+      .reads("00:45:00", -76, day: 2)
+      .reads("01:00:00", -76, day: 2)
+      .reads("01:15:00", -76, day: 2),
+    lowered.reads("01:15:00", -44, day: 2),
+  ]
+  report = report_on(links, days: 4)
+  expect report.contains("shared by vale, 1.113 km away: 4.00 dB, 2026-11-02T01:15:00Z")
+  expect report.contains("\nvale: 1.00 dB past its margin")
 }
 
 test "a drop that lasts for over 24 hours corroborates nothing" {

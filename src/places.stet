@@ -1,7 +1,11 @@
 // Where links are, and how far apart.
+import json { Json }
 
 pub type Latitude = F64 where -90.0 <= it <= 90.0
 pub type Longitude = F64 where -180.0 <= it <= 180.0
+
+// One end of a link's path, as it was entered.
+pub data End is Json { lat: Latitude, lon: Longitude }
 
 // One unit of this is a metre.
 pub type Kilometres = Decimal(3)

@@ -1,9 +1,15 @@
 // Helpers for building a small region in a test.
 import ./audit { Link, Margin, Observed }
 import ./fades { Decibels, History, Level, Sample }
-import ./places { Place }
+import ./places { End, Place }
 
 pub fn minute(n: Int) -> Moment { Moment.epoch() + 1m * n }
+
+// Links at the same point along the line have the same ends.
+pub fn link_at(id: Str, metres: u16, margin: Margin) -> Link {
+  ends = (End { lat: 0.0, lon: 0.0 }, End { lat: 0.0, lon: F64(metres) / 1000.0 })
+  Link { id, ends, place: Place { x: metres, y: 0, z: 0 }, margin }
+}
 
 // A link that's `metres` along a line. Its first minutes are `drops` below its clear-sky level of
 // -40 dBm, and then the sky is clear for longer than that.
@@ -13,5 +19,5 @@ pub fn observed(id: Str, metres: u16, margin: Margin, drops: [Decibels]) -> Obse
   })
 
   history = History.of(samples) else panic("there's a sample")
-  audit.observe(Link { id, place: Place { x: metres, y: 0, z: 0 }, margin }, history, 1, 3, 30m)
+  audit.observe(link_at(id, metres, margin), history, 1, 3, 30m)
 }

@@ -1,13 +1,12 @@
 import rate_limit { WindowLimit }
 import web
-import ./places { Place }
+import ./regions { link_at }
 
 const one_reading = `{"items":[{"at":"1970-01-01T00:00:00Z","dbm":-40}]}`
 
 // Surveys `count` links, which are named from 0. Returns the survey and how many requests it made.
 fn survey_of(count: Int, statuses: [u16]) -> (Survey, Int) {
-  place = Place { x: 0, y: 0, z: 0 }
-  links = List.filled_by(count, i => audit.Link { id: "{i}", place, margin: 30 })
+  links = List.filled_by(count, i => link_at("{i}", 0, 30))
   span = Span { start: Moment.epoch(), end: Moment.epoch() + 24h }
   var connection = Connection.new(web.site("https://nms.example"), none)
   connection.set_limit(WindowLimit { n: 100, per: 1s })
