@@ -13,13 +13,14 @@ with scenarios
 data FakeReading { at: Moment, drop: Decibels? }
 
 // The path runs along `lat`, from one of `lons` to the other. A hundredth of a degree of latitude
-// is about 1.1 km.
+// is about 1.1 km. `status` is what a request for its levels gets.
 data FakeLink {
   name: Text,
   lat: Text,
   lons: (Text, Text) = ("8", "8.02"),
   margin: Int = 30,
   readings: List<FakeReading>,
+  status: Int = 200,
 }
 
 // Unless it's told otherwise, these are the quarter hours from the start of 2026-11-02.
@@ -58,6 +59,7 @@ shared type FakeApi {
   window: Duration = 10s,
   throttles: Bool = true,
   arrivals: List<MonotonicTime> = [],
+  fetched: List<Text> = [],  // The link of each request for levels that wasn't throttled.
   quiet_until: MonotonicTime = MonotonicTime.distant_past(),
 }
 
@@ -81,7 +83,10 @@ FakeApi is Peers {
         body: "\{\"requests\":{@requests},\"window_seconds\":{@window.seconds()}\}",
       }
       ["GET", "links"] => links_page(@links, request)
-      ["GET", "levels"] => levels_page(@links, request)
+      ["GET", "levels"] => {
+        @fetched.push(request.query["link"])
+        levels_page(@links, request)
+      }
       else => FakeResponse { status: 404 }
     }
   }
@@ -111,6 +116,7 @@ fn links_page(links: [FakeLink], request: PeerRequest) -> FakeResponse {
 fn levels_page(links: [FakeLink], request: PeerRequest) -> FakeResponse {
   link = links.first_where(each => each.name == request.query["link"])
     else return FakeResponse { status: 404 }
+  if link.status != 200 { return FakeResponse { status: link.status } }
   from = time.parse(request.query["from"]) else return FakeResponse { status: 400 }
   to = time.parse(request.query["to"]) else return FakeResponse { status: 400 }
 
@@ -517,6 +523,70 @@ test "a fade that's no deeper than the threshold corroborates nothing, but can b
         shared by hill, 1.113 km away: 36.00 dB, 2026-11-01T01:15:00Z to 2026-11-01T01:15:00Z
 
     """
+}
+
+// ## Lost links
+
+fn numbered(n: Int) -> Text { "L{n.zero_pad(2)}" }
+
+// `fetched` has the link of each request for levels, and `doubted` and `skipped` have the lines of
+// the report's last two sections.
+data Fetching {
+  exit_code: Int,
+  totals: Text,
+  fetched: List<Text>,
+  doubted: List<Text>,
+  skipped: List<Text>,
+}
+
+// Audits links from L01 on, whose levels answer with `statuses`. Each has levels on one day of
+// three, so that the report names those that it audited.
+fn fetch_with(statuses: [Int]) -> Fetching {
+  links = List.filled_by(statuses.size, i => {
+    FakeLink { name: numbered(i + 1), lat: "50", readings: polled([0]), status: statuses[i] }
+  })
+
+  var outcome: Fetching? = none
+  with Peers = FakeApi { links } {
+    with_api(() => {
+      run = run_command("--region north --from 2026-11-01 --to 2026-11-03")
+      (audited, skipped) = run.stdout.cut_text("Not audited")
+      outcome = Fetching {
+        exit_code: run.exit_code,
+        totals: run.stdout.lines()[1],
+        fetched: Peers.fetched,
+        doubted: link_lines(audited),
+        skipped: link_lines(skipped else ""),
+      }
+    })
+  }
+
+  outcome else panic("the command ran")
+}
+
+fn link_lines(section: Str) -> List<Text> {
+  section.lines().filter(line => line.starts_with("  L")).map(line => Text(line.trim()))
+}
+
+test "a dead site's ten radios don't end the audit" {
+  run = fetch_with(List.filled(10, 500) + List.filled(5, 200))
+  expect run.exit_code == 3 and run.totals == "Links: 5 audited, 0 flagged, 10 not audited"
+}
+
+test "if the last link is lost too, no more are asked for" {
+  run = fetch_with(List.filled(15, 500))
+  expect run.fetched
+    == ([1, 2, 3, 4, 5, 6, 7, 8, 9, 10, 15].flat_map(n => List.filled(5, numbered(n))))
+  expect run.exit_code == 3
+    and run.skipped == List.filled_by(15, i => {
+      reason = if 10 <= i < 14 {
+        "not asked for, as the API had stopped answering"
+      } else {
+        "answered 500"
+      }
+
+      "{numbered(i + 1)}: {reason}"
+    })
 }
 
 // ## The whole report, against a model
