@@ -589,6 +589,64 @@ test "if the last link is lost too, no more are asked for" {
     })
 }
 
+table Answer | status: Int | tries: Int | is_lost: Bool {
+  levels     | 200         | 1          | false
+  missing    | 404         | 1          | false
+  locked     | 401         | 1          | true
+  broken     | 500         | 5          | true
+}
+
+// How many links in a row get the same answer.
+table Stretch | size: Int {
+  one         | 1
+  nine        | 9
+  ten         | 10
+  eleven      | 11
+}
+
+type Stretches = List<(Answer, Stretch)> where 1 <= it.size <= 5
+
+// The positions of the links that are asked for, in turn.
+fn model_turns(answers: [Answer]) -> List<Int> {
+  var waiting = List.filled_by(answers.size, i => Int(i)), turns = List<Int>(), counted_from = 0
+  while not waiting.is_empty() {
+    turns.push(waiting.remove(0))
+    if turns[counted_from..].last_items(10).count(i => answers[i].is_lost) == 10
+        and waiting.pop() is some(last) {
+      turns.push(last)
+      if answers[last].is_lost { break }
+      counted_from = turns.size
+    }
+  }
+
+  turns
+}
+
+test "whichever links are lost, each is fetched once at most, and the report keeps the API's order" (
+  stretches: Stretches,
+) {
+  answers = stretches.flat_map(((answer, stretch)) => List.filled(stretch.size, answer))
+  turns = model_turns(answers)
+  var doubted = List<Text>(), skipped = List<Text>()
+  for i, answer in answers {
+    if not turns.has(i) {
+      skipped.push("{numbered(i + 1)}: not asked for, as the API had stopped answering")
+    } else if answer is :levels {
+      doubted.push("{numbered(i + 1)}: levels on only 1 of 3 days")
+    } else {
+      skipped.push("{numbered(i + 1)}: answered {answer.status}")
+    }
+  }
+
+  expect fetch_with(answers.map(answer => answer.status)) == Fetching {
+    exit_code: if skipped.is_empty() { 0 } else { 3 },
+    totals: "Links: {doubted.size} audited, 0 flagged, {skipped.size} not audited",
+    fetched: turns.flat_map(i => List.filled(answers[i].tries, numbered(i + 1))),
+    doubted,
+    skipped,
+  }
+}
+
 // ## The whole report, against a model
 
 // There are few places, margins and levels, so that ties, overlaps and silences are common.
