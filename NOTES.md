@@ -6,7 +6,6 @@
 - **Between which points is a neighbour's distance measured?** Between the midpoints of the two paths. Two long links that share a mast may therefore not be neighbours. An end that's entered as 0, 0 is believed, and leaves its link with none.
 - **Can a link outside the region corroborate?** No, since only the region's links are fetched. A fade at the region's edge has fewer chances of being shared.
 - **May requests run side by side?** They don't. A second request could leave while the API's call for a wait was on its way back, which would break rule 2. So a slow API can keep a run below the limit.
-- **How long an outage should a run outlast?** A link is lost after 15 s of errors or 50 waits, and isn't asked for again at the end. Ten in a row end the fetching, even if only those ten are at fault. The alternative is a second pass.
 - **Can a list's pages go on for ever?** Only a repeated cursor is noticed. An API that always gives a new one keeps the run going, as there's no limit on pages.
 - **What if a wait can't be read?** Retry-After is lost if an answer's headers break off, or a redirect's body does, and isn't understood if it's not seconds or an HTTP date. The next request may then come a second later, or a window later if the status is known to be 429. The alternative is a longer pause after any such answer.
 - **Is the limit shared with other callers?** Each run counts only its own requests, and doesn't know of an earlier run's waits. It relies on the API to ask for a wait if others are using the limit up.
@@ -24,7 +23,8 @@
 - Until the limit is known, the request for it is repeated only if the API asks for a wait, and at most once a minute. Any other failure of it ends the run.
 - A 429 with no readable Retry-After is followed by a whole window of quiet. Retry-After is kept on any status, however long it is, and a date in it is measured by the API's Date header. Of several in one answer, the longest is kept.
 - After an answer that's lost, cut short or badly zipped, a 408 or a 5xx, a request is tried again 1, 2, 4 and 8 s later. A 429, or a 503 with Retry-After, uses up none of those tries, but a request is given up after 50 such waits. Each lasts at least a second, even if the API asks for less.
-- When ten links in a row are given up like that, get a 401, or meet a lasting fault such as an untrusted certificate, no more are asked for. The report covers those that were read.
+- When ten links in a row are given up like that, get a 401, or meet a lasting fault such as an untrusted certificate, the last listed link that hasn't been asked for is tried. If it's lost in one of those ways too, no more are asked for, and the report covers those that were read. Otherwise the run goes on, counting from zero.
+- No link's history is fetched twice, so a lost link isn't asked for again at the end. The order of fetching doesn't change the report's.
 - A link isn't audited if its entry lacks a position or a margin from 0 to 200 dB, if it has no readings in the span, or if any level is outside -200 to 100 dBm. Such a link corroborates nothing.
 - A region with no links, or a list with an entry that has no id, gives no report. A link that's listed twice is taken from its first entry.
 - Levels and margins are rounded to 0.01 dB. Of two samples with the same time, the lower is kept, and samples outside the span are ignored.

@@ -4,13 +4,34 @@ import ./audit { Observed }
 import ./connection { Connection }
 import ./fades { Decibels }
 
-// When this many links in a row find the API unavailable, it's taken to be down. Retrying for each
-// of thousands more would take a day.
+// When this many links in a row find the API unavailable, it may be down, and retrying for each of
+// thousands more would take a day. But they may just be one dead site's radios, which are listed
+// together, so a link from the far end of the list is tried before giving up.
 const max_unavailable_in_a_row = 10
 
 const links_per_progress_line = 500
 
 pub data Survey { observed: List<Observed>, skipped: List<Skipped> }
+
+type Outcome = not_asked | lost(reason: Text) | audited(Observed)
+
+// Sorts the links into the audited and the rest, each in the API's order.
+fn Survey.of(inventory: Inventory, take outcomes: List<Outcome>) -> Survey {
+  proved require outcomes.size == inventory.links.size
+
+  var observed = List<Observed>(), skipped = copy inventory.skipped
+  for index, outcome in take outcomes {
+    id = inventory.links[index].id
+    match take outcome {
+      :audited(own) => observed.push(own)
+      :lost(reason) => skipped.push(Skipped { id, reason })
+      :not_asked =>
+        skipped.push(Skipped { id, reason: "not asked for, as the API had stopped answering" })
+    }
+  }
+
+  Survey { observed, skipped }
+}
 
 pub fn run(
   edit connection: Connection,
@@ -56,34 +77,37 @@ pub fn run(
     audit.has_distinct_links(result.observed)
   }
 
-  var observed = List<Observed>(), skipped = copy inventory.skipped, unavailable_in_a_row = 0
-  for done, link in inventory.links {
-    invariant if api.history never failed {
-      skipped == inventory.skipped and unavailable_in_a_row == 0
+  // **No link's history is fetched twice.**
+  claim before api.history(_, id, _) {
+    if inventory.links.all_distinct(link => link.id) {
+      (every api.history(_, earlier, _) returned _ { earlier != id })
+        and every api.history(_, earlier, _) failed _ { earlier != id }
     }
+  }
 
-    if unavailable_in_a_row == max_unavailable_in_a_row {
-      skipped.push(Skipped {
-        id: link.id,
-        reason: "not asked for, as the API had stopped answering",
-      })
+  // The links in `first..end` haven't been asked for.
+  count = inventory.links.size
+  var outcomes = List.filled(count, Outcome.not_asked)
+  var first = 0, end = count, unavailable_in_a_row = 0
+  while first < end {
+    done = count - (end - first)
+    if done > 0 and done % links_per_progress_line == 0 { Log.line("{done} of {count} links done") }
 
-      continue
-    }
+    is_last_chance = unavailable_in_a_row == max_unavailable_in_a_row
+    index = if is_last_chance { end - 1 } else { first }
+    if is_last_chance { end -= 1 } else { first += 1 }
 
-    if done > 0 and done % links_per_progress_line == 0 {
-      Log.line("{done} of {inventory.links.size} links done")
-    }
-
+    link = inventory.links[index]
     history = api.history(edit connection, link.id, span) catch failure {
+      outcomes[index] = :lost(failure.reason())
+      if is_last_chance and failure is :unavailable(_) { break }
       unavailable_in_a_row = if failure is :unavailable(_) { unavailable_in_a_row + 1 } else { 0 }
-      skipped.push(Skipped { id: link.id, reason: failure.reason() })
       continue
     }
 
     unavailable_in_a_row = 0
-    observed.push(audit.observe(link, history, span.days(), threshold, max_gap))
+    outcomes[index] = :audited(audit.observe(link, history, span.days(), threshold, max_gap))
   }
 
-  Survey { observed, skipped }
+  Survey.of(inventory, outcomes)
 }

@@ -24,7 +24,7 @@ test "a link that can't be read doesn't stop the others" {
 
 test "when the API stays unavailable, the survey stops asking and keeps what it has" {
   (survey, requests) = survey_of(30, List.filled(1, u16(200)) + List.filled(29, u16(401)))
-  expect requests == 11 and survey.observed.size == 1 and survey.skipped.size == 29
+  expect requests == 12 and survey.observed.size == 1 and survey.skipped.size == 29
 }
 
 test "failures that are scattered, or that are about one link, don't stop it" {
