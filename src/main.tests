@@ -289,6 +289,45 @@ test "an API that's busy for under a second costs no links" with Peers = Briefly
   with_api(() => expect run_command(north).stdout == north_report)
 }
 
+// The first request for `path` gets `status`, with a wait that isn't in seconds or a date.
+shared type VaguelyBusy {
+  path: Text,
+  status: Int,
+  window: Duration,
+  arrivals: List<MonotonicTime> = [],
+  asked_at: Size? = none,  // A position in `arrivals`.
+}
+
+VaguelyBusy is Peers {
+  fn respond(edit self, request: PeerRequest) -> FakeResponse {
+    @arrivals.push(Clock.monotonic())
+    answer = match request.route {
+      ["GET", "limit"] => FakeResponse {
+        body: "\{\"requests\":100,\"window_seconds\":{@window.seconds()}\}",
+      }
+      ["GET", "links"] => links_page([hill(), vale()], request)
+      else => levels_page([hill(), vale()], request)
+    }
+
+    if request.route[1] != @path or @asked_at is not none { return answer }
+    @asked_at = @arrivals.size - 1
+    FakeResponse { ..answer, status: @status, headers: [("retry-after", "30s")] }
+  }
+}
+
+// Audits two links, and returns the whole seconds from the wait to the next request.
+fn seconds_of_quiet(path: Str, status: Int, window: Duration) -> Int {
+  with Peers = VaguelyBusy { path, status, window } {
+    with_api(() => expect run_command(north).stdout.contains("2 audited, 0 flagged, 0 not audited"))
+    asked = Peers.asked_at else panic("the wait was asked for")
+    (Peers.arrivals[asked + 1] - Peers.arrivals[asked]).seconds()
+  }
+}
+
+test "a wait that can't be read lasts a minute" {
+  expect seconds_of_quiet("levels", 503, window: 5s) == 60
+}
+
 test "a wrong option or setting is refused before any request" {
   with_api(() => {
     for wrong in ["--radius -1", "--threshold -1", "--worst 0", "--max-gap -1m"] {
