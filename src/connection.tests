@@ -110,6 +110,41 @@ test "the longest wait in an answer is kept, however its waits are written" (
     == longest
 }
 
+type Garbling = with_unit | negative | empty | other_zone | weekday_alone | not_utf8
+
+fn Garbling.value(self) -> List<u8> {
+  match self {
+    :with_unit => copy "30s".bytes
+    :negative => copy "-5".bytes
+    :empty => []
+    :other_zone => copy "Mon, 01 Jan 2001 00:00:30 CET".bytes
+    :weekday_alone => copy "Mon".bytes
+    :not_utf8 => ['3', '0', 0xa0, 's']
+  }
+}
+
+// The garbled wait is put among the others. They're all joined in one header, or each has its own.
+test "a wait that can't be read is a minute or a window, whatever the status and the other waits" (
+  garbling: Garbling,
+  earlier: List<(u8, Wording)>,
+  later: List<(u8, Wording)>,
+  is_joined: Bool,
+) {
+  separator = if is_joined { ", " } else { "\r\nretry-after: " }
+  answer = concat([
+    "HTTP/1.1 {each(200, 302, 404, 429, 500, 503)} X\r\ndate: Mon, 01 Jan 2001 00:00:00 GMT\r\nretry-after: ",
+    earlier.map(((seconds, wording)) => worded(seconds, wording) + separator).join(""),
+    garbling.value(),
+    later.map(((seconds, wording)) => separator + worded(seconds, wording)).join(""),
+    "\r\ncontent-length: 1\r\n\r\n7",
+  ])
+
+  window = each(20, 90)
+  longest = ((earlier + later).map(wait => Int(wait.0)) + [60, window]).max()
+  calls = run(WindowLimit { n: 100, per: 1s * window }, 2, [[Step { action: :send(answer) }]])
+  expect calls.later_seconds()[0] == longest
+}
+
 test "a single wait is read as std/web reads it" {
   endless = "9".repeat(400)
   value = each(

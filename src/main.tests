@@ -328,6 +328,12 @@ test "a wait that can't be read lasts a minute" {
   expect seconds_of_quiet("levels", 503, window: 5s) == 60
 }
 
+// The answer that gives the limit is the one that's read before the window is known.
+test "a wait that can't be read lasts a window if that's longer, whichever request gets it" {
+  (window, seconds) = each((5s, 60), (10m, 600))
+  expect seconds_of_quiet(each("limit", "links", "levels"), 200, window) == seconds
+}
+
 test "a wrong option or setting is refused before any request" {
   with_api(() => {
     for wrong in ["--radius -1", "--threshold -1", "--worst 0", "--max-gap -1m"] {
