@@ -7,7 +7,6 @@
 - **Can a link outside the region corroborate?** No, since only the region's links are fetched. A fade at the region's edge has fewer chances of being shared.
 - **May requests run side by side?** They don't. A second request could leave while the API's call for a wait was on its way back, which would break rule 2. So a slow API can keep a run below the limit.
 - **Can a list's pages go on for ever?** Only a repeated cursor is noticed. An API that always gives a new one keeps the run going, as there's no limit on pages.
-- **What if a wait can't be read?** Retry-After is lost if an answer's headers break off, or a redirect's body does, and isn't understood if it's not seconds or an HTTP date. The next request may then come a second later, or a window later if the status is known to be 429. The alternative is a longer pause after any such answer.
 - **Is the limit shared with other callers?** Each run counts only its own requests, and doesn't know of an earlier run's waits. It relies on the API to ask for a wait if others are using the limit up.
 
 ## Rules that must always hold
@@ -21,7 +20,8 @@
 ## Other rules
 - A request counts against the limit from when it ended. One that timed out, after a minute, is taken not to reach the API any later.
 - Until the limit is known, the request for it is repeated only if the API asks for a wait, and at most once a minute. Any other failure of it ends the run.
-- A 429 with no readable Retry-After is followed by a whole window of quiet. Retry-After is kept on any status, however long it is, and a date in it is measured by the API's Date header. Of several in one answer, the longest is kept.
+- A 429 with no Retry-After is followed by a whole window of quiet. Retry-After is kept on any status, however long it is, and a date in it is measured by the API's Date header. Of several in one answer, the longest is kept.
+- A Retry-After that isn't seconds or an HTTP date is a wait of 60 s or one window, whichever is longer, on any status. So is an empty one, and each such item of a list, as in `1, 30s`. Until the limit is known, the window is taken to be a minute, and the wait is lengthened if the published one is longer.
 - After an answer that's lost, cut short or badly zipped, a 408 or a 5xx, a request is tried again 1, 2, 4 and 8 s later. A 429, or a 503 with Retry-After, uses up none of those tries, but a request is given up after 50 such waits. Each lasts at least a second, even if the API asks for less.
 - When ten links in a row are given up like that, get a 401, or meet a lasting fault such as an untrusted certificate, the last listed link that hasn't been asked for is tried. If it's lost in one of those ways too, no more are asked for, and the report covers those that were read. Otherwise the run goes on, counting from zero.
 - No link's history is fetched twice, so a lost link isn't asked for again at the end. The order of fetching doesn't change the report's.

@@ -27,11 +27,15 @@ const max_waits = 50
 // and asking again at once would use up all the waits before it was over.
 const min_pause = 1s
 
+// A wait that can't be read lasts this long, or for a window if that's longer.
+const min_unreadable_wait = 60s
+
 // It can't be copied, as each copy would have the whole limit to itself.
 pub unique type Connection {
   client: web.Client,
   pub readonly pacer: Pacer,
   pub readonly sent: Size = 0,
+  unreadable_wait_began: MonotonicTime? = none,
 }
   // The client mustn't retry by itself, as the pacer wouldn't count that.
   claim @client.retry is none
@@ -60,48 +64,87 @@ pub fn Connection.set_limit(edit self, limit: WindowLimit) {
   claim @pacer.ended.size == min(@sent, limit.n)
   claim last Clock.monotonic returned now and @pacer.ended.all(end => end == now)
 
+  // **A wait that couldn't be read lasts a window of this limit,** though it came before it.
+  claim if @unreadable_wait_began is some(began) { @pacer.quiet_until >= began + limit.per }
+
   @pacer = @pacer.with_limit(limit, @sent, Clock.monotonic())
+  if @unreadable_wait_began is some(began) { @pacer.keep_quiet(began + limit.per) }
 }
 
-fn is_digits(text: Str) -> Bool {
-  not text.is_empty() and text.bytes.all(byte => byte.is_digit())
-}
+fn is_digits(text: [u8]) -> Bool { not text.is_empty() and text.all(byte => byte.is_digit()) }
 
 // Reads one value of Retry-After, which is a number of seconds or a date. `Response.retry_after`
 // won't do, as it only reads an answer's first.
-fn named_wait(value: Str, now: Moment) -> Duration? {
+fn named_wait(value: [u8], now: Moment) -> Duration? {
   if value.parse_digits(10) is some(seconds) { return Duration.from_seconds(seconds) }
   if time.parse_http(value, now) is some(date) { return max(date - now, 0s) }
 
   // What's left is a number with a fraction, which is rounded up, or one that's too large to count.
   (whole, after_point) = value.cut('.')
-  fraction = after_point else "0"
+  fraction = after_point else "0".bytes
   if not is_digits(whole) or not is_digits(fraction) { return none }
   seconds = whole.parse_digits(10) else return forever
   Duration.from_seconds(seconds) + if fraction.trim_chars("0").is_empty() { 0s } else { 1s }
 }
 
 // Reads one Retry-After header, in which a proxy may have joined several with commas. A date has a
-// comma of its own, so each pair of parts is tried as well as each part.
-fn header_wait(header: Str, now: Moment) -> Duration? {
-  if not header.has(',') { return named_wait(header, now) }
-  parts = header.split(',').map(part => Text(part.trim()))
-  pairs = List.filled_by(parts.size - 1, i => "{parts[i]}, {parts[i + 1]}")
-  (parts + pairs).filter_map(value => named_wait(value, now)).max()
+// comma of its own, so a part is first tried together with the next.
+fn header_waits(header: [u8], now: Moment) -> List<Duration?> {
+  if not header.has(',') { return [named_wait(header, now)] }
+  parts = header.split(',').map(part => copy part.trim())
+  var waits = List<Duration?>(), at = 0
+  while at < parts.size {
+    if parts.get(at + 1) is some(rest)
+        and named_wait(concat([parts[at], ", ", rest]), now) is some(wait) {
+      waits.push(wait)
+      at += 2
+    } else {
+      waits.push(named_wait(parts[at], now))
+      at += 1
+    }
+  }
+
+  waits
 }
 
-// Returns the longest wait that an answer asks for. A 429 that names no time gets a whole window.
+// A date is measured by the API's own clock, since ours may be ahead of it.
+fn api_time(reply: Reply, now: Moment) -> Moment {
+  time.parse_http(reply.headers.get("date") else "", now) else now
+}
+
+// Returns each wait that an answer names, with none for one that can't be read. `Headers.all` won't
+// do, as it leaves out a value that isn't UTF-8.
+fn named_waits(reply: Reply, now: Moment) -> List<Duration?> {
+  api_now = api_time(reply, now)
+  var waits = List<Duration?>()
+  for (name, value) in reply.headers.raw() {
+    if name.equals_no_case_ascii("retry-after") { waits.append(header_waits(value, api_now)) }
+  }
+
+  waits
+}
+
+// Returns the longest wait that an answer asks for. A 429 with no Retry-After gets a whole window.
 fn asked_wait(reply: Reply, window: Duration, now: Moment) -> Duration? {
   claim if reply.answer.status() == 429 { result is not none }
-  claim every text in reply.headers.all("retry-after") {
-    if text.parse_digits(10) is some(seconds) and seconds <= 1_000_000_000 {
+  claim every (name, value) in reply.headers.raw() {
+    if name.equals_no_case_ascii("retry-after")
+        and value.parse_digits(10) is some(seconds)
+        and seconds <= 1_000_000_000 {
       result is some(wait) and wait >= Duration.from_seconds(seconds)
     }
   }
 
-  // A date is measured by the API's own clock, since ours may be ahead of it.
-  api_now = time.parse_http(reply.headers.get("date") else "", now) else now
-  waits = reply.headers.all("retry-after").filter_map(header => header_wait(header, api_now))
+  // **A wait that can't be read isn't taken for none.**
+  claim every (name, value) in reply.headers.raw() {
+    if name.equals_no_case_ascii("retry-after")
+        and not value.has(',')
+        and named_wait(value, api_time(reply, now)) is none {
+      result is some(wait) and wait >= 60s and wait >= window
+    }
+  }
+
+  waits = named_waits(reply, now).map(wait => wait else max(min_unreadable_wait, window))
   if waits.max() is some(wait) { return wait }
   if reply.answer.status() == 429 { window } else { none }
 }
@@ -152,7 +195,9 @@ fn Connection.send(edit self, path: Url) -> Attempt {
   @pacer.count_request(now)
   @sent += 1
 
-  asked = asked_wait(reply, @pacer.limit.per, Clock.now())
+  today = Clock.now()
+  if named_waits(reply, today).has(none) { @unreadable_wait_began = now }
+  asked = asked_wait(reply, @pacer.limit.per, today)
   if asked is some(wait) {
     @pacer.keep_quiet(now + wait)
     Log.line("the API asked for a wait of {wait}")

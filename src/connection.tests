@@ -145,7 +145,7 @@ test "a wait that can't be read is a minute or a window, whatever the status and
   expect calls.later_seconds()[0] == longest
 }
 
-test "a single wait is read as std/web reads it" {
+test "a single wait is read as std/web reads it, and is a minute if that can't" {
   endless = "9".repeat(400)
   value = each(
     "0",
@@ -171,9 +171,9 @@ test "a single wait is read as std/web reads it" {
   response = web.Response { status: 503, headers: web.Headers.of([("retry-after", value)]) }
   expect asked_wait(
     Reply { answer: :response(response), headers: response.headers },
-    1m,
+    20s,
     Moment.epoch(),
-  ) == response.retry_after(Moment.epoch(), limit: forever)
+  ) == (response.retry_after(Moment.epoch(), limit: forever) else 60s)
 }
 
 test "a wait of over a day isn't cut short" {
@@ -194,8 +194,13 @@ test "a wait until a date is measured by the API's clock" {
   expect run(generous, 1, [reply(429, headers)]).later_seconds() == [90]
 }
 
-test "a 429 that names no time is followed by a whole window of quiet" {
-  expect run(generous, 1, [reply(429, each("", "retry-after: soon\r\n"))]).later_seconds() == [20]
+test "a 429 with no Retry-After is followed by a whole window of quiet" {
+  expect run(generous, 1, [reply(429)]).later_seconds() == [20]
+}
+
+test "a wait that can't be read uses up no tries, like any other" {
+  calls = run(generous, 1, List.filled(6, reply(each(429, 503), "Retry-After: soon\r\n")))
+  expect calls.results == ["7"] and calls.later_seconds() == [60, 120, 180, 240, 300, 360]
 }
 
 test "a wait is kept when its body breaks off" {
