@@ -115,6 +115,12 @@ fn api_time(reply: Reply, now: Moment) -> Moment {
 // Returns each wait that an answer names, with none for one that can't be read. `Headers.all` won't
 // do, as it leaves out a value that isn't UTF-8.
 fn named_waits(reply: Reply, now: Moment) -> List<Duration?> {
+  claim every (name, value) in reply.headers.raw() {
+    if name.equals_no_case_ascii("retry-after") and not value.has(',') {
+      result.has(named_wait(value, api_time(reply, now)))
+    }
+  }
+
   api_now = api_time(reply, now)
   var waits = List<Duration?>()
   for (name, value) in reply.headers.raw() {

@@ -27,6 +27,30 @@ fn has_sample_at(samples: [Sample], at: Moment) -> Bool {
   samples.get(samples.partition_point(sample => sample.at < at)) is some(sample) and sample.at == at
 }
 
+// Returns each such time once, in order.
+fn times_without_samples(times: [Moment], samples: [Sample]) -> List<Moment> {
+  proved require samples.sorted((a, b) => a.at < b.at)
+  claim every j in 0..result.size {
+    every i in 0..j { result[i] < result[j] }
+  }
+
+  claim every at in result {
+    times.has(at) and every sample in samples { sample.at != at }
+  }
+
+  claim every at in times {
+    result.has(at) or any sample in samples { sample.at == at }
+  }
+
+  var kept = times.filter(at => not has_sample_at(samples, at))
+  prove every at in times { kept.has(at) or has_sample_at(samples, at) }
+  spec unordered = kept
+  kept.sort()
+  kept.dedup()
+  prove every at in unordered { kept.has(at) }
+  kept
+}
+
 spec fn stands_for(samples: [Sample], given: Sample) -> Bool {
   any kept in samples { kept.at == given.at and kept.level <= given.level }
 }
@@ -64,9 +88,11 @@ pub fn History.of(unordered: [Sample], null_times: [Moment] = []) -> History? {
     }
   }
 
-  var nulls = null_times.filter(at => not has_sample_at(samples, at))
-  nulls.sort()
-  nulls.dedup()
+  nulls = times_without_samples(null_times, samples)
+  prove every at in null_times {
+    (any sample in samples { sample.at == at }) == any given in unordered { given.at == at }
+  }
+
   if samples.is_empty() { none } else { History { samples, nulls } }
 }
 

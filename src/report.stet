@@ -121,11 +121,16 @@ pub fn text(title: Str, survey: Survey, findings: [Finding]) -> Text {
     add_finding(edit report, finding)
   }
 
-  add_section(
-    edit report,
-    "Check by hand, as these may have faded deeper than they show:",
-    survey.observed.flat_map(own => doubt_lines(own)),
-  )
+  var doubts = List<Text>()
+  for done, own in survey.observed {
+    invariant every seen in survey.observed[..done] {
+      every line in doubt_lines(seen) { doubts.has(line) }
+    }
+
+    doubts.append(doubt_lines(own))
+  }
+
+  add_section(edit report, "Check by hand, as these may have faded deeper than they show:", doubts)
   add_section(
     edit report,
     "Not audited, so these can't corroborate their neighbours either:",

@@ -15,12 +15,44 @@ pub data Survey { observed: List<Observed>, skipped: List<Skipped> }
 
 type Outcome = not_asked | lost(reason: Text) | audited(Observed)
 
+// Whether there's an outcome for each link, at its position.
+spec fn are_outcomes_of(outcomes: [Outcome], links: [audit.Link]) -> Bool {
+  outcomes.size == links.size and every index, outcome in outcomes {
+    if outcome is :audited(own) { own.link == links[index] }
+  }
+}
+
 // Sorts the links into the audited and the rest, each in the API's order.
 fn Survey.of(inventory: Inventory, take outcomes: List<Outcome>) -> Survey {
-  proved require outcomes.size == inventory.links.size
+  proved require are_outcomes_of(outcomes, inventory.links)
+  claim result.observed.size + result.skipped.size == inventory.links.size + inventory.skipped.size
+  claim every link in inventory.skipped { result.skipped.has(link) }
+  claim every index, outcome in old outcomes {
+    if outcome is :audited(_) {
+      any own in result.observed { own.link == inventory.links[index] }
+    } else {
+      any skipped in result.skipped { skipped.id == inventory.links[index].id }
+    }
+  }
+
+  claim every own in result.observed {
+    any outcome in old outcomes { outcome is :audited(made) and identical(made, own) }
+  }
+
+  claim if (old outcomes).all(outcome => outcome is :audited(_)) {
+    result.skipped == inventory.skipped
+  }
+
+  claim if inventory.links.all_distinct(link => link.id) {
+    audit.has_distinct_links(result.observed)
+  }
 
   var observed = List<Observed>(), skipped = copy inventory.skipped
   for index, outcome in take outcomes {
+    invariant every own in observed {
+      any link in inventory.links[..index] { link.id == own.link.id }
+    }
+
     id = inventory.links[index].id
     match take outcome {
       :audited(own) => observed.push(own)
@@ -90,6 +122,26 @@ pub fn run(
   var outcomes = List.filled(count, Outcome.not_asked)
   var first = 0, end = count, unavailable_in_a_row = 0
   while first < end {
+    invariant 0 <= first <= end <= count and are_outcomes_of(outcomes, inventory.links)
+    invariant every at, outcome in outcomes { (outcome is :not_asked) == (first <= at < end) }
+    invariant every outcome in outcomes {
+      if outcome is :audited(own) {
+        any audit.observe returned made { identical(made, own) }
+      }
+    }
+
+    invariant every api.history(_, id, _) returned _ {
+      any at in 0..count { inventory.links[at].id == id and outcomes[at] is :audited(_) }
+    }
+
+    invariant every api.history(_, id, _) failed _ {
+      any at in 0..count { inventory.links[at].id == id and outcomes[at] is :lost(_) }
+    }
+
+    invariant if api.history never failed {
+      every outcome in outcomes { outcome is not :lost(_) }
+    }
+
     done = count - (end - first)
     if done > 0 and done % links_per_progress_line == 0 { Log.line("{done} of {count} links done") }
 
