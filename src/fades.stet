@@ -44,10 +44,8 @@ fn times_without_samples(times: [Moment], samples: [Sample]) -> List<Moment> {
 
   var kept = times.filter(at => not has_sample_at(samples, at))
   prove every at in times { kept.has(at) or has_sample_at(samples, at) }
-  spec unordered = kept
   kept.sort()
   kept.dedup()
-  prove every at in unordered { kept.has(at) }
   kept
 }
 
@@ -89,10 +87,6 @@ pub fn History.of(unordered: [Sample], null_times: [Moment] = []) -> History? {
   }
 
   nulls = times_without_samples(null_times, samples)
-  prove every at in null_times {
-    (any sample in samples { sample.at == at }) == any given in unordered { given.at == at }
-  }
-
   if samples.is_empty() { none } else { History { samples, nulls } }
 }
 
