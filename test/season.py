@@ -16,6 +16,7 @@ CLEAR = [f'{{"at":"{at}","dbm":{-40 - n % 7 / 10}}}' for n, at in enumerate(TIME
 
 # Links are in towns of 50, which are over 30 km apart. It rains daily on every town but each third.
 # A town's first link fades past its margin in the rain, and its second has a lone dip every day.
+# Its third loses its signal for an hour after each fade, and its fourth only reports on the first day.
 def is_wet(link):
     return link // 50 % 3 != 0
 
@@ -31,6 +32,10 @@ def readings(link):
         dips = {midnight + 10: -80 if link % 50 == 0 else -50} if is_wet(link) else {}
         if link % 50 == 1:
             dips[midnight + 50] = -95
+        if link % 50 == 2 and is_wet(link):
+            dips.update({midnight + n: "null" for n in range(11, 15)})
+        if link % 50 == 3 and midnight > 0:
+            dips = {midnight + n: "null" for n in range(96)}
         for n, dbm in dips.items():
             items[n] = f'{{"at":"{TIMES[n]}","dbm":{dbm}}}'
     return items
@@ -88,7 +93,16 @@ flagged = sorted(int(link) for link in re.findall(r"^link-(\d+):", report, re.MU
 assert flagged == offenders, flagged
 assert f"Links: {LINKS} audited, {len(offenders)} flagged, 0 not audited" in report
 assert f"{len(offenders) * DAYS} flagged, {LINKS // 50 * DAYS} left out" in report
-assert report.count("shared by") == len(offenders) * 3 * 49
+assert report.count("shared by") == len(offenders) * (49 + 48 + 48)
+
+doubts = []
+for link in range(LINKS):
+    if link % 50 == 2 and is_wet(link):
+        nulls = f"{2 * DAYS} null readings in or near a fade, the first at {TIMES[11]}"
+        doubts.append(f"  link-{link}: {nulls}")
+    if link % 50 == 3 and DAYS > 2:
+        doubts.append(f"  link-{link}: levels on only 1 of {DAYS} days")
+assert report.partition("deeper than they show:\n")[2].splitlines() == doubts
 
 megabytes = resource.getrusage(resource.RUSAGE_CHILDREN).ru_maxrss // 1024
 print(f"{LINKS * len(TIMES):,} samples took {time.monotonic() - started:.0f} s and {megabytes} MB")
