@@ -1,13 +1,8 @@
 # Notes
 
 ## Open questions about the spec
-- **Which management API?** The spec names none, so README.md defines a small one.
-- **Where does the clear-sky baseline come from?** It's taken to be the median of the link's own samples in the span. If a link was faded for over half of the span, its fades look too shallow, and it can pass as sound with no warning, so audit weeks and not one wet day. The alternative is a planned level from the API, or a moving median.
-- **Between which points is a neighbour's distance measured?** Between the midpoints of the two paths. Two long links that share a mast may therefore not be neighbours. An end that's entered as 0, 0 is believed, and leaves its link with none.
-- **Can a link outside the region corroborate?** No, since only the region's links are fetched. A fade at the region's edge has fewer chances of being shared.
-- **May requests run side by side?** They don't. A second request could leave while the API's call for a wait was on its way back, which would break rule 2. So a slow API can keep a run below the limit.
-- **Can a list's pages go on for ever?** Only a repeated cursor is noticed. An API that always gives a new one keeps the run going, as there's no limit on pages.
-- **Is the limit shared with other callers?** Each run counts only its own requests, and doesn't know of an earlier run's waits. It relies on the API to ask for a wait if others are using the limit up.
+- **Should a null count if it's the very next poll after a fade, however late?** It only counts within `--max-gap`. So a link that's polled hourly can lose its signal after a faded level and not be named at the default of 30m, despite rule 6. README.md says to set it above the polling interval.
+- **What if the last listed link is dead for good too?** It's always the one that's tried after the first ten are lost, so a dead site still ends the audit on every run. The links after it are named as not asked for. The alternative is to try more than one.
 
 ## Rules that must always hold
 1. The API never gets more requests in any window than its published limit.
@@ -18,6 +13,9 @@
 6. A link that lost its signal in a fade, or was silent on most days, never passes without a word.
 
 ## Other rules
+- The management API is the one that README.md defines.
+- Requests go one at a time, since a second could leave while a call for a wait was on its way back. So a slow API can keep a run below the limit.
+- Each run counts only its own requests, and doesn't know of an earlier run's waits. It relies on the API to ask for a wait if others are using the limit up.
 - A request counts against the limit from when it ended. One that timed out, after a minute, is taken not to reach the API any later.
 - Until the limit is known, the request for it is repeated only if the API asks for a wait, and at most once a minute. Any other failure of it ends the run.
 - A 429 with no Retry-After is followed by a whole window of quiet. Retry-After is kept on any status, however long it is, and a date in it is measured by the API's Date header. Of several in one answer, the longest is kept.
@@ -26,12 +24,16 @@
 - When ten links in a row are given up like that, get a 401, or meet a lasting fault such as an untrusted certificate, the last listed link that hasn't been asked for is tried. If it's lost in one of those ways too, no more are asked for, and the report covers those that were read. Otherwise the run goes on, counting from zero.
 - No link's history is fetched twice, so a lost link isn't asked for again at the end. The order of fetching doesn't change the report's.
 - A link isn't audited if its entry lacks a position or a margin from 0 to 200 dB, if it has no readings in the span, or if any level is outside -200 to 100 dBm. Such a link corroborates nothing.
+- Pages are refused if a cursor is repeated. There's no limit on their number.
 - A region with no links, or a list with an entry that has no id, gives no report. A link that's listed twice is taken from its first entry.
 - Levels and margins are rounded to 0.01 dB. Of two samples with the same time, the lower is kept, and samples outside the span are ignored.
+- The clear-sky baseline is the median of the link's own samples in the span.
 - A null has no depth, flags nothing and doesn't end a fade. A link with only nulls has no readings, and a reading with no `dbm` is a null.
 - If a link's margin is below `--threshold`, the margin is its threshold. A margin of 0 is a real one.
 - Two fades overlap if they have an instant in common. For that alone, each runs on past its last sample, up to but not including its link's next level or `--max-gap` later, whichever comes first.
 - A neighbour shares a fade if it has an overlapping one, which is deeper than `--threshold` and whose last sample is at most 24 hours after its first. A fade that's shallower or longer can still be flagged itself.
 - A link with the same two ends, in either order, shares nothing. Ends are compared as the numbers that were entered, with no rounding to metres.
+- Only the region's links can corroborate, so a fade at its edge has fewer chances of being shared.
+- Distance is between the midpoints of two paths, so two long links that share a mast may not be neighbours. An end that's entered as 0, 0 is believed.
 - A neighbour's fade needn't exceed its own margin, and a neighbour exactly at the radius counts.
 - Links are ranked by how far they went past their margin, events by depth and then time, and neighbours by distance. Each neighbour is shown with the deepest of its fades that corroborate the event.

@@ -54,6 +54,14 @@ end. The second is for a link that has levels on fewer than half of the span's d
 Any audited link can be named, flagged or not, in the API's order. It still corroborates others, and
 the totals and the exit code are the same.
 
+## Limits
+
+- A link that's faded for over half of the span looks too shallow, since its baseline is its median.
+  So audit weeks, and not one wet day.
+- A link that goes straight from clear sky to null and back isn't named.
+- A wait is missed if its headers, or a redirect's body, break off.
+- Endless new cursors keep a run going.
+
 ## The API that it expects
 
 | GET | Answer |
@@ -77,12 +85,15 @@ To fit another API, change src/api.stet.
 - Every request but the one for the limit is paced by the limit that the API published. The requests
   for the limit count against it too.
 - Each Retry-After header that the HTTP client gives us is recorded in full, if it's a whole number
-  of seconds up to a billion. A 429 always gets a wait, and no recorded wait is ever shortened.
+  of seconds up to a billion. One that has no comma and can't be read is recorded as at least a
+  minute, and at least the window that's known by then. A 429 always gets a wait, and no recorded
+  wait is ever shortened.
 - A request is only repeated after at least a second of quiet.
 
 *Histories*
 - A history is only used if each of its pages, up to the last, came whole and with status 200. It
-  has that link's readings in the span, the lowest for each time, and nothing else.
+  has that link's levels in the span, the lowest for each time, and each time in the span that has
+  a null and no level, and nothing else. No link's history is fetched twice.
 - Each listed link is either audited, once and by its own history, or named in the report as not
   audited. If any is named, the exit code isn't 0.
 
@@ -91,14 +102,22 @@ To fit another API, change src/api.stet.
 - A fade's start, end and depth come from the link's own samples. It has only faded samples, and
   every faded sample is in exactly one fade, even if it's within the margin. Two faded samples in a
   row are in the same fade unless they're more than `--max-gap` apart.
+- For sharing, a fade runs on until just before the link's next level or `--max-gap` after its last
+  sample, whichever comes first.
+
+*Links to check by hand*
+- An audited link has a line in the report if it has a null in or near a fade, or levels on fewer
+  than half of the span's days. The counts of nulls and days, and the first null's time, are worked
+  out by those rules. How the line words them is only tested.
 
 *Findings*
-- A fade is flagged if, and only if, it's deeper than the margin and another link within the radius
-  has an overlapping fade.
+- A fade is flagged if, and only if, it's deeper than the margin and another link within the radius,
+  without the same two ends, has an overlapping fade that's deeper than `--threshold` and lasts for
+  24 hours at most.
 - Each link with such a fade is among the findings once, and no other link is. A finding has the
   number of its flagged fades, and the `--worst` deepest of them, in order.
-- Each event names all the neighbours that shared it and no others, nearest first, each with its
-  deepest overlapping fade.
+- Each event names all the neighbours that shared it and no others, nearest first, each with the
+  deepest of its fades that qualify.
 - The region, the days and the four options are passed on as they were parsed.
 
 **Where the proofs stop**
@@ -106,17 +125,19 @@ To fit another API, change src/api.stet.
   wait also needs each request to reach it before we count it as ended. That's tested against
   scripted, simulated and real servers.
 - They take the HTTP client's word for an answer's headers, and for whether it came whole. That a
-  wait survives a damaged body is tested, and NOTES.md has the cases in which one is still missed.
+  wait survives a damaged body is tested, and Limits has the cases in which one is still missed.
 - They don't say that a request is ever sent, or that a good answer is accepted. A program that
   named every link as not audited would pass them, so that's tested too.
 - They start from the decoded answers, and end at the findings. Of the report's text, they only
-  cover the lines for links that weren't audited.
+  cover that there are lines for the links that weren't audited, and for those to check by hand.
 
 **Only tested**
 - The addresses that are asked for, putting a body together, undoing gzip, decoding the JSON,
-  rounding levels, and taking a link's margin and position from its entry.
-- A Retry-After that's a date, a fraction or a list, how long a bare 429 waits, which failures are
-  retried, and giving up.
+  rounding levels, and taking a link's margin, ends and position from its entry.
+- A Retry-After that's a date, a fraction or a list, which ones can't be read, and that such a wait
+  lasts a published window if it came with the limit.
+- How long a bare 429 waits, which failures are retried, trying the last link after ten are lost,
+  giving up, and keeping the API's order.
 - Turning latitudes and longitudes into distances.
 - How far a link is said to be past its margin, which is what the links are ranked by, and how ties
   between links or neighbours are broken.
@@ -128,4 +149,4 @@ To fit another API, change src/api.stet.
   The program panics if either is false.
 
 With a local server that allowed 500 requests a second, 5,000 links with 120 days of quarter-hour
-samples (58 million in all) took 41 s and 23 MB.
+samples (58 million in all) took 42 s and 23 MB.
