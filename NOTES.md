@@ -1,8 +1,7 @@
 # Notes
 
 ## Open questions about the spec
-- **Should a null count if it's the very next poll after a fade, however late?** It only counts within `--max-gap`. So a link that's polled hourly can lose its signal after a faded level and not be named at the default of 30m, despite rule 6. README.md says to set it above the polling interval.
-- **What if the last listed link is dead for good too?** It's always the one that's tried after the first ten are lost, so a dead site still ends the audit on every run. The links after it are named as not asked for. The alternative is to try more than one.
+- **How long is a window, if no run on the store has learned the limit?** It's taken to be a minute, as within a run. So a run that follows one whose request for the limit failed stays quiet for up to a minute, even if the published window turns out to be shorter. Asking at once could break rule 9.
 
 ## Rules that must always hold
 1. The API never gets more requests in any window than its published limit.
@@ -11,18 +10,22 @@
 4. A fade's start, end and depth come from the link's own samples, and every sample belongs to at most one fade.
 5. A link whose history couldn't be read in full is never passed as sound. The report names it.
 6. A link that lost its signal in a fade, or was silent on most days, never passes without a word.
+7. With a store, the report is exactly what a fresh fetch of the same readings would give, however earlier runs ended.
+8. A link with a day that's neither kept whole nor fetched is never passed as sound.
+9. Runs on one store, taken together, send no request during a wait or over the limit.
 
 ## Other rules
 - The management API is the one that README.md defines.
 - Requests go one at a time, since a second could leave while a call for a wait was on its way back. So a slow API can keep a run below the limit.
-- Each run counts only its own requests, and doesn't know of an earlier run's waits. It relies on the API to ask for a wait if others are using the limit up.
+- Without a store, a run counts only its own requests, and doesn't know of an earlier run's waits. It relies on the API to ask for a wait if others are using the limit up.
 - A request counts against the limit from when it ended. One that timed out, after a minute, is taken not to reach the API any later.
 - Until the limit is known, the request for it is repeated only if the API asks for a wait, and at most once a minute. Any other failure of it ends the run.
 - A 429 with no Retry-After is followed by a whole window of quiet. Retry-After is kept on any status, however long it is, and a date in it is measured by the API's Date header. Of several in one answer, the longest is kept.
 - A Retry-After that isn't seconds or an HTTP date is a wait of 60 s or one window, whichever is longer, on any status. So is an empty one, and each such item of a list, as in `1, 30s`. Until the limit is known, the window is taken to be a minute, and the wait is lengthened if the published one is longer.
 - After an answer that's lost, cut short or badly zipped, a 408 or a 5xx, a request is tried again 1, 2, 4 and 8 s later. A 429, or a 503 with Retry-After, uses up none of those tries, but a request is given up after 50 such waits. Each lasts at least a second, even if the API asks for less.
-- When ten links in a row are given up like that, get a 401, or meet a lasting fault such as an untrusted certificate, the last listed link that hasn't been asked for is tried. If it's lost in one of those ways too, no more are asked for, and the report covers those that were read. Otherwise the run goes on, counting from zero.
-- No link's history is fetched twice, so a lost link isn't asked for again at the end. The order of fetching doesn't change the report's.
+- When ten links in a row are given up like that, get a 401, or meet a lasting fault such as an untrusted certificate, the last listed link that needs a request and hasn't been asked for is tried. If it's lost in one of those ways too, no more are asked for, and the report covers those that were read or that the store has whole. Otherwise the run goes on, counting from zero.
+- A link that needs no request breaks a row of lost links, unless the row already has ten.
+- No link's history is fetched twice in a run, so a lost link isn't asked for again at the end. The order of fetching doesn't change the report's.
 - A link isn't audited if its entry lacks a position or a margin from 0 to 200 dB, if it has no readings in the span, or if any level is outside -200 to 100 dBm. Such a link corroborates nothing.
 - Pages are refused if a cursor is repeated. There's no limit on their number.
 - A region with no links, or a list with an entry that has no id, gives no report. A link that's listed twice is taken from its first entry.
@@ -37,3 +40,12 @@
 - Distance is between the midpoints of two paths, so two long links that share a mast may not be neighbours. An end that's entered as 0, 0 is believed.
 - A neighbour's fade needn't exceed its own margin, and a neighbour exactly at the radius counts.
 - Links are ranked by how far they went past their margin, events by depth and then time, and neighbours by distance. Each neighbour is shown with the deepest of its fades that corroborate the event.
+- With a store, a link has one query for each unbroken stretch of the days that it lacks, earliest first. Readings outside a query's days are ignored.
+- A query's days are kept once its last page has come, even those with no readings. If it fails or has an impossible level, even on a day that's too recent to keep, none of it is kept and the link's later queries aren't made. Its earlier ones stay kept.
+- A region's list is kept once all its pages have come and each entry has an id, even if it's empty. If the new list can't be written, the old one is dropped, so that `--offline` doesn't use old margins.
+- A store belongs to an NMS_URL from when it first keeps a list or a day. A slash at the end of the address makes no difference, and nor does the token.
+- An offline run has the store to itself, like any other.
+- A wait is written to the store before it's announced. The next run keeps it, whatever its NMS_URL.
+- A run stays quiet until a window after the last one on its store finished, or for a whole window if that one was killed. It goes by the window that was last published, and stays quiet for longer if the new one is longer.
+- If the store's record of the last run is lost, a run first stays quiet for a minute. If the record is there but can't be written, it stays quiet for a window.
+- Damage to a link's file loses all of that link's days. A file that can't be read counts as not kept too, and neither gets a warning.
