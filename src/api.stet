@@ -2,8 +2,9 @@
 import json { Json, RawJson }
 import rate_limit { WindowLimit }
 import ./audit { Link, Margin }
+import ./batches { Batch, Span }
 import ./connection { Connection, Failure }
-import ./fades { Decibels, History, Level, Sample }
+import ./fades { Decibels, Level, Sample }
 import ./places { End, Place }
 
 // ## The limit
@@ -155,13 +156,8 @@ pub fn inventory(edit api: Connection, region: Str) -> Inventory {
 
 // ## Histories
 
-// From `start` until just before `end`.
-pub data Span { start: Moment, end: Moment }
-
-pub fn Span.days(self) -> Int { (@end - @start) / 24h }
-
 // `dbm` is none if the poll got no reading.
-data Reading is Json { at: Moment, dbm: F64? }
+pub data Reading is Json { at: Moment, dbm: F64? }
 
 fn to_level(dbm: F64) -> Level? { Level.of(try Decibels.from_float(dbm, :half_even)) }
 
@@ -173,7 +169,7 @@ spec fn Reading.level(self) -> Level? { to_level(try @dbm) }
 
 // Whether there's a sample for each reading that counts, and for nothing else. One sample may stand
 // for several readings that have the same time, if it's the lowest.
-spec fn are_samples_of(samples: [Sample], readings: [Reading], span: Span) -> Bool {
+pub spec fn are_samples_of(samples: [Sample], readings: [Reading], span: Span) -> Bool {
   (every sample in samples {
     any reading in readings {
       reading.counts_in(span) and reading.at == sample.at and reading.level() == sample.level
@@ -193,7 +189,7 @@ spec fn has_null_at(readings: [Reading], at: Moment, span: Span) -> Bool {
 }
 
 // Whether `nulls` has each time in the span that has a null and no level, and no other.
-spec fn are_nulls_of(nulls: [Moment], readings: [Reading], span: Span) -> Bool {
+pub spec fn are_nulls_of(nulls: [Moment], readings: [Reading], span: Span) -> Bool {
   every at: Moment {
     nulls.has(at)
       == (has_null_at(readings, at, span)
@@ -201,21 +197,24 @@ spec fn are_nulls_of(nulls: [Moment], readings: [Reading], span: Span) -> Bool {
   }
 }
 
-fn to_history(readings: [Reading], span: Span) -> History {
-  claim if succeeds { are_samples_of(result.samples, readings, span) }
-  claim if succeeds { are_nulls_of(result.nulls, readings, span) }
+// Whether the batch is what a query for its span gives, if the link has these readings.
+pub spec fn is_batch_of(batch: Batch, readings: [Reading]) -> Bool {
+  are_samples_of(batch.samples, readings, batch.span)
+    and every at: Moment { batch.nulls.has(at) == has_null_at(readings, at, batch.span) }
+}
 
-  // It's only refused if it has no readings, or an impossible one.
-  claim fails
-    == ((every reading in readings { not reading.counts_in(span) })
-      or (any reading in readings { reading.counts_in(span) and reading.level() is none }))
+fn to_batch(readings: [Reading], span: Span) -> Batch {
+  claim if succeeds { result.span == span and is_batch_of(result, readings) }
+
+  // It's only refused if it has an impossible level.
+  claim fails == any reading in readings { reading.counts_in(span) and reading.level() is none }
 
   var samples = List<Sample>(), nulls = List<Moment>()
   for done, reading in readings {
     invariant are_samples_of(samples, readings[..done], span)
     invariant every at: Moment { nulls.has(at) == has_null_at(readings[..done], at, span) }
 
-    if not (span.start <= reading.at < span.end) { continue }
+    if not span.has(reading.at) { continue }
     dbm = reading.dbm else {
       nulls.push(reading.at)
       continue
@@ -226,22 +225,23 @@ fn to_history(readings: [Reading], span: Span) -> History {
     samples.push(Sample { at: reading.at, level })
   }
 
-  History.of(samples, nulls) else fail Failure.unusable("it has no readings in this span")
+  Batch { span, samples, nulls }
 }
 
 fn levels_path(id: Str, span: Span) -> Url { "/levels?link={id}&from={span.start}&to={span.end}" }
 
-pub fn history(edit api: Connection, id: Str, span: Span) -> History {
-  // **A history with a failed page is never used.**
+// Makes one query.
+pub fn levels(edit api: Connection, id: Str, span: Span) -> Batch {
+  // **A query with a failed page is never used.**
   claim if succeeds { Connection.get never failed }
 
   // **It has all of this link's readings in the span, and nothing else.**
   claim before all_pages(_, path) { identical(path, levels_path(id, span)) }
   claim if succeeds {
-    last all_pages<Reading> returned readings
-      and are_samples_of(result.samples, readings, span)
-      and are_nulls_of(result.nulls, readings, span)
+    result.span == span
+      and last all_pages<Reading> returned readings
+      and is_batch_of(result, readings)
   }
 
-  to_history(all_pages<Reading>(edit api, levels_path(id, span)), span)
+  to_batch(all_pages<Reading>(edit api, levels_path(id, span)), span)
 }

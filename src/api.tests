@@ -1,4 +1,6 @@
 import web
+import ./fades { History }
+import ./histories
 
 fn connected() -> Connection {
   var api = Connection.new(web.site("https://nms.example"), none)
@@ -16,6 +18,10 @@ fn inventory_from(pages: [Str]) -> Inventory {
 }
 
 const first_day = Span { start: Moment.epoch(), end: Moment.epoch() + 24h }
+
+fn history(edit api: Connection, id: Str, span: Span) -> History {
+  histories.complete(edit api, id, span, [])
+}
 
 fn levels_from(pages: [Str]) -> List<Level> {
   var api = connected()

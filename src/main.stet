@@ -10,8 +10,9 @@ import settings
 import system
 import time
 import web
-import ./api { Span }
+import ./api
 import ./audit { EventCount }
+import ./batches { Span }
 import ./connection { Connection }
 import ./fades { Decibels }
 import ./places { Radius }

@@ -1,8 +1,10 @@
 // Pulls each link's history in turn, and keeps its fades.
-import ./api { Inventory, Skipped, Span }
+import ./api { Inventory, Skipped }
 import ./audit { Observed }
+import ./batches { Span }
 import ./connection { Connection }
 import ./fades { Decibels }
+import ./histories
 
 // When this many links in a row find the API unavailable, it may be down, and retrying for each of
 // thousands more would take a day. But they may just be one dead site's radios, which are listed
@@ -81,9 +83,11 @@ pub fn run(
   }
 
   // **A link is only judged by its own history,** read in full, and with the options given.
-  claim before api.history(_, _, asked) { asked == span }
+  claim before histories.complete(_, _, asked, _) { asked == span }
   claim before audit.observe(link, history, span_days, its_threshold, its_max_gap) {
-    (last api.history(_, id, _) returned fetched and id == link.id and identical(history, fetched))
+    (last histories.complete(_, id, _, _) returned fetched
+        and id == link.id
+        and identical(history, fetched))
       and span_days == span.days()
       and its_threshold == threshold
       and its_max_gap == max_gap
@@ -94,15 +98,15 @@ pub fn run(
   }
 
   // **A link whose history couldn't be read is named,** and one whose history was read is audited.
-  claim every api.history(_, id, _) failed _ {
+  claim every histories.complete(_, id, _, _) failed _ {
     any skipped in result.skipped { skipped.id == id }
   }
 
-  claim every api.history(_, id, _) returned _ {
+  claim every histories.complete(_, id, _, _) returned _ {
     any own in result.observed { own.link.id == id }
   }
 
-  claim if api.history never failed { result.skipped == inventory.skipped }
+  claim if histories.complete never failed { result.skipped == inventory.skipped }
 
   // **No link is audited twice.**
   claim if inventory.links.all_distinct(link => link.id) {
@@ -110,10 +114,10 @@ pub fn run(
   }
 
   // **No link's history is fetched twice.**
-  claim before api.history(_, id, _) {
+  claim before histories.complete(_, id, _, _) {
     if inventory.links.all_distinct(link => link.id) {
-      (every api.history(_, earlier, _) returned _ { earlier != id })
-        and every api.history(_, earlier, _) failed _ { earlier != id }
+      (every histories.complete(_, earlier, _, _) returned _ { earlier != id })
+        and every histories.complete(_, earlier, _, _) failed _ { earlier != id }
     }
   }
 
@@ -130,15 +134,15 @@ pub fn run(
       }
     }
 
-    invariant every api.history(_, id, _) returned _ {
+    invariant every histories.complete(_, id, _, _) returned _ {
       any at in 0..count { inventory.links[at].id == id and outcomes[at] is :audited(_) }
     }
 
-    invariant every api.history(_, id, _) failed _ {
+    invariant every histories.complete(_, id, _, _) failed _ {
       any at in 0..count { inventory.links[at].id == id and outcomes[at] is :lost(_) }
     }
 
-    invariant if api.history never failed {
+    invariant if histories.complete never failed {
       every outcome in outcomes { outcome is not :lost(_) }
     }
 
@@ -150,7 +154,7 @@ pub fn run(
     if is_last_chance { end -= 1 } else { first += 1 }
 
     link = inventory.links[index]
-    history = api.history(edit connection, link.id, span) catch failure {
+    history = histories.complete(edit connection, link.id, span, []) catch failure {
       outcomes[index] = :lost(failure.reason())
       if is_last_chance and failure is :unavailable(_) { break }
       unavailable_in_a_row = if failure is :unavailable(_) { unavailable_in_a_row + 1 } else { 0 }

@@ -1,0 +1,62 @@
+// Puts a link's history together from the answers to several queries, and finds what they lack.
+import ./fades { History, Sample }
+
+// From `start` until just before `end`.
+pub data Span { start: Moment, end: Moment }
+
+pub fn Span.days(self) -> Int { (@end - @start) / 24h }
+
+pub fn Span.has(self, at: Moment) -> Bool { @start <= at < @end }
+
+// All of one link's readings in a span, in any order. `nulls` has the times of those with no level.
+pub data Batch { span: Span, samples: List<Sample>, nulls: List<Moment> }
+
+pub spec fn have(batches: [Batch], at: Moment) -> Bool {
+  any batch in batches { batch.span.has(at) }
+}
+
+pub spec fn cover(batches: [Batch], span: Span) -> Bool {
+  every at: Moment {
+    if span.has(at) { have(batches, at) }
+  }
+}
+
+// Returns each unbroken stretch of `span` that no batch has, earliest first.
+pub fn gaps(batches: [Batch], span: Span) -> List<Span> {
+  // **The gaps have all that's lacking, and nothing else.**
+  claim every at: Moment {
+    (any gap in result { gap.has(at) }) == (span.has(at) and not have(batches, at))
+  }
+
+  // **No gap is split in two.**
+  claim every j in 0..result.size {
+    result[j].start < result[j].end and every i in 0..j { result[i].end < result[j].start }
+  }
+
+  var known = batches.map(batch => batch.span).filter(days => days.start < days.end)
+  known.sort_by(days => days.start)
+
+  var found = List<Span>(), from = span.start
+  for days in known {
+    until = min(days.start, span.end)
+    if from < until { found.push(Span { start: from, end: until }) }
+    from = max(from, days.end)
+  }
+
+  if from < span.end { found.push(Span { start: from, end: span.end }) }
+  found
+}
+
+// Returns none if the batches have no level in the span.
+pub fn history(batches: [Batch], span: Span) -> History? {
+  // **No history is made with a day missing.**
+  proved require cover(batches, span)
+
+  var samples = List<Sample>(), nulls = List<Moment>()
+  for batch in batches {
+    samples.append(batch.samples.filter(sample => span.has(sample.at)))
+    nulls.append(batch.nulls.filter(at => span.has(at)))
+  }
+
+  History.of(samples, nulls)
+}

@@ -1,0 +1,31 @@
+// Gets one link's history, by asking the API for the days that aren't known yet.
+import ./api
+import ./batches { Batch, Span }
+import ./connection { Connection, Failure }
+import ./fades { History }
+
+// `kept` is what's already known of the link.
+pub fn complete(edit nms: Connection, id: Str, span: Span, take kept: List<Batch>) -> History {
+  // **A history with a failed page is never used.**
+  claim if succeeds { Connection.get never failed }
+
+  // **Only what's lacking is asked for,** and nothing more after a query has failed.
+  claim before api.levels(_, asked, gap) {
+    asked == id and batches.gaps(old kept, span).has(gap) and api.levels never failed
+  }
+
+  // **The history is the one that a single query for the whole span would give,** if all that was
+  // kept or fetched came from the same readings.
+  claim every readings: List<api.Reading> {
+    if succeeds
+        and (every batch in old kept { api.is_batch_of(batch, readings) })
+        and (every api.levels returned batch { api.is_batch_of(batch, readings) }) {
+      api.are_samples_of(result.samples, readings, span)
+        and api.are_nulls_of(result.nulls, readings, span)
+    }
+  }
+
+  var known = kept
+  for gap in batches.gaps(known, span) { known.push(api.levels(edit nms, id, gap)) }
+  batches.history(known, span) else fail Failure.unusable("it has no readings in this span")
+}
