@@ -20,7 +20,7 @@ fn inventory_from(pages: [Str]) -> Inventory {
 const first_day = Span { start: Moment.epoch(), end: Moment.epoch() + 24h }
 
 fn history(edit api: Connection, id: Str, span: Span) -> History {
-  histories.complete(edit api, id, span, [])
+  histories.complete(edit api, none, id, span, [])
 }
 
 fn levels_from(pages: [Str]) -> List<Level> {

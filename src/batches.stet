@@ -11,6 +11,21 @@ pub fn Span.has(self, at: Moment) -> Bool { @start <= at < @end }
 // All of one link's readings in a span, in any order. `nulls` has the times of those with no level.
 pub data Batch { span: Span, samples: List<Sample>, nulls: List<Moment> }
 
+// Returns the part that's before `end`, if there is one.
+pub fn Batch.before(self, end: Moment) -> Batch? {
+  claim (result is none) == (@span.start >= end)
+  claim if result is some(part) {
+    part.span == Span { start: @span.start, end: min(@span.end, end) }
+  }
+
+  if @span.start >= end { return none }
+  Batch {
+    span: Span { start: @span.start, end: min(@span.end, end) },
+    samples: @samples.filter(sample => sample.at < end),
+    nulls: @nulls.filter(at => at < end),
+  }
+}
+
 pub spec fn have(batches: [Batch], at: Moment) -> Bool {
   any batch in batches { batch.span.has(at) }
 }

@@ -41,3 +41,7 @@ test "a history has the readings in its span, in order, whichever batches they c
   expect joined.samples.map(sample => sample.at) == [day(2), day(3)]
   expect joined.nulls == [day(2) + 1h, day(3) + 1h]
 }
+
+expect batch_of(1, 5).before(day(3)) == batch_of(1, 3)
+expect batch_of(1, 5).before(day(9)) == batch_of(1, 5)
+expect batch_of(1, 5).before(day(1)) is none

@@ -1,11 +1,18 @@
-// Gets one link's history, by asking the API for the days that aren't known yet.
+// Gets one link's history, by asking the API for the days that the store lacks.
 import ./api
 import ./batches { Batch, Span }
 import ./connection { Connection, Failure }
 import ./fades { History }
+import ./store { Store }
 
-// `kept` is what's already known of the link.
-pub fn complete(edit nms: Connection, id: Str, span: Span, take kept: List<Batch>) -> History {
+// `kept` is what the store has of the link.
+pub fn complete(
+  edit nms: Connection,
+  store: read Store?,
+  id: Str,
+  span: Span,
+  take kept: List<Batch>,
+) -> History {
   // **A history with a failed page is never used.**
   claim if succeeds { Connection.get never failed }
 
@@ -26,6 +33,10 @@ pub fn complete(edit nms: Connection, id: Str, span: Span, take kept: List<Batch
   }
 
   var known = kept
-  for gap in batches.gaps(known, span) { known.push(api.levels(edit nms, id, gap)) }
+  for gap in batches.gaps(known, span) {
+    known.push(api.levels(edit nms, id, gap))
+    if store is some(open) and gap.start < open.settled { open.keep_levels(id, known) }
+  }
+
   batches.history(known, span) else fail Failure.unusable("it has no readings in this span")
 }

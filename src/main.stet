@@ -17,6 +17,7 @@ import ./connection { Connection }
 import ./fades { Decibels }
 import ./places { Radius }
 import ./report
+import ./store { Store }
 import ./survey
 
 // **No request gets round the pacer.**
@@ -44,6 +45,7 @@ data Options {
   threshold: Threshold = 3,  // a fade begins this far below the baseline
   max_gap: Gap = 30m,        // a longer silence ends a fade
   worst: EventCount = 3,     // how many events to list for each link
+  store: cli.File?,          // a folder that keeps what's been fetched, for later runs
 } where from <= to, "--from is after --to"
 
 Options is cli.Cli {
@@ -51,7 +53,8 @@ Options is cli.Cli {
   from as "--from DATE",
   to as "--to DATE",
   radius as "--radius KM",
-  threshold as "--threshold DB"
+  threshold as "--threshold DB",
+  store as "--store DIR"
 }
 
 type Threshold = Decibels where it >= 0, "can't be negative"
@@ -66,10 +69,25 @@ table Ending  | exit_code: u8 {
 
 data Stop { ending: Ending, message: LogLine }
 
-fn connect() -> Connection {
+data Endpoint { site: web.Site, auth: web.Auth? }
+
+fn read_endpoint() -> Endpoint {
   url = settings.url("NMS_URL") else fail error.bad_request("NMS_URL isn't set")
   auth = if settings.has("NMS_TOKEN") { web.bearer_from_env("NMS_TOKEN", url) } else { none }
-  Connection.new(web.site(url), auth)
+  Endpoint { site: web.site(url), auth }
+}
+
+// It's the same whether or not NMS_URL ends in a slash.
+fn Endpoint.address(self) -> Text {
+  @site.address_of(api.limit_path()) else panic("the limit's path is valid")
+}
+
+fn open_store(options: Options, endpoint: Endpoint) -> Store? {
+  folder = try options.store
+  Store.open(folder.path(), endpoint.address(), Clock.now()) catch refusal {
+    reason = system.unquoted_line(refusal.reason())
+    fail Stop { ending: :bad_setting, message: "can't use the store {folder}: {reason}" }
+  }
 }
 
 fn no_report(what: LogLine, failure: connection.Failure) -> Stop {
@@ -78,7 +96,7 @@ fn no_report(what: LogLine, failure: connection.Failure) -> Stop {
 
 fn run(options: Options) {
   // **Each stage gets the options that were given, and all that the stage before it found.**
-  claim before survey.run(_, inventory, span, threshold, max_gap) {
+  claim before survey.run(_, _, inventory, span, threshold, max_gap) {
     (last api.inventory(_, region) returned listed
         and region == options.region
         and identical(inventory, listed))
@@ -111,7 +129,9 @@ fn run(options: Options) {
 
   claim if fails Stop(stop) { stop.ending.exit_code != 0 }
 
-  var nms = connect() catch e { fail Stop { ending: :bad_setting, message: "{e}" } }
+  endpoint = read_endpoint() catch e { fail Stop { ending: :bad_setting, message: "{e}" } }
+  store = open_store(options, endpoint)
+  var nms = Connection.new(endpoint.site, endpoint.auth)
   limit = api.adopt_limit(edit nms) catch e { fail no_report("can't get the request limit", e) }
   inventory = api.inventory(edit nms, options.region) catch e {
     fail no_report("can't list the links", e)
@@ -123,7 +143,7 @@ fn run(options: Options) {
 
   Log.line("links to fetch: {inventory.links.size}, at up to {limit.n} requests in {limit.per}")
   span = Span { start: options.from.start_of_day(), end: options.to.start_of_day() + 24h }
-  region = survey.run(edit nms, inventory, span, options.threshold, options.max_gap)
+  region = survey.run(edit nms, store, inventory, span, options.threshold, options.max_gap)
   findings = audit.findings(region.observed, options.radius, options.worst)
 
   title = "Fade margin audit of {options.region}, {options.from} to {options.to}, "

@@ -1,8 +1,8 @@
 // These tests run the real main against a fake management API, on a simulated network and clock.
 import time
 import server/scenarios {
-  Behavior, FakeResponse, PeerRequest, Peers, peer_address, run_command, set_peer,
-  set_peer_behavior,
+  CommandResult, Behavior, FakeResponse, PeerRequest, Peers, checkpoint, main_host, move_clock,
+  peer_address, run_command, set_peer, set_peer_behavior, start_command, wait, write_file,
 }
 
 with scenarios
@@ -13,7 +13,7 @@ with scenarios
 data FakeReading { at: Moment, drop: Decibels? }
 
 // The path runs along `lat`, from one of `lons` to the other. A hundredth of a degree of latitude
-// is about 1.1 km. `status` is what a request for its levels gets.
+// is about 1.1 km. `status` is what a request for its levels gets, unless it ends by `fails_after`.
 data FakeLink {
   name: Text,
   lat: Text,
@@ -21,6 +21,7 @@ data FakeLink {
   margin: Int = 30,
   readings: List<FakeReading>,
   status: Int = 200,
+  fails_after: Moment? = none,
 }
 
 // Unless it's told otherwise, these are the quarter hours from the start of 2026-11-02.
@@ -60,6 +61,7 @@ shared type FakeApi {
   throttles: Bool = true,
   arrivals: List<MonotonicTime> = [],
   fetched: List<Text> = [],  // The link of each request for levels that wasn't throttled.
+  queries: List<Text> = [],  // The link and the days of each of those that was for a first page.
   quiet_until: MonotonicTime = MonotonicTime.distant_past(),
 }
 
@@ -85,6 +87,7 @@ FakeApi is Peers {
       ["GET", "links"] => links_page(@links, request)
       ["GET", "levels"] => {
         @fetched.push(request.query["link"])
+        if not request.query.has("cursor") { @queries.push(query_of(request)) }
         levels_page(@links, request)
       }
       else => FakeResponse { status: 404 }
@@ -93,6 +96,12 @@ FakeApi is Peers {
 }
 
 with Peers = FakeApi {}
+
+// As in "hill 11-01 11-03", where the second day is the first that isn't asked for.
+fn query_of(request: PeerRequest) -> Text {
+  days = ["from", "to"].map(name => request.query[name].trim_suffix("T00:00:00.000Z")[5..])
+  "{request.query["link"]} {days.join(" ")}"
+}
 
 fn page_of(items: [Text], size: Int, request: PeerRequest) -> FakeResponse {
   first = request.query.get("cursor")?.to_int() else 0
@@ -116,9 +125,11 @@ fn links_page(links: [FakeLink], request: PeerRequest) -> FakeResponse {
 fn levels_page(links: [FakeLink], request: PeerRequest) -> FakeResponse {
   link = links.first_where(each => each.name == request.query["link"])
     else return FakeResponse { status: 404 }
-  if link.status != 200 { return FakeResponse { status: link.status } }
   from = time.parse(request.query["from"]) else return FakeResponse { status: 400 }
   to = time.parse(request.query["to"]) else return FakeResponse { status: 400 }
+  if link.status != 200 and (link.fails_after else from) < to {
+    return FakeResponse { status: link.status }
+  }
 
   readings = link.readings.filter(reading => from <= reading.at < to).map(reading => {
     dbm = if reading.drop is some(drop) { "{-40 - drop}" } else { "null" }
@@ -931,4 +942,133 @@ test "the whole report matches a simple model, whatever the options" (
 
   options = "--radius {reach}.5 --threshold {decibels} --max-gap {max_gap} --worst {worst}"
   expect report_on(links, days, options) == expected
+}
+
+// ## The store
+
+// The links of the ticket's cases, for the first eight days of November.
+fn rainy_pair() -> List<FakeLink> {
+  [hill(days: 8).reads("01:15:00", -76, day: 3), vale(days: 8).reads("01:15:00", -48, day: 3)]
+}
+
+fn quick_api(links: List<FakeLink> = rainy_pair()) -> FakeApi {
+  FakeApi { links, requests: 100, window: 5s, throttles: false }
+}
+
+fn days_of_november(first: Int, last: Int) -> Text {
+  "--region north --from 2026-11-{first.zero_pad(2)} --to 2026-11-{last.zero_pad(2)}"
+}
+
+fn stored(first: Int, last: Int) -> Text { "{days_of_november(first, last)} --store season" }
+
+data StoredRun { exit_code: Int, report: Text, queries: List<Text> }
+
+// The fake counts every run's requests together, so this first lets a window pass.
+fn run_stored(arguments: Str) -> StoredRun {
+  wait(Peers.window)
+  earlier = Peers.queries.size
+  run = run_command(arguments)
+  StoredRun { exit_code: run.exit_code, report: run.stdout, queries: Peers.queries[earlier..] }
+}
+
+fn fresh_report(first: Int, last: Int) -> Text { run_stored(days_of_november(first, last)).report }
+
+test "only the days that the store lacks are asked for, and new margins apply"
+    with Peers = quick_api() {
+  with_api(() => {
+    expect run_stored(stored(3, 4)).queries == ["hill 11-03 11-05", "vale 11-03 11-05"]
+
+    wider = run_stored(stored(1, 6))
+    expect wider.queries
+      == ["hill 11-01 11-03", "hill 11-05 11-07", "vale 11-01 11-03", "vale 11-05 11-07"]
+    expect wider.report == fresh_report(1, 6) and wider.exit_code == 0
+    expect wider.report.contains("hill: 6.00 dB past its margin of 30.00 dB")
+
+    Peers.links[0].margin = 32
+    again = run_stored(stored(1, 6))
+    expect again.queries.is_empty()
+    expect again.report.contains("hill: 4.00 dB past its margin of 32.00 dB")
+  })
+}
+
+test "a day is only kept if it ended at least 24 hours before the run began"
+    with Peers = quick_api() {
+  (began, first_lacking) = each(
+    (november(4, "00:00:00"), "11-03"),
+    (november(4, "23:59:50"), "11-03"),
+    (november(3, "23:59:59"), "11-02"),
+  )
+  with_api(() => {
+    // The run goes on into the next minute, and so perhaps the next day.
+    set_peer("nms", :slow(20s))
+    move_clock(began - Moment.from_ms(checkpoint().at))
+    expect run_command(stored(1, 4)).exit_code == 0
+
+    again = run_stored(stored(1, 4))
+    expect again.queries == ["hill {first_lacking} 11-05", "vale {first_lacking} 11-05"]
+    expect again.report == fresh_report(1, 4)
+  })
+}
+
+test "days with no readings are kept too" with Peers = quick_api() {
+  with_api(() => {
+    first = run_stored(stored(20, 21))
+    expect first.report.contains("hill: it has no readings in this span")
+    expect run_stored(stored(20, 21)) == StoredRun { ..first, queries: [] }
+  })
+}
+
+test "a failed query isn't kept and ends its link's queries, but an earlier one is kept"
+    with Peers = quick_api() {
+  with_api(() => {
+    _ = [stored(3, 3), stored(6, 6)].map(arguments => run_stored(arguments))
+    Peers.links[0] = each(
+      FakeLink { ..hill(days: 8), status: 404, fails_after: november(5, "00:00:00") },
+      hill(days: 8).reads("12:00:00", -999, day: 5),
+    )
+    failed = run_stored(stored(1, 8))
+    expect failed.exit_code == 3 and failed.report == fresh_report(1, 8)
+    expect failed.queries.filter(query => query.starts_with("hill"))
+      == ["hill 11-01 11-03", "hill 11-04 11-06"]
+
+    Peers.links = rainy_pair()
+    mended = run_stored(stored(1, 8))
+    expect mended.queries == ["hill 11-04 11-06", "hill 11-07 11-09"]
+    expect mended.report == fresh_report(1, 8)
+  })
+}
+
+test "a store is refused before any request if it's a file, in use, or from another API"
+    with Peers = quick_api() {
+  with_api(() => {
+    write_file("notes", "This is a file, and not a folder.\n")
+    on_file = run_command("{north} --store notes")
+    expect on_file.exit_code == 2 and on_file.stdout == "" and on_file.stderr.contains("notes")
+    expect Peers.arrivals.is_empty()
+
+    set_peer("nms", :slow(10s))
+    first = start_command(stored(3, 3))
+    wait(1s)
+    since = checkpoint()
+    second = run_command(stored(3, 3))
+    expect second.exit_code == 2 and second.stderr.contains("season: another run is using it")
+    expect since.outgoing_calls("GET").is_empty() and first.wait_for_exit(5m) == 0
+
+    requests = Peers.arrivals.size
+    for url in [peer_address("other"), "{peer_address("nms")}/v2"] {
+      other = run_command("NMS_URL={url} {stored(3, 3)}")
+      expect other.exit_code == 2 and other.stderr.contains("season: it was filled from a differ")
+    }
+
+    expect Peers.arrivals.size == requests
+    same = run_stored("NMS_URL={peer_address("nms")}/ {stored(3, 3)}")
+    expect same.exit_code == 0 and same.queries.is_empty()
+  })
+}
+
+test "a store doesn't do away with the need for NMS_URL" {
+  scenarios.run(main, autostart: false, () => {
+    run = run_command(stored(1, 2))
+    expect run.exit_code == 2 and run.stdout == "" and run.stderr.contains("NMS_URL")
+  })
 }

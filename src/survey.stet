@@ -5,6 +5,7 @@ import ./batches { Span }
 import ./connection { Connection }
 import ./fades { Decibels }
 import ./histories
+import ./store { Store }
 
 // When this many links in a row find the API unavailable, it may be down, and retrying for each of
 // thousands more would take a day. But they may just be one dead site's radios, which are listed
@@ -69,6 +70,7 @@ fn Survey.of(inventory: Inventory, take outcomes: List<Outcome>) -> Survey {
 
 pub fn run(
   edit connection: Connection,
+  store: read Store?,
   inventory: Inventory,
   span: Span,
   threshold: Decibels,
@@ -83,9 +85,9 @@ pub fn run(
   }
 
   // **A link is only judged by its own history,** read in full, and with the options given.
-  claim before histories.complete(_, _, asked, _) { asked == span }
+  claim before histories.complete(_, _, _, asked, _) { asked == span }
   claim before audit.observe(link, history, span_days, its_threshold, its_max_gap) {
-    (last histories.complete(_, id, _, _) returned fetched
+    (last histories.complete(_, _, id, _, _) returned fetched
         and id == link.id
         and identical(history, fetched))
       and span_days == span.days()
@@ -98,11 +100,11 @@ pub fn run(
   }
 
   // **A link whose history couldn't be read is named,** and one whose history was read is audited.
-  claim every histories.complete(_, id, _, _) failed _ {
+  claim every histories.complete(_, _, id, _, _) failed _ {
     any skipped in result.skipped { skipped.id == id }
   }
 
-  claim every histories.complete(_, id, _, _) returned _ {
+  claim every histories.complete(_, _, id, _, _) returned _ {
     any own in result.observed { own.link.id == id }
   }
 
@@ -114,10 +116,10 @@ pub fn run(
   }
 
   // **No link's history is fetched twice.**
-  claim before histories.complete(_, id, _, _) {
+  claim before histories.complete(_, _, id, _, _) {
     if inventory.links.all_distinct(link => link.id) {
-      (every histories.complete(_, earlier, _, _) returned _ { earlier != id })
-        and every histories.complete(_, earlier, _, _) failed _ { earlier != id }
+      (every histories.complete(_, _, earlier, _, _) returned _ { earlier != id })
+        and every histories.complete(_, _, earlier, _, _) failed _ { earlier != id }
     }
   }
 
@@ -134,11 +136,11 @@ pub fn run(
       }
     }
 
-    invariant every histories.complete(_, id, _, _) returned _ {
+    invariant every histories.complete(_, _, id, _, _) returned _ {
       any at in 0..count { inventory.links[at].id == id and outcomes[at] is :audited(_) }
     }
 
-    invariant every histories.complete(_, id, _, _) failed _ {
+    invariant every histories.complete(_, _, id, _, _) failed _ {
       any at in 0..count { inventory.links[at].id == id and outcomes[at] is :lost(_) }
     }
 
@@ -154,7 +156,8 @@ pub fn run(
     if is_last_chance { end -= 1 } else { first += 1 }
 
     link = inventory.links[index]
-    history = histories.complete(edit connection, link.id, span, []) catch failure {
+    kept = store?.levels(link.id) else []
+    history = histories.complete(edit connection, store, link.id, span, kept) catch failure {
       outcomes[index] = :lost(failure.reason())
       if is_last_chance and failure is :unavailable(_) { break }
       unavailable_in_a_row = if failure is :unavailable(_) { unavailable_in_a_row + 1 } else { 0 }

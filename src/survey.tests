@@ -12,7 +12,10 @@ fn survey_of(count: Int, statuses: [u16]) -> (Survey, Int) {
   connection.set_limit(WindowLimit { n: 100, per: 1s })
 
   var http = web.FakeHttp { replies: statuses.map(status => web.reply(status, one_reading)) }
-  survey = with Http = edit http { run(edit connection, Inventory { links }, span, 3, 30m) }
+  survey = with Http = edit http {
+    run(edit connection, none, Inventory { links }, span, 3, 30m)
+  }
+
   (survey, http.sent.size)
 }
 

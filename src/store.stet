@@ -1,0 +1,120 @@
+// Keeps what's been fetched in a folder, for later runs.
+//
+// What came from one API is in a subfolder that's named after its address, with a file for each
+// link. Names are hashed, so that any id will do, and nothing of the address can be read.
+import bytes { Anywhere, Bytes }
+import codec
+import crc
+import io
+import sha256
+import ./batches { Batch }
+
+// No other run can open the folder until this is dropped. Only the readings before `settled` are
+// kept, since later ones may not all have arrived.
+pub type Store { folder: io.Folder, lock: io.Lock, source: Text, pub readonly settled: Moment }
+
+pub type Refusal = unusable(io.Error) | in_use | other_source
+
+pub fn Refusal.reason(self) -> Text {
+  match self {
+    :unusable(failure) => "it can't be used as a folder: {failure.unquoted()}"
+    :in_use => "another run is using it"
+    :other_source => "it was filled from a different NMS_URL"
+  }
+}
+
+const source_prefix = "fade-audit-"
+
+fn hashed(name: Str) -> Text { codec.hex(sha256.sha256(name)) }
+
+fn is_source(name: Str) -> Bool {
+  name.strip_prefix(source_prefix) is some(hash) and codec.from_hex(hash)?.size == 32
+}
+
+// `address` identifies the API, and `began` is when this run did.
+pub fn Store.open(path: Path, address: Str, began: Moment) -> Store fails Refusal {
+  // **Only days that ended at least 24 hours before the run began are settled,** and all of those.
+  claim if succeeds and began >= Moment.epoch() {
+    result.settled == result.settled.round_down(24h) and 24h <= began - result.settled < 48h
+  }
+
+  folder = io.Folder.open_or_create(path) catch e { fail Refusal.unusable(e) }
+  lock = folder.lock(wait: 0s) catch e {
+    fail if e.reason is :busy { Refusal.in_use } else { Refusal.unusable(e) }
+  }
+
+  names = folder.list_names() catch e { fail Refusal.unusable(e) }
+  source = source_prefix + hashed(address)
+  if names.any(name => is_source(name) and name != source) { fail Refusal.other_source }
+  Store { folder, lock, source, settled: (began - 24h).round_down(24h) }
+}
+
+// ## Files
+
+// It covers the file's name too, so that one link's file can't pass for another's.
+fn checksum(name: Str, contents: [u8]) -> [u8; 8] {
+  crc.crc64(crc.crc64(0, name), contents).be_bytes()
+}
+
+fn sealed<T: Bytes<Anywhere>>(name: Str, value: T) -> List<u8> {
+  var file = bytes.encode(value)
+  sum = checksum(name, file)
+  file.extend(sum)
+  file
+}
+
+fn unsealed<T: Bytes<Anywhere> + Owned>(name: Str, file: [u8]) -> T? {
+  if file.size < 8 { return none }
+  contents = file[..file.size - 8]
+  if file[file.size - 8..] != checksum(name, contents) { return none }
+  bytes.try_decode<T>(contents)
+}
+
+// Whatever keeps a file from being read whole, what it held can be fetched again.
+fn Store.load<T: Bytes<Anywhere> + Owned>(self, name: Str) -> T? {
+  unsealed<T>(name, @folder.read(name) catch _ { return none })
+}
+
+fn Store.save<T: Bytes<Anywhere>>(self, name: Str, value: T) {
+  if not @folder.exists(@source) { @folder.make_folders(@source) }
+  @folder.save(name, sealed(name, value))
+}
+
+// A failed write costs a later run some requests, and doesn't harm this one.
+type FirstWarning { is_given: Bool = false }
+
+fn FirstWarning.write_failed(edit self, failure: io.Error) {
+  if not @is_given {
+    Log.line("warning: can't write to the store, so not all is kept: {failure}")
+  }
+
+  @is_given = true
+}
+
+port Warnings = FirstWarning { write_failed }
+
+default Warnings = FirstWarning {}
+
+// ## Levels
+
+data LinkFile { batches: List<Batch> }
+
+LinkFile is Bytes { is_saved = true }
+
+fn Store.link_file(self, id: Str) -> Text { "{@source}/link-{hashed(id)}" }
+
+pub fn Store.levels(self, id: Str) -> List<Batch> {
+  file = @load<LinkFile>(@link_file(id)) else return []
+  take file.batches
+}
+
+// Replaces what's kept of a link with the settled part of `known`, all at once.
+pub fn Store.keep_levels(self, id: Str, known: [Batch]) {
+  // **Nothing is kept but the settled part of what's known,** and all of that is.
+  claim before Store.save<LinkFile>(_, name, file) {
+    name == @link_file(id) and file.batches == known.filter_map(batch => batch.before(@settled))
+  }
+
+  file = LinkFile { batches: known.filter_map(batch => batch.before(@settled)) }
+  @save(@link_file(id), file) catch e { Warnings.write_failed(e) }
+}
