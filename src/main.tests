@@ -1,8 +1,10 @@
 // These tests run the real main against a fake management API, on a simulated network and clock.
+import json
 import time
 import server/scenarios {
-  CommandResult, Behavior, FakeResponse, PeerRequest, Peers, checkpoint, main_host, move_clock,
-  peer_address, run_command, set_peer, set_peer_behavior, start_command, wait, write_file,
+  CommandResult, Behavior, FakeResponse, PeerRequest, Peers, checkpoint, count_writes_containing,
+  main_host, move_clock, peer_address, read_file, read_file_bytes, remove_file, run_command,
+  set_disk_fault, set_peer, set_peer_behavior, start_command, wait, write_file,
 }
 
 with scenarios
@@ -59,6 +61,8 @@ shared type FakeApi {
   requests: Int = 3,
   window: Duration = 10s,
   throttles: Bool = true,
+  page_size: Int? = none,
+  loses_later_pages_of: Text? = none,
   arrivals: List<MonotonicTime> = [],
   fetched: List<Text> = [],  // The link of each request for levels that wasn't throttled.
   queries: List<Text> = [],  // The link and the days of each of those that was for a first page.
@@ -88,7 +92,11 @@ FakeApi is Peers {
       ["GET", "levels"] => {
         @fetched.push(request.query["link"])
         if not request.query.has("cursor") { @queries.push(query_of(request)) }
-        levels_page(@links, request)
+        if request.query.has("cursor") and @loses_later_pages_of == request.query["link"] {
+          return FakeResponse { status: 404 }
+        }
+
+        levels_page(@links, request, @page_size)
       }
       else => FakeResponse { status: 404 }
     }
@@ -116,13 +124,13 @@ fn links_page(links: [FakeLink], request: PeerRequest) -> FakeResponse {
   entries = links.map(link => {
     a = "\{\"lat\":{link.lat},\"lon\":{link.lons.0}\}"
     b = "\{\"lat\":{link.lat},\"lon\":{link.lons.1}\}"
-    "\{\"id\":\"{link.name}\",\"a\":{a},\"b\":{b},\"margin_db\":{link.margin}\}"
+    "\{\"id\":{json.quote(link.name)},\"a\":{a},\"b\":{b},\"margin_db\":{link.margin}\}"
   })
 
   page_of(entries, 3, request)
 }
 
-fn levels_page(links: [FakeLink], request: PeerRequest) -> FakeResponse {
+fn levels_page(links: [FakeLink], request: PeerRequest, size: Int? = none) -> FakeResponse {
   link = links.first_where(each => each.name == request.query["link"])
     else return FakeResponse { status: 404 }
   from = time.parse(request.query["from"]) else return FakeResponse { status: 400 }
@@ -137,7 +145,7 @@ fn levels_page(links: [FakeLink], request: PeerRequest) -> FakeResponse {
   })
 
   // A long history has longer pages, so that it doesn't slow its test down.
-  page_of(readings, max(8, readings.size / 3), request)
+  page_of(readings, size else max(8, readings.size / 3), request)
 }
 
 // ## Tests
@@ -1071,4 +1079,101 @@ test "a store doesn't do away with the need for NMS_URL" {
     run = run_command(stored(1, 2))
     expect run.exit_code == 2 and run.stdout == "" and run.stderr.contains("NMS_URL")
   })
+}
+
+// ## Damage to the store
+
+fn all_files() -> List<Text> { main_host().edit_disk(disk => disk.files.keys().sorted()) }
+
+fn link_files() -> List<Text> { all_files().filter(path => path.contains("/link-")) }
+
+type Damage = removed | halved | emptied | first_byte | middle_byte | last_byte | lengthened
+
+fn Damage.apply(self, path: Str) {
+  var contents = read_file_bytes(path) else panic("the file is there")
+  (middle, last) = (contents.size / 2, contents.size - 1)
+  match self {
+    :removed => return remove_file(path)
+    :halved => contents.truncate(middle)
+    :emptied => contents.clear()
+    :first_byte => contents[0] ^= 1
+    :middle_byte => contents[middle] ^= 1
+    :last_byte => contents[last] ^= 1
+    :lengthened => contents.push(0)
+  }
+
+  write_file(path, contents)
+}
+
+test "a link whose second page failed is fetched again, and so is whatever is damaged"
+    with Peers = quick_api() {
+  Peers.page_size = 50
+  Peers.loses_later_pages_of = "vale"
+  damage = each(Damage.all)
+  with_api(() => {
+    partial = run_stored(stored(3, 3))
+    expect partial.exit_code == 3 and partial.report.contains("\n  vale: answered 404")
+    expect partial.report.contains("margin: 0 flagged, 1 left out")
+
+    Peers.loses_later_pages_of = none
+    whole = run_stored(stored(3, 3))
+    expect whole.queries == ["vale 11-03 11-04"] and whole.exit_code == 0
+    expect whole.report == fresh_report(3, 3) and whole.report.contains("\nhill: 6.00 dB past")
+
+    for path in all_files() {
+      damage.apply(path)
+      again = run_stored(stored(3, 3))
+      expect again.report == whole.report and again.exit_code == 0
+      expect again.queries.size == if path.contains("/link-") { 1 } else { 0 }
+    }
+  })
+}
+
+test "one link's file doesn't pass for another's" with Peers = quick_api() {
+  with_api(() => {
+    first = run_stored(stored(3, 3))
+    [a, b] = link_files() else panic("there are two links")
+    (of_a, of_b) = (read_file_bytes(a) else [], read_file_bytes(b) else [])
+    write_file(a, of_b)
+    write_file(b, of_a)
+    expect run_stored(stored(3, 3)) == first
+  })
+}
+
+test "writes that fail get one warning, and don't change the report or the exit code"
+    with Peers = quick_api() {
+  has_begun = each(false, true)
+  with_api(() => {
+    write_file("season/readme.txt", "Histories for the north.\n")
+    if has_begun { _ = run_stored(stored(3, 3)) }
+    expected = fresh_report(1, 6)
+    wait(5s)
+
+    set_disk_fault(:full)
+    run = run_command(stored(1, 6))
+    expect run.exit_code == 0 and run.stdout == expected and run.stderr.count("warning") == 1
+
+    set_disk_fault(:ok)
+    later = run_stored(stored(1, 6))
+    expect later.report == expected and later.queries.size == if has_begun { 4 } else { 2 }
+  })
+}
+
+test "any id will do, and nothing is written but the store's own files" {
+  ids: List<Text> = ["", ".", "..", "../out", "/tmp/out", "a\0b", "CON", "con", "é".repeat(300)]
+  links = List.filled_by(ids.size, i => with_dip(ids[i], "50.0{i}", quarter: 5, drop: 31 + i))
+  with Peers = quick_api(links) {
+    with_api(() => {
+      others: List<Text> = ["season/fade-audit-notes", "season/old/link-1", "season/readme.txt"]
+      for path in others { write_file(path, path) }
+
+      first = run_stored(stored(2, 2))
+      expect first.report.contains("9 audited, 9 flagged") and first.report == fresh_report(2, 2)
+      expect run_stored(stored(2, 2)) == StoredRun { ..first, queries: [] }
+
+      expect all_files().all(path => path.starts_with("season/"))
+      expect others.all(path => read_file(path) == path)
+      expect count_writes_containing("placeholder-token") == 0
+    })
+  }
 }
