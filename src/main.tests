@@ -604,16 +604,25 @@ data Fetching {
 }
 
 // Audits links from L01 on, whose levels answer with `statuses`. Each has levels on one day of
-// three, so that the report names those that it audited.
-fn fetch_with(statuses: [Int]) -> Fetching {
+// three, so that the report names those that it audited. If there are any positions in `kept`, an
+// earlier run has put those links in a store.
+fn fetch_with(statuses: [Int], kept: [Int] = []) -> Fetching {
   links = List.filled_by(statuses.size, i => {
     FakeLink { name: numbered(i + 1), lat: "50", readings: polled([0]), status: statuses[i] }
   })
 
+  arguments = if kept.is_empty() { days_of_november(1, 3) } else { stored(1, 3) }
   var outcome: Fetching? = none
-  with Peers = FakeApi { links } {
+  with Peers = FakeApi { links: kept.map(i => FakeLink { ..links[i], status: 200 }) } {
     with_api(() => {
-      run = run_command("--region north --from 2026-11-01 --to 2026-11-03")
+      if not kept.is_empty() {
+        expect run_command(arguments).exit_code == 0
+        wait(Peers.window)
+        Peers.fetched = []
+      }
+
+      Peers.links = links
+      run = run_command(arguments)
       (audited, skipped) = run.stdout.cut_text("Not audited")
       outcome = Fetching {
         exit_code: run.exit_code,
@@ -653,11 +662,24 @@ test "if the last link is lost too, no more are asked for" {
     })
 }
 
+test "a link that's in the store is judged after the API is given up, and isn't the last one tried" {
+  run = fetch_with(List.filled(15, 401), kept: [11, 14])
+  expect run.fetched == [1, 2, 3, 4, 5, 6, 7, 8, 9, 10, 14].map(n => numbered(n))
+  expect run.doubted == ["L12: levels on only 1 of 3 days", "L15: levels on only 1 of 3 days"]
+  expect run.skipped.count(line => line.contains("not asked for")) == 2
+}
+
+test "a link that's in the store breaks a row of lost links" {
+  expect fetch_with(List.filled(19, 401), kept: [9]).fetched.size == 18
+}
+
+// A link that's `kept` is in the store, though the API has lost it since.
 table Answer | status: Int | tries: Int | is_lost: Bool {
   levels     | 200         | 1          | false
   missing    | 404         | 1          | false
   locked     | 401         | 1          | true
   broken     | 500         | 5          | true
+  kept       | 401         | 0          | false
 }
 
 // How many links in a row get the same answer.
@@ -670,15 +692,16 @@ table Stretch | size: Int {
 
 type Stretches = List<(Answer, Stretch)> where 1 <= it.size <= 5
 
-// The positions of the links that are asked for, in turn.
+// The positions of the links that are asked for or judged from the store, in turn.
 fn model_turns(answers: [Answer]) -> List<Int> {
   var waiting = List.filled_by(answers.size, i => Int(i)), turns = List<Int>(), counted_from = 0
   while not waiting.is_empty() {
     turns.push(waiting.remove(0))
     if turns[counted_from..].last_items(10).count(i => answers[i].is_lost) == 10
-        and waiting.pop() is some(last) {
+        and waiting.find_last_where(i => answers[i] is not :kept) is some(at) {
+      last = waiting.remove(at)
       turns.push(last)
-      if answers[last].is_lost { break }
+      if answers[last].is_lost { return turns + waiting.filter(i => answers[i] is :kept) }
       counted_from = turns.size
     }
   }
@@ -695,14 +718,15 @@ test "whichever links are lost, each is fetched once at most, and the report kee
   for i, answer in answers {
     if not turns.has(i) {
       skipped.push("{numbered(i + 1)}: not asked for, as the API had stopped answering")
-    } else if answer is :levels {
+    } else if answer is :levels | :kept {
       doubted.push("{numbered(i + 1)}: levels on only 1 of 3 days")
     } else {
       skipped.push("{numbered(i + 1)}: answered {answer.status}")
     }
   }
 
-  expect fetch_with(answers.map(answer => answer.status)) == Fetching {
+  kept = List.filled_by(answers.size, i => Int(i)).filter(i => answers[i] is :kept)
+  expect fetch_with(answers.map(answer => answer.status), kept) == Fetching {
     exit_code: if skipped.is_empty() { 0 } else { 3 },
     totals: "Links: {doubted.size} audited, 0 flagged, {skipped.size} not audited",
     fetched: turns.flat_map(i => List.filled(answers[i].tries, numbered(i + 1))),

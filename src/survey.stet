@@ -123,13 +123,20 @@ pub fn run(
     }
   }
 
-  // The links in `first..end` haven't been asked for.
+  // The links in `first..end` haven't had their turn.
   count = inventory.links.size
   var outcomes = List.filled(count, Outcome.not_asked)
-  var first = 0, end = count, unavailable_in_a_row = 0
+  var first = 0, end = count, unavailable_in_a_row = 0, has_given_up = false
   while first < end {
     invariant 0 <= first <= end <= count and are_outcomes_of(outcomes, inventory.links)
-    invariant every at, outcome in outcomes { (outcome is :not_asked) == (first <= at < end) }
+    invariant every at, outcome in outcomes {
+      if first <= at < end {
+        outcome is :not_asked
+      } else {
+        has_given_up or outcome is not :not_asked
+      }
+    }
+
     invariant every outcome in outcomes {
       if outcome is :audited(own) {
         any audit.observe returned made { identical(made, own) }
@@ -145,11 +152,13 @@ pub fn run(
     }
 
     invariant if histories.complete never failed {
-      every outcome in outcomes { outcome is not :lost(_) }
+      not has_given_up and every outcome in outcomes { outcome is not :lost(_) }
     }
 
     done = count - (end - first)
-    if done > 0 and done % links_per_progress_line == 0 { Log.line("{done} of {count} links done") }
+    if done > 0 and done % links_per_progress_line == 0 and not has_given_up {
+      Log.line("{done} of {count} links done")
+    }
 
     is_last_chance = unavailable_in_a_row == max_unavailable_in_a_row
     index = if is_last_chance { end - 1 } else { first }
@@ -157,14 +166,24 @@ pub fn run(
 
     link = inventory.links[index]
     kept = store?.levels(link.id) else []
+    needs_request = not batches.gaps(kept, span).is_empty()
+    if needs_request and has_given_up { continue }
+
+    // A link that needs no request says nothing of the API, so it leaves the last chance to
+    // another.
+    row_unless_lost = if is_last_chance and not needs_request { unavailable_in_a_row } else { 0 }
     history = histories.complete(edit connection, store, link.id, span, kept) catch failure {
       outcomes[index] = :lost(failure.reason())
-      if is_last_chance and failure is :unavailable(_) { break }
-      unavailable_in_a_row = if failure is :unavailable(_) { unavailable_in_a_row + 1 } else { 0 }
+      match failure {
+        :unusable(_) => unavailable_in_a_row = row_unless_lost
+        :unavailable(_) if is_last_chance => has_given_up = true
+        :unavailable(_) => unavailable_in_a_row += 1
+      }
+
       continue
     }
 
-    unavailable_in_a_row = 0
+    unavailable_in_a_row = row_unless_lost
     outcomes[index] = :audited(audit.observe(link, history, span.days(), threshold, max_gap))
   }
 
