@@ -122,15 +122,22 @@ spec fn has_each_entry(inventory: Inventory, entries: [RawJson]) -> Bool {
   }
 }
 
-// One link's missing position or margin doesn't stop the audit of the others. A link that's listed
-// twice, as it may be if the list shifts between pages, is taken from its first entry.
-pub fn inventory(edit api: Connection, region: Str) -> Inventory {
-  // **No link that the API lists is lost,** and none is audited twice.
+// Returns the region's list of links, as the API gave it.
+pub fn list(edit api: Connection, region: Str) -> List<RawJson> {
+  // **A list with a failed page is never used.**
   claim if succeeds { Connection.get never failed }
   claim if succeeds {
-    last all_pages<RawJson> returned entries and has_each_entry(result, entries)
+    last all_pages<RawJson> returned listed and identical(result, listed)
   }
 
+  all_pages<RawJson>(edit api, "/links?region={region}")
+}
+
+// One link's missing position or margin doesn't stop the audit of the others. A link that's listed
+// twice, as it may be if the list shifts between pages, is taken from its first entry.
+pub fn Inventory.of(entries: [RawJson]) -> Inventory {
+  // **No link that the API lists is lost,** and none is audited twice.
+  claim if succeeds { has_each_entry(result, entries) }
   claim if succeeds { result.links.all_distinct(link => link.id) }
   claim if succeeds {
     every link in result.links {
@@ -138,7 +145,6 @@ pub fn inventory(edit api: Connection, region: Str) -> Inventory {
     }
   }
 
-  entries = all_pages<RawJson>(edit api, "/links?region={region}")
   var found = Inventory {}, ids = Set<Text>()
   for entry in entries {
     invariant every id: Text { ids.has(id) == found.has(id) }

@@ -14,20 +14,18 @@ fn answering(bodies: [Str]) -> web.FakeHttp {
 
 fn inventory_from(pages: [Str]) -> Inventory {
   var api = connected()
-  with Http = answering(pages) { inventory(edit api, "north") }
+  with Http = answering(pages) { Inventory.of(list(edit api, "north")) }
 }
 
 const first_day = Span { start: Moment.epoch(), end: Moment.epoch() + 24h }
 
-fn history(edit api: Connection, id: Str, span: Span) -> History {
+fn history(id: Str, span: Span) -> History {
+  var api = some(connected())
   histories.complete(edit api, none, id, span, [])
 }
 
 fn levels_from(pages: [Str]) -> List<Level> {
-  var api = connected()
-  with Http = answering(pages) {
-    history(edit api, "a", first_day).samples.map(sample => sample.level)
-  }
+  with Http = answering(pages) { history("a", first_day).samples.map(sample => sample.level) }
 }
 
 fn page(items: [Str], next: Str = "") -> Text {
@@ -77,9 +75,8 @@ test "pages that go round in a circle are refused" {
 }
 
 test "an id or a cursor can't change the request" {
-  var api = connected()
   var http = answering([page([], "p&q"), page([reading("1970-01-01T00:00:00Z", "-40")])])
-  with Http = edit http { _ = history(edit api, "../a&b c", first_day) }
+  with Http = edit http { _ = history("../a&b c", first_day) }
   expect http.sent[1].url
     == "https://nms.example/levels?link=..%2Fa%26b%20c"
       + "&from=1970-01-01T00%3A00%3A00.000Z&to=1970-01-02T00%3A00%3A00.000Z&cursor=p%26q"
@@ -102,9 +99,8 @@ test "each time in the span that has a null and no level is kept once" {
     "1970-01-01T00:00:00Z", "1969-12-31T23:59:59Z", "1970-01-02T00:00:00Z",
   ]
   items = nulls.map(at => reading(at, "null")).join(",")
-  var api = connected()
   with Http = answering([page([items, reading("1970-01-01T00:00:00Z", "-40")])]) {
-    expect history(edit api, "a", first_day).nulls == [first_day.start + 1h, first_day.start + 2h]
+    expect history("a", first_day).nulls == [first_day.start + 1h, first_day.start + 2h]
   }
 }
 
@@ -122,10 +118,9 @@ test "a history is refused as a whole if it's empty, or if any of it can't be us
 
 test "a history is refused if a later page can't be had" {
   good = web.reply(200, page([reading("1970-01-01T00:00:00Z", "-40")], "2"))
-  var api = connected()
   with Http = web.FakeHttp {
     replies: [good] + List.filled(51, web.reply(each(401, 404, 429, 500))),
   } {
-    expect history(edit api, "a", first_day) fails _
+    expect history("a", first_day) fails _
   }
 }

@@ -5,9 +5,9 @@ import ./connection { Connection, Failure }
 import ./fades { History }
 import ./store { Store }
 
-// `kept` is what the store has of the link.
+// `kept` is what the store has of the link. With no connection, that has to be the whole span.
 pub fn complete(
-  edit nms: Connection,
+  edit connection: Connection?,
   store: read Store?,
   id: Str,
   span: Span,
@@ -32,8 +32,14 @@ pub fn complete(
     }
   }
 
+  gaps = batches.gaps(kept, span)
   var known = kept
-  for gap in batches.gaps(known, span) {
+  for gap in gaps {
+    edit nms = connection else {
+      lacking = gaps.sum(days => days.days())
+      fail Failure.unusable("the store lacks {lacking} of {span.days()} days")
+    }
+
     known.push(api.levels(edit nms, id, gap))
     if store is some(open) and gap.start < open.settled { open.keep_levels(id, known) }
   }

@@ -10,7 +10,7 @@ import settings
 import system
 import time
 import web
-import ./api
+import ./api { Inventory }
 import ./audit { EventCount }
 import ./batches { Span }
 import ./connection { Connection }
@@ -46,7 +46,10 @@ data Options {
   max_gap: Gap = 30m,        // a longer silence ends a fade
   worst: EventCount = 3,     // how many events to list for each link
   store: cli.File?,          // a folder that keeps what's been fetched, for later runs
-} where from <= to, "--from is after --to"
+  offline: Bool,             // audit from the store alone, with no requests
+}
+  where from <= to, "--from is after --to",
+    store is not none or not offline, "--offline needs --store"
 
 Options is cli.Cli {
   region as "--region NAME",
@@ -82,9 +85,9 @@ fn Endpoint.address(self) -> Text {
   @site.address_of(api.limit_path()) else panic("the limit's path is valid")
 }
 
-fn open_store(options: Options, endpoint: Endpoint) -> Store? {
+fn open_store(options: Options, endpoint: Endpoint?) -> Store? {
   folder = try options.store
-  Store.open(folder.path(), endpoint.address(), Clock.now()) catch refusal {
+  Store.open(folder.path(), endpoint?.address(), Clock.now()) catch refusal {
     reason = system.unquoted_line(refusal.reason())
     fail Stop { ending: :bad_setting, message: "can't use the store {folder}: {reason}" }
   }
@@ -94,12 +97,41 @@ fn no_report(what: LogLine, failure: connection.Failure) -> Stop {
   Stop { ending: :no_report, message: "{what}: {system.unquoted_line(failure.reason())}" }
 }
 
+fn fetch_inventory(edit nms: Connection, store: read Store?, region: Str) -> Inventory {
+  // **Only a list that came whole, and can be used, is kept.**
+  claim before Store.keep_list(_, name, entries) {
+    name == region
+      and (last api.list returned listed and identical(entries, listed))
+      and Inventory.of never failed
+  }
+
+  _ = api.adopt_limit(edit nms) catch e { fail no_report("can't get the request limit", e) }
+  entries = api.list(edit nms, region) catch e { fail no_report("can't list the links", e) }
+  inventory = Inventory.of(entries) catch e { fail no_report("can't list the links", e) }
+  if store is some(open) { open.keep_list(region, entries) }
+  inventory
+}
+
+fn kept_inventory(store: read Store?, region: Str) -> Inventory {
+  entries = store?.list(region)
+    else fail Stop { ending: :no_report, message: "the store has no list of the region {region}" }
+  Inventory.of(entries) catch e { fail no_report("can't list the links", e) }
+}
+
 fn run(options: Options) {
   // **Each stage gets the options that were given, and all that the stage before it found.**
+  claim before api.list(_, region) { region == options.region }
+  claim before Store.list(_, region) { region == options.region }
+  claim before Inventory.of(entries) {
+    if options.offline {
+      last Store.list returned some(kept) and identical(entries, kept)
+    } else {
+      last api.list returned listed and identical(entries, listed)
+    }
+  }
+
   claim before survey.run(_, _, inventory, span, threshold, max_gap) {
-    (last api.inventory(_, region) returned listed
-        and region == options.region
-        and identical(inventory, listed))
+    (last Inventory.of returned listed and identical(inventory, listed))
       and span.start == options.from.start_of_day()
       and span.end == options.to.start_of_day() + 24h
       and span.days() == options.to.day_number() - options.from.day_number() + 1
@@ -119,6 +151,9 @@ fn run(options: Options) {
       and (last audit.findings returned found and identical(findings, found))
   }
 
+  // **An offline run makes no request.**
+  claim if options.offline { Connection.send never called }
+
   // **It only succeeds if every link was audited, and the report was written.**
   claim if succeeds {
     (last survey.run returned surveyed and surveyed.skipped.is_empty())
@@ -129,19 +164,26 @@ fn run(options: Options) {
 
   claim if fails Stop(stop) { stop.ending.exit_code != 0 }
 
-  endpoint = read_endpoint() catch e { fail Stop { ending: :bad_setting, message: "{e}" } }
+  endpoint = (if options.offline { none } else { some(read_endpoint()) }) catch e {
+    fail Stop { ending: :bad_setting, message: "{e}" }
+  }
+
   store = open_store(options, endpoint)
-  var nms = Connection.new(endpoint.site, endpoint.auth)
-  limit = api.adopt_limit(edit nms) catch e { fail no_report("can't get the request limit", e) }
-  inventory = api.inventory(edit nms, options.region) catch e {
-    fail no_report("can't list the links", e)
+  var nms = endpoint.map(found => Connection.new(found.site, found.auth))
+  inventory = if edit nms is some(online) {
+    fetch_inventory(edit online, store, options.region)
+  } else {
+    kept_inventory(store, options.region)
   }
 
   if inventory.links.is_empty() and inventory.skipped.is_empty() {
     fail Stop { ending: :no_report, message: "the region {options.region} has no links" }
   }
 
-  Log.line("links to fetch: {inventory.links.size}, at up to {limit.n} requests in {limit.per}")
+  if nms?.pacer.limit is some(limit) {
+    Log.line("links to fetch: {inventory.links.size}, at up to {limit.n} requests in {limit.per}")
+  }
+
   span = Span { start: options.from.start_of_day(), end: options.to.start_of_day() + 24h }
   region = survey.run(edit nms, store, inventory, span, options.threshold, options.max_gap)
   findings = audit.findings(region.observed, options.radius, options.worst)

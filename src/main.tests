@@ -1005,7 +1005,19 @@ fn run_stored(arguments: Str) -> StoredRun {
 
 fn fresh_report(first: Int, last: Int) -> Text { run_stored(days_of_november(first, last)).report }
 
-test "only the days that the store lacks are asked for, and new margins apply"
+// It expects no request, and no wait.
+fn run_offline(first: Int, last: Int, options: Str = "") -> CommandResult {
+  since = checkpoint()
+  run = run_command("{stored(first, last)} --offline {options}")
+  expect since.outgoing_calls("GET").is_empty() and checkpoint().at - since.at < 1000
+  run
+}
+
+fn both_lack(days: Str) -> Text {
+  "  hill: the store lacks {days} days\n  vale: the store lacks {days} days\n"
+}
+
+test "only the days that the store lacks are asked for, and new margins apply, offline too"
     with Peers = quick_api() {
   with_api(() => {
     expect run_stored(stored(3, 4)).queries == ["hill 11-03 11-05", "vale 11-03 11-05"]
@@ -1020,21 +1032,30 @@ test "only the days that the store lacks are asked for, and new margins apply"
     again = run_stored(stored(1, 6))
     expect again.queries.is_empty()
     expect again.report.contains("hill: 4.00 dB past its margin of 32.00 dB")
+
+    set_peer("nms", :down, optional: true)
+    expect run_offline(1, 6) == CommandResult { stdout: again.report }
+    expect run_offline(1, 6, "--radius 1").stdout.contains("margin: 0 flagged, 1 left out")
+
+    longer = run_offline(1, 8)
+    expect longer.exit_code == 3 and longer.stdout.contains("Links: 0 audited")
+    expect longer.stdout.ends_with(both_lack("2 of 8"))
   })
 }
 
 test "a day is only kept if it ended at least 24 hours before the run began"
     with Peers = quick_api() {
-  (began, first_lacking) = each(
-    (november(4, "00:00:00"), "11-03"),
-    (november(4, "23:59:50"), "11-03"),
-    (november(3, "23:59:59"), "11-02"),
+  (began, first_lacking, lacking) = each(
+    (november(4, "00:00:00"), "11-03", 2),
+    (november(4, "23:59:50"), "11-03", 2),
+    (november(3, "23:59:59"), "11-02", 3),
   )
   with_api(() => {
     // The run goes on into the next minute, and so perhaps the next day.
     set_peer("nms", :slow(20s))
     move_clock(began - Moment.from_ms(checkpoint().at))
     expect run_command(stored(1, 4)).exit_code == 0
+    expect run_offline(1, 4).stdout.ends_with(both_lack("{lacking} of 4"))
 
     again = run_stored(stored(1, 4))
     expect again.queries == ["hill {first_lacking} 11-05", "vale {first_lacking} 11-05"]
@@ -1105,6 +1126,63 @@ test "a store doesn't do away with the need for NMS_URL" {
   })
 }
 
+// ## Offline
+
+test "--offline needs a store, which is a folder, and has the region's list" {
+  (options, file, exit_code, word) = each(
+    ("", "readme.txt", 2, "--store"),
+    ("--store season", "season/readme.txt", 1, "north"),
+    ("--store season", "readme.txt", 1, "north"),
+    ("--store season", "season", 2, "season"),
+  )
+  scenarios.run(main, autostart: false, files: [(file, "Histories for the north.\n")], () => {
+    run = run_command("{north} {options} --offline")
+    expect run.exit_code == exit_code and run.stdout == "" and run.stderr.contains(word)
+  })
+}
+
+test "--offline ignores NMS_URL and NMS_TOKEN" with Peers = quick_api() {
+  with_api(() => {
+    report = run_stored(stored(3, 3)).report
+    for setting in ["NMS_URL=nonsense", "NMS_URL=https://other.example", "NMS_TOKEN='a\nb'"] {
+      expect run_command("{setting} {stored(3, 3)} --offline") == CommandResult { stdout: report }
+    }
+  })
+}
+
+test "--offline uses the region's list as it was last fetched whole" {
+  with_api(() => {
+    expect run_stored(stored(1, 2)).report == north_report
+
+    // Another region's list doesn't replace it, and nor does one that breaks off.
+    elsewhere = "--region ../south --from 2026-11-01 --to 2026-11-02 --store season"
+    expect run_stored(elsewhere).exit_code == 1
+    expect run_command("{elsewhere} --offline").stderr.contains("has no links")
+    Peers.links[0].margin = 32
+    Peers.links[3].lat = "not JSON"
+    expect run_stored(stored(1, 2)).exit_code == 1
+    expect run_offline(1, 2).stdout == north_report
+
+    // An entry that can't be used is kept with the rest.
+    Peers.links[3].lat = "91"
+    latest = run_stored(stored(1, 2))
+    expect latest.report.contains("remote: its entry can't be read")
+    expect run_offline(1, 2).stdout == latest.report
+  })
+}
+
+test "a list that's out of date isn't used offline, if the new one couldn't be kept"
+    with Peers = quick_api() {
+  (margin, exit_code) = each((30, 0), (32, 1))
+  with_api(() => {
+    _ = run_stored(stored(3, 3))
+    Peers.links[0].margin = margin
+    main_host().edit_disk(disk => { disk.free_bytes = 0 })
+    expect run_stored(stored(3, 3)).exit_code == 0
+    expect run_offline(3, 3).exit_code == exit_code
+  })
+}
+
 // ## Damage to the store
 
 fn all_files() -> List<Text> { main_host().edit_disk(disk => disk.files.keys().sorted()) }
@@ -1146,6 +1224,13 @@ test "a link whose second page failed is fetched again, and so is whatever is da
 
     for path in all_files() {
       damage.apply(path)
+      offline = run_offline(3, 3)
+      if path.contains("/link-") {
+        expect offline.exit_code == 3 and offline.stdout.count("the store lacks 1 of 1 days") == 1
+      } else {
+        expect offline.exit_code == 1 and offline.stdout == ""
+      }
+
       again = run_stored(stored(3, 3))
       expect again.report == whole.report and again.exit_code == 0
       expect again.queries.size == if path.contains("/link-") { 1 } else { 0 }
@@ -1194,6 +1279,7 @@ test "any id will do, and nothing is written but the store's own files" {
       first = run_stored(stored(2, 2))
       expect first.report.contains("9 audited, 9 flagged") and first.report == fresh_report(2, 2)
       expect run_stored(stored(2, 2)) == StoredRun { ..first, queries: [] }
+      expect run_offline(2, 2).stdout == first.report
 
       expect all_files().all(path => path.starts_with("season/"))
       expect others.all(path => read_file(path) == path)

@@ -1,11 +1,12 @@
 // Keeps what's been fetched in a folder, for later runs.
 //
 // What came from one API is in a subfolder that's named after its address, with a file for each
-// link. Names are hashed, so that any id will do, and nothing of the address can be read.
+// region and link. Names are hashed, so that any id will do, and nothing of the address is written.
 import bytes { Anywhere, Bytes }
 import codec
 import crc
 import io
+import json { RawJson }
 import sha256
 import ./batches { Batch }
 
@@ -31,8 +32,8 @@ fn is_source(name: Str) -> Bool {
   name.strip_prefix(source_prefix) is some(hash) and codec.from_hex(hash)?.size == 32
 }
 
-// `address` identifies the API, and `began` is when this run did.
-pub fn Store.open(path: Path, address: Str, began: Moment) -> Store fails Refusal {
+// `address` identifies the API, and is none if any will do. `began` is when this run did.
+pub fn Store.open(path: Path, address: Text?, began: Moment) -> Store fails Refusal {
   // **Only days that ended at least 24 hours before the run began are settled,** and all of those.
   claim if succeeds and began >= Moment.epoch() {
     result.settled == result.settled.round_down(24h) and 24h <= began - result.settled < 48h
@@ -44,8 +45,14 @@ pub fn Store.open(path: Path, address: Str, began: Moment) -> Store fails Refusa
   }
 
   names = folder.list_names() catch e { fail Refusal.unusable(e) }
-  source = source_prefix + hashed(address)
-  if names.any(name => is_source(name) and name != source) { fail Refusal.other_source }
+  sources = names.filter(name => is_source(name))
+  source = match (address, sources.first()) {
+    (some(url), _) => source_prefix + hashed(url)
+    (none, some(filled)) => filled
+    (none, none) => source_prefix + "unfilled"
+  }
+
+  if sources.any(name => name != source) { fail Refusal.other_source }
   Store { folder, lock, source, settled: (began - 24h).round_down(24h) }
 }
 
@@ -94,6 +101,29 @@ fn FirstWarning.write_failed(edit self, failure: io.Error) {
 port Warnings = FirstWarning { write_failed }
 
 default Warnings = FirstWarning {}
+
+// ## Lists
+
+data RegionFile { entries: List<RawJson> }
+
+RegionFile is Bytes { is_saved = true }
+
+fn Store.region_file(self, region: Str) -> Text { "{@source}/region-{hashed(region)}" }
+
+pub fn Store.list(self, region: Str) -> List<RawJson>? {
+  file = try @load<RegionFile>(@region_file(region))
+  take file.entries
+}
+
+pub fn Store.keep_list(self, region: Str, entries: [RawJson]) {
+  if @list(region) is some(kept) and kept == entries { return }
+  @save(@region_file(region), RegionFile { entries }) catch e {
+    Warnings.write_failed(e)
+
+    // The old list would pass for the latest, with margins that may have changed.
+    @folder.remove(@region_file(region)) catch _ {}
+  }
+}
 
 // ## Levels
 

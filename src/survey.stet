@@ -68,8 +68,9 @@ fn Survey.of(inventory: Inventory, take outcomes: List<Outcome>) -> Survey {
   Survey { observed, skipped }
 }
 
+// With no connection, only what's in the store is audited.
 pub fn run(
-  edit connection: Connection,
+  edit connection: Connection?,
   store: read Store?,
   inventory: Inventory,
   span: Span,

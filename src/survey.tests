@@ -10,11 +10,10 @@ fn survey_of(count: Int, statuses: [u16]) -> (Survey, Int) {
   span = Span { start: Moment.epoch(), end: Moment.epoch() + 24h }
   var connection = Connection.new(web.site("https://nms.example"), none)
   connection.set_limit(WindowLimit { n: 100, per: 1s })
+  var nms = some(connection)
 
   var http = web.FakeHttp { replies: statuses.map(status => web.reply(status, one_reading)) }
-  survey = with Http = edit http {
-    run(edit connection, none, Inventory { links }, span, 3, 30m)
-  }
+  survey = with Http = edit http { run(edit nms, none, Inventory { links }, span, 3, 30m) }
 
   (survey, http.sent.size)
 }
