@@ -6,6 +6,7 @@ import time
 import web
 import ./exchange { Reply }
 import ./pacer { Pacer }
+import ./store { Pace, Store }
 
 // Why there's no answer to use. After `:unavailable`, other requests are likely to fail too.
 pub type Failure = unavailable(Text) | unusable(Text)
@@ -30,12 +31,16 @@ const min_pause = 1s
 // A wait that can't be read lasts this long, or for a window if that's longer.
 const min_unreadable_wait = 60s
 
-// It can't be copied, as each copy would have the whole limit to itself.
+// It can't be copied, as each copy would have the whole limit to itself. `window` is the last that
+// the API was known to publish, in this run or an earlier one on the store.
 pub unique type Connection {
   client: web.Client,
   pub readonly pacer: Pacer,
   pub readonly sent: Size = 0,
   unreadable_wait_began: MonotonicTime? = none,
+  store: read Store?,
+  window: Duration = provisional_limit.per,
+  earlier_run_ended: MonotonicTime? = none,
 }
   // The client mustn't retry by itself, as the pacer wouldn't count that.
   claim @client.retry is none
@@ -50,11 +55,102 @@ pub unique type Connection {
       and @pacer.ended.size - (old @pacer.ended).size == @sent - old @sent
   }
 
-pub fn Connection.new(site: web.Site, auth: web.Auth?) -> Connection {
+pub fn Connection.new(site: web.Site, auth: web.Auth?, store: read Store? = none) -> Connection {
+  from store
   claim result.pacer.limit == provisional_limit and result.sent == 0
 
-  Connection { client: web.Client { site, auth }, pacer: Pacer.new(provisional_limit) }
+  Connection { client: web.Client { site, auth }, pacer: Pacer.new(provisional_limit), store }
 }
+
+// Tells the next run on the store what it needs to know. Returns false if that failed.
+fn Connection.record(self, is_running: Bool) -> Bool {
+  // **All that's left of a wait is recorded.**
+  claim (Store.keep_pace called) == (@store is not none)
+  claim before Store.keep_pace(_, pace) {
+    pace.is_running == is_running
+      and pace.window == @window
+      and (last Clock.now returned today and pace.at == today)
+      and last Clock.monotonic returned now
+      and pace.wait >= @pacer.quiet_until - now
+  }
+
+  store = @store else return true
+  wait = max(@pacer.quiet_until - Clock.monotonic(), 0s)
+  store.keep_pace(Pace { source: store.source, at: Clock.now(), wait, window: @window, is_running })
+}
+
+fn Connection.stay_quiet(edit self, until: MonotonicTime, reason: LogLine) {
+  claim @pacer.quiet_until >= until
+
+  now = Clock.monotonic()
+  if until > max(now, @pacer.quiet_until) { Log.line("staying quiet for {until - now}, {reason}") }
+  @pacer.keep_quiet(until)
+}
+
+// We don't know when in its last window an earlier run's requests were, so none of it is used.
+fn Connection.outwait_earlier_run(edit self) {
+  claim if @earlier_run_ended is some(ended) { @pacer.quiet_until >= ended + @window }
+
+  ended = @earlier_run_ended else return
+  @stay_quiet(ended + @window, "as an earlier run's requests count against the limit")
+}
+
+// Keeps the earlier run's wait, and leaves room for its requests. `today` was read before `now`.
+fn Connection.follow(
+  edit self,
+  earlier: Pace,
+  is_same_api: Bool,
+  today: Moment,
+  now: MonotonicTime,
+) {
+  // **An earlier run's wait is kept,** and isn't shortened if the date has been set back.
+  claim @pacer.quiet_until >= now + (earlier.wait - max(today - earlier.at, 0s))
+
+  // **A window passes after its last request,** which was just now if it was killed.
+  claim if is_same_api and earlier.is_running { @pacer.quiet_until >= now + earlier.window }
+  claim if is_same_api {
+    @pacer.quiet_until >= now - max(today - earlier.at, 0s) + earlier.window
+  }
+
+  age = max(today - earlier.at, 0s)
+  @stay_quiet(now + (earlier.wait - age), "to finish an earlier run's wait")
+  @earlier_run_ended = if earlier.is_running { now } else { now - age }
+  if is_same_api {
+    @window = earlier.window
+    @outwait_earlier_run()
+  }
+}
+
+// Takes over from the last run on the store. This has to come before the first request.
+pub fn Connection.begin(edit self) {
+  // **The last run's pace is followed,** before this one's replaces it.
+  claim before Connection.record(_, is_running) {
+    is_running
+      and if last Store.pace returned some(earlier) {
+        any Connection.follow(_, followed, _, _, _) returned _ { followed == earlier }
+      }
+  }
+
+  claim if @store is not none { Store.pace called and Connection.record called }
+
+  store = @store else return
+  (today, now) = (Clock.now(), Clock.monotonic())
+  if store.pace() is some(earlier) {
+    @follow(earlier, earlier.source == store.source, today, now)
+  } else if store.was_used {
+    @earlier_run_ended = now
+    @outwait_earlier_run()
+  }
+
+  // If this run can't leave its mark, there may have been others that couldn't.
+  if not @record(is_running: true) and store.was_used {
+    @earlier_run_ended = now
+    @outwait_earlier_run()
+  }
+}
+
+// Tells the next run on the store that there will be no more requests.
+pub fn Connection.finish(take self) { _ = @record(is_running: false) }
 
 pub fn Connection.set_limit(edit self, limit: WindowLimit) {
   require limit.n >= 1
@@ -62,13 +158,19 @@ pub fn Connection.set_limit(edit self, limit: WindowLimit) {
 
   // **The earlier requests count against the new limit,** as if they had only just ended.
   claim @pacer.ended.size == min(@sent, limit.n)
-  claim last Clock.monotonic returned now and @pacer.ended.all(end => end == now)
+  claim any Clock.monotonic returned now { @pacer.ended.all(end => end == now) }
 
   // **A wait that couldn't be read lasts a window of this limit,** though it came before it.
   claim if @unreadable_wait_began is some(began) { @pacer.quiet_until >= began + limit.per }
 
+  // **So does the quiet after an earlier run,** which may have known a shorter window.
+  claim if @earlier_run_ended is some(ended) { @pacer.quiet_until >= ended + limit.per }
+
   @pacer = @pacer.with_limit(limit, @sent, Clock.monotonic())
   if @unreadable_wait_began is some(began) { @pacer.keep_quiet(began + limit.per) }
+  @window = limit.per
+  @outwait_earlier_run()
+  _ = @record(is_running: true)
 }
 
 fn is_digits(text: [u8]) -> Bool { not text.is_empty() and text.all(byte => byte.is_digit()) }
@@ -155,6 +257,8 @@ fn asked_wait(reply: Reply, window: Duration, now: Moment) -> Duration? {
   if reply.answer.status() == 429 { window } else { none }
 }
 
+fn announce_wait(wait: Duration) { Log.line("the API asked for a wait of {wait}") }
+
 // `wait` is how long the answer asked us to keep quiet.
 data Attempt { answer: web.SendResult, ended: MonotonicTime, wait: Duration? }
 
@@ -183,6 +287,17 @@ fn Connection.send(edit self, path: Url) -> Attempt {
 
   claim if succeeds and result.wait is some(wait) { @pacer.quiet_until >= result.ended + wait }
 
+  // **It's recorded for the next run** before it's announced.
+  claim before Connection.record(nms, is_running) {
+    is_running
+      and (last Pacer.count_request(_, now) returned _
+        and last asked_wait returned some(wait)
+        and nms.pacer.quiet_until >= now + wait)
+  }
+
+  claim if succeeds and result.wait is not none { Connection.record called }
+  claim before announce_wait(_) { Connection.record returned _ }
+
   // **A request only goes out if the clock has just shown that the pacer allows it.**
   claim before exchange.get(_, _) {
     last Pacer.delay(_, now) returned none and now >= old @pacer.quiet_until
@@ -206,7 +321,8 @@ fn Connection.send(edit self, path: Url) -> Attempt {
   asked = asked_wait(reply, @pacer.limit.per, today)
   if asked is some(wait) {
     @pacer.keep_quiet(now + wait)
-    Log.line("the API asked for a wait of {wait}")
+    _ = @record(is_running: true)
+    announce_wait(wait)
   }
 
   Attempt { answer: reply.answer, ended: now, wait: asked }

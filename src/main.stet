@@ -22,7 +22,10 @@ import ./survey
 
 // **No request gets round the pacer.**
 claim never uses web.Http except [connection.Connection.send]
-claim before Connection.new(_, _) { Connection.new never called }
+claim before Connection.new(_, _, _) { Connection.new never called }
+
+// **Nor does any come before the last run on the store has been allowed for.**
+claim before Connection.send(_, _) { Connection.begin returned _ }
 
 // **Every request but the one for the limit is paced by the published limit.**
 claim never uses Connection.set_limit except [api.adopt_limit]
@@ -105,6 +108,7 @@ fn fetch_inventory(edit nms: Connection, store: read Store?, region: Str) -> Inv
       and Inventory.of never failed
   }
 
+  nms.begin()
   _ = api.adopt_limit(edit nms) catch e { fail no_report("can't get the request limit", e) }
   entries = api.list(edit nms, region) catch e { fail no_report("can't list the links", e) }
   inventory = Inventory.of(entries) catch e { fail no_report("can't list the links", e) }
@@ -116,6 +120,25 @@ fn kept_inventory(store: read Store?, region: Str) -> Inventory {
   entries = store?.list(region)
     else fail Stop { ending: :no_report, message: "the store has no list of the region {region}" }
   Inventory.of(entries) catch e { fail no_report("can't list the links", e) }
+}
+
+fn gather(edit nms: Connection?, store: read Store?, options: Options) -> survey.Survey {
+  inventory = if edit nms is some(online) {
+    fetch_inventory(edit online, store, options.region)
+  } else {
+    kept_inventory(store, options.region)
+  }
+
+  if inventory.links.is_empty() and inventory.skipped.is_empty() {
+    fail Stop { ending: :no_report, message: "the region {options.region} has no links" }
+  }
+
+  if nms?.pacer.limit is some(limit) {
+    Log.line("links to fetch: {inventory.links.size}, at up to {limit.n} requests in {limit.per}")
+  }
+
+  span = Span { start: options.from.start_of_day(), end: options.to.start_of_day() + 24h }
+  survey.run(edit nms, store, inventory, span, options.threshold, options.max_gap)
 }
 
 fn run(options: Options) {
@@ -169,23 +192,13 @@ fn run(options: Options) {
   }
 
   store = open_store(options, endpoint)
-  var nms = endpoint.map(found => Connection.new(found.site, found.auth))
-  inventory = if edit nms is some(online) {
-    fetch_inventory(edit online, store, options.region)
-  } else {
-    kept_inventory(store, options.region)
+  var nms = endpoint.map(found => Connection.new(found.site, found.auth, store))
+  region = gather(edit nms, store, options) catch stop {
+    if take nms is some(online) { online.finish() }
+    fail stop
   }
 
-  if inventory.links.is_empty() and inventory.skipped.is_empty() {
-    fail Stop { ending: :no_report, message: "the region {options.region} has no links" }
-  }
-
-  if nms?.pacer.limit is some(limit) {
-    Log.line("links to fetch: {inventory.links.size}, at up to {limit.n} requests in {limit.per}")
-  }
-
-  span = Span { start: options.from.start_of_day(), end: options.to.start_of_day() + 24h }
-  region = survey.run(edit nms, store, inventory, span, options.threshold, options.max_gap)
+  if take nms is some(online) { online.finish() }
   findings = audit.findings(region.observed, options.radius, options.worst)
 
   title = "Fade margin audit of {options.region}, {options.from} to {options.to}, "

@@ -2,9 +2,10 @@
 import json
 import time
 import server/scenarios {
-  CommandResult, Behavior, FakeResponse, PeerRequest, Peers, checkpoint, count_writes_containing,
-  main_host, move_clock, peer_address, read_file, read_file_bytes, remove_file, run_command,
-  set_disk_fault, set_peer, set_peer_behavior, start_command, wait, write_file,
+  CommandResult, Behavior, FakeResponse, PeerRequest, Peers, becomes_true, checkpoint,
+  count_writes_containing, main_host, move_clock, peer_address, power_loss, read_file,
+  read_file_bytes, remove_file, run_command, set_disk_fault, set_peer, set_peer_behavior,
+  start_command, wait, write_file,
 }
 
 with scenarios
@@ -62,6 +63,7 @@ shared type FakeApi {
   window: Duration = 10s,
   throttles: Bool = true,
   page_size: Int? = none,
+  wait_at: (Text, Int)? = none,  // The next request for this link or path gets a wait, in seconds.
   loses_later_pages_of: Text? = none,
   arrivals: List<MonotonicTime> = [],
   fetched: List<Text> = [],  // The link of each request for levels that wasn't throttled.
@@ -78,6 +80,14 @@ FakeApi is Peers {
     if @throttles and @arrivals.size % 5 == 0 {
       @quiet_until = now + 25s
       return FakeResponse { status: 429, headers: [("retry-after", "25")] }
+    }
+
+    if @wait_at is some((target, seconds))
+        and target == (request.query.get("link") else request.route[1]) {
+      @quiet_until = now + 1s * seconds
+      answer = FakeResponse { status: 429, headers: [("retry-after", "{seconds}")] }
+      @wait_at = none
+      return answer
     }
 
     if request.header("authorization") != "Bearer placeholder-token" {
@@ -617,7 +627,6 @@ fn fetch_with(statuses: [Int], kept: [Int] = []) -> Fetching {
     with_api(() => {
       if not kept.is_empty() {
         expect run_command(arguments).exit_code == 0
-        wait(Peers.window)
         Peers.fetched = []
       }
 
@@ -995,9 +1004,7 @@ fn stored(first: Int, last: Int) -> Text { "{days_of_november(first, last)} --st
 
 data StoredRun { exit_code: Int, report: Text, queries: List<Text> }
 
-// The fake counts every run's requests together, so this first lets a window pass.
 fn run_stored(arguments: Str) -> StoredRun {
-  wait(Peers.window)
   earlier = Peers.queries.size
   run = run_command(arguments)
   StoredRun { exit_code: run.exit_code, report: run.stdout, queries: Peers.queries[earlier..] }
@@ -1227,8 +1234,10 @@ test "a link whose second page failed is fetched again, and so is whatever is da
       offline = run_offline(3, 3)
       if path.contains("/link-") {
         expect offline.exit_code == 3 and offline.stdout.count("the store lacks 1 of 1 days") == 1
-      } else {
+      } else if path.contains("/region-") {
         expect offline.exit_code == 1 and offline.stdout == ""
+      } else {
+        expect offline == CommandResult { stdout: whole.report }
       }
 
       again = run_stored(stored(3, 3))
@@ -1256,7 +1265,6 @@ test "writes that fail get one warning, and don't change the report or the exit 
     write_file("season/readme.txt", "Histories for the north.\n")
     if has_begun { _ = run_stored(stored(3, 3)) }
     expected = fresh_report(1, 6)
-    wait(5s)
 
     set_disk_fault(:full)
     run = run_command(stored(1, 6))
@@ -1286,4 +1294,133 @@ test "any id will do, and nothing is written but the store's own files" {
       expect count_writes_containing("placeholder-token") == 0
     })
   }
+}
+
+// ## Waits that outlive a run
+
+// Runs until the API has asked for a wait and the run has said so, and then kills it.
+fn kill_in_wait(target: Str, seconds: Int) {
+  Peers.wait_at = (Text(target), seconds)
+  run = start_command(stored(3, 3))
+  expect becomes_true(10s, () => run.stderr().contains("the API asked for a wait of {seconds}s"))
+  run.signal(:kill)
+  expect run.wait_for_exit(1s) == 137
+}
+
+// Runs an audit, and returns the time until its first request, to the nearest second.
+fn seconds_to_first_request() -> Int {
+  (began, earlier) = (Clock.monotonic(), Peers.arrivals.size)
+  run = run_command(stored(3, 3))
+  seconds = (Peers.arrivals[earlier] - began + 500ms).seconds()
+  expect run.exit_code == 0 and run.stderr.contains("staying quiet") == (seconds > 0)
+  seconds
+}
+
+fn pace_files() -> List<Text> { all_files().filter(path => path.contains(".pace-")) }
+
+// The fake fails any of these tests if a request comes during a wait, or over the limit.
+test "a run that's killed in a wait leaves the wait, and its links, to the next"
+    with Peers = quick_api() {
+  with_api(() => {
+    kill_in_wait("vale", 20)
+    second = start_command(stored(3, 3))
+    wait(1s)
+    expect second.stderr().contains("to finish an earlier run's wait")
+    expect run_command(stored(3, 3)).exit_code == 2
+
+    expect second.wait_for_exit(20s) == 0 and second.stdout().contains("\nhill: 6.00 dB past")
+    expect Peers.queries == ["hill 11-03 11-04", "vale 11-03 11-04"]
+    expect run_command("NMS_URL={peer_address("other")} {stored(3, 3)}").exit_code == 2
+  })
+}
+
+type Mishap = killed_again | offline_run | power_cut | date_set_back | damage(Damage, copy_at: Int)
+
+test "a wait is kept whatever happens before the next run" with Peers = quick_api() {
+  target = each("limit", "vale")
+  mishaps: List<Mishap> = [:killed_again, :offline_run, :power_cut, :date_set_back]
+  mishap =
+    each(mishaps + Damage.all.flat_map(damage => [0, 1].map(at => Mishap.damage(damage, at))))
+  with_api(() => {
+    kill_in_wait(target, 300)
+    match mishap {
+      :killed_again => {
+        run = start_command(stored(3, 3))
+        wait(1s)
+        run.signal(:kill)
+      }
+      :offline_run => _ = run_offline(3, 3)
+      :power_cut => power_loss()
+      :date_set_back => move_clock(-1h)
+      :damage(damage, copy_at) => damage.apply(pace_files()[copy_at])
+    }
+
+    expect 298 <= seconds_to_first_request() <= 300
+  })
+}
+
+test "a wait is kept if it came with the last answer, or once the disk was full"
+    with Peers = quick_api() {
+  with_api(() => {
+    set_peer_behavior("nms", Behavior {
+      path: "/links",
+      response: :status(404),
+      headers: [("retry-after", "100")],
+    })
+
+    expect run_command(stored(3, 3)).exit_code == 1
+    set_peer("nms", :ok)
+
+    // That leaves room for a longer number in each copy of the pace, but not for a third copy.
+    main_host().edit_disk(disk => { disk.free_bytes = 20 })
+    expect seconds_to_first_request() == 100
+    kill_in_wait("vale", 200)
+    expect 199 <= seconds_to_first_request() <= 200
+  })
+}
+
+test "a run stays quiet until a window after the last one finished, and no longer"
+    with Peers = quick_api() {
+  (pause, seconds) = each((0s, 5), (3s, 2), (6s, 0))
+  with_api(() => {
+    expect seconds_to_first_request() == 0
+    wait(pause)
+    _ = run_offline(3, 3)
+    expect seconds_to_first_request() == seconds
+  })
+}
+
+test "runs that follow each other at once share the limit, even if its window has grown"
+    with Peers = quick_api() {
+  Peers.requests = each(1, 2, 4)
+  with_api(() => {
+    for day in 1..=3 { expect run_command(stored(day, day)).exit_code == 0 }
+
+    // Each of the earlier runs made eight requests, and the next can't know the window before its
+    // first.
+    (Peers.requests, Peers.window) = (25, 1h)
+    expect run_command(stored(4, 4)).exit_code == 0
+  })
+}
+
+test "a run that can't tell what the last one did stays quiet first" with Peers = quick_api() {
+  with_api(() => {
+    _ = run_stored(stored(3, 3))
+    wait(5m)
+    set_disk_fault(:full)
+    expect seconds_to_first_request() == 5
+
+    set_disk_fault(:ok)
+    for path in pace_files() { remove_file(path) }
+    expect seconds_to_first_request() == 60
+  })
+}
+
+test "a mistyped NMS_URL doesn't claim the store, or hold up the next run"
+    with Peers = quick_api() {
+  with_api(() => {
+    expect run_command("NMS_URL={peer_address("nms")}/typo {stored(3, 3)}").exit_code == 1
+    wait(5s)
+    expect seconds_to_first_request() == 0
+  })
 }

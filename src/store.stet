@@ -12,7 +12,13 @@ import ./batches { Batch }
 
 // No other run can open the folder until this is dropped. Only the readings before `settled` are
 // kept, since later ones may not all have arrived.
-pub type Store { folder: io.Folder, lock: io.Lock, source: Text, pub readonly settled: Moment }
+pub type Store {
+  folder: io.Folder,
+  lock: io.Lock,
+  pub readonly source: Text,
+  pub readonly settled: Moment,
+  pub readonly was_used: Bool,
+}
 
 pub type Refusal = unusable(io.Error) | in_use | other_source
 
@@ -53,7 +59,8 @@ pub fn Store.open(path: Path, address: Text?, began: Moment) -> Store fails Refu
   }
 
   if sources.any(name => name != source) { fail Refusal.other_source }
-  Store { folder, lock, source, settled: (began - 24h).round_down(24h) }
+  was_used = not sources.is_empty() or pace_files.any(name => names.has(name))
+  Store { folder, lock, source, settled: (began - 24h).round_down(24h), was_used }
 }
 
 // ## Files
@@ -98,9 +105,48 @@ fn FirstWarning.write_failed(edit self, failure: io.Error) {
   @is_given = true
 }
 
-port Warnings = FirstWarning { write_failed }
+shared port Warnings = FirstWarning { write_failed }
 
 default Warnings = FirstWarning {}
+
+// ## The pace
+
+// What a run tells the next about its requests to `source`. At the time `at`, `wait` was left of
+// its longest wait. If it was still running then, it may have sent requests until it was killed.
+pub data Pace { source: Text, at: Moment, wait: Duration, window: Duration, is_running: Bool }
+
+Pace is Bytes { is_saved = true }
+
+// A pace can't be fetched again, so there are two copies. That also makes it safe to write each in
+// place, which still works once the disk is full.
+const pace_files: [Str] = ["fade-audit.pace-1", "fade-audit.pace-2"]
+
+pub fn Store.pace(self) -> Pace? {
+  copies = pace_files.filter_map(name => @load<Pace>(name))
+  copy copies.max_by(pace => pace.at)
+}
+
+fn Store.overwrite(self, name: Str, contents: [u8]) {
+  file = @folder.open_to_write(name)
+  file.write_at(0, contents)
+  file.resize(contents.size)
+  file.sync()
+}
+
+// Returns false if neither copy could be written.
+pub fn Store.keep_pace(self, pace: Pace) -> Bool {
+  var is_kept = false
+  for name in pace_files {
+    @overwrite(name, sealed(name, pace)) catch e {
+      Warnings.write_failed(e)
+      continue
+    }
+
+    is_kept = true
+  }
+
+  is_kept
+}
 
 // ## Lists
 
