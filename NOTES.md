@@ -48,4 +48,6 @@
 - A wait is written to the store before it's announced. The next run keeps it, whatever its NMS_URL.
 - A run stays quiet until a window after the last one on its store finished, or for a whole window if that one was killed. It goes by the window that was last published, and stays quiet for longer if the new one is longer.
 - If the store's record of the last run is lost, a run first stays quiet for a minute. If the record is there but can't be written, it stays quiet for a window.
+- A run that can't record its finish keeps the store locked after its report, saying why, for a window or until its wait is over.
+- The time since the last run is the shorter of what the date and the machine's uptime show. So setting the date doesn't shorten a wait, but time that the machine spent asleep may not count.
 - Damage to a link's file loses all of that link's days. A file that can't be read counts as not kept too, and neither gets a warning.

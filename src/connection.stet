@@ -6,7 +6,7 @@ import time
 import web
 import ./exchange { Reply }
 import ./pacer { Pacer }
-import ./store { Pace, Store }
+import ./store { Pace, Stamp, Store }
 
 // Why there's no answer to use. After `:unavailable`, other requests are likely to fail too.
 pub type Failure = unavailable(Text) | unusable(Text)
@@ -69,14 +69,13 @@ fn Connection.record(self, is_running: Bool) -> Bool {
   claim before Store.keep_pace(_, pace) {
     pace.is_running == is_running
       and pace.window == @window
-      and (last Clock.now returned today and pace.at == today)
-      and last Clock.monotonic returned now
-      and pace.wait >= @pacer.quiet_until - now
+      and (last Stamp.now returned stamp and pace.at == stamp)
+      and any Clock.monotonic returned now { pace.wait >= @pacer.quiet_until - now }
   }
 
   store = @store else return true
   wait = max(@pacer.quiet_until - Clock.monotonic(), 0s)
-  store.keep_pace(Pace { source: store.source, at: Clock.now(), wait, window: @window, is_running })
+  store.keep_pace(Pace { source: store.source, at: Stamp.now(), wait, window: @window, is_running })
 }
 
 fn Connection.stay_quiet(edit self, until: MonotonicTime, reason: LogLine) {
@@ -95,24 +94,23 @@ fn Connection.outwait_earlier_run(edit self) {
   @stay_quiet(ended + @window, "as an earlier run's requests count against the limit")
 }
 
-// Keeps the earlier run's wait, and leaves room for its requests. `today` was read before `now`.
+// Keeps the earlier run's wait, and leaves room for its requests. Its pace is `age` old at `now`.
 fn Connection.follow(
   edit self,
   earlier: Pace,
   is_same_api: Bool,
-  today: Moment,
+  age: Duration,
   now: MonotonicTime,
 ) {
-  // **An earlier run's wait is kept,** and isn't shortened if the date has been set back.
-  claim @pacer.quiet_until >= now + (earlier.wait - max(today - earlier.at, 0s))
+  // **What's left of an earlier run's wait is kept.**
+  claim @pacer.quiet_until >= now + (earlier.wait - age)
 
-  // **A window passes after its last request,** which was just now if it was killed.
-  claim if is_same_api and earlier.is_running { @pacer.quiet_until >= now + earlier.window }
-  claim if is_same_api {
-    @pacer.quiet_until >= now - max(today - earlier.at, 0s) + earlier.window
+  // **A window passes after its last request,** which may have been just now if it was killed.
+  claim @earlier_run_ended == if earlier.is_running { now } else { now - age }
+  claim if is_same_api and @earlier_run_ended is some(ended) {
+    @pacer.quiet_until >= ended + earlier.window
   }
 
-  age = max(today - earlier.at, 0s)
   @stay_quiet(now + (earlier.wait - age), "to finish an earlier run's wait")
   @earlier_run_ended = if earlier.is_running { now } else { now - age }
   if is_same_api {
@@ -134,9 +132,9 @@ pub fn Connection.begin(edit self) {
   claim if @store is not none { Store.pace called and Connection.record called }
 
   store = @store else return
-  (today, now) = (Clock.now(), Clock.monotonic())
+  (stamp, now) = (Stamp.now(), Clock.monotonic())
   if store.pace() is some(earlier) {
-    @follow(earlier, earlier.source == store.source, today, now)
+    @follow(earlier, earlier.source == store.source, earlier.at.age_at(stamp), now)
   } else if store.was_used {
     @earlier_run_ended = now
     @outwait_earlier_run()
@@ -150,7 +148,14 @@ pub fn Connection.begin(edit self) {
 }
 
 // Tells the next run on the store that there will be no more requests.
-pub fn Connection.finish(take self) { _ = @record(is_running: false) }
+pub fn Connection.finish(take self) {
+  if @record(is_running: false) { return }
+
+  // The next run may know nothing of this one, so it's kept out until that no longer matters.
+  delay = max(@pacer.quiet_until - Clock.monotonic(), @window)
+  Log.line("holding the store for {delay}, as it has no record of this run's requests")
+  _ = tasks.sleep(delay)
+}
 
 pub fn Connection.set_limit(edit self, limit: WindowLimit) {
   require limit.n >= 1

@@ -122,7 +122,7 @@ fn kept_inventory(store: read Store?, region: Str) -> Inventory {
   Inventory.of(entries) catch e { fail no_report("can't list the links", e) }
 }
 
-fn gather(edit nms: Connection?, store: read Store?, options: Options) -> survey.Survey {
+fn audit_region(edit nms: Connection?, store: read Store?, options: Options) {
   inventory = if edit nms is some(online) {
     fetch_inventory(edit online, store, options.region)
   } else {
@@ -138,7 +138,18 @@ fn gather(edit nms: Connection?, store: read Store?, options: Options) -> survey
   }
 
   span = Span { start: options.from.start_of_day(), end: options.to.start_of_day() + 24h }
-  survey.run(edit nms, store, inventory, span, options.threshold, options.max_gap)
+  region = survey.run(edit nms, store, inventory, span, options.threshold, options.max_gap)
+  findings = audit.findings(region.observed, options.radius, options.worst)
+
+  title = "Fade margin audit of {options.region}, {options.from} to {options.to}, "
+    + "with neighbours within {options.radius.text().without_trailing_zeros()} km"
+  io.write_stdout(report.text(title, region, findings)) catch e {
+    fail Stop { ending: :no_report, message: "the report was lost: {e}" }
+  }
+
+  if not region.skipped.is_empty() {
+    fail Stop { ending: :incomplete, message: "links not audited: {region.skipped.size}" }
+  }
 }
 
 fn run(options: Options) {
@@ -193,23 +204,12 @@ fn run(options: Options) {
 
   store = open_store(options, endpoint)
   var nms = endpoint.map(found => Connection.new(found.site, found.auth, store))
-  region = gather(edit nms, store, options) catch stop {
+  audit_region(edit nms, store, options) catch stop {
     if take nms is some(online) { online.finish() }
     fail stop
   }
 
   if take nms is some(online) { online.finish() }
-  findings = audit.findings(region.observed, options.radius, options.worst)
-
-  title = "Fade margin audit of {options.region}, {options.from} to {options.to}, "
-    + "with neighbours within {options.radius.text().without_trailing_zeros()} km"
-  io.write_stdout(report.text(title, region, findings)) catch e {
-    fail Stop { ending: :no_report, message: "the report was lost: {e}" }
-  }
-
-  if not region.skipped.is_empty() {
-    fail Stop { ending: :incomplete, message: "links not audited: {region.skipped.size}" }
-  }
 }
 
 fn main() -> u8 {

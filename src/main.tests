@@ -1,11 +1,12 @@
 // These tests run the real main against a fake management API, on a simulated network and clock.
 import json
+import tasks
 import time
 import server/scenarios {
   CommandResult, Behavior, FakeResponse, PeerRequest, Peers, becomes_true, checkpoint,
-  count_writes_containing, main_host, move_clock, peer_address, power_loss, read_file,
-  read_file_bytes, remove_file, run_command, set_disk_fault, set_peer, set_peer_behavior,
-  start_command, wait, write_file,
+  count_writes_containing, current_failure, main_host, move_clock, peer_address, power_loss,
+  read_file, read_file_bytes, remove_file, run_command, set_disk_fault, set_peer, set_peer_behavior,
+  set_peer_deadline, start_command, wait, write_file,
 }
 
 with scenarios
@@ -1334,11 +1335,22 @@ test "a run that's killed in a wait leaves the wait, and its links, to the next"
   })
 }
 
-type Mishap = killed_again | offline_run | power_cut | date_set_back | damage(Damage, copy_at: Int)
+type Mishap =
+  | killed_again
+  | offline_run
+  | power_cut
+  | date_moved(Duration)
+  | damage(Damage, copy_at: Int)
 
 test "a wait is kept whatever happens before the next run" with Peers = quick_api() {
   target = each("limit", "vale")
-  mishaps: List<Mishap> = [:killed_again, :offline_run, :power_cut, :date_set_back]
+  mishaps: List<Mishap> = [
+    :killed_again,
+    :offline_run,
+    :power_cut,
+    :date_moved(-1h),
+    :date_moved(1h),
+  ]
   mishap =
     each(mishaps + Damage.all.flat_map(damage => [0, 1].map(at => Mishap.damage(damage, at))))
   with_api(() => {
@@ -1351,7 +1363,7 @@ test "a wait is kept whatever happens before the next run" with Peers = quick_ap
       }
       :offline_run => _ = run_offline(3, 3)
       :power_cut => power_loss()
-      :date_set_back => move_clock(-1h)
+      :date_moved(by) => move_clock(by)
       :damage(damage, copy_at) => damage.apply(pace_files()[copy_at])
     }
 
@@ -1416,11 +1428,144 @@ test "a run that can't tell what the last one did stays quiet first" with Peers 
   })
 }
 
+test "a run that can't record its requests keeps the next one out for a window"
+    with Peers = quick_api() {
+  Peers.requests = 4
+  with_api(() => {
+    _ = run_stored(stored(3, 3))
+    set_disk_fault(:full)
+    expect run_command(stored(4, 4)).stderr.contains("holding the store for 5s")
+    set_disk_fault(:ok)
+    expect seconds_to_first_request() == 0
+  })
+}
+
 test "a mistyped NMS_URL doesn't claim the store, or hold up the next run"
     with Peers = quick_api() {
   with_api(() => {
     expect run_command("NMS_URL={peer_address("nms")}/typo {stored(3, 3)}").exit_code == 1
     wait(5s)
     expect seconds_to_first_request() == 0
+  })
+}
+
+// ## Any run of runs
+
+// Polled every three hours, with a shared fade on each odd day, a null beside one, and no readings
+// on the 4th.
+fn patchy_pair() -> List<FakeLink> {
+  [("hill", "50", 36), ("vale", "50.01", 8)].map(((name, lat, depth)) => {
+    drops = List.filled_by(48, n => {
+      if n == 17 { none } else if n % 16 == 0 or n == 15 { some(depth + n / 16) } else { some(0) }
+    })
+
+    readings = polled(drops, november(1, "00:00:00"), interval: 3h)
+    FakeLink { name, lat, readings: readings.filter(reading => time.date(reading.at).day != 4) }
+  })
+}
+
+data Visit { first: Int, last: Int, kind: VisitKind } where 1 <= first <= last <= 6
+type VisitKind = online | offline | vale_is_lost | after_damage(Damage)
+type Visits = List<Visit> where 1 <= it.size <= 4
+
+// The queries that a link needs, if the store has the days in `kept`.
+fn model_queries(name: Str, kept: Set<Int>, visit: Visit) -> List<Text> {
+  days = List.filled_by(visit.last - visit.first + 1, n => visit.first + n)
+  days
+    .split_where(day => kept.has(day))
+    .filter(run => not run.is_empty())
+    .map(run => { "{name} 11-0{run[0]} 11-0{run[run.size - 1] + 1}" })
+}
+
+// Today is the 7th, so the 6th is never kept.
+test "whatever runs came before, the report is a fresh one's, and only lacking days are asked for" (
+  visits: Visits,
+) with Peers = quick_api(patchy_pair()) {
+  with_api(() => {
+    move_clock(november(7, "12:00:00") - Moment.from_ms(checkpoint().at))
+    var of_hill = Set<Int>(), of_vale = Set<Int>(), has_list = false
+    for visit in visits {
+      days = List.filled_by(visit.last - visit.first + 1, n => visit.first + n)
+      audit = "{days_of_november(visit.first, visit.last)} --max-gap 3h"
+      is_vale_lost = visit.kind is :vale_is_lost and not days.all(day => of_vale.has(day))
+      Peers.links[1].status = if is_vale_lost { 404 } else { 200 }
+      fresh = run_stored(audit)
+
+      if visit.kind is :offline {
+        run = run_offline(visit.first, visit.last, "--max-gap 3h")
+        lacking = [of_hill, of_vale].map(kept => days.count(day => not kept.has(day)))
+        if not has_list {
+          expect run.exit_code == 1 and run.stdout == ""
+        } else if lacking == [0, 0] {
+          expect run.exit_code == fresh.exit_code and run.stdout == fresh.report
+        } else {
+          expect run.exit_code == 3
+          for i, name in ["hill", "vale"] {
+            line = "  {name}: the store lacks {lacking[i]} of {days.size} days\n"
+            expect run.stdout.contains(line) == (lacking[i] > 0)
+          }
+        }
+
+        continue
+      }
+
+      if visit.kind is :after_damage(damage) {
+        for path in link_files() { damage.apply(path) }
+        (of_hill, of_vale) = (Set(), Set())
+      }
+
+      var for_vale = model_queries("vale", of_vale, visit)
+      if is_vale_lost { for_vale.truncate(1) }
+      queries = model_queries("hill", of_hill, visit) + for_vale
+      expect run_stored("{audit} --store season") == StoredRun { ..fresh, queries }
+
+      has_list = true
+      of_hill.extend(days.filter(day => day < 6))
+      if not is_vale_lost { of_vale.extend(days.filter(day => day < 6)) }
+    }
+  })
+}
+
+// As above, the fake doesn't throttle. It still checks the limit over all three runs.
+test "however a run ends, the next gives the right report, and a kill loses only one query"
+    with Peers = quick_api(patchy_pair()) {
+  Peers.requests = 4
+  with_api(() => {
+    set_peer_deadline("nms", 0s)
+    expected = fresh_report(1, 5)
+    wait(5s)
+    _ = run_stored(stored(3, 3))
+
+    earlier = Peers.queries.size
+    run = simulate(() => run_command(stored(1, 5)))
+    if run.exit_code == 0 { expect run.stdout == expected }
+    asked = copy Peers.queries[earlier..]
+
+    offline = run_offline(1, 5)
+    expect offline.stdout == expected
+      or (offline.exit_code == 3 and offline.stdout.contains("lacks"))
+
+    next = run_stored(stored(1, 5))
+    expect next.exit_code == 0 and next.report == expected
+    if current_failure() is some(:kill | :power_loss(_)) {
+      expect next.queries.all(query => not asked.has(query) or query == asked.last())
+    }
+  })
+}
+
+test "of several runs that start together, one has the store and the rest are refused"
+    with Peers = quick_api(patchy_pair()) {
+  with_api(() => {
+    set_peer("nms", :slow(1s))
+    expected = fresh_report(3, 3)
+    runs = simulate(only: [], () => tasks.map_index(3, _ => run_command(stored(3, 3))))
+    expect runs.any(run => run.exit_code == 0) and Peers.queries.size == 4
+    for run in runs {
+      expect if run.exit_code == 2 {
+        run.stderr.contains("another run is using it")
+      } else {
+        run.exit_code == 0 and run.stdout == expected
+      }
+    }
   })
 }

@@ -111,9 +111,27 @@ default Warnings = FirstWarning {}
 
 // ## The pace
 
+// One instant, by the date and by the time since the machine started.
+pub data Stamp { date: Moment, uptime: Duration }
+
+pub fn Stamp.now() -> Stamp {
+  Stamp { date: Clock.now(), uptime: 1us * Clock.monotonic_micros() }
+}
+
+// The date can jump, and the uptime starts again with the machine. Too short an age only makes a
+// run wait longer, so this is the shorter of the two.
+pub fn Stamp.age_at(self, later: Stamp) -> Duration {
+  // **Setting the date doesn't make a wait run out sooner.**
+  claim if later.uptime >= @uptime { result <= later.uptime - @uptime }
+  claim 0s <= result <= max(later.date - @date, 0s)
+
+  by_date = max(later.date - @date, 0s)
+  if later.uptime >= @uptime { min(by_date, later.uptime - @uptime) } else { by_date }
+}
+
 // What a run tells the next about its requests to `source`. At the time `at`, `wait` was left of
 // its longest wait. If it was still running then, it may have sent requests until it was killed.
-pub data Pace { source: Text, at: Moment, wait: Duration, window: Duration, is_running: Bool }
+pub data Pace { source: Text, at: Stamp, wait: Duration, window: Duration, is_running: Bool }
 
 Pace is Bytes { is_saved = true }
 
@@ -123,7 +141,7 @@ const pace_files: [Str] = ["fade-audit.pace-1", "fade-audit.pace-2"]
 
 pub fn Store.pace(self) -> Pace? {
   copies = pace_files.filter_map(name => @load<Pace>(name))
-  copy copies.max_by(pace => pace.at)
+  copy copies.max_by(pace => pace.at.date)
 }
 
 fn Store.overwrite(self, name: Str, contents: [u8]) {
