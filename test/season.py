@@ -2,9 +2,11 @@
 """Runs the built program against a real HTTP server, for thousands of links.
 
 The server checks the limit and its waits as each request arrives, and the report is compared with
-the storms that were planted. For a longer run, pass the numbers of links and days.
+the storms that were planted. A store that's filled across a kill has to give the same report, and
+again offline. For a longer run, pass the numbers of links and days.
 """
-import datetime, http.server, json, os, re, resource, subprocess, sys, threading, time, urllib.parse
+import datetime, http.server, json, os, pathlib, re, subprocess, sys, tempfile, threading, time
+import urllib.parse
 
 LINKS, DAYS = map(int, sys.argv[1:3]) if len(sys.argv) > 1 else (3000, 7)
 LIMIT, PAGE = 500, 5000
@@ -40,7 +42,7 @@ def readings(link):
             items[n] = f'{{"at":"{TIMES[n]}","dbm":{dbm}}}'
     return items
 
-arrivals, waits = [], []
+arrivals, waits, queries = [], [], []
 
 class Api(http.server.BaseHTTPRequestHandler):
     protocol_version = "HTTP/1.1"
@@ -59,6 +61,8 @@ class Api(http.server.BaseHTTPRequestHandler):
             items = [entry(link) for link in range(LINKS)]
         else:
             items = readings(int(query["link"].removeprefix("link-")))
+            if "cursor" not in query:
+                queries.append(query["link"])
         first = int(query.get("cursor", 0))
         cursor = json.dumps(str(first + PAGE) if first + PAGE < len(items) else None)
         self.reply(200, f'{{"items":[{",".join(items[first:first + PAGE])}],"next":{cursor}}}')
@@ -78,12 +82,42 @@ threading.Thread(target=server.serve_forever, daemon=True).start()
 
 last_day = FIRST_DAY + datetime.timedelta(days=DAYS - 1)
 span = ["--from", f"{FIRST_DAY:%Y-%m-%d}", "--to", f"{last_day:%Y-%m-%d}"]
-started = time.monotonic()
-report = subprocess.run(
-    [os.environ["PROGRAM"], "--region", "all", *span],
-    env={**os.environ, "NMS_URL": f"http://127.0.0.1:{server.server_port}"},
-    stdout=subprocess.PIPE, text=True, check=True, timeout=600,
-).stdout
+command = [os.environ["PROGRAM"], "--region", "all", *span]
+environment = {**os.environ, "NMS_URL": f"http://127.0.0.1:{server.server_port}"}
+
+def audit(label, *options, **variables):
+    started = time.monotonic()
+    with subprocess.Popen(
+        [*command, *options], env={**environment, **variables}, stdout=subprocess.PIPE, text=True
+    ) as run:
+        report = run.stdout.read()
+        _, status, usage = os.wait4(run.pid, 0)
+    assert status == 0, (label, status)
+    print(f"{label}: {time.monotonic() - started:.0f} s and {usage.ru_maxrss // 1024} MB")
+    return report
+
+print(f"{LINKS * len(TIMES):,} samples")
+report = audit("with no store")
+
+with tempfile.TemporaryDirectory() as folder:
+    store = ["--store", f"{folder}/season"]
+    time.sleep(1)  # The store knows nothing of the run above.
+    queries.clear()
+    with subprocess.Popen([*command, *store], env=environment, stderr=subprocess.PIPE) as killed:
+        assert any(b"asked for a wait" in line for line in killed.stderr)
+        refused = subprocess.run([*command, *store], env=environment, capture_output=True)
+        killed.kill()
+    assert refused.returncode == 2 and b"another run is using it" in refused.stderr
+
+    assert audit("filling a store after a kill", *store) == report
+    assert LINKS <= len(queries) <= LINKS + 1, "a kill lost more than one query"
+
+    requests = len(arrivals)
+    assert audit("offline", *store, "--offline", NMS_URL="nonsense", NMS_TOKEN="\n") == report
+    assert len(arrivals) == requests
+
+    size = sum(path.stat().st_size for path in pathlib.Path(folder).rglob("*") if path.is_file())
+    print(f"the store has {size / 1e6:.0f} MB")
 
 assert all(later - at >= 1 for at, later in zip(arrivals, arrivals[LIMIT:])), "over the limit"
 assert waits and not any(wait < at < wait + 1 for wait in waits for at in arrivals), "during a wait"
@@ -103,6 +137,3 @@ for link in range(LINKS):
     if link % 50 == 3 and DAYS > 2:
         doubts.append(f"  link-{link}: levels on only 1 of {DAYS} days")
 assert report.partition("deeper than they show:\n")[2].splitlines() == doubts
-
-megabytes = resource.getrusage(resource.RUSAGE_CHILDREN).ru_maxrss // 1024
-print(f"{LINKS * len(TIMES):,} samples took {time.monotonic() - started:.0f} s and {megabytes} MB")
