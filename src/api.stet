@@ -61,6 +61,10 @@ fn all_pages<T: Json + Owned + Copy>(edit api: Connection, path: Url) -> List<T>
     }
   }
 
+  // **Each is paced by the same limit.**
+  claim api.pacer.limit == old api.pacer.limit
+  claim before Connection.send(nms, _) { nms.pacer.limit == old api.pacer.limit }
+
   // **The items are those of the pages.**
   claim if succeeds {
     every Connection.get<Page<T>> returned page {
@@ -167,11 +171,11 @@ pub data Reading is Json { at: Moment, dbm: F64? }
 
 fn to_level(dbm: F64) -> Level? { Level.of(try Decibels.from_float(dbm, :half_even)) }
 
-spec fn Reading.counts_in(self, span: Span) -> Bool {
+pub spec fn Reading.counts_in(self, span: Span) -> Bool {
   @dbm is not none and span.start <= @at < span.end
 }
 
-spec fn Reading.level(self) -> Level? { to_level(try @dbm) }
+pub spec fn Reading.level(self) -> Level? { to_level(try @dbm) }
 
 // Whether there's a sample for each reading that counts, and for nothing else. One sample may stand
 // for several readings that have the same time, if it's the lowest.

@@ -52,7 +52,16 @@ pub fn gaps(batches: [Batch], span: Span) -> List<Span> {
   known.sort_by(days => days.start)
 
   var found = List<Span>(), from = span.start
-  for days in known {
+  prove every at: Moment {
+    have(batches, at) == any days in known { days.has(at) }
+  }
+
+  for done, days in known {
+    invariant from >= span.start and every seen in known[..done] { seen.end <= from }
+    invariant every at: Moment {
+      (any gap in found { gap.has(at) }) == (span.has(at) and at < from and not have(batches, at))
+    }
+
     until = min(days.start, span.end)
     if from < until { found.push(Span { start: from, end: until }) }
     from = max(from, days.end)
@@ -62,13 +71,46 @@ pub fn gaps(batches: [Batch], span: Span) -> List<Span> {
   found
 }
 
+pub spec fn has_sample(batches: [Batch], span: Span, sample: Sample) -> Bool {
+  span.has(sample.at) and any batch in batches { batch.samples.has(sample) }
+}
+
+pub spec fn has_null(batches: [Batch], span: Span, at: Moment) -> Bool {
+  span.has(at) and any batch in batches { batch.nulls.has(at) }
+}
+
 // Returns none if the batches have no level in the span.
 pub fn history(batches: [Batch], span: Span) -> History? {
   // **No history is made with a day missing.**
   proved require cover(batches, span)
 
+  // **It has the batches' readings in the span,** with the lowest level for each time.
+  claim (result is none) == every sample: Sample { not has_sample(batches, span, sample) }
+  claim if result is some(joined) {
+    every sample in joined.samples { has_sample(batches, span, sample) }
+  }
+
+  claim if result is some(joined) {
+    every given: Sample {
+      if has_sample(batches, span, given) { fades.stands_for(joined.samples, given) }
+    }
+  }
+
+  claim if result is some(joined) {
+    every at: Moment {
+      joined.nulls.has(at)
+        == (has_null(batches, span, at) and every sample in joined.samples { sample.at != at })
+    }
+  }
+
   var samples = List<Sample>(), nulls = List<Moment>()
-  for batch in batches {
+  for done, batch in batches {
+    invariant every sample: Sample {
+      samples.has(sample) == has_sample(batches[..done], span, sample)
+    }
+
+    invariant every at: Moment { nulls.has(at) == has_null(batches[..done], span, at) }
+
     samples.append(batch.samples.filter(sample => span.has(sample.at)))
     nulls.append(batch.nulls.filter(at => span.has(at)))
   }

@@ -49,7 +49,7 @@ fn times_without_samples(times: [Moment], samples: [Sample]) -> List<Moment> {
   kept
 }
 
-spec fn stands_for(samples: [Sample], given: Sample) -> Bool {
+pub spec fn stands_for(samples: [Sample], given: Sample) -> Bool {
   any kept in samples { kept.at == given.at and kept.level <= given.level }
 }
 

@@ -84,6 +84,9 @@ fn unsealed<T: Bytes<Anywhere> + Owned>(name: Str, file: [u8]) -> T? {
   bytes.try_decode<T>(contents)
 }
 
+// **A link's file reads back as it was written.**
+claim every name: Text, file: LinkFile { unsealed<LinkFile>(name, sealed(name, file)) == file }
+
 // Whatever keeps a file from being read whole, what it held can be fetched again.
 fn Store.load<T: Bytes<Anywhere> + Owned>(self, name: Str) -> T? {
   unsealed<T>(name, @folder.read(name) catch _ { return none })

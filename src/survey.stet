@@ -86,7 +86,15 @@ pub fn run(
   }
 
   // **A link is only judged by its own history,** read in full, and with the options given.
-  claim before histories.complete(_, _, _, asked, _) { asked == span }
+  claim before histories.complete(_, _, id, asked, kept) {
+    asked == span
+      and if store is none {
+        kept.is_empty()
+      } else {
+        last Store.levels(_, name) returned stored and name == id and kept == stored
+      }
+  }
+
   claim before audit.observe(link, history, span_days, its_threshold, its_max_gap) {
     (last histories.complete(_, _, id, _, _) returned fetched
         and id == link.id
@@ -124,11 +132,16 @@ pub fn run(
     }
   }
 
+  // **The connection keeps its limit.**
+  claim connection?.pacer.limit == (old connection)?.pacer.limit
+  claim before Connection.send(nms, _) { (old connection)?.pacer.limit == nms.pacer.limit }
+
   // The links in `first..end` haven't had their turn.
   count = inventory.links.size
   var outcomes = List.filled(count, Outcome.not_asked)
   var first = 0, end = count, unavailable_in_a_row = 0, has_given_up = false
   while first < end {
+    invariant connection?.pacer.limit == (old connection)?.pacer.limit
     invariant 0 <= first <= end <= count and are_outcomes_of(outcomes, inventory.links)
     invariant every at, outcome in outcomes {
       if first <= at < end {
