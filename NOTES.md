@@ -1,7 +1,7 @@
 # Notes
 
 ## Open questions about the spec
-- **How long is a window, if no run on the store has learned the limit?** It's taken to be a minute, as within a run. So a run that follows one whose request for the limit failed stays quiet for up to a minute, even if the published window turns out to be shorter. Asking at once could break rule 9.
+- **How long is a window, if no run on the store has learned the limit?** It's taken to be a minute, as within a run. So a run that follows one whose request for the limit was sent and failed stays quiet for up to a minute, even if the published window turns out to be shorter. Asking at once could break rule 9.
 
 ## Rules that must always hold
 1. The API never gets more requests in any window than its published limit.
@@ -46,7 +46,7 @@
 - A store belongs to an NMS_URL from when it first keeps a list or a day. A slash at the end of the address makes no difference, and nor does the token.
 - An offline run has the store to itself, like any other.
 - A wait is written to the store before it's announced. The next run keeps it, whatever its NMS_URL.
-- A run stays quiet until a window after the last one on its store finished, or for a whole window if that one was killed. It goes by the window that was last published, and stays quiet for longer if the new one is longer.
+- A run stays quiet until a window after the last one on its store finished, or for a whole window if that one was killed. It goes by the window that was last published, and stays quiet for longer if the new one is longer. After a run that never connected, or that asked another API, the request for the limit goes out before that quiet.
 - If the store's record of the last run is lost, a run first stays quiet for a minute. If the record is there but can't be written, it stays quiet for a window.
 - A run that can't record its finish keeps the store locked after its report, saying why, for a window or until its wait is over.
 - The time since the last run is the shorter of what the date and the machine's uptime show. So setting the date doesn't shorten a wait, but time that the machine spent asleep may not count.

@@ -41,6 +41,7 @@ pub unique type Connection {
   store: read Store?,
   window: Duration = provisional_limit.per,
   earlier_run_ended: MonotonicTime? = none,
+  has_sent: Bool = false,  // A request that couldn't connect is counted, but wasn't sent.
 }
   // The client mustn't retry by itself, as the pacer wouldn't count that.
   claim @client.retry is none
@@ -69,13 +70,21 @@ fn Connection.record(self, is_running: Bool) -> Bool {
   claim before Store.keep_pace(_, pace) {
     pace.is_running == is_running
       and pace.window == @window
+      and pace.has_sent == @has_sent
       and (last Stamp.now returned stamp and pace.at == stamp)
       and any Clock.monotonic returned now { pace.wait >= @pacer.quiet_until - now }
   }
 
   store = @store else return true
   wait = max(@pacer.quiet_until - Clock.monotonic(), 0s)
-  store.keep_pace(Pace { source: store.source, at: Stamp.now(), wait, window: @window, is_running })
+  store.keep_pace(Pace {
+    source: store.source,
+    at: Stamp.now(),
+    wait,
+    window: @window,
+    is_running,
+    has_sent: @has_sent,
+  })
 }
 
 fn Connection.stay_quiet(edit self, until: MonotonicTime, reason: LogLine) {
@@ -107,7 +116,9 @@ fn Connection.follow(
 
   // **A window passes after its last request,** which may have been just now if it was killed.
   claim @earlier_run_ended == if earlier.is_running { now } else { now - age }
-  claim if is_same_api and @earlier_run_ended is some(ended) {
+  claim if is_same_api
+      and (earlier.is_running or earlier.has_sent)
+      and @earlier_run_ended is some(ended) {
     @pacer.quiet_until >= ended + earlier.window
   }
 
@@ -115,7 +126,7 @@ fn Connection.follow(
   @earlier_run_ended = if earlier.is_running { now } else { now - age }
   if is_same_api {
     @window = earlier.window
-    @outwait_earlier_run()
+    if earlier.is_running or earlier.has_sent { @outwait_earlier_run() }
   }
 }
 
@@ -320,6 +331,7 @@ fn Connection.send(edit self, path: Url) -> Attempt {
   now = Clock.monotonic()
   @pacer.count_request(now)
   @sent += 1
+  if reply.answer is not :not_sent(_) { @has_sent = true }
 
   today = Clock.now()
   if named_waits(reply, today).has(none) { @unreadable_wait_began = now }

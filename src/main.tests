@@ -3,7 +3,7 @@ import json
 import tasks
 import time
 import server/scenarios {
-  CommandResult, Behavior, FakeResponse, PeerRequest, Peers, becomes_true, checkpoint,
+  CommandResult, Behavior, FakeResponse, PeerRequest, PeerResponse, Peers, becomes_true, checkpoint,
   count_writes_containing, current_failure, main_host, move_clock, peer_address, power_loss,
   read_file, read_file_bytes, remove_file, run_command, set_disk_fault, set_peer, set_peer_behavior,
   set_peer_deadline, start_command, wait, write_file,
@@ -1437,6 +1437,18 @@ test "a run that can't record its requests keeps the next one out for a window"
     expect run_command(stored(4, 4)).stderr.contains("holding the store for 5s")
     set_disk_fault(:ok)
     expect seconds_to_first_request() == 0
+  })
+}
+
+test "until the limit is known a window is a minute, but not after a run that couldn't connect"
+    with Peers = quick_api() {
+  (response, seconds) = each((PeerResponse.status(500), 55), (PeerResponse.down, 0))
+  with_api(() => {
+    set_peer("nms", response)
+    expect run_command(stored(3, 3)).exit_code == 1
+    set_peer("nms", :ok)
+    wait(5s)
+    expect seconds_to_first_request() == seconds
   })
 }
 

@@ -134,7 +134,14 @@ pub fn Stamp.age_at(self, later: Stamp) -> Duration {
 
 // What a run tells the next about its requests to `source`. At the time `at`, `wait` was left of
 // its longest wait. If it was still running then, it may have sent requests until it was killed.
-pub data Pace { source: Text, at: Stamp, wait: Duration, window: Duration, is_running: Bool }
+pub data Pace {
+  source: Text,
+  at: Stamp,
+  wait: Duration,
+  window: Duration,
+  is_running: Bool,
+  has_sent: Bool = true,
+}
 
 Pace is Bytes { is_saved = true }
 
