@@ -52,10 +52,6 @@ pub fn gaps(batches: [Batch], span: Span) -> List<Span> {
   known.sort_by(days => days.start)
 
   var found = List<Span>(), from = span.start
-  prove every at: Moment {
-    have(batches, at) == any days in known { days.has(at) }
-  }
-
   for done, days in known {
     invariant from >= span.start and every seen in known[..done] { seen.end <= from }
     invariant every at: Moment {

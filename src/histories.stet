@@ -123,7 +123,6 @@ proof fn no_reading_is_lost(known: [Batch], span: Span, readings: [api.Reading])
     if reading.counts_in(span) { is_among(reading, known, span) }
   } by {
     if known.first_where(batch => batch.span.has(reading.at)) is some(batch) {
-      prove reading.counts_in(batch.span)
       prove every sample in batch.samples {
         if sample.at == reading.at { batches.has_sample(known, span, sample) }
       }
