@@ -33,9 +33,12 @@ Both days are included, and are in UTC. Progress and waits go to standard error.
 | `--threshold DB` | 3 | A fade is a run of samples that are more than this below the link's median level, or more than its margin if that's less |
 | `--max-gap TIME` | 30m | A longer silence between samples ends a fade, and a neighbour can share one for this long after its last sample, until the next level. Set it above the polling interval |
 | `--worst N` | 3 | How many events to list for each link |
+| `--store DIR` | | A folder that keeps what's been fetched, for later runs. It's created if it's missing |
+| `--offline` | | Audit from the store alone, with no requests |
 
 The exit code is 0 if every link was audited, whether or not any was flagged. It's 1 if there's no
-report, 2 for a wrong option or setting, and 3 if the report names links that couldn't be audited.
+report, 2 for a wrong option or setting or a store that's refused, and 3 if the report names links
+that couldn't be audited.
 
 ### Links to check by hand
 
@@ -54,13 +57,49 @@ end. The second is for a link that has levels on fewer than half of the span's d
 Any audited link can be named, flagged or not, in the API's order. It still corroborates others, and
 the totals and the exit code are the same.
 
+### Keeping histories
+
+    tmp/main --region north --from 2026-11-01 --to 2026-11-30 --store season
+    tmp/main --region north --from 2026-11-01 --to 2026-11-30 --store season --offline --radius 5
+
+With `--store`, a run still fetches the limit and the region's links, so new margins and positions
+apply. But it only asks for the days that the store lacks, and kept days serve any region, span and
+options. A killed run loses only the query under way. Readings arrive late, so a day is only kept if
+it ended at least 24 hours before the run began. **Later corrections to a kept day are only seen
+after you delete the folder.**
+
+`--offline` ignores NMS_URL and NMS_TOKEN, never waits, and uses the region's list as it was last
+fetched whole. With no such list it exits 1. A link that lacks any day isn't audited:
+
+```
+  hill: the store lacks 2 of 8 days
+```
+
+- **Size.** A store takes about 11 bytes a reading, which is 630 MB for 5,000 links over 120 days of
+  quarter hours. Its entries in the folder begin with `fade-audit`, and others are left alone.
+  Neither the token nor NMS_URL is written.
+- **Waits.** A run keeps any wait that an earlier one on its store announced. Unless that one
+  finished over a window ago, it also stays quiet for up to a window first, and says why.
+- **Refusals.** A store is refused if it can't be used as a folder, another run is using it, or it
+  was filled from a different NMS_URL. A killed run never leaves it locked.
+- **Damage.** Whatever has been cut short, altered or removed counts as not kept. If a write fails,
+  the run warns once and finishes the audit.
+
 ## Limits
 
 - A link that's faded for over half of the span looks too shallow, since its baseline is its median.
   So audit weeks, and not one wet day.
 - A link that goes straight from clear sky to null and back isn't named.
+- A null only counts if it's within `--max-gap` of a fade, even if it's the very next poll. So a link
+  that's polled hourly can lose its signal after a faded level and not be named at the default of 30m.
+- After ten links in a row are lost, only the last listed one that needs a request is tried. If it's
+  dead for good too, a dead site ends the audit on every run, and the rest are named as not asked for.
 - A wait is missed if its headers, or a redirect's body, break off.
 - Endless new cursors keep a run going.
+- A run can't know of a wait that its store never recorded, as when the last run was killed before
+  announcing it, or couldn't write at all. If that run both couldn't write and was killed, its
+  requests may go uncounted too. So may a killed run's last, if it's still on its way to the API.
+- On a network disk, a store's lock may only keep out runs on the same machine.
 
 ## The API that it expects
 
@@ -91,11 +130,23 @@ To fit another API, change src/api.stet.
 - A request is only repeated after at least a second of quiet.
 
 *Histories*
-- A history is only used if each of its pages, up to the last, came whole and with status 200. It
-  has that link's levels in the span, the lowest for each time, and each time in the span that has
-  a null and no level, and nothing else. No link's history is fetched twice.
+- A query's answer is only used if each of its pages, up to the last, came whole and with status 200.
+- A history is only used if every day of the span was kept or fetched. If those all came from the
+  same readings, it's the one that a single query would give. It has that link's levels in the span,
+  the lowest for each time, and each time in the span that has a null and no level, and nothing else.
+  No link's history is fetched twice in a run.
 - Each listed link is either audited, once and by its own history, or named in the report as not
   audited. If any is named, the exit code isn't 0.
+
+*The store*
+- Each query is for a whole, unbroken stretch of days that the store lacks, and a link has no more
+  after one has failed.
+- Nothing is saved under a link's id but what was already kept there and its own whole queries, cut
+  to the days that ended at least 24 hours before the store was opened. A link's file reads back as
+  it was written.
+- An offline run makes no request.
+- A wait is handed to the store before it's announced. No request is sent until the store has been
+  asked for the last run's record, and what's left of that run's wait has been recorded as a wait.
 
 *Fades*
 - The baseline is the median of the link's samples.
@@ -126,6 +177,8 @@ To fit another API, change src/api.stet.
   scripted, simulated and real servers.
 - They take the HTTP client's word for an answer's headers, and for whether it came whole. That a
   wait survives a damaged body is tested, and Limits has the cases in which one is still missed.
+- They're about one run. That the next one finds what this one saved, and so that runs together keep
+  the limit and the waits, is tested with kills, power cuts, failing disks and jumps in the date.
 - They don't say that a request is ever sent, or that a good answer is accepted. A program that
   named every link as not audited would pass them, so that's tested too.
 - They start from the decoded answers, and end at the findings. Of the report's text, they only
@@ -138,6 +191,10 @@ To fit another API, change src/api.stet.
   lasts a published window if it came with the limit.
 - How long a bare 429 waits, which failures are retried, trying the last link after ten are lost,
   giving up, and keeping the API's order.
+- That each query is saved, and the order of a link's queries. Noticing damage, the three refusals,
+  the one warning, and what an offline run says that a link lacks.
+- How much of an earlier run's wait is left, and the window of quiet after that run.
+- Judging kept links after the API is given up, and their place in a row of lost links.
 - Turning latitudes and longitudes into distances.
 - How far a link is said to be past its margin, which is what the links are ranked by, and how ties
   between links or neighbours are broken.
@@ -149,4 +206,5 @@ To fit another API, change src/api.stet.
   The program panics if either is false.
 
 With a local server that allowed 500 requests a second, 5,000 links with 120 days of quarter-hour
-samples (58 million in all) took 42 s and 23 MB.
+samples (58 million in all) took 41 s and 23 MB. Filling a store took about as long, and an offline
+audit of it took 2 s and 22 MB, with its files still in the system's cache.
