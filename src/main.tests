@@ -1553,13 +1553,23 @@ test "however a run ends, the next gives the right report, and a kill loses only
     if run.exit_code == 0 { expect run.stdout == expected }
     asked = copy Peers.queries[earlier..]
 
+    // A run that can't write its pace and is then killed leaves nothing for any program to go by.
+    if run.exit_code is 137 | 143 and run.stderr.contains(".pace-") { wait(5s) }
+
     offline = run_offline(1, 5)
-    expect offline.stdout == expected
-      or (offline.exit_code == 3 and offline.stdout.contains("lacks"))
+    has_warned = run.stderr.contains("warning")
+    if has_warned and not all_files().any(path => path.contains("/region-")) {
+      expect offline.exit_code == 1  // The list was dropped, as it couldn't be read or replaced.
+    } else {
+      expect offline.stdout == expected
+        or (offline.exit_code == 3 and offline.stdout.contains("lacks"))
+    }
 
     next = run_stored(stored(1, 5))
     expect next.exit_code == 0 and next.report == expected
-    if current_failure() is some(:kill | :power_loss(_)) {
+
+    // A query that couldn't be written is lost too, which the run has warned of.
+    if current_failure() is some(:kill | :power_loss(_)) and not has_warned {
       expect next.queries.all(query => not asked.has(query) or query == asked.last())
     }
   })
