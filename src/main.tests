@@ -1541,6 +1541,7 @@ test "whatever runs came before, the report is a fresh one's, and only lacking d
 // As above, the fake doesn't throttle. It still checks the limit over all three runs.
 test "however a run ends, the next gives the right report, and a kill loses only one query"
     with Peers = quick_api(patchy_pair()) {
+  set_time_limit(120s)
   Peers.requests = 4
   with_api(() => {
     set_peer_deadline("nms", 0s)
