@@ -1,18 +1,20 @@
 # Notes
 
 ## Open questions about the spec
-- **How long is a window, if no run on the store has learned the limit?** It's taken to be a minute, as within a run. So a run that follows one whose request for the limit was sent and failed stays quiet for up to a minute, even if the published window turns out to be shorter. Asking at once could break rule 9.
+- **With `--link`, what if a neighbour that's needed can't be audited?** The ticket doesn't say. It's named among the links that weren't audited, by rule 5, and the exit code is 3, though the totals count only chosen links. Otherwise a rain fade could pass for a lone dip without a word. A link whose entry can't be used is nobody's neighbour, so it's only named if it's chosen.
 
 ## Rules that must always hold
 1. The API never gets more requests in any window than its published limit.
 2. No request goes out during a wait that the API asked for.
-3. A fade is flagged if, and only if, it's deeper than its link's margin and a neighbour within the radius shares it, by the rules below.
+3. A chosen link's fade is flagged if, and only if, it's deeper than the link's margin and a neighbour within the radius shares it, by the rules below. The neighbour needn't be chosen. Without `--link`, every link is chosen.
 4. A fade's start, end and depth come from the link's own samples, and every sample belongs to at most one fade.
 5. A link whose history couldn't be read in full is never passed as sound. The report names it.
-6. A link that lost its signal in a fade, or was silent on most days, never passes without a word.
+6. A chosen link that lost its signal in a fade, or was silent on most days, never passes without a word.
 7. With a store, the report is exactly what a fresh fetch of the same readings would give, however earlier runs ended.
 8. A link with a day that's neither kept whole nor fetched is never passed as sound.
 9. Runs on one store, taken together, send no request during a wait or over the limit.
+10. No link is flagged unless it was chosen.
+11. A chosen link is always either audited or named as not audited.
 
 ## Other rules
 - The management API is the one that README.md defines.
@@ -25,6 +27,8 @@
 - After an answer that's lost, cut short or badly zipped, a 408 or a 5xx, a request is tried again 1, 2, 4 and 8 s later. A 429, or a 503 with Retry-After, uses up none of those tries, but a request is given up after 50 such waits. Each lasts at least a second, even if the API asks for less.
 - When ten links in a row are given up like that, get a 401, or meet a lasting fault such as an untrusted certificate, the last listed link that needs a request and hasn't been asked for is tried. If it's lost in one of those ways too, no more are asked for, and the report covers those that were read or that the store has whole. Otherwise the run goes on, counting from zero.
 - A link that needs no request breaks a row of lost links, unless the row already has ten.
+- With `--link`, the chosen links are fetched first, in the API's order. Another link is only needed if it could corroborate a chosen one that has a fade past its margin, and then for the whole span, since its baseline is its median. Chosen links and neighbours count in the same row of lost links, and the last link that's tried is one that's needed by then.
+- An id whose entry can't be used is still in the region's list, so choosing it gives exit code 3 and not 1.
 - No link's history is fetched twice in a run, so a lost link isn't asked for again at the end. The order of fetching doesn't change the report's.
 - A link isn't audited if its entry lacks a position or a margin from 0 to 200 dB, if it has no readings in the span, or if any level is outside -200 to 100 dBm. Such a link corroborates nothing.
 - Pages are refused if a cursor is repeated. There's no limit on their number.

@@ -96,6 +96,9 @@ fetched whole. With no such list it exits 1. A link that lacks any day isn't aud
   dead for good too, a dead site ends the audit on every run, and the rest are named as not asked for.
 - A wait is missed if its headers, or a redirect's body, break off.
 - Endless new cursors keep a run going.
+- Until a run on the store has learned the limit, a window is taken to be a minute. So after a run
+  whose request for the limit was refused, as with a wrong token, the next stays quiet for up to a
+  minute, even if the published window is shorter.
 - A run can't know of a wait that its store never recorded, as when the last run was killed before
   announcing it, or couldn't write at all. If that run both couldn't write and was killed, its
   requests may go uncounted too. So may a killed run's last, if it's still on its way to the API.
