@@ -1,4 +1,5 @@
 // Decides which fades to flag. Nothing here calls the API.
+import ./choices { Choice }
 import ./fades { Decibels, Fade, History, Level, Outage }
 import ./places { End, Kilometres, Place, Radius }
 
@@ -356,8 +357,17 @@ fn Observed.finding(self, region: [Observed], radius: Radius, max_events: EventC
 // How far the link's deepest flagged fade went past its margin.
 pub fn Finding.excess(self) -> Decibels { @worst[0].fade.depth - @link.margin }
 
-// Returns the offending links, beginning with the one that went furthest past its margin.
-pub fn findings(region: [Observed], radius: Radius, max_events: EventCount) -> List<Finding> {
+// Returns the chosen links that offend, beginning with the one that went furthest past its margin.
+// Any link in `region` can corroborate them.
+pub fn findings(
+  region: [Observed],
+  choice: Choice,
+  radius: Radius,
+  max_events: EventCount,
+) -> List<Finding> {
+  // **No link is flagged unless it was chosen.**
+  claim every finding in result { choice.has(finding.link.id) }
+
   // **No link is blamed without evidence,** and none of the evidence is played down.
   claim every finding in result {
     any own in region {
@@ -370,9 +380,10 @@ pub fn findings(region: [Observed], radius: Radius, max_events: EventCount) -> L
   claim if has_distinct_links(region) { result.all_distinct(finding => finding.link.id) }
   claim result.sorted((a, b) => a.excess() > b.excess())
 
-  // **No offending link is left out.**
+  // **No chosen link that offends is left out.**
   claim every own in region {
-    if any fade in own.fades { is_offence(own.link, fade, region, radius) } {
+    if choice.has(own.link.id)
+        and any fade in own.fades { is_offence(own.link, fade, region, radius) } {
       any finding in result { finding.link == own.link }
     }
   }
@@ -383,6 +394,7 @@ pub fn findings(region: [Observed], radius: Radius, max_events: EventCount) -> L
       any seen in region[..done] { seen.link == finding.link }
     }
 
+    if not choice.has(own.link.id) { continue }
     if own.finding(region, radius, max_events) is some(finding) { found.push(finding) }
   }
 

@@ -13,6 +13,7 @@ import web
 import ./api { Inventory }
 import ./audit { EventCount }
 import ./batches { Span }
+import ./choices { Choice }
 import ./connection { Connection }
 import ./fades { Decibels }
 import ./places { Radius }
@@ -44,6 +45,7 @@ data Options {
   region: Text,              // the region to audit
   from: time.Date,           // the first day, in UTC
   to: time.Date,             // the last day, in UTC
+  links: List<LinkId> = [],  // audit only this link, and any others given like this
   radius: Radius = 10,       // how near a neighbour has to be
   threshold: Threshold = 3,  // a fade begins this far below the baseline
   max_gap: Gap = 30m,        // a longer silence ends a fade
@@ -58,11 +60,13 @@ Options is cli.Cli {
   region as "--region NAME",
   from as "--from DATE",
   to as "--to DATE",
+  links as "--link ID",
   radius as "--radius KM",
   threshold as "--threshold DB",
   store as "--store DIR"
 }
 
+type LinkId = Text where not it.is_empty(), "can't be empty"
 type Threshold = Decibels where it >= 0, "can't be negative"
 type Gap = Duration where it >= 0s, "can't be negative"
 
@@ -122,6 +126,25 @@ fn kept_inventory(store: read Store?, region: Str) -> Inventory {
   Inventory.of(entries) catch e { fail no_report("can't list the links", e) }
 }
 
+// Each id has a line of its own, since a long line would be cut short.
+fn refuse_unlisted(choice: Choice, inventory: Inventory, region: Str) {
+  unlisted = choice.unlisted(inventory)
+  if unlisted.is_empty() { return }
+  for id in unlisted { Log.line("fade-audit: the region {region} has no link {id}") }
+  fail Stop { ending: :no_report, message: "links not found: {unlisted.size}" }
+}
+
+fn title(options: Options, choice: Choice) -> Text {
+  subject = match choice.ids.size {
+    0 => options.region
+    1 => "1 link in {options.region}"
+    else => "{choice.ids.size} links in {options.region}"
+  }
+
+  "Fade margin audit of {subject}, {options.from} to {options.to}, "
+    + "with neighbours within {options.radius.text().without_trailing_zeros()} km"
+}
+
 fn audit_region(edit nms: Connection?, store: read Store?, options: Options) {
   inventory = if edit nms is some(online) {
     fetch_inventory(edit online, store, options.region)
@@ -129,6 +152,8 @@ fn audit_region(edit nms: Connection?, store: read Store?, options: Options) {
     kept_inventory(store, options.region)
   }
 
+  choice = Choice { ids: Set.of(options.links) }
+  refuse_unlisted(choice, inventory, options.region)
   if inventory.links.is_empty() and inventory.skipped.is_empty() {
     fail Stop { ending: :no_report, message: "the region {options.region} has no links" }
   }
@@ -139,17 +164,19 @@ fn audit_region(edit nms: Connection?, store: read Store?, options: Options) {
 
   span = Span { start: options.from.start_of_day(), end: options.to.start_of_day() + 24h }
   region = survey.run(edit nms, store, inventory, span, options.threshold, options.max_gap)
-  findings = audit.findings(region.observed, options.radius, options.worst)
+  findings = audit.findings(region.observed, choice, options.radius, options.worst)
 
-  title = "Fade margin audit of {options.region}, {options.from} to {options.to}, "
-    + "with neighbours within {options.radius.text().without_trailing_zeros()} km"
-  io.write_stdout(report.text(title, region, findings)) catch e {
+  io.write_stdout(report.text(title(options, choice), region, choice, findings)) catch e {
     fail Stop { ending: :no_report, message: "the report was lost: {e}" }
   }
 
   if not region.skipped.is_empty() {
     fail Stop { ending: :incomplete, message: "links not audited: {region.skipped.size}" }
   }
+}
+
+spec fn Options.chooses(self, choice: Choice) -> Bool {
+  every id: Text { choice.has(id) == (@links.is_empty() or @links.has(id)) }
 }
 
 fn run(options: Options) {
@@ -173,15 +200,17 @@ fn run(options: Options) {
       and max_gap == options.max_gap
   }
 
-  claim before audit.findings(region, radius, worst) {
+  claim before audit.findings(region, choice, radius, worst) {
     (last survey.run returned surveyed and identical(region, surveyed.observed))
       and audit.has_distinct_links(region)
+      and options.chooses(choice)
       and radius == options.radius
       and worst == options.worst
   }
 
-  claim before report.text(_, region, findings) {
+  claim before report.text(_, region, choice, findings) {
     (last survey.run returned surveyed and identical(region, surveyed))
+      and options.chooses(choice)
       and (last audit.findings returned found and identical(findings, found))
   }
 

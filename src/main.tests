@@ -1592,3 +1592,87 @@ test "of several runs that start together, one has the store and the rest are re
     }
   })
 }
+
+// ## Chosen links
+
+// Hill and vale share a fade on the 3rd. Moor has one too, but is far from both.
+fn three_hops() -> List<FakeLink> {
+  rainy_pair() + [steady("moor", "51", days: 8).reads("01:15:00", -75, day: 3)]
+}
+
+fn run_chosen(options: Str) -> StoredRun { run_stored("{days_of_november(3, 3)} {options}") }
+
+fn title_for(links: Str) -> Text {
+  "Fade margin audit of {links} in north, 2026-11-03 to 2026-11-03, with neighbours within 10 km\n"
+}
+
+const hill_flagged = """
+  Fades past the margin: 1 flagged, 0 left out as no neighbour shared them
+
+  hill: 6.00 dB past its margin of 30.00 dB
+    clear sky -40.00 dBm, 1 fade flagged
+    36.00 dB, 2026-11-03T01:15:00Z to 2026-11-03T01:15:00Z
+      shared by vale, 1.113 km away: 8.00 dB, 2026-11-03T01:15:00Z to 2026-11-03T01:15:00Z
+
+  """
+
+test "the report is for the chosen links, and an id that's given twice counts once"
+    with Peers = quick_api(three_hops()) {
+  with_api(() => {
+    run = run_chosen("--link vale --link hill --link vale")
+    expect run.exit_code == 0
+    expect run.report
+      == title_for("2 links") + "Links: 2 audited, 1 flagged, 0 not audited\n" + hill_flagged
+  })
+}
+
+test "a neighbour that wasn't chosen corroborates, but isn't flagged, counted or doubted"
+    with Peers = quick_api(three_hops()) {
+  Peers.links[1] = FakeLink { ..Peers.links[1], margin: 5 }.reads("01:30:00", none, day: 3)
+  with_api(() => {
+    expect fresh_report(3, 3).contains("\nvale: 3.00 dB past")
+    expect fresh_report(3, 3).contains("\n  vale: 1 null reading")
+
+    run = run_chosen("--link hill")
+    expect run.exit_code == 0
+    expect run.report
+      == title_for("1 link") + "Links: 1 audited, 1 flagged, 0 not audited\n" + hill_flagged
+  })
+}
+
+test "ids that the region doesn't list are all named, and no levels are asked for"
+    with Peers = quick_api(each(three_hops(), [])) {
+  with_api(() => {
+    run = run_command("{days_of_november(3, 3)} --link moor --link Hill --link vale,moor")
+    expect run.exit_code == 1 and run.stdout == "" and Peers.fetched.is_empty()
+    expect run.stderr.contains("no link Hill\n") and run.stderr.contains(`no link "vale,moor"`)
+    expect run.stderr.contains("no link moor") == Peers.links.is_empty()
+  })
+}
+
+test "an id is taken just as it's given" {
+  id = each("vale,moor", " hill", "HILL", "a=b&c", "-x", "é")
+  with Peers = quick_api(three_hops() + [steady(id, "52", days: 3)]) {
+    with_api(() => {
+      expect run_chosen("'--link={id}'").report == title_for("1 link") + """
+        Links: 1 audited, 0 flagged, 0 not audited
+        Fades past the margin: 0 flagged, 0 left out as no neighbour shared them
+
+        """
+    })
+  }
+}
+
+test "--link needs an id, and doesn't do away with the need for a list or for NMS_URL" {
+  (options, exit_code, word) = each(
+    ("--link '' --store season --offline", 2, "--link"),
+    ("--link hill --link= --store season --offline", 2, "--link"),
+    ("--store season --offline --link", 2, "--link"),
+    ("--link hill --link vale --store season --offline", 1, "north"),
+    ("--link hill", 2, "NMS_URL"),
+  )
+  scenarios.run(main, autostart: false, () => {
+    run = run_command("{days_of_november(3, 3)} {options}")
+    expect run.exit_code == exit_code and run.stdout == "" and run.stderr.contains(word)
+  })
+}

@@ -3,6 +3,7 @@ import printf
 import time
 import ./api { Skipped }
 import ./audit { Finding, Observed }
+import ./choices { Choice }
 import ./fades { Fade }
 import ./survey { Survey }
 
@@ -93,23 +94,31 @@ fn add_finding(edit report: Text, finding: Finding) {
   }
 }
 
-pub fn text(title: Str, survey: Survey, findings: [Finding]) -> Text {
+// The totals and the links to check by hand are for the chosen links alone.
+pub fn text(title: Str, survey: Survey, choice: Choice, findings: [Finding]) -> Text {
   // **A link that wasn't audited is named.**
   claim every link in survey.skipped { has_line(result, skipped_line(link)) }
 
-  // **So is one that may have faded deeper than it shows.**
+  // **So is a chosen one that may have faded deeper than it shows.**
   claim every own in survey.observed {
-    every line in doubt_lines(own) { has_line(result, line) }
+    if choice.has(own.link.id) {
+      every line in doubt_lines(own) { has_line(result, line) }
+    }
   }
 
-  too_deep = survey.observed.sum(own => own.fades.count(fade => fade.depth > own.link.margin))
+  audited = survey.observed.count(own => choice.has(own.link.id))
+  not_audited = survey.skipped.count(link => choice.has(link.id))
+  too_deep = survey.observed.sum(own => {
+    if choice.has(own.link.id) { own.fades.count(fade => fade.depth > own.link.margin) } else { 0 }
+  })
+
   flagged = findings.sum(finding => finding.flagged_count)
 
   var report = ""
   add_line(edit report, title)
   add_line(
     edit report,
-    "Links: {survey.observed.size} audited, {findings.size} flagged, {survey.skipped.size} not audited",
+    "Links: {audited} audited, {findings.size} flagged, {not_audited} not audited",
   )
   add_line(
     edit report,
@@ -124,10 +133,12 @@ pub fn text(title: Str, survey: Survey, findings: [Finding]) -> Text {
   var doubts = List<Text>()
   for done, own in survey.observed {
     invariant every seen in survey.observed[..done] {
-      every line in doubt_lines(seen) { doubts.has(line) }
+      if choice.has(seen.link.id) {
+        every line in doubt_lines(seen) { doubts.has(line) }
+      }
     }
 
-    doubts.append(doubt_lines(own))
+    if choice.has(own.link.id) { doubts.append(doubt_lines(own)) }
   }
 
   add_section(edit report, "Check by hand, as these may have faded deeper than they show:", doubts)
