@@ -128,6 +128,18 @@ fn are_neighbours(a: Link, b: Link, radius: Radius) -> Bool {
     and a.ends != (b.ends.1, b.ends.0)
 }
 
+// Whether what the report says of this link can depend on `other`'s history.
+pub fn Observed.needs(self, other: Link, radius: Radius) -> Bool {
+  // **It's only needed if it's near, on another path, and there's a fade past the margin.**
+  claim result
+    == (other.id != @link.id
+      and not have_same_ends(@link, other)
+      and places.are_within(@link.place, other.place, radius)
+      and any fade in @fades { fade.depth > @link.margin })
+
+  are_neighbours(@link, other, radius) and @fades.any(fade => fade.depth > @link.margin)
+}
+
 // Returns the neighbours' positions in `region`.
 fn neighbours_of(link: Link, region: [Observed], radius: Radius) -> List<Size> {
   claim every index in result {

@@ -159,11 +159,22 @@ fn audit_region(edit nms: Connection?, store: read Store?, options: Options) {
   }
 
   if nms?.pacer.limit is some(limit) {
-    Log.line("links to fetch: {inventory.links.size}, at up to {limit.n} requests in {limit.per}")
+    count = inventory.links.count(link => choice.has(link.id))
+    others: LogLine = if count < inventory.links.size { " and any neighbours needed" } else { "" }
+    Log.line("links to fetch: {count}{others}, at up to {limit.n} requests in {limit.per}")
   }
 
   span = Span { start: options.from.start_of_day(), end: options.to.start_of_day() + 24h }
-  region = survey.run(edit nms, store, inventory, span, options.threshold, options.max_gap)
+  region = survey.run(
+    edit nms,
+    store,
+    inventory,
+    choice,
+    options.radius,
+    span,
+    options.threshold,
+    options.max_gap,
+  )
   findings = audit.findings(region.observed, choice, options.radius, options.worst)
 
   io.write_stdout(report.text(title(options, choice), region, choice, findings)) catch e {
@@ -191,8 +202,10 @@ fn run(options: Options) {
     }
   }
 
-  claim before survey.run(_, _, inventory, span, threshold, max_gap) {
+  claim before survey.run(_, _, inventory, choice, radius, span, threshold, max_gap) {
     (last Inventory.of returned listed and identical(inventory, listed))
+      and options.chooses(choice)
+      and radius == options.radius
       and span.start == options.from.start_of_day()
       and span.end == options.to.start_of_day() + 24h
       and span.days() == options.to.day_number() - options.from.day_number() + 1

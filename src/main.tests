@@ -1618,9 +1618,10 @@ const hill_flagged = """
 
 test "the report is for the chosen links, and an id that's given twice counts once"
     with Peers = quick_api(three_hops()) {
+  Peers.links[2].status = each(200, 404)
   with_api(() => {
     run = run_chosen("--link vale --link hill --link vale")
-    expect run.exit_code == 0
+    expect run.exit_code == 0 and run.queries == ["hill 11-03 11-04", "vale 11-03 11-04"]
     expect run.report
       == title_for("2 links") + "Links: 2 audited, 1 flagged, 0 not audited\n" + hill_flagged
   })
@@ -1675,4 +1676,121 @@ test "--link needs an id, and doesn't do away with the need for a list or for NM
     run = run_command("{days_of_november(3, 3)} {options}")
     expect run.exit_code == exit_code and run.stdout == "" and run.stderr.contains(word)
   })
+}
+
+test "a link with no neighbours is fetched alone, and can then be audited offline"
+    with Peers = quick_api(three_hops()) {
+  report = title_for("1 link") + """
+    Links: 1 audited, 0 flagged, 0 not audited
+    Fades past the margin: 0 flagged, 1 left out as no neighbour shared them
+
+    """
+  with_api(() => {
+    expect run_chosen("--link moor --store season")
+      == StoredRun { exit_code: 0, report, queries: ["moor 11-03 11-04"] }
+    expect run_offline(3, 3, "--link moor") == CommandResult { stdout: report }
+
+    // The store has the whole list, and doesn't take the other links to have been fetched.
+    expect run_offline(3, 3).stdout.ends_with(both_lack("1 of 1"))
+    expect run_stored(stored(3, 3)).queries == ["hill 11-03 11-04", "vale 11-03 11-04"]
+  })
+}
+
+fn queried_links(run: StoredRun) -> Text {
+  run.queries.map(query => Text(query.cut(' ').0)).join(" ")
+}
+
+test "a neighbour is only fetched if it could corroborate a chosen link's fade past its margin" {
+  (options, asked) = each(
+    ("--link hill", "hill vale"),
+    ("--link vale", "vale"),
+    ("--link hill --radius 1.112", "hill"),
+    ("--link hill --radius 1.113", "hill vale"),
+    ("--link hill --radius 200", "hill vale moor beyond"),
+    ("--link back --link hill", "hill back vale"),
+    ("--link beyond --link hill", "hill beyond vale"),
+    ("--link level", "level"),
+  )
+
+  // Vale is past its margin in one run, but the link beyond it is too far from hill.
+  var links = three_hops() + [steady("beyond", "50.095", days: 3)]
+  if options == "--link hill" { links[1].margin = 5 }
+  links.push(FakeLink { ..links[0], name: "back", lons: ("8.02", "8") })
+  links.push(FakeLink { ..links[0], name: "level", margin: 36 })
+  with Peers = quick_api(links) {
+    with_api(() => expect queried_links(run_chosen(options)) == asked)
+  }
+}
+
+const not_audited = "\nNot audited, so these can't corroborate their neighbours either:\n"
+
+test "a chosen link that can't be audited is named, and needs no neighbours" {
+  moor = three_hops()[2]
+  (broken, reason, asked) = each(
+    (FakeLink { ..moor, status: 404 }, "answered 404", 1),
+    (FakeLink { ..moor, readings: [] }, "it has no readings in this span", 1),
+    (FakeLink { ..moor, margin: 201 }, "its margin of 201 dB is impossible", 0),
+  )
+  unplanned = FakeLink { ..vale(), name: "unplanned", margin: -1 }
+  with Peers = quick_api(rainy_pair() + [broken, unplanned]) {
+    with_api(() => {
+      run = run_chosen("--link moor --radius 200")
+      expect run.exit_code == 3 and run.queries.size == asked
+      expect run.report.cut('\n').1
+        == "Links: 0 audited, 0 flagged, 1 not audited\n"
+          + "Fades past the margin: 0 flagged, 0 left out as no neighbour shared them\n"
+          + "{not_audited}  moor: {reason}\n"
+
+      // Neither is any concern of a run that doesn't choose it.
+      expect run_chosen("--link hill").exit_code == 0
+    })
+  }
+}
+
+test "a neighbour that's needed and can't be read is named, though it isn't in the totals"
+    with Peers = quick_api(three_hops()) {
+  lone = title_for("1 link")
+    + "Links: 1 audited, 0 flagged, 0 not audited\n"
+    + "Fades past the margin: 0 flagged, 1 left out as no neighbour shared them\n{not_audited}"
+  Peers.links[1].status = 404
+  with_api(() => {
+    lost = run_chosen("--link hill --store season")
+    expect lost.exit_code == 3 and lost.report == "{lone}  vale: answered 404\n"
+    offline = run_offline(3, 3, "--link hill")
+    expect offline.exit_code == 3
+      and offline.stdout == "{lone}  vale: the store lacks 1 of 1 days\n"
+
+    // Hill is in the store now, and still needs its neighbour.
+    Peers.links[1].status = 200
+    mended = run_chosen("--link hill --store season")
+    expect mended.exit_code == 0 and mended.queries == ["vale 11-03 11-04"]
+    expect mended.report.ends_with(hill_flagged)
+    expect run_offline(3, 3, "--link hill") == CommandResult { stdout: mended.report }
+  })
+}
+
+test "chosen links and their neighbours are one row of lost links, and are named in the API's order" {
+  locked = List.filled_by(15, i => {
+    FakeLink { name: numbered(i + 1), lat: "50.01", readings: [], status: 401 }
+  })
+
+  (chosen, turns) = each(
+    ("--link L09 --link L08", "L08 L09 L01 L02 L03 L04 L05 L06 L07 L10 L15"),
+    ("", "L01 L02 L03 L04 L05 L06 L07 L08 L09 L10 L15"),
+  )
+  with Peers = quick_api([three_hops()[0]] + locked + [three_hops()[2]]) {
+    with_api(() => {
+      run = run_chosen("--link hill {chosen}")
+      expect run.exit_code == 3 and queried_links(run) == "hill {turns}"
+      expect link_lines(run.report) == List.filled_by(15, i => {
+        reason = if 10 <= i < 14 {
+          "not asked for, as the API had stopped answering"
+        } else {
+          "answered 401"
+        }
+
+        "{numbered(i + 1)}: {reason}"
+      })
+    })
+  }
 }

@@ -1,10 +1,13 @@
-// Pulls each link's history in turn, and keeps its fades.
+// Pulls the history of each chosen link in turn, and then of the neighbours that they need, and
+// keeps their fades.
 import ./api { Inventory, Skipped }
 import ./audit { Observed }
 import ./batches { Span }
+import ./choices { Choice }
 import ./connection { Connection }
 import ./fades { Decibels }
 import ./histories
+import ./places { Radius }
 import ./store { Store }
 
 // When this many links in a row find the API unavailable, it may be down, and retrying for each of
@@ -16,7 +19,7 @@ const links_per_progress_line = 500
 
 pub data Survey { observed: List<Observed>, skipped: List<Skipped> }
 
-type Outcome = not_asked | lost(reason: Text) | audited(Observed)
+type Outcome = not_needed | not_asked | lost(reason: Text) | audited(Observed)
 
 // Whether there's an outcome for each link, at its position.
 spec fn are_outcomes_of(outcomes: [Outcome], links: [audit.Link]) -> Bool {
@@ -25,8 +28,8 @@ spec fn are_outcomes_of(outcomes: [Outcome], links: [audit.Link]) -> Bool {
   }
 }
 
-// Sorts the links into the audited and the rest, each in the API's order.
-fn Survey.of(inventory: Inventory, take outcomes: List<Outcome>) -> Survey {
+// Sorts the links that were needed into the audited and the rest, each in the API's order.
+fn Survey.of(inventory: Inventory, choice: Choice, take outcomes: List<Outcome>) -> Survey {
   proved require are_outcomes_of(outcomes, inventory.links)
   claim result.observed.size + result.skipped.size == inventory.links.size + inventory.skipped.size
   claim every link in inventory.skipped { result.skipped.has(link) }
@@ -50,7 +53,7 @@ fn Survey.of(inventory: Inventory, take outcomes: List<Outcome>) -> Survey {
     audit.has_distinct_links(result.observed)
   }
 
-  var observed = List<Observed>(), skipped = copy inventory.skipped
+  var observed = List<Observed>(), skipped = inventory.skipped.filter(link => choice.has(link.id))
   for index, outcome in take outcomes {
     invariant every own in observed {
       any link in inventory.links[..index] { link.id == own.link.id }
@@ -58,6 +61,7 @@ fn Survey.of(inventory: Inventory, take outcomes: List<Outcome>) -> Survey {
 
     id = inventory.links[index].id
     match take outcome {
+      :not_needed => {}
       :audited(own) => observed.push(own)
       :lost(reason) => skipped.push(Skipped { id, reason })
       :not_asked =>
@@ -68,11 +72,28 @@ fn Survey.of(inventory: Inventory, take outcomes: List<Outcome>) -> Survey {
   Survey { observed, skipped }
 }
 
+// Puts each link that `is_needed` at the back of the line, unless it was needed already.
+fn enlist(
+  edit waiting: List<Size>,
+  edit outcomes: List<Outcome>,
+  links: [audit.Link],
+  is_needed: fn(audit.Link) -> Bool,
+) {
+  for index, link in links {
+    if outcomes[index] is :not_needed and is_needed(link) {
+      outcomes[index] = :not_asked
+      waiting.push(index)
+    }
+  }
+}
+
 // With no connection, only what's in the store is audited.
 pub fn run(
   edit connection: Connection?,
   store: read Store?,
   inventory: Inventory,
+  choice: Choice,
+  radius: Radius,
   span: Span,
   threshold: Decibels,
   max_gap: Duration,
@@ -136,47 +157,25 @@ pub fn run(
   claim connection?.pacer.limit == (old connection)?.pacer.limit
   claim before Connection.send(nms, _) { (old connection)?.pacer.limit == nms.pacer.limit }
 
-  // The links in `first..end` haven't had their turn.
-  count = inventory.links.size
-  var outcomes = List.filled(count, Outcome.not_asked)
-  var first = 0, end = count, unavailable_in_a_row = 0, has_given_up = false
-  while first < end {
-    invariant connection?.pacer.limit == (old connection)?.pacer.limit
-    invariant 0 <= first <= end <= count and are_outcomes_of(outcomes, inventory.links)
-    invariant every at, outcome in outcomes {
-      if first <= at < end {
-        outcome is :not_asked
-      } else {
-        has_given_up or outcome is not :not_asked
-      }
-    }
+  // `waiting` has the positions of the links that are needed and haven't had their turn.
+  var outcomes = List.filled(inventory.links.size, Outcome.not_needed), waiting = List<Size>()
+  enlist(edit waiting, edit outcomes, inventory.links, link => choice.has(link.id))
 
-    invariant every outcome in outcomes {
-      if outcome is :audited(own) {
-        any audit.observe returned made { identical(made, own) }
-      }
-    }
-
-    invariant every histories.complete(_, _, id, _, _) returned _ {
-      any at in 0..count { inventory.links[at].id == id and outcomes[at] is :audited(_) }
-    }
-
-    invariant every histories.complete(_, _, id, _, _) failed _ {
-      any at in 0..count { inventory.links[at].id == id and outcomes[at] is :lost(_) }
-    }
-
-    invariant if histories.complete never failed {
-      not has_given_up and every outcome in outcomes { outcome is not :lost(_) }
-    }
-
-    done = count - (end - first)
+  var done = 0, unavailable_in_a_row = 0, has_given_up = false
+  while not waiting.is_empty() {
     if done > 0 and done % links_per_progress_line == 0 and not has_given_up {
-      Log.line("{done} of {count} links done")
+      Log.line("{done} of {done + waiting.size} links done")
     }
 
     is_last_chance = unavailable_in_a_row == max_unavailable_in_a_row
-    index = if is_last_chance { end - 1 } else { first }
-    if is_last_chance { end -= 1 } else { first += 1 }
+    turn = if is_last_chance {
+      waiting.find_max_by(at => at) else panic("a link is waiting")
+    } else {
+      0
+    }
+
+    index = waiting.remove(turn)
+    done += 1
 
     link = inventory.links[index]
     kept = store?.levels(link.id) else []
@@ -198,8 +197,15 @@ pub fn run(
     }
 
     unavailable_in_a_row = row_unless_lost
-    outcomes[index] = :audited(audit.observe(link, history, span.days(), threshold, max_gap))
+    own = audit.observe(link, history, span.days(), threshold, max_gap)
+
+    // If no ids were given, every link is in line already.
+    if choice.ids.has(link.id) {
+      enlist(edit waiting, edit outcomes, inventory.links, other => own.needs(other, radius))
+    }
+
+    outcomes[index] = :audited(own)
   }
 
-  Survey.of(inventory, outcomes)
+  Survey.of(inventory, choice, outcomes)
 }

@@ -13,7 +13,9 @@ fn survey_of(count: Int, statuses: [u16]) -> (Survey, Int) {
   var nms = some(connection)
 
   var http = web.FakeHttp { replies: statuses.map(status => web.reply(status, one_reading)) }
-  survey = with Http = edit http { run(edit nms, none, Inventory { links }, span, 3, 30m) }
+  survey = with Http = edit http {
+    run(edit nms, none, Inventory { links }, Choice {}, 10, span, 3, 30m)
+  }
 
   (survey, http.sent.size)
 }
