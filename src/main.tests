@@ -427,9 +427,10 @@ fn FakeLink.reads(take self, clock: Str, dbm: Decibels?, day: Int = 1) -> FakeLi
   self
 }
 
-// Audits the first `days` of November, which has to succeed. Returns the report after its title.
-fn report_on(links: [FakeLink], days: Int = 1, options: Str = "") -> Text {
-  var lines = ""
+// Audits the first `days` of November, which has to succeed. Returns the report after its title,
+// and the link of each query.
+fn audit_of(links: [FakeLink], days: Int, options: Str) -> (Text, List<Text>) {
+  var lines = "", asked = List<Text>()
   with Peers = FakeApi { links } {
     with_api(() => {
       run = run_command(
@@ -437,10 +438,15 @@ fn report_on(links: [FakeLink], days: Int = 1, options: Str = "") -> Text {
       )
       expect run.exit_code == 0
       lines = run.stdout.cut('\n').1 else panic("there's a title")
+      asked = Peers.queries.map(query => Text(query.cut(' ').0))
     })
   }
 
-  lines
+  (lines, asked)
+}
+
+fn report_on(links: [FakeLink], days: Int = 1, options: Str = "") -> Text {
+  audit_of(links, days, options).0
 }
 
 test "a link that lost its signal in a fade is named, but not flagged" {
@@ -809,6 +815,7 @@ data Drawn {
 }
 
 type Region = List<Drawn> where 1 <= it.size <= 5
+type Pick = Int where 0 <= it <= 4
 type Days = Int where 2 <= it <= 6
 type Intervals = Int where 0 <= it <= 2
 type Listed = Int where 1 <= it <= 3
@@ -831,6 +838,7 @@ data Model {
   region: Region,
   links: List<FakeLink>,
   fades: List<List<ModelFade>>,
+  chosen: List<Int>,  // Positions, in order.
   reach: Site,
   threshold: Decibels,
   max_gap: Duration,
@@ -861,13 +869,26 @@ fn model_fades(link: FakeLink, threshold: Int, max_gap: Duration) -> List<ModelF
   fades
 }
 
+fn Model.are_neighbours(self, own: Int, other: Int) -> Bool {
+  apart = (@region[other].site - @region[own].site).abs()
+  apart <= @reach and (apart > 0 or @region[other].route.path != @region[own].route.path)
+}
+
+// Whether the report can depend on the levels of the link at `other`.
+fn Model.needs(self, other: Int) -> Bool {
+  @chosen.has(other) or @chosen.any(own => {
+    @are_neighbours(own, other)
+      and @fades[own].any(fade => fade.depth > Decibels(@links[own].margin))
+  })
+}
+
 // The lines that name the neighbours that shared a fade of the link at `own`.
 fn Model.witnesses(self, own: Int, fade: ModelFade) -> List<Text> {
   var lines = List<Text>()
   for apart in 0..=@reach {
     for other in 0..@region.size {
-      if other == own or (@region[other].site - @region[own].site).abs() != apart { continue }
-      if apart == 0 and @region[other].route.path == @region[own].route.path { continue }
+      if (@region[other].site - @region[own].site).abs() != apart { continue }
+      if not @are_neighbours(own, other) { continue }
       rain = @fades[other].filter(
         theirs => theirs.depth > @threshold and theirs.last <= theirs.first + 24h
       )
@@ -915,8 +936,8 @@ fn model_doubts(link: FakeLink, fades: [ModelFade], max_gap: Duration, days: Int
 // The totals and the flagged links.
 fn Model.report(self, worst: Listed) -> Text {
   var sections = List<(Decibels, Text)>(), flagged_total = 0, lone_total = 0
-  for own, drawn in @region {
-    design = drawn.design
+  for own in @chosen {
+    design = @region[own].design
     too_deep = @fades[own]
       .filter(fade => fade.depth > Decibels(design.margin))
       .sorted_by(fade => -fade.depth)
@@ -935,7 +956,7 @@ fn Model.report(self, worst: Listed) -> Text {
     sections.push((excess, section))
   }
 
-  "Links: {@region.size} audited, {sections.size} flagged, 0 not audited\n"
+  "Links: {@chosen.size} audited, {sections.size} flagged, 0 not audited\n"
     + "Fades past the margin: {flagged_total} flagged, "
     + "{lone_total} left out as no neighbour shared them\n"
     + sections.sorted_by(section => -section.0).map(section => section.1).join("")
@@ -950,6 +971,7 @@ test "the whole report matches a simple model, whatever the options" (
   strays: List<StrayNull>,
   least_days: Days,
   pace: Pace,
+  picks: List<Pick>,
 ) {
   (first, interval) = (quarter_hour(0), pace.interval)
   nulls = strays.map(stray => FakeReading {
@@ -975,15 +997,24 @@ test "the whole report matches a simple model, whatever the options" (
   max_gap = interval * gap_intervals
   days = least_days + pace.extra_days
   fades = links.map(link => model_fades(link, decibels, max_gap))
-  model = Model { region, links, fades, reach, threshold: Decibels(decibels), max_gap }
-  var expected = model.report(worst)
-  doubts = List.filled_by(links.size, i => model_doubts(links[i], fades[i], max_gap, days)).join("")
-  if not doubts.is_empty() {
-    expected += "\nCheck by hand, as these may have faded deeper than they show:\n{doubts}"
-  }
-
   options = "--radius {reach}.5 --threshold {decibels} --max-gap {max_gap} --worst {worst}"
-  expect report_on(links, days, options) == expected
+
+  // The whole region is audited, and then the links that were picked, in any order and with
+  // repeats.
+  positions = List.filled_by(links.size, i => Int(i))
+  for given in [List<Int>(), picks.map(pick => pick % links.size)] {
+    chosen = positions.filter(i => given.is_empty() or given.has(i))
+    model = Model { region, links, fades, chosen, reach, threshold: Decibels(decibels), max_gap }
+    var expected = model.report(worst)
+    doubts = chosen.map(i => model_doubts(links[i], fades[i], max_gap, days)).join("")
+    if not doubts.is_empty() {
+      expected += "\nCheck by hand, as these may have faded deeper than they show:\n{doubts}"
+    }
+
+    (report, asked) = audit_of(links, days, options + given.map(i => " --link link{i}").join(""))
+    expect report == expected
+    expect asked.sorted() == positions.filter(i => model.needs(i)).map(i => "link{i}")
+  }
 }
 
 // ## The store

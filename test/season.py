@@ -3,7 +3,8 @@
 
 The server checks the limit and its waits as each request arrives, and the report is compared with
 the storms that were planted. A store that's filled across a kill has to give the same report, and
-again offline. For a longer run, pass the numbers of links and days.
+again offline. Chosen links have to get the same verdicts, from no more queries than they need.
+For a longer run, pass the numbers of links and days.
 """
 import datetime, http.server, json, os, pathlib, re, subprocess, sys, tempfile, threading, time
 import urllib.parse
@@ -99,9 +100,20 @@ def audit(label, *options, **variables):
 print(f"{LINKS * len(TIMES):,} samples")
 report = audit("with no store")
 
+def choose(links):
+    return [word for link in links for word in ("--link", f"link-{link}")]
+
+# The offender needs its whole town, and the link in the next town has no fade past its margin.
+time.sleep(1)  # Without a store, a run knows nothing of the one before.
+queries.clear()
+two_links = audit("two links", *choose([104, 50]))
+assert queries == [f"link-{link}" for link in [50, 104, *range(51, 100)]], queries
+head, finding = two_links.split("\n\n")
+assert "Links: 2 audited, 1 flagged" in head and finding.startswith("link-50:") and finding in report
+
 with tempfile.TemporaryDirectory() as folder:
     store = ["--store", f"{folder}/season"]
-    time.sleep(1)  # The store knows nothing of the run above.
+    time.sleep(1)  # The store knows nothing of the runs above.
     queries.clear()
     with subprocess.Popen([*command, *store], env=environment, stderr=subprocess.PIPE) as killed:
         assert any(b"asked for a wait" in line for line in killed.stderr)
@@ -114,6 +126,16 @@ with tempfile.TemporaryDirectory() as folder:
 
     requests = len(arrivals)
     assert audit("offline", *store, "--offline", NMS_URL="nonsense", NMS_TOKEN="\n") == report
+    assert audit("two links offline", *store, "--offline", *choose([50, 104])) == two_links
+    each_link = audit("each link by name", *store, "--offline", *choose(reversed(range(LINKS))))
+    assert each_link == report.replace("audit of all", f"audit of {LINKS} links in all")
+
+    unlisted = range(LINKS, 2 * LINKS)
+    refused = subprocess.run(
+        [*command, *store, "--offline", *choose([0, *unlisted])], capture_output=True, text=True
+    )
+    assert refused.returncode == 1 and refused.stdout == ""
+    assert re.findall(r"link-(\d+)", refused.stderr) == [str(link) for link in unlisted]
     assert len(arrivals) == requests
 
     size = sum(path.stat().st_size for path in pathlib.Path(folder).rglob("*") if path.is_file())
