@@ -206,6 +206,35 @@ pub fn Observed.flagged_fades(self, region: [Observed], radius: Radius) -> List<
   flagged
 }
 
+// **No rain fade passes for a lone dip because a link was left out as not needed.**
+pub proof fn needed_links_are_enough(
+  own: Observed,
+  part: [Observed],
+  region: [Observed],
+  radius: Radius,
+) {
+  require every other in part { region.has(other) }
+  require every other in region {
+    if own.needs(other.link, radius) { part.has(other) }
+  }
+
+  claim every fade in own.fades {
+    own.flagged_fades(part, radius).has(fade) == own.flagged_fades(region, radius).has(fade)
+  }
+
+  prove every other in region {
+    every fade in own.fades {
+      if fade.depth > own.link.margin and corroborates(other, own.link, fade, radius) {
+        own.needs(other.link, radius)
+      }
+    }
+  }
+
+  prove every fade in own.fades {
+    is_offence(own.link, fade, part, radius) == is_offence(own.link, fade, region, radius)
+  }
+}
+
 // ## The findings
 
 // A neighbour, with the deepest of its fades that corroborate the flagged one.

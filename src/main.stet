@@ -187,7 +187,9 @@ fn audit_region(edit nms: Connection?, store: read Store?, options: Options) {
 }
 
 spec fn Options.chooses(self, choice: Choice) -> Bool {
-  every id: Text { choice.has(id) == (@links.is_empty() or @links.has(id)) }
+  every id: Text {
+    choice.has(id) == (@links.is_empty() or any given in @links { given == id })
+  }
 }
 
 fn run(options: Options) {
@@ -227,10 +229,15 @@ fn run(options: Options) {
       and (last audit.findings returned found and identical(findings, found))
   }
 
+  // **No levels are asked for unless the region lists every id that was given.**
+  claim before survey.run(_, _, inventory, _, _, _, _, _) {
+    every id in options.links { inventory.has(id) }
+  }
+
   // **An offline run makes no request.**
   claim if options.offline { Connection.send never called }
 
-  // **It only succeeds if every link was audited, and the report was written.**
+  // **It only succeeds if every link that was needed was audited, and the report was written.**
   claim if succeeds {
     (last survey.run returned surveyed and surveyed.skipped.is_empty())
       and (last report.text returned text

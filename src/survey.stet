@@ -28,15 +28,33 @@ spec fn are_outcomes_of(outcomes: [Outcome], links: [audit.Link]) -> Bool {
   }
 }
 
+// Whether the chosen links that are audited or named add up to those that were listed.
+spec fn Survey.counts_each(self, inventory: Inventory, choice: Choice) -> Bool {
+  @observed.count(own => choice.has(own.link.id)) + @skipped.count(link => choice.has(link.id))
+    == inventory.links.count(link => choice.has(link.id))
+      + inventory.skipped.count(link => choice.has(link.id))
+}
+
+spec fn Survey.covers(self, link: audit.Link) -> Bool {
+  (any own in @observed { own.link == link }) or (any skipped in @skipped { skipped.id == link.id })
+}
+
 // Sorts the links that were needed into the audited and the rest, each in the API's order.
 fn Survey.of(inventory: Inventory, choice: Choice, take outcomes: List<Outcome>) -> Survey {
   proved require are_outcomes_of(outcomes, inventory.links)
-  claim result.observed.size + result.skipped.size == inventory.links.size + inventory.skipped.size
-  claim every link in inventory.skipped { result.skipped.has(link) }
+  proved require every index, link in inventory.links {
+    if choice.has(link.id) { outcomes[index] is not :not_needed }
+  }
+
+  claim result.counts_each(inventory, choice)
+  claim every link in inventory.skipped {
+    if choice.has(link.id) { result.skipped.has(link) }
+  }
+
   claim every index, outcome in old outcomes {
     if outcome is :audited(_) {
       any own in result.observed { own.link == inventory.links[index] }
-    } else {
+    } else if outcome is not :not_needed {
       any skipped in result.skipped { skipped.id == inventory.links[index].id }
     }
   }
@@ -45,8 +63,8 @@ fn Survey.of(inventory: Inventory, choice: Choice, take outcomes: List<Outcome>)
     any outcome in old outcomes { outcome is :audited(made) and identical(made, own) }
   }
 
-  claim if (old outcomes).all(outcome => outcome is :audited(_)) {
-    result.skipped == inventory.skipped
+  claim if (old outcomes).all(outcome => outcome is :audited(_) | :not_needed) {
+    result.skipped == inventory.skipped.filter(link => choice.has(link.id))
   }
 
   claim if inventory.links.all_distinct(link => link.id) {
@@ -55,6 +73,10 @@ fn Survey.of(inventory: Inventory, choice: Choice, take outcomes: List<Outcome>)
 
   var observed = List<Observed>(), skipped = inventory.skipped.filter(link => choice.has(link.id))
   for index, outcome in take outcomes {
+    invariant observed.count(own => choice.has(own.link.id))
+        + skipped.count(link => choice.has(link.id))
+      == inventory.links[..index].count(link => choice.has(link.id))
+        + inventory.skipped.count(link => choice.has(link.id))
     invariant every own in observed {
       any link in inventory.links[..index] { link.id == own.link.id }
     }
@@ -72,6 +94,12 @@ fn Survey.of(inventory: Inventory, choice: Choice, take outcomes: List<Outcome>)
   Survey { observed, skipped }
 }
 
+// Whether `waiting` has only links that haven't been asked for, and none twice.
+spec fn is_line_for(waiting: [Size], outcomes: [Outcome]) -> Bool {
+  waiting.all_distinct(at => at)
+    and every at in waiting { at < outcomes.size and outcomes[at] is :not_asked }
+}
+
 // Puts each link that `is_needed` at the back of the line, unless it was needed already.
 fn enlist(
   edit waiting: List<Size>,
@@ -79,6 +107,16 @@ fn enlist(
   links: [audit.Link],
   is_needed: fn(audit.Link) -> Bool,
 ) {
+  proved require outcomes.size == links.size and is_line_for(waiting, outcomes)
+  claim outcomes.size == links.size and is_line_for(waiting, outcomes)
+  claim every at, link in links {
+    if (old outcomes)[at] is :not_needed and is_needed(link) {
+      outcomes[at] is :not_asked and waiting.has(at)
+    } else {
+      identical(outcomes[at], (old outcomes)[at]) and waiting.has(at) == (old waiting).has(at)
+    }
+  }
+
   for index, link in links {
     if outcomes[index] is :not_needed and is_needed(link) {
       outcomes[index] = :not_asked
@@ -98,12 +136,30 @@ pub fn run(
   threshold: Decibels,
   max_gap: Duration,
 ) -> Survey {
-  // **Each link is either audited or named as not audited.**
-  claim result.observed.size + result.skipped.size == inventory.links.size + inventory.skipped.size
-  claim every link in inventory.skipped { result.skipped.has(link) }
+  // **Each chosen link is either audited or named as not audited.**
+  claim result.counts_each(inventory, choice)
+  claim every link in inventory.skipped {
+    if choice.has(link.id) { result.skipped.has(link) }
+  }
+
   claim every link in inventory.links {
-    (any own in result.observed { own.link == link })
-      or (any skipped in result.skipped { skipped.id == link.id })
+    if choice.has(link.id) { result.covers(link) }
+  }
+
+  // **So is each neighbour that a chosen link needs.**
+  claim every own in result.observed {
+    every link in inventory.links {
+      if choice.has(own.link.id) and own.needs(link, radius) { result.covers(link) }
+    }
+  }
+
+  // **No other link's levels are asked for.**
+  claim before histories.complete(_, _, id, _, _) {
+    choice.has(id) or any link in inventory.links {
+      link.id == id and any audit.observe returned made {
+        choice.has(made.link.id) and made.needs(link, radius)
+      }
+    }
   }
 
   // **A link is only judged by its own history,** read in full, and with the options given.
@@ -138,7 +194,9 @@ pub fn run(
     any own in result.observed { own.link.id == id }
   }
 
-  claim if histories.complete never failed { result.skipped == inventory.skipped }
+  claim if histories.complete never failed {
+    result.skipped == inventory.skipped.filter(link => choice.has(link.id))
+  }
 
   // **No link is audited twice.**
   claim if inventory.links.all_distinct(link => link.id) {
@@ -163,6 +221,48 @@ pub fn run(
 
   var done = 0, unavailable_in_a_row = 0, has_given_up = false
   while not waiting.is_empty() {
+    invariant connection?.pacer.limit == (old connection)?.pacer.limit
+    invariant are_outcomes_of(outcomes, inventory.links) and is_line_for(waiting, outcomes)
+    invariant every at, outcome in outcomes {
+      if outcome is :not_asked { has_given_up or waiting.has(at) }
+    }
+
+    invariant every at, link in inventory.links {
+      if choice.has(link.id) { outcomes[at] is not :not_needed }
+    }
+
+    invariant every outcome in outcomes {
+      every at, link in inventory.links {
+        if outcome is :audited(own) and choice.has(own.link.id) and own.needs(link, radius) {
+          outcomes[at] is not :not_needed
+        }
+      }
+    }
+
+    invariant every at in waiting {
+      choice.has(inventory.links[at].id) or any audit.observe returned made {
+        choice.has(made.link.id) and made.needs(inventory.links[at], radius)
+      }
+    }
+
+    invariant every outcome in outcomes {
+      if outcome is :audited(own) {
+        any audit.observe returned made { identical(made, own) }
+      }
+    }
+
+    invariant every histories.complete(_, _, id, _, _) returned _ {
+      any at, link in inventory.links { link.id == id and outcomes[at] is :audited(_) }
+    }
+
+    invariant every histories.complete(_, _, id, _, _) failed _ {
+      any at, link in inventory.links { link.id == id and outcomes[at] is :lost(_) }
+    }
+
+    invariant if histories.complete never failed {
+      not has_given_up and every outcome in outcomes { outcome is not :lost(_) }
+    }
+
     if done > 0 and done % links_per_progress_line == 0 and not has_given_up {
       Log.line("{done} of {done + waiting.size} links done")
     }
