@@ -222,14 +222,6 @@ pub proof fn needed_links_are_enough(
     own.flagged_fades(part, radius).has(fade) == own.flagged_fades(region, radius).has(fade)
   }
 
-  prove every other in region {
-    every fade in own.fades {
-      if fade.depth > own.link.margin and corroborates(other, own.link, fade, radius) {
-        own.needs(other.link, radius)
-      }
-    }
-  }
-
   prove every fade in own.fades {
     is_offence(own.link, fade, part, radius) == is_offence(own.link, fade, region, radius)
   }
