@@ -29,6 +29,7 @@ Both days are included, and are in UTC. Progress and waits go to standard error.
 
 | Option | Default | Meaning |
 |-|-|-|
+| `--link ID` | every link | Audit only this link. Repeat it to choose several |
 | `--radius KM` | 10 | How near a neighbour has to be, from the middle of one path to the middle of the other |
 | `--threshold DB` | 3 | A fade is a run of samples that are more than this below the link's median level, or more than its margin if that's less |
 | `--max-gap TIME` | 30m | A longer silence between samples ends a fade, and a neighbour can share one for this long after its last sample, until the next level. Set it above the polling interval |
@@ -36,9 +37,36 @@ Both days are included, and are in UTC. Progress and waits go to standard error.
 | `--store DIR` | | A folder that keeps what's been fetched, for later runs. It's created if it's missing |
 | `--offline` | | Audit from the store alone, with no requests |
 
-The exit code is 0 if every link was audited, whether or not any was flagged. It's 1 if there's no
-report, 2 for a wrong option or setting or a store that's refused, and 3 if the report names links
-that couldn't be audited.
+The exit code is 0 if every link that was needed was audited, whether or not any was flagged. It's 1
+if there's no report, 2 for a wrong option or setting or a store that's refused, and 3 if the report
+names links that couldn't be audited.
+
+### Choosing links
+
+    tmp/main --region north --from 2026-11-01 --to 2026-11-02 --link hill
+
+```
+Fade margin audit of 1 link in north, 2026-11-01 to 2026-11-02, with neighbours within 10 km
+Links: 1 audited, 1 flagged, 0 not audited
+Fades past the margin: 1 flagged, 0 left out as no neighbour shared them
+
+hill: 6.00 dB past its margin of 30.00 dB
+  clear sky -40.00 dBm, 1 fade flagged
+  36.00 dB, 2026-11-02T01:15:00Z to 2026-11-02T01:15:00Z
+    shared by vale, 1.113 km away: 8.00 dB, 2026-11-02T01:15:00Z to 2026-11-02T01:15:00Z
+```
+
+A chosen link gets the verdict that an audit of the whole region would give it. The run fetches the
+chosen links' levels, and then the neighbours' of those that have a fade past their margin. It works
+with all the other options.
+
+The totals, the flagged links and the links to check by hand are for the chosen links alone. If a
+neighbour is needed and can't be read, it's named among the links that weren't audited, and the exit
+code is 3, since it may have shared a fade that was left out.
+
+An id has to match exactly, including its case, and a comma is part of it. Write `--link=ID` if it
+begins with a dash. If the region doesn't list an id, the run names each such id, asks for no levels
+and exits 1.
 
 ### Links to check by hand
 
@@ -54,8 +82,8 @@ A receiver that loses its signal reports null. The first line counts each time i
 a null and no level, and is inside one of the link's fades or at most `--max-gap` from its start or
 end. The second is for a link that has levels on fewer than half of the span's days.
 
-Any audited link can be named, flagged or not, in the API's order. It still corroborates others, and
-the totals and the exit code are the same.
+Any chosen link that was audited can be named, flagged or not, in the API's order. It still
+corroborates others, and the totals and the exit code are the same.
 
 ### Keeping histories
 
@@ -94,6 +122,8 @@ fetched whole. With no such list it exits 1. A link that lacks any day isn't aud
   that's polled hourly can lose its signal after a faded level and not be named at the default of 30m.
 - After ten links in a row are lost, only the last listed one that needs a request is tried. If it's
   dead for good too, a dead site ends the audit on every run, and the rest are named as not asked for.
+- With `--link`, a nearby link whose entry lacks a usable position or margin corroborates nothing, as
+  in a whole audit, but it's only named if it's chosen.
 - A wait is missed if its headers, or a redirect's body, break off.
 - Endless new cursors keep a run going.
 - Until a run on the store has learned the limit, a window is taken to be a minute. So after a run
@@ -138,8 +168,11 @@ To fit another API, change src/api.stet.
   same readings, it's the one that a single query would give. It has that link's levels in the span,
   the lowest for each time, and each time in the span that has a null and no level, and nothing else.
   No link's history is fetched twice in a run.
-- Each listed link is either audited, once and by its own history, or named in the report as not
-  audited. If any is named, the exit code isn't 0.
+- Each chosen link is either audited, once and by its own history, or named in the report as not
+  audited. If any is named, the exit code isn't 0. Without `--link`, every listed link is chosen.
+- The same goes for each link with a usable entry that could corroborate a chosen link's fade past
+  its margin. No other link's levels are asked for, and leaving those out changes no flagged fade.
+- No levels are asked for if the region's list lacks an id that was given.
 
 *The store*
 - Each query is for a whole, unbroken stretch of days that the store lacks, and a link has no more
@@ -160,19 +193,20 @@ To fit another API, change src/api.stet.
   sample, whichever comes first.
 
 *Links to check by hand*
-- An audited link has a line in the report if it has a null in or near a fade, or levels on fewer
-  than half of the span's days. The counts of nulls and days, and the first null's time, are worked
-  out by those rules. How the line words them is only tested.
+- A chosen link that was audited has a line in the report if it has a null in or near a fade, or
+  levels on fewer than half of the span's days. The counts of nulls and days, and the first null's
+  time, are worked out by those rules. How the line words them is only tested.
 
 *Findings*
-- A fade is flagged if, and only if, it's deeper than the margin and another link within the radius,
-  without the same two ends, has an overlapping fade that's deeper than `--threshold` and lasts for
-  24 hours at most.
-- Each link with such a fade is among the findings once, and no other link is. A finding has the
-  number of its flagged fades, and the `--worst` deepest of them, in order.
+- A chosen link's fade is flagged if, and only if, it's deeper than the margin and another link within
+  the radius, without the same two ends, has an overlapping fade that's deeper than `--threshold` and
+  lasts for 24 hours at most.
+- Each chosen link with such a fade is among the findings once, and no other link is. A finding has
+  the number of its flagged fades, and the `--worst` deepest of them, in order.
 - Each event names all the neighbours that shared it and no others, nearest first, each with the
   deepest of its fades that qualify.
-- The region, the days and the four options are passed on as they were parsed.
+- The region, the days, the chosen ids and the four options that shape the findings are passed on as
+  they were parsed.
 
 **Where the proofs stop**
 - They're about the times on our own clock. That the API sees no request over its limit or during a
@@ -198,11 +232,13 @@ To fit another API, change src/api.stet.
   the one warning, and what an offline run says that a link lacks.
 - How much of an earlier run's wait is left, and the window of quiet after that run.
 - Judging kept links after the API is given up, and their place in a row of lost links.
+- That chosen links are fetched before neighbours, that only chosen links are counted or named to
+  check by hand, and how empty and unlisted ids are reported.
 - Turning latitudes and longitudes into distances.
 - How far a link is said to be past its margin, which is what the links are ranked by, and how ties
   between links or neighbours are broken.
 - The rest of the report's text, including its totals, and which nonzero exit code is given. The
-  whole report is compared with a simple model's, on generated regions and options.
+  whole report is compared with a simple model's, on generated regions, options and choices of links.
 
 **Checked as it runs**
 - The pacer's window still has room for a request when it's counted, and a position is on the earth.
@@ -210,4 +246,5 @@ To fit another API, change src/api.stet.
 
 With a local server that allowed 500 requests a second, 5,000 links with 120 days of quarter-hour
 samples (58 million in all) took 41 s and 23 MB. Filling a store took about as long, and an offline
-audit of it took 2 s and 22 MB, with its files still in the system's cache.
+audit of it took 2 s and 22 MB, with its files still in the system's cache. Auditing two of
+those links, of which one needed 49 neighbours, took under a second from the server.
