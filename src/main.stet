@@ -45,7 +45,7 @@ data Options {
   region: Text,              // the region to audit
   from: time.Date,           // the first day, in UTC
   to: time.Date,             // the last day, in UTC
-  links: List<LinkId> = [],  // audit only this link, and any others given like this
+  links: List<LinkId> = [],  // a link to audit, in place of the whole region
   radius: Radius = 10,       // how near a neighbour has to be
   threshold: Threshold = 3,  // a fade begins this far below the baseline
   max_gap: Gap = 30m,        // a longer silence ends a fade
