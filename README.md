@@ -151,38 +151,40 @@ To fit another API, change src/api.stet.
 **Proved**
 
 *Requests*
-- Every request goes through one function, on one connection. It's only sent once the clock has
-  shown that no recorded wait is running, and that the requests counted so far leave room in the
-  window. It's then counted, from a time that's read after it ended.
-- Every request but the one for the limit is paced by the limit that the API published. The requests
-  for the limit count against it too.
-- Each Retry-After header that the HTTP client gives us is recorded in full, if it's a whole number
-  of seconds up to a billion. One that has no comma and can't be read is recorded as at least a
-  minute, and at least the window that's known by then. A 429 always gets a wait, and no recorded
-  wait is ever shortened.
+- No request is sent during a wait that the run has recorded, and no such wait is ever shortened.
+- Once a run has read the published limit, it only sends a request if the window has room for it.
+  Each of its requests counts from when it ended, including those for the limit.
+- A Retry-After of whole seconds, up to a billion, is recorded in full. One that can't be read, and
+  has no comma, is recorded as at least a minute, and at least a window. A 429 always gets a wait.
 - A request is only repeated after at least a second of quiet.
 
 *Histories*
 - A query's answer is only used if each of its pages, up to the last, came whole and with status 200.
-- A history is only used if every day of the span was kept or fetched. If those all came from the
-  same readings, it's the one that a single query would give. It has that link's levels in the span,
-  the lowest for each time, and each time in the span that has a null and no level, and nothing else.
-  No link's history is fetched twice in a run.
+- A history is only used if every day of the span was kept or fetched. Unless the API's readings
+  have changed since, it's the one that a single query would give.
+- It has just that link's readings in the span: the lowest level for each time, or a null if the time
+  has only nulls.
+- No link's history is fetched twice in a run.
 - Each chosen link is either audited, once and by its own history, or named in the report as not
   audited. If any is named, the exit code isn't 0. Without `--link`, every listed link is chosen.
-- The same goes for each link with a usable entry that could corroborate a chosen link's fade past
-  its margin. No other link's levels are asked for, and leaving those out changes no flagged fade.
+- If a chosen link has a fade past its margin, each neighbour that could corroborate it is audited or
+  named too, unless the neighbour's entry can't be used.
+- No other link's levels are asked for, and leaving those out changes no flagged fade.
 - No levels are asked for if the region's list lacks an id that was given.
 
 *The store*
+
+These assume that the `--store` folder is opened with the current time and passed to the rest of the
+run, which is only tested.
 - Each query is for a whole, unbroken stretch of days that the store lacks, and a link has no more
   after one has failed.
 - Nothing is saved under a link's id but what was already kept there and its own whole queries, cut
   to the days that ended at least 24 hours before the store was opened. A link's file reads back as
   it was written.
 - An offline run makes no request.
-- A wait is handed to the store before it's announced. No request is sent until the store has been
-  asked for the last run's record, and what's left of that run's wait has been recorded as a wait.
+- A run tries to save each wait before it announces it.
+- Before its first request, a run looks for the last run's record, and takes over what's left of its
+  wait. Working out how much is left is only tested.
 
 *Fades*
 - The baseline is the median of the link's samples.
@@ -198,17 +200,20 @@ To fit another API, change src/api.stet.
   time, are worked out by those rules. How the line words them is only tested.
 
 *Findings*
-- A chosen link's fade is flagged if, and only if, it's deeper than the margin and another link within
-  the radius, without the same two ends, has an overlapping fade that's deeper than `--threshold` and
-  lasts for 24 hours at most.
-- Each chosen link with such a fade is among the findings once, and no other link is. A finding has
-  the number of its flagged fades, and the `--worst` deepest of them, in order.
-- Each event names all the neighbours that shared it and no others, nearest first, each with the
-  deepest of its fades that qualify.
-- The region, the days, the chosen ids and the four options that shape the findings are passed on as
-  they were parsed.
+- A chosen link's fade is flagged if, and only if, it's deeper than the margin and a neighbour that
+  was audited shared it. A neighbour is another link within the radius, without the same two ends. Its
+  fade has to overlap, be deeper than `--threshold` and last for 24 hours at most.
+- Each chosen link with such a fade is flagged once, and no other link is. It comes with the number
+  of its flagged fades, and the `--worst` deepest of them, in order.
+- Each of those fades names all the neighbours that shared it and no others, nearest first, each with
+  the deepest of its fades that qualify.
+- The audit uses the region, the days, `--link`, `--radius`, `--threshold`, `--max-gap` and `--worst`
+  as they were read from the command line.
 
 **Where the proofs stop**
+- Until a run has read the limit for itself, they take it to be one request in a window of a minute.
+  So if the real window is longer, the request for the limit can be repeated too soon, even if the
+  store knows that window. REVIEWS.md has the case.
 - They're about the times on our own clock. That the API sees no request over its limit or during a
   wait also needs each request to reach it before we count it as ended. That's tested against
   scripted, simulated and real servers.
@@ -230,7 +235,7 @@ To fit another API, change src/api.stet.
   giving up, and keeping the API's order.
 - That each query is saved, and the order of a link's queries. Noticing damage, the three refusals,
   the one warning, and what an offline run says that a link lacks.
-- How much of an earlier run's wait is left, and the window of quiet after that run.
+- The window of quiet after an earlier run.
 - Judging kept links after the API is given up, and their place in a row of lost links.
 - That chosen links are fetched before neighbours, that only chosen links are counted or named to
   check by hand, and how empty and unlisted ids are reported.
