@@ -1825,3 +1825,72 @@ test "chosen links and their neighbours are one row of lost links, and are named
     })
   }
 }
+
+// ## Silences
+
+const no_fades = "Fades past the margin: 0 flagged, 0 left out as no neighbour shared them\n"
+const check_by_hand = "\nCheck by hand, as these may have faded deeper than they show:\n"
+
+// Hill, vale and moor, with no fades.
+fn dry_hops() -> List<FakeLink> {
+  [hill(days: 3), vale(days: 3), steady("moor", "51", days: 3)]
+}
+
+// Drops the readings on the 3rd from one time to another, including both.
+fn FakeLink.misses(take self, first: Str, last: Str) -> FakeLink {
+  @readings.retain(reading => not (november(3, first) <= reading.at <= november(3, last)))
+  self
+}
+
+test "a link that couldn't be polled during a fade is named" with Peers = quick_api(dry_hops()) {
+  Peers.links[0] = hill(days: 3)
+    .reads("01:00:00", -65, day: 3)
+    .misses("01:15:00", "01:45:00")
+    .reads("02:00:00", -65, day: 3)
+  Peers.links[1] = vale(days: 3).reads("01:15:00", -48, day: 3)
+  with_api(() => {
+    run = run_command(days_of_november(3, 3))
+    expect run.exit_code == 0 and run.stdout == """
+      Fade margin audit of north, 2026-11-03 to 2026-11-03, with neighbours within 10 km
+      Links: 3 audited, 0 flagged, 0 not audited
+      Fades past the margin: 0 flagged, 0 left out as no neighbour shared them
+
+      Check by hand, as these may have faded deeper than they show:
+        hill: 1 silence in or beside a fade, the first from 2026-11-03T01:00:00Z
+
+      """
+  })
+}
+
+test "silences go by each link's own interval, and may be at either end of the span" {
+  var links = dry_hops()
+  links[0] = links[0].reads("01:00:00", -60, day: 3)
+    .misses("01:15:00", "01:15:00")
+    .reads("06:00:00", -60, day: 3)
+    .reads("06:15:00", none, day: 3)
+    .misses("12:00:00", "12:00:00")
+    .reads("23:00:00", -60, day: 3)
+    .misses("23:15:00", "23:45:00")
+  links[1] = links[1].reads("01:00:00", -48, day: 3)
+  links[1].readings.retain(reading => reading.at == reading.at.round_down(1h))
+  links[2] = links[2].misses("00:00:00", "00:15:00").reads("00:30:00", -50, day: 3)
+
+  of_hill = """
+      hill: 1 null reading in or near a fade, the first at 2026-11-03T06:15:00Z
+      hill: 2 silences in or beside a fade, the first from 2026-11-03T01:00:00Z
+
+    """
+  of_moor = "  moor: 1 silence in or beside a fade, the first from 2026-11-03T00:00:00Z\n"
+  (options, audited, lines) = each(("", 3, of_hill + of_moor), ("--link hill", 1, Text(of_hill)))
+  with Peers = quick_api(links) {
+    with_api(() => {
+      run = run_chosen(options)
+      expect run.exit_code == 0
+      expect run.report.cut('\n').1
+        == "Links: {audited} audited, 0 flagged, 0 not audited\n{no_fades}{check_by_hand}{lines}"
+
+      expect run_chosen("{options} --store season") == run
+      expect run_offline(3, 3, options) == CommandResult { stdout: run.report }
+    })
+  }
+}
