@@ -761,7 +761,13 @@ table Poll | drop: Int? {
   drizzle  | 5
   rain     | 30
   storm    | 35
-  silent   | none
+  null     | none
+  missed   | none  // It has no reading at all.
+}
+
+fn Poll.reading(self, at: Moment) -> FakeReading? {
+  if self is :missed { return none }
+  FakeReading { at, drop: @drop.map(drop => Decibels(drop)) }
 }
 
 table Design | margin: Int {
@@ -906,6 +912,25 @@ fn Model.witnesses(self, own: Int, fade: ModelFade) -> List<Text> {
   lines
 }
 
+// When each silence in or beside a fade began, in the first `days` of November.
+fn model_silences(link: FakeLink, fades: [ModelFade], days: Int) -> List<Moment> {
+  (start, end) = (november(1, "00:00:00"), november(days + 1, "00:00:00"))
+  times = Set.of(link.readings.map(reading => reading.at)).keys().filter(at => start <= at < end)
+  steps = times.filter_map(at => (try times.filter(later => later > at).min()) - at)
+  interval =
+    steps.filter(step => steps.count(other => other <= step) * 2 >= steps.size).min() else return []
+  faded = times.filter(at => {
+    link.readings.any(reading => reading.at == at and reading.drop is not none)
+      and fades.any(fade => fade.first <= at <= fade.last)
+  })
+
+  Set.of(times + [start]).keys().filter(from => {
+    to = times.filter(later => later > from).min() else end
+    (to - from).float_seconds() > 1.5 * interval.float_seconds()
+      and (faded.has(from) or faded.has(to))
+  })
+}
+
 // The lines that ask for a link to be checked by hand.
 fn model_doubts(link: FakeLink, fades: [ModelFade], max_gap: Duration, days: Int) -> Text {
   nulls = Set.of(link.readings.map(reading => reading.at)).keys().filter(at => {
@@ -917,6 +942,12 @@ fn model_doubts(link: FakeLink, fades: [ModelFade], max_gap: Duration, days: Int
   if nulls.min() is some(first) {
     noun = if nulls.size == 1 { "reading" } else { "readings" }
     lines += "  {link.name}: {nulls.size} null {noun} in or near a fade, the first at {printed(first)}\n"
+  }
+
+  silences = model_silences(link, fades, days)
+  if silences.min() is some(first) {
+    noun = if silences.size == 1 { "silence" } else { "silences" }
+    lines += "  {link.name}: {silences.size} {noun} in or beside a fade, the first from {printed(first)}\n"
   }
 
   levels = link.readings.filter(reading => reading.drop is not none)
@@ -981,13 +1012,16 @@ test "the whole report matches a simple model, whatever the options" (
 
   links = List.filled_by(region.size, i => {
     drawn = region[i]
-    drops = drawn.polls.map(poll => poll.drop) + List.filled(9, some(0))
+    polls = (copy drawn.polls[..]) + List.filled(9, Poll.clear)
+    began = first + drawn.stagger.lag(interval)
     FakeLink {
       name: "link{i}",
       lat: "50.0{drawn.site}",
       lons: (drawn.route.lons.0, drawn.route.lons.1),
       margin: drawn.design.margin,
-      readings: polled(drops, first + drawn.stagger.lag(interval), interval)
+      readings: List
+          .filled_by(polls.size, n => polls[n].reading(began + interval * n))
+          .filter_map(reading => reading)
         + nulls
         + drawn.edges.map(edge => edge.reading()),
     }
@@ -1893,4 +1927,50 @@ test "silences go by each link's own interval, and may be at either end of the s
       expect run_offline(3, 3, options) == CommandResult { stdout: run.report }
     })
   }
+}
+
+// Some of these are exactly one and a half times others, or just over that.
+table Step  | time: Duration {
+  ten       | 10m
+  fifteen   | 15m
+  just_over | 15m + 1ms
+  twenty    | 20m
+  thirty    | 30m
+}
+
+type Steps = List<(Step, Poll)> where it.size <= 6
+
+// The link is polled onward from the day's start, and backward from its end. Clear levels at noon
+// keep its baseline at -40 dBm.
+test "however a link is polled, its silences in or beside a fade are those of the model" (
+  morning: Steps,
+  evening: Steps,
+  at_midnight: Poll,
+  noon_step: Step,
+  design: Design,
+) {
+  var at = november(1, "00:00:00"), drawn = [at_midnight.reading(at)].map(reading => reading)
+  for (step, poll) in morning {
+    at += step.time
+    drawn.push(poll.reading(at))
+  }
+
+  at = november(2, "00:00:00")
+  for (step, poll) in evening {
+    at -= step.time
+    drawn.push(poll.reading(at))
+  }
+
+  readings = drawn.filter_map(reading => reading)
+  low = readings.count(reading => (reading.drop else 0) > 0)
+  noon = polled(List.filled(max(low, 1), some(0)), november(1, "12:00:00"), noon_step.time)
+  link = FakeLink {
+    name: "hill",
+    lat: "50",
+    margin: design.margin,
+    readings: (readings + noon).sorted_by(reading => reading.at),
+  }
+
+  doubts = report_on([link]).cut_text(check_by_hand).1 else ""
+  expect doubts == model_doubts(link, model_fades(link, 3, 30m), 30m, days: 1)
 }
