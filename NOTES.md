@@ -9,7 +9,7 @@
 3. A chosen link's fade is flagged if, and only if, it's deeper than the link's margin and a neighbour within the radius shares it, by the rules below. The neighbour needn't be chosen. Without `--link`, every link is chosen.
 4. A fade's start, end and depth come from the link's own samples, and every sample belongs to at most one fade.
 5. A link whose history couldn't be read in full is never passed as sound. The report names it.
-6. A chosen link that lost its signal in a fade, or was silent on most days, never passes without a word.
+6. A chosen link that lost its signal in a fade, has a silence in or beside one, or was silent on most days, never passes without a word.
 7. With a store, the report is exactly what a fresh fetch of the same readings would give, however earlier runs ended.
 8. A link with a day that's neither kept whole nor fetched is never passed as sound.
 9. Runs on one store, taken together, send no request during a wait or over the limit.
@@ -35,8 +35,9 @@
 - A region with no links, or a list with an entry that has no id, gives no report. A link that's listed twice is taken from its first entry.
 - Levels and margins are rounded to 0.01 dB. Of two samples with the same time, the lower is kept, and samples outside the span are ignored.
 - The clear-sky baseline is the median of the link's own samples in the span.
-- A null has no depth, flags nothing and doesn't end a fade. A link with only nulls has no readings, and a reading with no `dbm` is a null.
-- If a link's margin is below `--threshold`, the margin is its threshold. A margin of 0 is a real one.
+- A null has no depth and flags nothing. It doesn't end a fade by itself, but nulls that leave over `--max-gap` between two levels do. A link with only nulls has no readings, and a reading with no `dbm` is a null.
+- If a link's margin is below `--threshold`, the margin is its threshold, for its silences too. A margin of 0 is a real one.
+- A span ends at the midnight after its last day, even if that's still to come. So a link whose latest level is faded can have a silence after it.
 - Two fades overlap if they have an instant in common. For that alone, each runs on past its last sample, up to but not including its link's next level or `--max-gap` later, whichever comes first.
 - A neighbour shares a fade if it has an overlapping one, which is deeper than `--threshold` and whose last sample is at most 24 hours after its first. A fade that's shallower or longer can still be flagged itself.
 - A link with the same two ends, in either order, shares nothing. Ends are compared as the numbers that were entered, with no rounding to metres.

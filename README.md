@@ -32,7 +32,7 @@ Both days are included, and are in UTC. Progress and waits go to standard error.
 | `--link ID` | every link | Audit only this link. Repeat it to choose several |
 | `--radius KM` | 10 | How near a neighbour has to be, from the middle of one path to the middle of the other |
 | `--threshold DB` | 3 | A fade is a run of samples that are more than this below the link's median level, or more than its margin if that's less |
-| `--max-gap TIME` | 30m | A longer silence between samples ends a fade, and a neighbour can share one for this long after its last sample, until the next level. Set it above the polling interval |
+| `--max-gap TIME` | 30m | A longer time between samples ends a fade, and a neighbour can share one for this long after its last sample, until the next level. Set it above the polling interval |
 | `--worst N` | 3 | How many events to list for each link |
 | `--store DIR` | | A folder that keeps what's been fetched, for later runs. It's created if it's missing |
 | `--offline` | | Audit from the store alone, with no requests |
@@ -75,12 +75,21 @@ After the flagged links, and before any that weren't audited, the report may hav
 ```
 Check by hand, as these may have faded deeper than they show:
   hill: 2 null readings in or near a fade, the first at 2026-11-01T01:15:00Z
+  hill: 2 silences in or beside a fade, the first from 2026-11-03T01:00:00Z
   hill: levels on only 1 of 30 days
 ```
 
 A receiver that loses its signal reports null. The first line counts each time in the span that has
 a null and no level, and is inside one of the link's fades or at most `--max-gap` from its start or
-end. The second is for a link that has levels on fewer than half of the span's days.
+end.
+
+A link that's down may not answer its polls at all. The second line counts each silence that has a
+faded level as the reading just before or after it. Each time with a level or a null is one reading,
+and a link's interval is the median time between its readings, or the shorter of two middle ones. A
+silence is a stretch of over one and a half intervals between two readings in a row, or between the
+span's start or end and the nearest reading.
+
+The third is for a link that has levels on fewer than half of the span's days.
 
 Any chosen link that was audited can be named, flagged or not, in the API's order. It still
 corroborates others, and the totals and the exit code are the same.
@@ -117,7 +126,7 @@ fetched whole. With no such list it exits 1. A link that lacks any day isn't aud
 
 - A link that's faded for over half of the span looks too shallow, since its baseline is its median.
   So audit weeks, and not one wet day.
-- A link that goes straight from clear sky to null and back isn't named.
+- A link that goes straight from clear sky to null or silence, and back, isn't named.
 - A null only counts if it's within `--max-gap` of a fade, even if it's the very next poll. So a link
   that's polled hourly can lose its signal after a faded level and not be named at the default of 30m.
 - After ten links in a row are lost, only the last listed one that needs a request is tried. If it's
@@ -195,9 +204,10 @@ run, which is only tested.
   sample, whichever comes first.
 
 *Links to check by hand*
-- A chosen link that was audited has a line in the report if it has a null in or near a fade, or
-  levels on fewer than half of the span's days. The counts of nulls and days, and the first null's
-  time, are worked out by those rules. How the line words them is only tested.
+- A chosen link that was audited has a line in the report if it has a null in or near a fade, a
+  silence in or beside one, or levels on fewer than half of the span's days. The counts, and the
+  times of the first null and silence, are worked out by those rules. How the line words them is only
+  tested.
 
 *Findings*
 - A chosen link's fade is flagged if, and only if, it's deeper than the margin and a neighbour that

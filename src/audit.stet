@@ -1,7 +1,9 @@
 // Decides which fades to flag. Nothing here calls the API.
+import ./batches { Span }
 import ./choices { Choice }
 import ./fades { Decibels, Fade, History, Level, Outage }
 import ./places { End, Kilometres, Place, Radius }
+import ./silences
 
 pub type Margin = Decibels where 0 <= it <= 200
 
@@ -21,6 +23,7 @@ pub type Observed {
   pub readonly threshold: Decibels,
   pub readonly fades: List<Fade>,
   pub readonly outage: Outage?,
+  pub readonly silences: List<Moment>,  // When each one in or beside a fade began.
   pub readonly coverage: Coverage,
 }
   claim fades.are_in_order(@fades)
@@ -30,14 +33,15 @@ pub type Observed {
 pub fn observe(
   link: Link,
   history: History,
-  span_days: Int,
+  span: Span,
   threshold: Decibels,
   max_gap: Duration,
 ) -> Observed {
+  proved require silences.is_within(history, span)
   claim result.link == link
     and result.threshold == threshold
     and history.has_median(result.baseline)
-  claim result.coverage.days == history.days().size and result.coverage.span_days == span_days
+  claim result.coverage.days == history.days().size and result.coverage.span_days == span.days()
 
   // **These are the history's own fades,** so all that `History.fades` claims is true of them.
   claim result.fades == history.fades(result.baseline, min(threshold, link.margin), max_gap)
@@ -73,15 +77,30 @@ pub fn observe(
     if max_gap >= 0s and any fade in result.fades { fade.covers(at) } { result.outage is not none }
   }
 
+  // **Nor is a silence just before or after a faded level.**
+  claim result.silences
+    == silences.beside_fades(history, span, result.baseline, min(threshold, link.margin))
+  claim every sample in history.samples {
+    every other: Moment {
+      if result.baseline - sample.level > threshold
+          and (silences.is_silence(history, span, sample.at, other)
+            or silences.is_silence(history, span, other, sample.at)) {
+        not result.silences.is_empty()
+      }
+    }
+  }
+
   baseline = history.baseline()
-  found = history.fades(baseline, min(threshold, link.margin), max_gap)
-  coverage = Coverage { days: history.days().size, span_days }
+  own_threshold = min(threshold, link.margin)
+  found = history.fades(baseline, own_threshold, max_gap)
+  coverage = Coverage { days: history.days().size, span_days: span.days() }
   Observed {
     link,
     baseline,
     threshold,
     fades: found,
     outage: history.outage(found, max_gap),
+    silences: silences.beside_fades(history, span, baseline, own_threshold),
     coverage,
   }
 }

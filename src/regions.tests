@@ -1,5 +1,6 @@
 // Helpers for building a small region in a test.
 import ./audit { Link, Margin, Observed }
+import ./batches { Span }
 import ./fades { Decibels, History, Level, Sample }
 import ./places { End, Place }
 
@@ -19,5 +20,6 @@ pub fn observed(id: Str, metres: u16, margin: Margin, drops: [Decibels]) -> Obse
   })
 
   history = History.of(samples) else panic("there's a sample")
-  audit.observe(link_at(id, metres, margin), history, 1, 3, 30m)
+  span = Span { start: minute(0), end: minute(0) + 24h }
+  audit.observe(link_at(id, metres, margin), history, span, 3, 30m)
 }

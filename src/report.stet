@@ -47,9 +47,12 @@ fn add_section(edit report: Text, heading: Str, lines: [Text]) {
 
 // The reasons to check a link by hand.
 fn doubt_lines(own: Observed) -> List<Text> {
-  // **A link is only passed over if it has no outage, and levels on half of the days or more.**
+  // **A link is only passed over if it has no outage, no silence by a fade,** and levels on half of
+  // the days or more.
   claim result.is_empty()
-    == (own.outage is none and own.coverage.days * 2 >= own.coverage.span_days)
+    == (own.outage is none
+      and own.silences.is_empty()
+      and own.coverage.days * 2 >= own.coverage.span_days)
   claim every line in result { appears_at(line.bytes, own.link.id.bytes, 2) }
 
   var lines = List<Text>()
@@ -58,6 +61,14 @@ fn doubt_lines(own: Observed) -> List<Text> {
     first = time.Timestamp.of(outage.first)
     lines.push(
       "  {own.link.id}: {outage.null_count} null {noun} in or near a fade, the first at {first}"
+    )
+  }
+
+  if own.silences.first() is some(start) {
+    noun = if own.silences.size == 1 { "silence" } else { "silences" }
+    first = time.Timestamp.of(start)
+    lines.push(
+      "  {own.link.id}: {own.silences.size} {noun} in or beside a fade, the first from {first}"
     )
   }
 

@@ -172,11 +172,11 @@ pub fn run(
       }
   }
 
-  claim before audit.observe(link, history, span_days, its_threshold, its_max_gap) {
+  claim before audit.observe(link, history, its_span, its_threshold, its_max_gap) {
     (last histories.complete(_, _, id, _, _) returned fetched
         and id == link.id
         and identical(history, fetched))
-      and span_days == span.days()
+      and its_span == span
       and its_threshold == threshold
       and its_max_gap == max_gap
   }
@@ -297,7 +297,7 @@ pub fn run(
     }
 
     unavailable_in_a_row = row_unless_lost
-    own = audit.observe(link, history, span.days(), threshold, max_gap)
+    own = audit.observe(link, history, span, threshold, max_gap)
 
     // If no ids were given, every link is in line already.
     if choice.ids.has(link.id) {

@@ -20,6 +20,7 @@ CLEAR = [f'{{"at":"{at}","dbm":{-40 - n % 7 / 10}}}' for n, at in enumerate(TIME
 # Links are in towns of 50, which are over 30 km apart. It rains daily on every town but each third.
 # A town's first link fades past its margin in the rain, and its second has a lone dip every day.
 # Its third loses its signal for an hour after each fade, and its fourth only reports on the first day.
+# Its fifth can't be polled for an hour after each fade.
 def is_wet(link):
     return link // 50 % 3 != 0
 
@@ -37,11 +38,13 @@ def readings(link):
             dips[midnight + 50] = -95
         if link % 50 == 2 and is_wet(link):
             dips.update({midnight + n: "null" for n in range(11, 15)})
+        if link % 50 == 4 and is_wet(link):
+            dips.update({midnight + n: None for n in range(11, 15)})
         if link % 50 == 3 and midnight > 0:
             dips = {midnight + n: "null" for n in range(96)}
         for n, dbm in dips.items():
-            items[n] = f'{{"at":"{TIMES[n]}","dbm":{dbm}}}'
-    return items
+            items[n] = None if dbm is None else f'{{"at":"{TIMES[n]}","dbm":{dbm}}}'
+    return list(filter(None, items))
 
 arrivals, waits, queries = [], [], []
 
@@ -106,8 +109,8 @@ def choose(links):
 # The offender needs its whole town, and the link in the next town has no fade past its margin.
 time.sleep(1)  # Without a store, a run knows nothing of the one before.
 queries.clear()
-two_links = audit("two links", *choose([104, 50]))
-assert queries == [f"link-{link}" for link in [50, 104, *range(51, 100)]], queries
+two_links = audit("two links", *choose([105, 50]))
+assert queries == [f"link-{link}" for link in [50, 105, *range(51, 100)]], queries
 head, finding = two_links.split("\n\n")
 assert "Links: 2 audited, 1 flagged" in head and finding.startswith("link-50:") and finding in report
 
@@ -126,7 +129,7 @@ with tempfile.TemporaryDirectory() as folder:
 
     requests = len(arrivals)
     assert audit("offline", *store, "--offline", NMS_URL="nonsense", NMS_TOKEN="\n") == report
-    assert audit("two links offline", *store, "--offline", *choose([50, 104])) == two_links
+    assert audit("two links offline", *store, "--offline", *choose([50, 105])) == two_links
     each_link = audit("each link by name", *store, "--offline", *choose(reversed(range(LINKS))))
     assert each_link == report.replace("audit of all", f"audit of {LINKS} links in all")
 
@@ -158,4 +161,7 @@ for link in range(LINKS):
         doubts.append(f"  link-{link}: {nulls}")
     if link % 50 == 3 and DAYS > 2:
         doubts.append(f"  link-{link}: levels on only 1 of {DAYS} days")
+    if link % 50 == 4 and is_wet(link):
+        silences = f"{DAYS} silence{'s' * (DAYS > 1)} in or beside a fade, the first from {TIMES[10]}"
+        doubts.append(f"  link-{link}: {silences}")
 assert report.partition("deeper than they show:\n")[2].splitlines() == doubts
