@@ -16,6 +16,9 @@ with scenarios
 // `drop` is how far the level is below -40 dBm, or none for a null.
 data FakeReading { at: Moment, drop: Decibels? }
 
+// What's wrong with a link's entry.
+type Flaw = null_margin | no_a
+
 // The path runs along `lat`, from one of `lons` to the other. A hundredth of a degree of latitude
 // is about 1.1 km. `status` is what a request for its levels gets, unless it ends by `fails_after`.
 data FakeLink {
@@ -23,6 +26,7 @@ data FakeLink {
   lat: Text,
   lons: (Text, Text) = ("8", "8.02"),
   margin: Int = 30,
+  flaw: Flaw? = none,
   readings: List<FakeReading>,
   status: Int = 200,
   fails_after: Moment? = none,
@@ -135,7 +139,13 @@ fn links_page(links: [FakeLink], request: PeerRequest) -> FakeResponse {
   entries = links.map(link => {
     a = "\{\"lat\":{link.lat},\"lon\":{link.lons.0}\}"
     b = "\{\"lat\":{link.lat},\"lon\":{link.lons.1}\}"
-    "\{\"id\":{json.quote(link.name)},\"a\":{a},\"b\":{b},\"margin_db\":{link.margin}\}"
+    fields = match link.flaw {
+      none => "\"a\":{a},\"b\":{b},\"margin_db\":{link.margin}"
+      some(:null_margin) => "\"a\":{a},\"b\":{b},\"margin_db\":null"
+      some(:no_a) => "\"b\":{b},\"margin_db\":{link.margin}"
+    }
+
+    "\{\"id\":{json.quote(link.name)},{fields}\}"
   })
 
   page_of(entries, 3, request)
@@ -1832,6 +1842,44 @@ test "a neighbour that's needed and can't be read is named, though it isn't in t
     expect mended.report.ends_with(hill_flagged)
     expect run_offline(3, 3, "--link hill") == CommandResult { stdout: mended.report }
   })
+}
+
+test "a neighbour that's needed and has no margin is named, and its levels aren't asked for"
+    with Peers = quick_api(three_hops()) {
+  Peers.links[1].flaw = :null_margin
+  with_api(() => {
+    named = fresh_report(3, 3).cut_text(not_audited).1 else panic("a whole audit names vale")
+    expect named.starts_with("  vale: its entry can't be read")
+
+    report = title_for("1 link")
+      + "Links: 1 audited, 0 flagged, 0 not audited\n"
+      + "Fades past the margin: 0 flagged, 1 left out as no neighbour shared them\n"
+      + "{not_audited}{named}"
+    for options in ["--link hill", "--link hill --store season"] {
+      expect run_chosen(options)
+        == StoredRun { exit_code: 3, report, queries: ["hill 11-03 11-04"] }
+    }
+
+    offline = run_offline(3, 3, "--link hill")
+    expect offline.exit_code == 3 and offline.stdout == report
+  })
+}
+
+test "a link that has no margin isn't named unless it's known to be a needed neighbour" {
+  deep = three_hops()[0]
+  unplanned = FakeLink { ..three_hops()[1], flaw: :null_margin }
+  (chosen, first, second) = each(
+    ("moor", deep, unplanned),
+    ("hill", deep.reads("01:15:00", -60, day: 3), unplanned),
+    ("hill", deep, FakeLink { ..unplanned, lat: deep.lat }),
+    ("hill", deep, FakeLink { ..unplanned, flaw: :no_a }),
+  )
+  with Peers = quick_api([first, second, three_hops()[2]]) {
+    with_api(() => {
+      run = run_chosen("--link {chosen}")
+      expect run.exit_code == 0 and not run.report.contains("vale")
+    })
+  }
 }
 
 test "chosen links and their neighbours are one row of lost links, and are named in the API's order" {
