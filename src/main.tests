@@ -17,7 +17,7 @@ with scenarios
 data FakeReading { at: Moment, drop: Decibels? }
 
 // What's wrong with a link's entry.
-type Flaw = null_margin | no_a
+type Flaw = null_margin | no_margin | worded_margin | no_a
 
 // The path runs along `lat`, from one of `lons` to the other. A hundredth of a degree of latitude
 // is about 1.1 km. `status` is what a request for its levels gets, unless it ends by `fails_after`.
@@ -142,6 +142,8 @@ fn links_page(links: [FakeLink], request: PeerRequest) -> FakeResponse {
     fields = match link.flaw {
       none => "\"a\":{a},\"b\":{b},\"margin_db\":{link.margin}"
       some(:null_margin) => "\"a\":{a},\"b\":{b},\"margin_db\":null"
+      some(:no_margin) => "\"a\":{a},\"b\":{b}"
+      some(:worded_margin) => "\"margin_db\":\"{link.margin} dB\",\"a\":{a},\"b\":{b}"
       some(:no_a) => "\"b\":{b},\"margin_db\":{link.margin}"
     }
 
@@ -1878,6 +1880,72 @@ test "a link that has no margin isn't named unless it's known to be a needed nei
     with_api(() => {
       run = run_chosen("--link {chosen}")
       expect run.exit_code == 0 and not run.report.contains("vale")
+    })
+  }
+}
+
+// Each way in which a link can fail to be audited.
+type Trouble = entry(Flaw) | huge_margin | off_the_earth | no_history | no_readings
+
+fn Trouble.hides_ends(self) -> Bool { self is :entry(:no_a) | :off_the_earth }
+
+fn Trouble.given_to(self, link: FakeLink) -> FakeLink {
+  match self {
+    :entry(flaw) => FakeLink { ..link, flaw }
+    :huge_margin => FakeLink { ..link, margin: 201 }
+    :off_the_earth => FakeLink { ..link, lat: "91" }
+    :no_history => FakeLink { ..link, status: 404 }
+    :no_readings => FakeLink { ..link, readings: [] }
+  }
+}
+
+data Troubled { site: Site, route: Route, is_deep: Bool, is_chosen: Bool, trouble: Trouble? }
+type Others = List<Troubled> where 1 <= it.size <= 8
+
+// Every link fades at the same time, and only sites that are next to each other are in reach. The
+// first link is always chosen, and always needs its neighbours.
+test "whatever keeps a needed link from being audited, it's named just as a whole audit names it" (
+  others: Others,
+) {
+  first = Troubled { site: 0, route: :eastward, is_deep: true, is_chosen: true, trouble: none }
+  region = [first] + others
+  positions = List.filled_by(region.size, i => Int(i))
+  sound = positions.map(i => {
+    link = with_dip("L{i}", "50.0{region[i].site}", 5, if region[i].is_deep { 36 } else { 8 })
+    FakeLink { ..link, lons: (region[i].route.lons.0, region[i].route.lons.1) }
+  })
+
+  chosen = positions.filter(i => region[i].is_chosen)
+  needed = positions.filter(i => {
+    other = region[i]
+    chosen.has(i)
+      or (other.trouble?.hides_ends() != true and chosen.any(at => {
+        own = region[at]
+        own.is_deep
+          and own.trouble is none
+          and (own.site - other.site).abs() <= 1
+          and (own.site != other.site or own.route.path != other.route.path)
+      }))
+  })
+
+  links = positions.map(i => region[i].trouble?.given_to(sound[i]) else sound[i])
+  with Peers = quick_api(links) {
+    with_api(() => {
+      audit = "{days_of_november(2, 2)} --radius 1.5"
+      whole = link_lines(run_stored(audit).report.cut_text(not_audited).1 else "")
+      named = whole.filter(line => needed.any(i => line.starts_with("L{i}:")))
+      expect named.size == needed.count(i => region[i].trouble is not none)
+
+      run = run_stored(audit + chosen.map(i => " --link L{i}").join(""))
+      expect link_lines(run.report.cut_text(not_audited).1 else "") == named
+      expect run.exit_code == if named.is_empty() { 0 } else { 3 }
+
+      lost = chosen.count(i => region[i].trouble is not none)
+      expect run.report.contains("flagged, {lost} not audited")
+      expect queried_links(run).words().map(word => Text(word)).sorted()
+        == needed
+          .filter(i => region[i].trouble is none | some(:no_history | :no_readings))
+          .map(i => "L{i}")
     })
   }
 }
