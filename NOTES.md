@@ -1,7 +1,7 @@
 # Notes
 
 ## Open questions about the spec
-- **With `--link`, what if a neighbour that's needed can't be audited?** The ticket doesn't say. It's named among the links that weren't audited, by rule 5, and the exit code is 3, though the totals count only chosen links. Otherwise a rain fade could pass for a lone dip without a word. A link whose entry can't be used is nobody's neighbour, so it's only named if it's chosen.
+None.
 
 ## Rules that must always hold
 1. The API never gets more requests in any window than its published limit.
@@ -14,7 +14,7 @@
 8. A link with a day that's neither kept whole nor fetched is never passed as sound.
 9. Runs on one store, taken together, send no request during a wait or over the limit.
 10. No link is flagged unless it was chosen.
-11. A chosen link is always either audited or named as not audited.
+11. A chosen link is always either audited or named as not audited. So is a needed neighbour whose two ends are usable.
 
 ## Other rules
 - The management API is the one that README.md defines.
@@ -28,6 +28,7 @@
 - When ten links in a row are given up like that, get a 401, or meet a lasting fault such as an untrusted certificate, the last listed link that needs a request and hasn't been asked for is tried. If it's lost in one of those ways too, no more are asked for, and the report covers those that were read or that the store has whole. Otherwise the run goes on, counting from zero.
 - A link that needs no request breaks a row of lost links, unless the row already has ten.
 - With `--link`, the chosen links are fetched first, in the API's order. Another link is only needed if it could corroborate a chosen one that has a fade past its margin, and then for the whole span, since its baseline is its median. Chosen links and neighbours count in the same row of lost links, and the last link that's tried is one that's needed by then.
+- Links whose entries can't be used are named before the others that weren't audited, with or without `--link`.
 - An id whose entry can't be used is still in the region's list, so choosing it gives exit code 3 and not 1.
 - No link's history is fetched twice in a run, so a lost link isn't asked for again at the end. The order of fetching doesn't change the report's.
 - A link isn't audited if its entry lacks a position or a margin from 0 to 200 dB, if it has no readings in the span, or if any level is outside -200 to 100 dBm. Such a link corroborates nothing.

@@ -61,8 +61,9 @@ chosen links' levels, and then the neighbours' of those that have a fade past th
 with all the other options.
 
 The totals, the flagged links and the links to check by hand are for the chosen links alone. If a
-neighbour is needed and can't be read, it's named among the links that weren't audited, and the exit
-code is 3, since it may have shared a fade that was left out.
+neighbour is needed and can't be audited, it's named among the links that weren't, and the exit code
+is 3, since it may have shared a fade that was left out. That includes one whose two ends are usable
+though the rest of its entry isn't, and its levels aren't asked for.
 
 An id has to match exactly, including its case, and a comma is part of it. Write `--link=ID` if it
 begins with a dash. If the region doesn't list an id, the run names each such id, asks for no levels
@@ -131,8 +132,8 @@ fetched whole. With no such list it exits 1. A link that lacks any day isn't aud
   that's polled hourly can lose its signal after a faded level and not be named at the default of 30m.
 - After ten links in a row are lost, only the last listed one that needs a request is tried. If it's
   dead for good too, a dead site ends the audit on every run, and the rest are named as not asked for.
-- With `--link`, a nearby link whose entry lacks a usable position or margin corroborates nothing, as
-  in a whole audit, but it's only named if it's chosen.
+- With `--link`, a link whose ends can't be used is only named if it's chosen, since nothing says
+  whose neighbour it is.
 - A wait is missed if its headers, or a redirect's body, break off.
 - Endless new cursors keep a run going.
 - Until a run on the store has learned the limit, a window is taken to be a minute. So after a run
@@ -177,7 +178,7 @@ To fit another API, change src/api.stet.
 - Each chosen link is either audited, once and by its own history, or named in the report as not
   audited. If any is named, the exit code isn't 0. Without `--link`, every listed link is chosen.
 - If a chosen link has a fade past its margin, each neighbour that could corroborate it is audited or
-  named too, unless the neighbour's entry can't be used.
+  named too, if the neighbour's two ends could be read from its entry.
 - No other link's levels are asked for, and leaving those out changes no flagged fade.
 - No levels are asked for if the region's list lacks an id that was given.
 

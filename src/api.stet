@@ -5,7 +5,7 @@ import ./audit { Link, Margin }
 import ./batches { Batch, Span }
 import ./connection { Connection, Failure }
 import ./fades { Decibels, Level, Sample }
-import ./places { End, Place }
+import ./places { End, Hop }
 
 // ## The limit
 
@@ -97,10 +97,12 @@ fn all_pages<T: Json + Owned + Copy>(edit api: Connection, path: Url) -> List<T>
 // ## Links
 
 data Named is Json { id: Text }
+data Ends is Json { a: End, b: End }
 data Plan is Json { a: End, b: End, margin_db: F64 }
 
-// A link that the audit can say nothing about.
-pub data Skipped { id: Text, reason: Text }
+// A link that the audit can say nothing about. `hop` is only set if its entry can't be used, but
+// its two ends can.
+pub data Skipped { id: Text, reason: Text, hop: Hop? = none }
 
 pub data Inventory { links: List<Link> = [], skipped: List<Skipped> = [] }
 
@@ -114,8 +116,12 @@ fn to_link(id: Str, entry: RawJson) -> Link {
   plan = entry.decode<Plan>() catch e { fail Failure.unusable("its entry can't be read: {e}") }
   some(margin) = to_margin(plan.margin_db)
     else fail Failure.unusable("its margin of {plan.margin_db} dB is impossible")
-  place = places.midpoint(Place.at(plan.a.lat, plan.a.lon), Place.at(plan.b.lat, plan.b.lon))
-  Link { id, ends: (plan.a, plan.b), place, margin }
+  Link { id, hop: Hop.between(plan.a, plan.b), margin }
+}
+
+fn to_hop(entry: RawJson) -> Hop? {
+  ends = entry.decode<Ends>() catch _ { return none }
+  Hop.between(ends.a, ends.b)
 }
 
 fn to_margin(db: F64) -> Margin? { Margin.of(try Decibels.from_float(db, :half_even)) }
@@ -156,7 +162,7 @@ pub fn Inventory.of(entries: [RawJson]) -> Inventory {
     named = entry.decode<Named>() catch e { fail Failure.unusable("a link has no id: {e}") }
     if not ids.add(named.id) { continue }
     found.links.push(to_link(named.id, entry) catch e {
-      found.skipped.push(Skipped { id: named.id, reason: e.reason() })
+      found.skipped.push(Skipped { id: named.id, reason: e.reason(), hop: to_hop(entry) })
       continue
     })
   }

@@ -1,6 +1,7 @@
 import web
 import ./fades { History }
 import ./histories
+import ./places { Place }
 
 fn connected() -> Connection {
   var api = Connection.new(web.site("https://nms.example"), none)
@@ -55,7 +56,7 @@ test "every page is read, and a link that's listed twice counts once" {
     page([entry("b", "21"), entry("c", "0")]),
   ])
   expect found.links.map(link => "{link.id} {link.margin}") == ["a 30.50", "b 20.00", "c 0.00"]
-  expect places.distance(found.links[0].place, Place.at(50.0, 8.05)) <= 0.005
+  expect places.distance(found.links[0].hop.place, Place.at(50.0, 8.05)) <= 0.005
 }
 
 test "a link with an impossible or missing plan is skipped, and the others aren't" {

@@ -2,13 +2,12 @@
 import ./batches { Span }
 import ./choices { Choice }
 import ./fades { Decibels, Fade, History, Level, Outage }
-import ./places { End, Kilometres, Place, Radius }
+import ./places { Hop, Kilometres, Radius }
 import ./silences
 
 pub type Margin = Decibels where 0 <= it <= 200
 
-// `place` is the midpoint of the link's path.
-pub data Link { id: Text, ends: (End, End), place: Place, margin: Margin }
+pub data Link { id: Text, hop: Hop, margin: Margin }
 
 // On how many of the span's UTC days a link has levels.
 pub data Coverage { days: Size, span_days: Int }
@@ -114,7 +113,7 @@ spec fn overlap(a: Fade, b: Fade) -> Bool {
   is_on(a, max(a.start, b.start)) and is_on(b, max(a.start, b.start))
 }
 
-spec fn have_same_ends(a: Link, b: Link) -> Bool {
+spec fn have_same_ends(a: Hop, b: Hop) -> Bool {
   (a.ends.0 == b.ends.0 and a.ends.1 == b.ends.1) or (a.ends.0 == b.ends.1 and a.ends.1 == b.ends.0)
 }
 
@@ -125,8 +124,8 @@ spec fn is_evidence(other: Observed, shared: Fade, fade: Fade) -> Bool {
 
 spec fn corroborates(other: Observed, link: Link, fade: Fade, radius: Radius) -> Bool {
   other.link.id != link.id
-    and not have_same_ends(link, other.link)
-    and places.are_within(link.place, other.link.place, radius)
+    and not have_same_ends(link.hop, other.link.hop)
+    and places.are_within(link.hop.place, other.link.hop.place, radius)
     and any shared in other.fades { is_evidence(other, shared, fade) }
 }
 
@@ -140,23 +139,25 @@ spec fn is_offence(link: Link, fade: Fade, region: [Observed], radius: Radius) -
 const longest_rain_fade = 24h
 
 // Links with the same ends may share an antenna, and so its faults.
-fn are_neighbours(a: Link, b: Link, radius: Radius) -> Bool {
+fn are_near_but_apart(a: Hop, b: Hop, radius: Radius) -> Bool {
   places.are_within(a.place, b.place, radius)
-    and a.id != b.id
     and a.ends != b.ends
     and a.ends != (b.ends.1, b.ends.0)
 }
 
-// Whether what the report says of this link can depend on `other`'s history.
-pub fn Observed.needs(self, other: Link, radius: Radius) -> Bool {
+fn are_neighbours(a: Link, b: Link, radius: Radius) -> Bool {
+  are_near_but_apart(a.hop, b.hop, radius) and a.id != b.id
+}
+
+// Whether what the report says of this link can depend on the history of a link at `other`.
+pub fn Observed.needs(self, other: Hop, radius: Radius) -> Bool {
   // **It's only needed if it's near, on another path, and there's a fade past the margin.**
   claim result
-    == (other.id != @link.id
-      and not have_same_ends(@link, other)
-      and places.are_within(@link.place, other.place, radius)
+    == (not have_same_ends(@link.hop, other)
+      and places.are_within(@link.hop.place, other.place, radius)
       and any fade in @fades { fade.depth > @link.margin })
 
-  are_neighbours(@link, other, radius) and @fades.any(fade => fade.depth > @link.margin)
+  are_near_but_apart(@link.hop, other, radius) and @fades.any(fade => fade.depth > @link.margin)
 }
 
 // Returns the neighbours' positions in `region`.
@@ -212,7 +213,7 @@ pub fn Observed.flagged_fades(self, region: [Observed], radius: Radius) -> List<
   claim if region.all(other => other.link.id == @link.id) { result.is_empty() }
 
   // **A fault in one path's hardware isn't blamed on rain,** however many radios it dims.
-  claim if region.all(other => have_same_ends(@link, other.link)) { result.is_empty() }
+  claim if region.all(other => have_same_ends(@link.hop, other.link.hop)) { result.is_empty() }
 
   neighbours = neighbours_of(@link, region, radius)
   var flagged = List<Fade>()
@@ -234,7 +235,7 @@ pub proof fn needed_links_are_enough(
 ) {
   require every other in part { region.has(other) }
   require every other in region {
-    if own.needs(other.link, radius) { part.has(other) }
+    if own.needs(other.link.hop, radius) { part.has(other) }
   }
 
   claim every fade in own.fades {
@@ -268,9 +269,9 @@ spec fn is_true_witness(
 ) -> Bool {
   witness.id != link.id and any other in region {
     other.link.id == witness.id
-      and not have_same_ends(link, other.link)
-      and places.are_within(link.place, other.link.place, radius)
-      and witness.distance == places.distance(link.place, other.link.place)
+      and not have_same_ends(link.hop, other.link.hop)
+      and places.are_within(link.hop.place, other.link.hop.place, radius)
+      and witness.distance == places.distance(link.hop.place, other.link.hop.place)
       and other.fades.has(witness.fade)
       and is_evidence(other, witness.fade, fade)
       and every shared in other.fades {
@@ -321,7 +322,7 @@ fn witnesses_of(link: Link, fade: Fade, region: [Observed], radius: Radius) -> L
     if not are_neighbours(link, other.link, radius) { continue }
     rain = other.fades_during(fade).filter(shared => other.can_be_rain(shared))
     deepest = rain.max_by(shared => shared.depth) else continue
-    distance = places.distance(link.place, other.link.place)
+    distance = places.distance(link.hop.place, other.link.hop.place)
     witnesses.push(Witness { id: other.link.id, distance, fade: deepest })
   }
 

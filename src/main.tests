@@ -1818,8 +1818,10 @@ test "a chosen link that can't be audited is named, and needs no neighbours" {
           + "Fades past the margin: 0 flagged, 0 left out as no neighbour shared them\n"
           + "{not_audited}  moor: {reason}\n"
 
-      // Neither is any concern of a run that doesn't choose it.
-      expect run_chosen("--link hill").exit_code == 0
+      // Neither is any concern of a run that doesn't choose or need it.
+      expect run_chosen("--link vale").exit_code == 0
+      expect run_chosen("--link hill").report.cut_text(not_audited).1
+        == "  unplanned: its margin of -1 dB is impossible\n"
     })
   }
 }

@@ -39,8 +39,15 @@ pub fn Place.at(latitude: Latitude, longitude: Longitude) -> Place {
   }
 }
 
-pub fn midpoint(a: Place, b: Place) -> Place {
+fn midpoint(a: Place, b: Place) -> Place {
   Place { x: (a.x + b.x) / 2, y: (a.y + b.y) / 2, z: (a.z + b.z) / 2 }
+}
+
+// Where a link is. `place` is the midpoint of its path.
+pub data Hop { ends: (End, End), place: Place }
+
+pub fn Hop.between(a: End, b: End) -> Hop {
+  Hop { ends: (a, b), place: midpoint(Place.at(a.lat, a.lon), Place.at(b.lat, b.lon)) }
 }
 
 fn squared_metres(a: Place, b: Place) -> Int {

@@ -2,14 +2,14 @@
 import ./audit { Link, Margin, Observed }
 import ./batches { Span }
 import ./fades { Decibels, History, Level, Sample }
-import ./places { End, Place }
+import ./places { End, Hop, Place }
 
 pub fn minute(n: Int) -> Moment { Moment.epoch() + 1m * n }
 
 // Links at the same point along the line have the same ends.
 pub fn link_at(id: Str, metres: u16, margin: Margin) -> Link {
   ends = (End { lat: 0.0, lon: 0.0 }, End { lat: 0.0, lon: F64(metres) / 1000.0 })
-  Link { id, ends, place: Place { x: metres, y: 0, z: 0 }, margin }
+  Link { id, hop: Hop { ends, place: Place { x: metres, y: 0, z: 0 } }, margin }
 }
 
 // A link that's `metres` along a line. Its first minutes are `drops` below its clear-sky level of

@@ -39,8 +39,21 @@ spec fn Survey.covers(self, link: audit.Link) -> Bool {
   (any own in @observed { own.link == link }) or (any skipped in @skipped { skipped.id == link.id })
 }
 
-// Sorts the links that were needed into the audited and the rest, each in the API's order.
-fn Survey.of(inventory: Inventory, choice: Choice, take outcomes: List<Outcome>) -> Survey {
+// Whether a link whose entry can't be used was chosen, or would otherwise be a needed neighbour.
+fn is_missed(link: Skipped, observed: [Observed], choice: Choice, radius: Radius) -> Bool {
+  choice.has(link.id)
+    or (link.hop is some(hop)
+      and observed.any(own => own.needs(hop, radius) and choice.has(own.link.id)))
+}
+
+// Sorts the links that were needed into the audited and the rest. Those whose entries can't be used
+// come first among the rest, and each kind is in the API's order.
+fn Survey.of(
+  inventory: Inventory,
+  choice: Choice,
+  radius: Radius,
+  take outcomes: List<Outcome>,
+) -> Survey {
   proved require are_outcomes_of(outcomes, inventory.links)
   proved require every index, link in inventory.links {
     if choice.has(link.id) { outcomes[index] is not :not_needed }
@@ -48,7 +61,7 @@ fn Survey.of(inventory: Inventory, choice: Choice, take outcomes: List<Outcome>)
 
   claim result.counts_each(inventory, choice)
   claim every link in inventory.skipped {
-    if choice.has(link.id) { result.skipped.has(link) }
+    if is_missed(link, result.observed, choice, radius) { result.skipped.has(link) }
   }
 
   claim every index, outcome in old outcomes {
@@ -64,21 +77,25 @@ fn Survey.of(inventory: Inventory, choice: Choice, take outcomes: List<Outcome>)
   }
 
   claim if (old outcomes).all(outcome => outcome is :audited(_) | :not_needed) {
-    result.skipped == inventory.skipped.filter(link => choice.has(link.id))
+    result.skipped
+      == inventory.skipped.filter(link => is_missed(link, result.observed, choice, radius))
   }
 
   claim if inventory.links.all_distinct(link => link.id) {
     audit.has_distinct_links(result.observed)
   }
 
-  var observed = List<Observed>(), skipped = inventory.skipped.filter(link => choice.has(link.id))
+  var observed = List<Observed>(), skipped = List<Skipped>()
   for index, outcome in take outcomes {
     invariant observed.count(own => choice.has(own.link.id))
         + skipped.count(link => choice.has(link.id))
       == inventory.links[..index].count(link => choice.has(link.id))
-        + inventory.skipped.count(link => choice.has(link.id))
     invariant every own in observed {
       any link in inventory.links[..index] { link.id == own.link.id }
+    }
+
+    invariant if (old outcomes).all(each => each is :audited(_) | :not_needed) {
+      skipped.is_empty()
     }
 
     id = inventory.links[index].id
@@ -91,7 +108,8 @@ fn Survey.of(inventory: Inventory, choice: Choice, take outcomes: List<Outcome>)
     }
   }
 
-  Survey { observed, skipped }
+  unusable = inventory.skipped.filter(link => is_missed(link, observed, choice, radius))
+  Survey { observed, skipped: unusable + skipped }
 }
 
 // Whether `waiting` has only links that haven't been asked for, and none twice.
@@ -149,7 +167,16 @@ pub fn run(
   // **So is each neighbour that a chosen link needs.**
   claim every own in result.observed {
     every link in inventory.links {
-      if choice.has(own.link.id) and own.needs(link, radius) { result.covers(link) }
+      if choice.has(own.link.id) and own.needs(link.hop, radius) { result.covers(link) }
+    }
+  }
+
+  // **That holds even if only the neighbour's two ends can be used.**
+  claim every own in result.observed {
+    every link in inventory.skipped {
+      if choice.has(own.link.id) and link.hop is some(hop) and own.needs(hop, radius) {
+        result.skipped.has(link)
+      }
     }
   }
 
@@ -157,7 +184,7 @@ pub fn run(
   claim before histories.complete(_, _, id, _, _) {
     choice.has(id) or any link in inventory.links {
       link.id == id and any audit.observe returned made {
-        choice.has(made.link.id) and made.needs(link, radius)
+        choice.has(made.link.id) and made.needs(link.hop, radius)
       }
     }
   }
@@ -195,7 +222,8 @@ pub fn run(
   }
 
   claim if histories.complete never failed {
-    result.skipped == inventory.skipped.filter(link => choice.has(link.id))
+    result.skipped
+      == inventory.skipped.filter(link => is_missed(link, result.observed, choice, radius))
   }
 
   // **No link is audited twice.**
@@ -233,7 +261,7 @@ pub fn run(
 
     invariant every outcome in outcomes {
       every at, link in inventory.links {
-        if outcome is :audited(own) and choice.has(own.link.id) and own.needs(link, radius) {
+        if outcome is :audited(own) and choice.has(own.link.id) and own.needs(link.hop, radius) {
           outcomes[at] is not :not_needed
         }
       }
@@ -241,7 +269,7 @@ pub fn run(
 
     invariant every at in waiting {
       choice.has(inventory.links[at].id) or any audit.observe returned made {
-        choice.has(made.link.id) and made.needs(inventory.links[at], radius)
+        choice.has(made.link.id) and made.needs(inventory.links[at].hop, radius)
       }
     }
 
@@ -301,11 +329,11 @@ pub fn run(
 
     // If no ids were given, every link is in line already.
     if choice.ids.has(link.id) {
-      enlist(edit waiting, edit outcomes, inventory.links, other => own.needs(other, radius))
+      enlist(edit waiting, edit outcomes, inventory.links, other => own.needs(other.hop, radius))
     }
 
     outcomes[index] = :audited(own)
   }
 
-  Survey.of(inventory, choice, outcomes)
+  Survey.of(inventory, choice, radius, outcomes)
 }
