@@ -61,7 +61,7 @@ fn quarter_hour(n: Int) -> Moment {
 }
 
 // If it throttles, it asks for a wait at every fifth request. It checks the two rules about
-// requests at each one.
+// requests at each one. It's also served under /api, and the network "lab" has no fades.
 shared type FakeApi {
   links: List<FakeLink> = north_links,
   requests: Int = 3,
@@ -99,7 +99,7 @@ FakeApi is Peers {
       return FakeResponse { status: 401 }
     }
 
-    match request.route {
+    match request.route.filter(part => part != "api") {
       ["GET", "limit"] => FakeResponse {
         body: "\{\"requests\":{@requests},\"window_seconds\":{@window.seconds()}\}",
       }
@@ -111,6 +111,7 @@ FakeApi is Peers {
           return FakeResponse { status: 404 }
         }
 
+        if request.query.get("network") == "lab" { return levels_page(dry_hops(), request) }
         levels_page(@links, request, @page_size)
       }
       else => FakeResponse { status: 404 }
@@ -1201,6 +1202,27 @@ test "a store is refused before any request if it's a file, in use, or from anot
     expect Peers.arrivals.size == requests
     same = run_stored("NMS_URL={peer_address("nms")}/ {stored(3, 3)}")
     expect same.exit_code == 0 and same.queries.is_empty()
+  })
+}
+
+// Audits the 3rd with a store, from an address that ends in `ending`.
+fn run_from(ending: Str) -> CommandResult {
+  run_command("NMS_URL='{peer_address("nms")}{ending}' {stored(3, 3)}")
+}
+
+test "a store is refused if NMS_URL differs only in its query"
+    with Peers = quick_api(three_hops()) {
+  with_api(() => {
+    lab = run_from("/api?network=lab")
+    expect lab.exit_code == 0 and lab.stdout.contains("Links: 3 audited, 0 flagged, 0 not audited")
+
+    requests = Peers.arrivals.size
+    other = run_from(each("/api?network=live", "/api"))
+    expect other.exit_code == 2 and other.stdout == "" and other.stderr.contains("season")
+    expect Peers.arrivals.size == requests
+
+    again = run_from("/api?network=lab")
+    expect again.exit_code == 0 and again.stdout == lab.stdout and Peers.queries.size == 3
   })
 }
 
