@@ -1,5 +1,7 @@
 // These tests run the real main against a fake management API, on a simulated network and clock.
+import codec
 import json
+import sha256
 import tasks
 import time
 import server/scenarios {
@@ -1223,6 +1225,58 @@ test "a store is refused if NMS_URL differs only in its query"
 
     again = run_from("/api?network=lab")
     expect again.exit_code == 0 and again.stdout == lab.stdout and Peers.queries.size == 3
+  })
+}
+
+const url_paths: [Str] = ["", "/api", "/api/api"]
+
+const url_queries: [Str] = [
+  "", "?", "?n=a", "?n=A", "?n=a/", "?n=%61", "?n=a&m=b", "?m=b&n=a", "?n=a?b",
+]
+
+test "a store serves the address that filled it and no other, whatever slash ends the path"
+    with Peers = quick_api(patchy_pair()) {
+  (own_path, own_query) = (each(url_paths[..2]), each(url_queries))
+  with_api(() => {
+    filled = run_from(own_path + own_query)
+    for path in url_paths {
+      for query in url_queries {
+        for slash in ["", "/"] {
+          requests = Peers.arrivals.size
+          run = run_from(path + slash + query)
+          if path == own_path and query == own_query {
+            expect run.exit_code == 0 and run.stdout == filled.stdout and Peers.queries.size == 2
+          } else {
+            expect run.exit_code == 2 and run.stderr.contains("filled from a different NMS_URL")
+            expect Peers.arrivals.size == requests
+          }
+        }
+      }
+    }
+  })
+}
+
+// Stores that are already in use have this name.
+test "what came from an address with no query keeps its place in the store"
+    with Peers = quick_api() {
+  with_api(() => {
+    _ = run_from("/api")
+    hash = codec.hex(sha256.sha256("{peer_address("nms")}/api/limit"))
+    expect link_files().count(path => path.starts_with("season/fade-audit-{hash}/")) == 2
+  })
+}
+
+// The first run keeps no list, so the store isn't refused to the second.
+test "addresses that differ only in their query share the limit" with Peers = quick_api() {
+  Peers.requests = 1
+  with_api(() => {
+    set_peer_behavior("nms", Behavior { path: "/api/links", response: :status(404) })
+    expect run_from("/api?network=lab").exit_code == 1
+    set_peer("nms", :ok)
+
+    (began, earlier) = (Clock.monotonic(), Peers.arrivals.size)
+    expect run_from(each("/api?network=live", "/api")).exit_code == 0
+    expect (Peers.arrivals[earlier] - began + 500ms).seconds() == 5
   })
 }
 
