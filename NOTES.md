@@ -15,6 +15,7 @@ None.
 9. Runs on one store, taken together, send no request during a wait or over the limit.
 10. No link is flagged unless it was chosen.
 11. A chosen link is always either audited or named as not audited. So is a needed neighbour whose two ends are usable.
+12. A store never gives one NMS_URL's readings for another's.
 
 ## Other rules
 - The management API is the one that README.md defines.
@@ -49,10 +50,10 @@ None.
 - With a store, a link has one query for each unbroken stretch of the days that it lacks, earliest first. Readings outside a query's days are ignored.
 - A query's days are kept once its last page has come, even those with no readings. If it fails or has an impossible level, even on a day that's too recent to keep, none of it is kept and the link's later queries aren't made. Its earlier ones stay kept.
 - A region's list is kept once all its pages have come and each entry has an id, even if it's empty. If the new list can't be written, the old one is dropped, so that `--offline` doesn't use old margins.
-- A store belongs to an NMS_URL from when it first keeps a list or a day. A slash at the end of the address makes no difference, and nor does the token.
+- A store belongs to an NMS_URL from when it first keeps a list or a day. A slash at the end of the address's path makes no difference, and nor does the token. Any difference in the query does, even in its order or its escapes, and so does a bare `?`.
 - An offline run has the store to itself, like any other.
 - A wait is written to the store before it's announced. The next run keeps it, whatever its NMS_URL.
-- A run stays quiet until a window after the last one on its store finished, or for a whole window if that one was killed. It goes by the window that was last published, and stays quiet for longer if the new one is longer. After a run that never connected, or that asked another API, the request for the limit goes out before that quiet.
+- A run stays quiet until a window after the last one on its store finished, or for a whole window if that one was killed. It goes by the window that was last published, and stays quiet for longer if the new one is longer. After a run that never connected, or that asked another API, the request for the limit goes out before that quiet. For this, addresses that differ only in their query are one API.
 - If the store's record of the last run is lost, a run first stays quiet for a minute. If the record is there but can't be written, it stays quiet for a window.
 - A run that can't record its finish keeps the store locked after its report, saying why, for a window or until its wait is over.
 - The time since the last run is the shorter of what the date and the machine's uptime show. So setting the date doesn't shorten a wait, but time that the machine spent asleep may not count.

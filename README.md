@@ -119,7 +119,8 @@ fetched whole. With no such list it exits 1. A link that lacks any day isn't aud
 - **Waits.** A run keeps any wait that an earlier one on its store announced. Unless that one
   finished over a window ago, it also stays quiet for up to a window first, and says why.
 - **Refusals.** A store is refused if it can't be used as a folder, another run is using it, or it
-  was filled from a different NMS_URL. A killed run never leaves it locked.
+  was filled from a different NMS_URL, even if only the query differs. A killed run never leaves it
+  locked.
 - **Damage.** Whatever has been cut short, altered or removed counts as not kept. If a write fails,
   the run warns once and finishes the audit.
 
@@ -142,6 +143,9 @@ fetched whole. With no such list it exits 1. A link that lacks any day isn't aud
 - A run can't know of a wait that its store never recorded, as when the last run was killed before
   announcing it, or couldn't write at all. If that run both couldn't write and was killed, its
   requests may go uncounted too. So may a killed run's last, if it's still on its way to the API.
+- Versions from before 2027-01-07 didn't record NMS_URL's query, so their stores count as filled from
+  the address without one. Delete any that was filled with a query: it's refused for that address,
+  and would give its readings for the plain one.
 - On a network disk, a store's lock may only keep out runs on the same machine.
 
 ## The API that it expects

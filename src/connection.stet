@@ -78,7 +78,7 @@ fn Connection.record(self, is_running: Bool) -> Bool {
   store = @store else return true
   wait = max(@pacer.quiet_until - Clock.monotonic(), 0s)
   store.keep_pace(Pace {
-    source: store.source,
+    source: store.api,
     at: Stamp.now(),
     wait,
     window: @window,
@@ -145,7 +145,7 @@ pub fn Connection.begin(edit self) {
   store = @store else return
   (stamp, now) = (Stamp.now(), Clock.monotonic())
   if store.pace() is some(earlier) {
-    @follow(earlier, earlier.source == store.source, earlier.at.age_at(stamp), now)
+    @follow(earlier, earlier.source == store.api, earlier.at.age_at(stamp), now)
   } else if store.was_used {
     @earlier_run_ended = now
     @outwait_earlier_run()

@@ -18,7 +18,7 @@ import ./connection { Connection }
 import ./fades { Decibels }
 import ./places { Radius }
 import ./report
-import ./store { Store }
+import ./store { Address, Store }
 import ./survey
 
 // **No request gets round the pacer.**
@@ -79,22 +79,21 @@ table Ending  | exit_code: u8 {
 
 data Stop { ending: Ending, message: LogLine }
 
-data Endpoint { site: web.Site, auth: web.Auth? }
+data Endpoint { site: web.Site, auth: web.Auth?, address: Address }
 
 fn read_endpoint() -> Endpoint {
   url = settings.url("NMS_URL") else fail error.bad_request("NMS_URL isn't set")
   auth = if settings.has("NMS_TOKEN") { web.bearer_from_env("NMS_TOKEN", url) } else { none }
-  Endpoint { site: web.site(url), auth }
-}
+  site = web.site(url)
 
-// It's the same whether or not NMS_URL ends in a slash.
-fn Endpoint.address(self) -> Text {
-  @site.address_of(api.limit_path()) else panic("the limit's path is valid")
+  // This is the same whether or not NMS_URL's path ends in a slash, and it leaves out the query.
+  base = site.address_of(api.limit_path()) else panic("the limit's path is valid")
+  Endpoint { site, auth, address: Address { base, query: url.cut('?').1 } }
 }
 
 fn open_store(options: Options, endpoint: Endpoint?) -> Store? {
   folder = try options.store
-  Store.open(folder.path(), endpoint?.address(), Clock.now()) catch refusal {
+  Store.open(folder.path(), endpoint?.address, Clock.now()) catch refusal {
     reason = system.unquoted_line(refusal.reason())
     fail Stop { ending: :bad_setting, message: "can't use the store {folder}: {reason}" }
   }

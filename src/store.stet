@@ -11,11 +11,13 @@ import sha256
 import ./batches { Batch }
 
 // No other run can open the folder until this is dropped. Only the readings before `settled` are
-// kept, since later ones may not all have arrived.
+// kept, since later ones may not all have arrived. `source` stands for the whole address, and `api`
+// for the address without its query, as a server may have one limit for all its queries.
 pub type Store {
   folder: io.Folder,
   lock: io.Lock,
-  pub readonly source: Text,
+  source: Text,
+  pub readonly api: Text,
   pub readonly settled: Moment,
   pub readonly was_used: Bool,
 }
@@ -38,8 +40,15 @@ fn is_source(name: Str) -> Bool {
   name.strip_prefix(source_prefix) is some(hash) and codec.from_hex(hash)?.size == 32
 }
 
-// `address` identifies the API, and is none if any will do. `began` is when this run did.
-pub fn Store.open(path: Path, address: Text?, began: Moment) -> Store fails Refusal {
+// `base` has no query. An empty query isn't the same as none.
+pub data Address { base: Text, query: Text? }
+
+fn Address.whole(self) -> Text {
+  if @query is some(query) { "{@base}?{query}" } else { @base }
+}
+
+// `address` is none if any will do. `began` is when this run did.
+pub fn Store.open(path: Path, address: Address?, began: Moment) -> Store fails Refusal {
   // **Only days that ended at least 24 hours before the run began are settled,** and all of those.
   claim if succeeds and began >= Moment.epoch() {
     result.settled == result.settled.round_down(24h) and 24h <= began - result.settled < 48h
@@ -53,14 +62,15 @@ pub fn Store.open(path: Path, address: Text?, began: Moment) -> Store fails Refu
   names = folder.list_names() catch e { fail Refusal.unusable(e) }
   sources = names.filter(name => is_source(name))
   source = match (address, sources.first()) {
-    (some(url), _) => source_prefix + hashed(url)
+    (some(url), _) => source_prefix + hashed(url.whole())
     (none, some(filled)) => filled
     (none, none) => source_prefix + "unfilled"
   }
 
   if sources.any(name => name != source) { fail Refusal.other_source }
   was_used = not sources.is_empty() or pace_files.any(name => names.has(name))
-  Store { folder, lock, source, settled: (began - 24h).round_down(24h), was_used }
+  api = if address is some(url) { source_prefix + hashed(url.base) } else { source }
+  Store { folder, lock, source, api, settled: (began - 24h).round_down(24h), was_used }
 }
 
 // ## Files
@@ -132,8 +142,9 @@ pub fn Stamp.age_at(self, later: Stamp) -> Duration {
   if later.uptime >= @uptime { min(by_date, later.uptime - @uptime) } else { by_date }
 }
 
-// What a run tells the next about its requests to `source`. At the time `at`, `wait` was left of
-// its longest wait. If it was still running then, it may have sent requests until it was killed.
+// What a run tells the next about its requests to the API `source`. At the time `at`, `wait` was
+// left of its longest wait. If it was still running then, it may have sent requests until it was
+// killed.
 pub data Pace {
   source: Text,
   at: Stamp,
