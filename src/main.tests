@@ -71,6 +71,7 @@ shared type FakeApi {
   throttles: Bool = true,
   page_size: Int? = none,
   wait_at: (Text, Int)? = none,  // The next request for this link or path gets a wait, in seconds.
+  refusals: List<FakeResponse> = [],  // The answers to the next requests, whatever they're for.
   loses_later_pages_of: Text? = none,
   arrivals: List<MonotonicTime> = [],
   fetched: List<Text> = [],  // The link of each request for levels that wasn't throttled.
@@ -84,6 +85,7 @@ FakeApi is Peers {
     @arrivals.push(now)
     expect @arrivals.count(at => now - at < @window) <= @requests
     expect now >= @quiet_until
+    if not @refusals.is_empty() { return @refusals.remove(0) }
     if @throttles and @arrivals.size % 5 == 0 {
       @quiet_until = now + 25s
       return FakeResponse { status: 429, headers: [("retry-after", "25")] }
@@ -1603,6 +1605,33 @@ test "until the limit is known a window is a minute, but not after a run that co
     wait(5s)
     expect seconds_to_first_request() == seconds
   })
+}
+
+fn too_many(retry_after: Str?) -> FakeResponse {
+  value = retry_after else return FakeResponse { status: 429 }
+  FakeResponse { status: 429, headers: [("retry-after", value)] }
+}
+
+// Runs an audit whose requests for the limit get `refusals` first. Returns the whole seconds from
+// each of those to the next request.
+fn seconds_after(refusals: [FakeResponse]) -> List<Int> {
+  earlier = Peers.arrivals.size
+  Peers.refusals = refusals
+  expect run_command(stored(3, 3)).exit_code == 0
+  List.filled_by(refusals.size, n => {
+    (Peers.arrivals[earlier + n + 1] - Peers.arrivals[earlier + n]).seconds()
+  })
+}
+
+test "the request for the limit isn't repeated within the window that the store has learned" {
+  (requests, seconds, answer) =
+    each((1, 70, too_many("1")), (600, 90, too_many(none)), (600, 90, too_many("30s")))
+  with Peers = FakeApi { links: rainy_pair(), requests, window: 1s * seconds, throttles: false } {
+    with_api(() => {
+      expect run_command(stored(3, 3)).exit_code == 0
+      expect seconds_after([answer]) == [seconds]
+    })
+  }
 }
 
 test "a mistyped NMS_URL doesn't claim the store, or hold up the next run"
