@@ -46,6 +46,9 @@ pub unique type Connection {
   // The client mustn't retry by itself, as the pacer wouldn't count that.
   claim @client.retry is none
 
+  // **Requests are never paced by a shorter window than the API is known to have.**
+  claim @pacer.limit.per >= @window
+
   // **No wait is ever cut short.**
   claim every method { @pacer.quiet_until >= old @pacer.quiet_until }
 
@@ -138,6 +141,11 @@ pub fn Connection.begin(edit self) {
       and if last Store.pace returned some(earlier) {
         any Connection.follow(_, followed, _, _, _) returned _ { followed == earlier }
       }
+  }
+
+  // **So is the window that it knew,** if it asked the same API.
+  claim if @store is some(open) and last Store.pace returned some(earlier) {
+    if earlier.source == open.api { @window == earlier.window }
   }
 
   claim if @store is not none { Store.pace called and Connection.record called }

@@ -1634,6 +1634,49 @@ test "the request for the limit isn't repeated within the window that the store 
   }
 }
 
+// A run that comes after the one that read the limit, and doesn't read it itself.
+type Interlude = refused | unconnected | killed | offline
+type Interludes = List<Interlude> where it.size <= 2
+
+table Throttle | retry_after: Str? | seconds: Int {
+  bare         | none              | 0
+  brief        | "1"               | 1
+  long         | "100"             | 100
+  vague        | "30s"             | 0
+}
+
+type Throttles = List<Throttle> where 1 <= it.size <= 3
+
+test "until a run reads the limit, its window is the longer of a minute and the store's" (
+  interludes: Interludes,
+  throttles: Throttles,
+) with Peers = quick_api(patchy_pair()) {
+  seconds = each(5, 61, 3600)
+  (Peers.requests, Peers.window) = (1, 1s * seconds)
+  with_api(() => {
+    expect run_command(stored(3, 3)).exit_code == 0
+    for interlude in interludes {
+      match interlude {
+        :refused => expect run_command("NMS_TOKEN=wrong {stored(3, 3)}").exit_code == 1
+        :unconnected => {
+          set_peer("nms", :down)
+          expect run_command(stored(3, 3)).exit_code == 1
+          set_peer("nms", :ok)
+        }
+        :killed => {
+          run = start_command(stored(3, 3))
+          wait(1s)
+          run.signal(:kill)
+        }
+        :offline => _ = run_offline(3, 3)
+      }
+    }
+
+    expect seconds_after(throttles.map(throttle => too_many(throttle.retry_after)))
+      == throttles.map(throttle => max(max(60, seconds), throttle.seconds))
+  })
+}
+
 test "a mistyped NMS_URL doesn't claim the store, or hold up the next run"
     with Peers = quick_api() {
   with_api(() => {
