@@ -22,9 +22,10 @@ None.
 - Requests go one at a time, since a second could leave while a call for a wait was on its way back. So a slow API can keep a run below the limit.
 - Without a store, a run counts only its own requests, and doesn't know of an earlier run's waits. It relies on the API to ask for a wait if others are using the limit up.
 - A request counts against the limit from when it ended. One that timed out, after a minute, is taken not to reach the API any later.
-- Until the limit is known, the request for it is repeated only if the API asks for a wait, and at most once a minute. Any other failure of it ends the run.
+- Until the limit is known, the request for it is repeated only if the API asks for a wait, and at most once in a window. Any other failure of it ends the run.
+- Until a run reads the limit itself, a window is a minute, or the one that its store learned from the same API if that's longer.
 - A 429 with no Retry-After is followed by a whole window of quiet. Retry-After is kept on any status, however long it is, and a date in it is measured by the API's Date header. Of several in one answer, the longest is kept.
-- A Retry-After that isn't seconds or an HTTP date is a wait of 60 s or one window, whichever is longer, on any status. So is an empty one, and each such item of a list, as in `1, 30s`. Until the limit is known, the window is taken to be a minute, and the wait is lengthened if the published one is longer.
+- A Retry-After that isn't seconds or an HTTP date is a wait of 60 s or one window, whichever is longer, on any status. So is an empty one, and each such item of a list, as in `1, 30s`. If it comes before the run has read the limit, it's lengthened to the published window.
 - After an answer that's lost, cut short or badly zipped, a 408 or a 5xx, a request is tried again 1, 2, 4 and 8 s later. A 429, or a 503 with Retry-After, uses up none of those tries, but a request is given up after 50 such waits. Each lasts at least a second, even if the API asks for less.
 - When ten links in a row are given up like that, get a 401, or meet a lasting fault such as an untrusted certificate, the last listed link that needs a request and hasn't been asked for is tried. If it's lost in one of those ways too, no more are asked for, and the report covers those that were read or that the store has whole. Otherwise the run goes on, counting from zero.
 - A link that needs no request breaks a row of lost links, unless the row already has ten.
@@ -54,7 +55,7 @@ None.
 - An offline run has the store to itself, like any other.
 - A wait is written to the store before it's announced. The next run keeps it, whatever its NMS_URL.
 - A run stays quiet until a window after the last one on its store finished, or for a whole window if that one was killed. It goes by the window that was last published, and stays quiet for longer if the new one is longer. After a run that never connected, or that asked another API, the request for the limit goes out before that quiet. For this, addresses that differ only in their query are one API.
-- If the store's record of the last run is lost, a run first stays quiet for a minute. If the record is there but can't be written, it stays quiet for a window.
+- If the store's record of the last run is lost, so is the window that it learned, and a run first stays quiet for a minute. If the record is there but can't be written, it stays quiet for a window.
 - A run that can't record its finish keeps the store locked after its report, saying why, for a window or until its wait is over.
 - The time since the last run is the shorter of what the date and the machine's uptime show. So setting the date doesn't shorten a wait, but time that the machine spent asleep may not count.
 - Damage to a link's file loses all of that link's days. A file that can't be read counts as not kept too, and neither gets a warning.

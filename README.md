@@ -117,7 +117,8 @@ fetched whole. With no such list it exits 1. A link that lacks any day isn't aud
   quarter hours. Its entries in the folder begin with `fade-audit`, and others are left alone.
   Neither the token nor NMS_URL is written.
 - **Waits.** A run keeps any wait that an earlier one on its store announced. Unless that one
-  finished over a window ago, it also stays quiet for up to a window first, and says why.
+  finished over a window ago, it also stays quiet for up to a window first, and says why. Until it
+  reads the limit itself, it goes by the window that the store learned, if that's over a minute.
 - **Refusals.** A store is refused if it can't be used as a folder, another run is using it, or it
   was filled from a different NMS_URL, even if only the query differs. A killed run never leaves it
   locked.
@@ -166,6 +167,8 @@ To fit another API, change src/api.stet.
 
 *Requests*
 - No request is sent during a wait that the run has recorded, and no such wait is ever shortened.
+- Until a run has read the published limit, it asks for nothing else, and only once in a window.
+  That's at least a minute, and at least the window that it took over from its store.
 - Once a run has read the published limit, it only sends a request if the window has room for it.
   Each of its requests counts from when it ended, including those for the limit.
 - A Retry-After of whole seconds, up to a billion, is recorded in full. One that can't be read, and
@@ -198,7 +201,7 @@ run, which is only tested.
 - An offline run makes no request.
 - A run tries to save each wait before it announces it.
 - Before its first request, a run looks for the last run's record, and takes over what's left of its
-  wait. Working out how much is left is only tested.
+  wait, and its window if it asked the same API. Working out how much is left is only tested.
 
 *Fades*
 - The baseline is the median of the link's samples.
@@ -226,9 +229,8 @@ run, which is only tested.
   as they were read from the command line.
 
 **Where the proofs stop**
-- Until a run has read the limit for itself, they take it to be one request in a window of a minute.
-  So if the real window is longer, the request for the limit can be repeated too soon, even if the
-  store knows that window. REVIEWS.md has the case.
+- Until a run has read the limit for itself, they only know of a minute or the store's window. So if
+  the real window is longer than both, the request for the limit can be repeated too soon.
 - They're about the times on our own clock. That the API sees no request over its limit or during a
   wait also needs each request to reach it before we count it as ended. That's tested against
   scripted, simulated and real servers.

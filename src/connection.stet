@@ -17,8 +17,11 @@ pub fn Failure.reason(self) -> Str {
   }
 }
 
-// Until the API has said what its limit is, this cautious one stands in for it.
+// Until the API has said what its limit is, this cautious one stands in for it. Its window is
+// lengthened if the store has learned a longer one.
 const provisional_limit = WindowLimit { n: 1, per: 1m }
+
+pub spec fn is_cautious(limit: WindowLimit) -> Bool { limit.n == 1 and limit.per >= 1m }
 
 // A request is given up after this many waits, so that one stuck link can't hold up the report for
 // ever.
@@ -53,7 +56,7 @@ pub unique type Connection {
   claim every method { @pacer.quiet_until >= old @pacer.quiet_until }
 
   // **The limit stays as it was set,** and no request that was counted is forgotten.
-  claim every method except [set_limit] {
+  claim every method except [begin, follow, set_limit] {
     @pacer.limit == old @pacer.limit
       and (old @pacer.ended).is_prefix_of(@pacer.ended)
       and @pacer.ended.size - (old @pacer.ended).size == @sent - old @sent
@@ -125,9 +128,13 @@ fn Connection.follow(
     @pacer.quiet_until >= ended + earlier.window
   }
 
+  claim @pacer.limit == old @pacer.limit or is_cautious(@pacer.limit)
+
   @stay_quiet(now + (earlier.wait - age), "to finish an earlier run's wait")
   @earlier_run_ended = if earlier.is_running { now } else { now - age }
   if is_same_api {
+    limit = WindowLimit { ..provisional_limit, per: max(provisional_limit.per, earlier.window) }
+    @pacer = @pacer.with_limit(limit, @sent, now)
     @window = earlier.window
     if earlier.is_running or earlier.has_sent { @outwait_earlier_run() }
   }
@@ -148,6 +155,7 @@ pub fn Connection.begin(edit self) {
     if earlier.source == open.api { @window == earlier.window }
   }
 
+  claim @pacer.limit == old @pacer.limit or is_cautious(@pacer.limit)
   claim if @store is not none { Store.pace called and Connection.record called }
 
   store = @store else return

@@ -27,15 +27,17 @@ claim before Connection.new(_, _, _) { Connection.new never called }
 
 // **Nor does any come before the last run on the store has been allowed for.**
 claim before Connection.send(_, _) { Connection.begin returned _ }
+claim before Connection.follow(_, _, _, _, _) { Connection.send never called }
 
-// **Every request but the one for the limit is paced by the published limit.**
+// **Every request but the one for the limit is paced by the published limit.** That one has a
+// window of at least a minute to itself.
 claim never uses Connection.set_limit except [api.adopt_limit]
 
 claim before Connection.send(nms, path) {
   if last api.adopt_limit returned limit {
     nms.pacer.limit == limit
   } else {
-    identical(path, api.limit_path())
+    identical(path, api.limit_path()) and connection.is_cautious(nms.pacer.limit)
   }
 }
 
