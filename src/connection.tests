@@ -233,6 +233,13 @@ test "a wait is kept, whatever becomes of the body after it" {
   expect run(generous, 2, [[test_peers.send(0, start)] + ending]).later_seconds()[0] >= 100
 }
 
+test "a 429 whose headers break off gets a minute's wait, and uses up a try" {
+  broken = [test_peers.send(0, "HTTP/1.1 429 X\r\nretry-after: 30\r\n")] + hang_up()
+  calls = run(generous, 2, List.filled(5, broken))
+  expect calls.later_seconds() == [60, 120, 180, 240, 300]
+  expect calls.results[0].contains("headers were incomplete") and calls.results[1] == "7"
+}
+
 test "gzip is asked for" {
   with Http = web.FakeHttp { replies: [web.reply(200, "7")] } {
     expect get_many(generous, 1) == ["7"] and Http.sent[0].header("accept-encoding") == "gzip"

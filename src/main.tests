@@ -71,7 +71,8 @@ shared type FakeApi {
   throttles: Bool = true,
   page_size: Int? = none,
   wait_at: (Text, Int)? = none,  // The next request for this link or path gets a wait, in seconds.
-  refusals: List<FakeResponse> = [],  // The answers to the next requests, whatever they're for.
+  refusals: List<FakeResponse> = [],  // The answers to the next requests for `refused_path`.
+  refused_path: Text = "limit",
   loses_later_pages_of: Text? = none,
   arrivals: List<MonotonicTime> = [],
   fetched: List<Text> = [],  // The link of each request for levels that wasn't throttled.
@@ -85,7 +86,7 @@ FakeApi is Peers {
     @arrivals.push(now)
     expect @arrivals.count(at => now - at < @window) <= @requests
     expect now >= @quiet_until
-    if not @refusals.is_empty() { return @refusals.remove(0) }
+    if request.route[1] == @refused_path and not @refusals.is_empty() { return @refusals.remove(0) }
     if @throttles and @arrivals.size % 5 == 0 {
       @quiet_until = now + 25s
       return FakeResponse { status: 429, headers: [("retry-after", "25")] }
@@ -1674,6 +1675,37 @@ test "until a run reads the limit, its window is the longer of a minute and the 
 
     expect seconds_after(throttles.map(throttle => too_many(throttle.retry_after)))
       == throttles.map(throttle => max(max(60, seconds), throttle.seconds))
+  })
+}
+
+fn contradictory(headers: List<(Text, Text)>) -> FakeResponse {
+  FakeResponse { status: 429, headers: too_many("30").headers + headers }
+}
+
+const two_lengths = contradictory([("content-length", "0"), ("content-length", "2")])
+const chunked_twice = contradictory(List.filled(2, (Text("transfer-encoding"), Text("chunked"))))
+
+test "a 429 whose headers contradict each other gets a minute's wait, and no answer a second's"
+    with Peers = quick_api(three_hops()) {
+  (answer, seconds) = each((two_lengths, 60), (chunked_twice, 60), (FakeResponse { status: 0 }, 1))
+  (Peers.requests, Peers.window) = (600, 60s)
+  (Peers.refusals, Peers.refused_path) = ([answer], "levels")
+  with_api(() => {
+    run = run_command(days_of_november(3, 3))
+    expect (Peers.arrivals[3] - Peers.arrivals[2]).seconds() == seconds
+    expect run.stderr.contains("asked for a wait of 1m") == (seconds == 60)
+    expect run.exit_code == 0 and run.stdout.ends_with(hill_flagged)
+  })
+}
+
+test "such an answer to the request for the limit ends the run, and leaves its wait to the next"
+    with Peers = quick_api() {
+  with_api(() => {
+    _ = run_stored(stored(3, 3))
+    Peers.refusals = [two_lengths]
+    run = run_command(stored(3, 3))
+    expect run.exit_code == 1 and run.stderr.contains("can't get the request limit")
+    expect seconds_to_first_request() == 60
   })
 }
 
