@@ -225,12 +225,48 @@ table Body   | rest: Str {
   no_length  | "\r\n7"
 }
 
-// Redirects are left out, since the client has no way to give the headers of one that breaks off.
+// The client gives no headers for a redirect whose body breaks off, so those have the next test.
 test "a wait is kept, whatever becomes of the body after it" {
   status = each(200, 202, 401, 404, 408, 429, 500, 503)
   start = "HTTP/1.1 {status} X\r\nretry-after: 100\r\n{each(Body.all).rest}"
   ending = each(hang_up(), [Step { after_ms: 10, action: :reset }], List<Step>())
   expect run(generous, 2, [[test_peers.send(0, start)] + ending]).later_seconds()[0] >= 100
+}
+
+// The last case is sound, but can be cut short like the others.
+table Framing   | headers: Str {
+  two_lengths   | "content-length: 1\r\ncontent-length: 2\r\n"
+  chunked_twice | "transfer-encoding: chunked\r\ntransfer-encoding: chunked\r\n"
+  bad_length    | "content-length: x\r\n"
+  other_coding  | "transfer-encoding: gzip\r\n"
+  one_length    | "content-length: 1\r\n"
+}
+
+test "however an answer is damaged or cut short, no request comes during its wait" (
+  framing: Framing,
+  has_too_many_headers: Bool,
+  bytes_lost: u8,
+  is_reset: Bool,
+) {
+  (status, window) = (each(200, 302, 303, 404, 409, 429, 503), each(20, 90))
+  padding = if has_too_many_headers { "a: b\r\n".repeat(2000) } else { "" }
+  head = "HTTP/1.1 {status} X\r\nretry-after: 30\r\n{padding}{framing.headers}\r\n"
+  sent = "{head}7".first_bytes(head.size + 1 - bytes_lost % (head.size + 1))
+  ending = if is_reset { [Step { after_ms: 10, action: :reset }] } else { hang_up() }
+  calls = run(WindowLimit { n: 100, per: 1s * window }, 2, [[test_peers.send(0, sent)] + ending])
+
+  is_readable = framing is :one_length
+    and not has_too_many_headers
+    and sent.size >= head.size + if status is 302 | 303 { 1 } else { 0 }
+  expect calls.later_seconds()[0] == if is_readable { 30 } else { max(60, window) }
+}
+
+test "wherever an answer's headers break off, it gets a wait unless none of it came" {
+  head = "HTTP/1.1 {each(200, 429)} X\r\nretry-after: 30\r\ncontent-length: 1\r\n\r\n"
+  sent = head.first_bytes(each(0..head.size))
+  ending = each(hang_up(), [Step { after_ms: 10, action: :reset }])
+  calls = run(generous, 1, [[test_peers.send(0, sent)] + ending])
+  expect calls.results == ["7"] and calls.later_seconds() == [if sent == "" { 1 } else { 60 }]
 }
 
 test "a 429 whose headers break off gets a minute's wait, and uses up a try" {
