@@ -1,7 +1,7 @@
 # Notes
 
 ## Open questions about the spec
-None.
+- **Should a request that times out get the wait for headers that can't be read?** An answer whose headers stall is due that wait, but the HTTP client reports it just as it does no answer at all. Both are retried a second after the minute's timeout, as before, since otherwise every timeout would cost a whole window. So if the window is over a minute, a stalled answer's wait is too short.
 
 ## Rules that must always hold
 1. The API never gets more requests in any window than its published limit.
@@ -26,6 +26,7 @@ None.
 - Until a run reads the limit itself, a window is a minute, or the one that its store learned from the same API if that's longer.
 - A 429 with no Retry-After is followed by a whole window of quiet. Retry-After is kept on any status, however long it is, and a date in it is measured by the API's Date header. Of several in one answer, the longest is kept.
 - A Retry-After that isn't seconds or an HTTP date is a wait of 60 s or one window, whichever is longer, on any status. So is an empty one, and each such item of a list, as in `1, 30s`. If it comes before the run has read the limit, it's lengthened to the published window.
+- An answer that begins, but whose headers can't be read, gets that same wait. They may contradict each other, break off, be too large or not be HTTP. A redirect whose body breaks off counts too, as the client gives none of its headers. Such an answer uses up a try, isn't retried if its headers were too large, and ends the run if it's to the request for the limit.
 - After an answer that's lost, cut short or badly zipped, a 408 or a 5xx, a request is tried again 1, 2, 4 and 8 s later. A 429, or a 503 with Retry-After, uses up none of those tries, but a request is given up after 50 such waits. Each lasts at least a second, even if the API asks for less.
 - When ten links in a row are given up like that, get a 401, or meet a lasting fault such as an untrusted certificate, the last listed link that needs a request and hasn't been asked for is tried. If it's lost in one of those ways too, no more are asked for, and the report covers those that were read or that the store has whole. Otherwise the run goes on, counting from zero.
 - A link that needs no request breaks a row of lost links, unless the row already has ten.

@@ -136,7 +136,8 @@ fetched whole. With no such list it exits 1. A link that lacks any day isn't aud
   dead for good too, a dead site ends the audit on every run, and the rest are named as not asked for.
 - With `--link`, a link whose ends can't be used is only named if it's chosen, since nothing says
   whose neighbour it is.
-- A wait is missed if its headers, or a redirect's body, break off.
+- An answer whose headers stall, with the connection still open, looks like no answer. The request is
+  repeated a second after its minute's timeout, which may be during a longer wait.
 - Endless new cursors keep a run going.
 - Until a run on the store has learned the limit, a window is taken to be a minute. So after a run
   whose request for the limit was refused, as with a wrong token, the next stays quiet for up to a
@@ -159,6 +160,7 @@ fetched whole. With no such list it exits 1. A link that lacks any day isn't aud
 
 A page is `{"items": […], "next": "CURSOR"}`. The next one is asked for by adding `&cursor=CURSOR`,
 and the last has no `next`. The API asks for a wait with a Retry-After header, or with status 429.
+An answer whose headers can't be read is taken to ask for a minute, or a window if that's longer.
 To fit another API, change src/api.stet.
 
 ## How far to trust it
@@ -172,7 +174,8 @@ To fit another API, change src/api.stet.
 - Once a run has read the published limit, it only sends a request if the window has room for it.
   Each of its requests counts from when it ended, including those for the limit.
 - A Retry-After of whole seconds, up to a billion, is recorded in full. One that can't be read, and
-  has no comma, is recorded as at least a minute, and at least a window. A 429 always gets a wait.
+  has no comma, is recorded as at least a minute, and at least a window. So is the wait for an answer
+  that began but whose headers can't be read. A 429 always gets a wait.
 - A request is only repeated after at least a second of quiet.
 
 *Histories*
@@ -234,8 +237,9 @@ run, which is only tested.
 - They're about the times on our own clock. That the API sees no request over its limit or during a
   wait also needs each request to reach it before we count it as ended. That's tested against
   scripted, simulated and real servers.
-- They take the HTTP client's word for an answer's headers, and for whether it came whole. That a
-  wait survives a damaged body is tested, and Limits has the cases in which one is still missed.
+- They take the HTTP client's word for an answer's headers, and for whether it began and came whole.
+  That a wait survives damaged headers or a damaged body is tested, and Limits has the case in which
+  one is still missed.
 - They're about one run. That the next one finds what this one saved, and so that runs together keep
   the limit and the waits, is tested with kills, power cuts, failing disks and jumps in the date.
 - They don't say that a request is ever sent, or that a good answer is accepted. A program that

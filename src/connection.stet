@@ -242,22 +242,31 @@ fn header_waits(header: [u8], now: Moment) -> List<Duration?> {
 }
 
 // A date is measured by the API's own clock, since ours may be ahead of it.
-fn api_time(reply: Reply, now: Moment) -> Moment {
-  time.parse_http(reply.headers.get("date") else "", now) else now
+fn api_time(headers: web.Headers, now: Moment) -> Moment {
+  time.parse_http(headers.get("date") else "", now) else now
 }
 
 // Returns each wait that an answer names, with none for one that can't be read. `Headers.all` won't
 // do, as it leaves out a value that isn't UTF-8.
 fn named_waits(reply: Reply, now: Moment) -> List<Duration?> {
-  claim every (name, value) in reply.headers.raw() {
-    if name.equals_no_case_ascii("retry-after") and not value.has(',') {
-      result.has(named_wait(value, api_time(reply, now)))
+  claim if reply.head is :unreadable { result.has(none) }
+  claim if reply.head is :readable(headers) {
+    every (name, value) in headers.raw() {
+      if name.equals_no_case_ascii("retry-after") and not value.has(',') {
+        result.has(named_wait(value, api_time(headers, now)))
+      }
     }
   }
 
-  api_now = api_time(reply, now)
+  headers = match reply.head {
+    :readable(given) => given
+    :unreadable => return [none]
+    :no_answer => return []
+  }
+
+  api_now = api_time(headers, now)
   var waits = List<Duration?>()
-  for (name, value) in reply.headers.raw() {
+  for (name, value) in headers.raw() {
     if name.equals_no_case_ascii("retry-after") { waits.append(header_waits(value, api_now)) }
   }
 
@@ -267,20 +276,25 @@ fn named_waits(reply: Reply, now: Moment) -> List<Duration?> {
 // Returns the longest wait that an answer asks for. A 429 with no Retry-After gets a whole window.
 fn asked_wait(reply: Reply, window: Duration, now: Moment) -> Duration? {
   claim if reply.answer.status() == 429 { result is not none }
-  claim every (name, value) in reply.headers.raw() {
-    if name.equals_no_case_ascii("retry-after")
-        and value.parse_digits(10) is some(seconds)
-        and seconds <= 1_000_000_000 {
-      result is some(wait) and wait >= Duration.from_seconds(seconds)
+  claim if reply.head is :readable(headers) {
+    every (name, value) in headers.raw() {
+      if name.equals_no_case_ascii("retry-after")
+          and value.parse_digits(10) is some(seconds)
+          and seconds <= 1_000_000_000 {
+        result is some(wait) and wait >= Duration.from_seconds(seconds)
+      }
     }
   }
 
-  // **A wait that can't be read isn't taken for none.**
-  claim every (name, value) in reply.headers.raw() {
-    if name.equals_no_case_ascii("retry-after")
-        and not value.has(',')
-        and named_wait(value, api_time(reply, now)) is none {
-      result is some(wait) and wait >= 60s and wait >= window
+  // **A wait that can't be read isn't taken for none,** and nor are headers that can't.
+  claim if reply.head is :unreadable { result is some(wait) and wait >= 60s and wait >= window }
+  claim if reply.head is :readable(headers) {
+    every (name, value) in headers.raw() {
+      if name.equals_no_case_ascii("retry-after")
+          and not value.has(',')
+          and named_wait(value, api_time(headers, now)) is none {
+        result is some(wait) and wait >= 60s and wait >= window
+      }
     }
   }
 

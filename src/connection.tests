@@ -170,7 +170,7 @@ test "a single wait is read as std/web reads it, and is a minute if that can't" 
   )
   response = web.Response { status: 503, headers: web.Headers.of([("retry-after", value)]) }
   expect asked_wait(
-    Reply { answer: :response(response), headers: response.headers },
+    Reply { answer: :response(response), head: :readable(response.headers) },
     20s,
     Moment.epoch(),
   ) == (response.retry_after(Moment.epoch(), limit: forever) else 60s)

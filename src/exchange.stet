@@ -18,8 +18,19 @@ const request = web.Request {
   truncate_body: true,
 }
 
-// `headers` is empty if the client gave none.
-pub data Reply { answer: web.SendResult, headers: web.Headers = web.Headers {} }
+// An answer's headers are unreadable if it began, but the client gave none.
+pub type Head = no_answer | unreadable | readable(web.Headers)
+
+pub data Reply { answer: web.SendResult, head: Head }
+
+// Headers that stall can't be told from no answer, as the client only says that it timed out.
+fn head_of(refusal: web.SendResult) -> Head {
+  match refusal {
+    :response(response) => :readable(response.headers)
+    :not_sent(_) | :invalid(_) | :lost(:no_response) | :timed_out | :canceled(none) => :no_answer
+    :too_large(_, _) | :truncated(_, _) | :lost(_) | :canceled(some(_)) => :unreadable
+  }
+}
 
 fn is_gzipped(response: web.Response) -> Bool {
   coding = response.header("content-encoding") else return false
@@ -61,17 +72,25 @@ pub fn get(client: web.Client, path: Url) -> Reply {
 
   // **No headers that the client gave are lost.**
   claim every web.Client.open failed refusal {
-    if refusal is :response(response) { identical(result.headers, response.headers) }
+    if refusal is :response(response) {
+      result.head is :readable(headers) and identical(headers, response.headers)
+    }
   }
 
-  claim every web.Client.open returned call { identical(result.headers, call.response.headers) }
+  claim every web.Client.open returned call {
+    result.head is :readable(headers) and identical(headers, call.response.headers)
+  }
+
+  // **An answer that began is never taken for none.**
+  claim if result.answer.status() is not none or result.answer is :lost(:bad_headers) {
+    result.head is not :no_answer
+  }
 
   var call = client.open(path, request, time_limit) catch refusal {
-    :response(response) = refusal else return Reply { answer: refusal }
-    return Reply { answer: refusal, headers: response.headers }
+    return Reply { answer: refusal, head: head_of(refusal) }
   }
 
-  headers = call.response.headers
-  response = read_to_end(edit call) catch fault { return Reply { answer: fault, headers } }
-  Reply { answer: :response(response), headers }
+  head = Head.readable(call.response.headers)
+  response = read_to_end(edit call) catch fault { return Reply { answer: fault, head } }
+  Reply { answer: :response(response), head }
 }

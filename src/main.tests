@@ -1693,8 +1693,9 @@ test "a 429 whose headers contradict each other gets a minute's wait, and no ans
   with_api(() => {
     run = run_command(days_of_november(3, 3))
     expect (Peers.arrivals[3] - Peers.arrivals[2]).seconds() == seconds
-    expect run.stderr.contains("asked for a wait of 1m") == (seconds == 60)
-    expect run.exit_code == 0 and run.stdout.ends_with(hill_flagged)
+    expect run.stderr.contains("asked for a wait of 60s") == (seconds == 60)
+    expect run.exit_code == 0 and run.stdout.contains("\nhill: 6.00 dB past")
+    expect run.stdout.contains("Links: 3 audited, 1 flagged, 0 not audited")
   })
 }
 
