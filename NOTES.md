@@ -10,7 +10,7 @@
 4. A fade's start, end and depth come from the link's own samples, and every sample belongs to at most one fade.
 5. A link whose history couldn't be read in full is never passed as sound. The report names it.
 6. A chosen link that lost its signal in a fade, has a silence in or beside one, or was silent on most days, never passes without a word.
-7. With a store, the report is exactly what a fresh fetch of the same readings would give, however earlier runs ended.
+7. With a store, the report is exactly what a fresh fetch of the same readings would give, however earlier runs ended. It may only differ in which of a link's impossible levels it names.
 8. A link with a day that's neither kept whole nor fetched is never passed as sound.
 9. Runs on one store, taken together, send no request during a wait or over the limit.
 10. No link is flagged unless it was chosen.

@@ -119,6 +119,9 @@ fetched whole. With no such list it exits 1. A link that lacks any day isn't aud
 - **Waits.** A run keeps any wait that an earlier one on its store announced. Unless that one
   finished over a window ago, it also stays quiet for up to a window first, and says why. Until it
   reads the limit itself, it goes by the window that the store learned, if that's over a minute.
+- **An absurd wait** is kept like any other, even if it's for years. To clear it, stop the run and
+  delete both `fade-audit.pace-1` and `fade-audit.pace-2` from the folder. The histories stay. The next
+  run forgets the window too, and stays quiet for a minute, so let a longer window pass first.
 - **Refusals.** A store is refused if it can't be used as a folder, another run is using it, or it
   was filled from a different NMS_URL, even if only the query differs. A killed run never leaves it
   locked.
@@ -127,18 +130,38 @@ fetched whole. With no such list it exits 1. A link that lacks any day isn't aud
 
 ## Limits
 
+*Verdicts*
 - A link that's faded for over half of the span looks too shallow, since its baseline is its median.
   So audit weeks, and not one wet day.
-- A link that goes straight from clear sky to null or silence, and back, isn't named.
+- A link that goes straight from clear sky to null or silence, and back, isn't named. It corroborates
+  nothing either, so a fade that it shared can be left out as a lone dip.
 - A null only counts if it's within `--max-gap` of a fade, even if it's the very next poll. So a link
   that's polled hourly can lose its signal after a faded level and not be named at the default of 30m.
+- A lasting drop can pass for rain if it's cut into pieces of 24 hours or less: by the span's start or
+  end, by missed polls, or by polling that's slower than `--max-gap`.
+- A long, shallow drop swallows what happens in it. If it lasts over 24 hours, rain during it
+  corroborates nothing. And a lone dip in it is flagged if a neighbour fades at any time in the drop.
+- With `--link`, a neighbour isn't named to check by hand, even if it was silent on most days. A link
+  whose ends can't be used is only named if it's chosen, since nothing says whose neighbour it is.
+
+*Requests*
+- Without a store, runs don't share the limit or their waits.
 - After ten links in a row are lost, only the last listed one that needs a request is tried. If it's
   dead for good too, a dead site ends the audit on every run, and the rest are named as not asked for.
-- With `--link`, a link whose ends can't be used is only named if it's chosen, since nothing says
-  whose neighbour it is.
+- A link that the store has whole breaks such a row. So with a partly filled store, a run may try each
+  of the other links on a dead API, at 15 s each.
 - An answer whose headers stall, with the connection still open, looks like no answer. The request is
   repeated a second after its minute's timeout, which may be during a longer wait.
+- Over https, an answer with no length is refused unless the server ends TLS with a `close_notify`.
+  The message names a setting that you can't change, so have the server send a length.
 - Endless new cursors keep a run going.
+
+*The store*
+- A kept day isn't asked for again. So readings that come over a day late are never seen, and nor are
+  those that the API once left out by mistake, until you delete the folder.
+- If a link has several impossible levels, a store can change which of them the report names.
+- The quiet between runs is a whole window, however few requests were sent. So a daily limit allows a
+  store one run a day, apart from `--offline`.
 - Until a run on the store has learned the limit, a window is taken to be a minute. So after a run
   whose request for the limit was refused, as with a wrong token, the next stays quiet for up to a
   minute, even if the published window is shorter.

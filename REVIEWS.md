@@ -1,5 +1,8 @@
 # Reviews
 
+All that the two reviews below found has since been fixed or settled. README.md's Limits has what
+stays as it was.
+
 ## 2027-01-07, after `--link` (eb0d0ea)
 
 I ran the built program against a local API. `hill` and `vale` are the links in TICKET.md's cases,

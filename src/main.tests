@@ -1527,6 +1527,17 @@ test "a wait is kept whatever happens before the next run" with Peers = quick_ap
   })
 }
 
+test "removing the pace files clears an absurd wait, and keeps the histories"
+    with Peers = quick_api() {
+  with_api(() => {
+    _ = run_stored(stored(3, 3))
+    kill_in_wait("limit", 1_800_000_000)
+    Peers.quiet_until = Clock.monotonic()  // The API didn't mean it.
+    for n in [1, 2] { remove_file("season/fade-audit.pace-{n}") }
+    expect seconds_to_first_request() == 60 and Peers.queries.size == 2
+  })
+}
+
 test "a wait is kept if it came with the last answer, or once the disk was full"
     with Peers = quick_api() {
   with_api(() => {
