@@ -133,8 +133,8 @@ fetched whole. With no such list it exits 1. A link that lacks any day isn't aud
 *Verdicts*
 - A link that's faded for over half of the span looks too shallow, since its baseline is its median.
   So audit weeks, and not one wet day.
-- A link that goes straight from clear sky to null or silence, and back, isn't named. It corroborates
-  nothing either, so a fade that it shared can be left out as a lone dip.
+- A link that goes straight from clear sky to null or silence, and back, isn't named. Nor does that
+  corroborate a neighbour's fade, which can then be left out as a lone dip.
 - A null only counts if it's within `--max-gap` of a fade, even if it's the very next poll. So a link
   that's polled hourly can lose its signal after a faded level and not be named at the default of 30m.
 - A lasting drop can pass for rain if it's cut into pieces of 24 hours or less: by the span's start or
