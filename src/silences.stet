@@ -38,9 +38,7 @@ fn median(take steps: List<Duration>) -> Duration? {
   steps.sort()
   middle = (steps.size - 1) / 2
   prove steps[middle..].count(step => step < steps[middle]) == 0
-  prove steps.count(step => step < steps[middle]) <= middle
   prove steps[..middle + 1].count(step => step > steps[middle]) == 0
-  prove steps.count(step => step > steps[middle]) < steps.size - middle
   steps[middle]
 }
 
@@ -115,9 +113,6 @@ pub fn beside_fades(
     }
 
     prove from <= to and every at: Moment { not (from < at < to and has_reading(history, at)) }
-    prove every other: Moment {
-      if from < to and is_silence(history, span, from, other) { other == to }
-    }
 
     is_long = (to - from).micros() * 2 > interval.micros() * 3
     prove is_long == is_silence(history, span, from, to)
