@@ -868,7 +868,10 @@ data Model {
   max_gap: Duration,
 }
 
-fn printed(at: Moment) -> Text { "{at}".replace(".000Z", "Z") }
+// A fraction of a second has no zeros at its end.
+fn printed(at: Moment) -> Text {
+  "{at}".replace("0Z", "Z").replace("0Z", "Z").replace(".0Z", "Z")
+}
 
 fn ModelFade.line(self) -> Text { "{@depth} dB, {printed(@first)} to {printed(@last)}" }
 
