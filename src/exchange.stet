@@ -81,9 +81,12 @@ pub fn get(client: web.Client, path: Url) -> Reply {
     result.head is :readable(headers) and identical(headers, call.response.headers)
   }
 
-  // **An answer that began is never taken for none.**
-  claim if result.answer.status() is not none or result.answer is :lost(:bad_headers) {
-    result.head is not :no_answer
+  // **If an answer began and the client gave no headers, they're known to be unreadable.**
+  claim every web.Client.open failed refusal {
+    if refusal is not :response(_)
+        and (refusal.status() is not none or refusal is :lost(:bad_headers)) {
+      result.head is :unreadable
+    }
   }
 
   var call = client.open(path, request, time_limit) catch refusal {

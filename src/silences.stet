@@ -45,6 +45,12 @@ fn median(take steps: List<Duration>) -> Duration? {
 // A link with one reading has no interval.
 fn interval_of(times: [Moment]) -> Duration? {
   proved require not times.is_empty()
+  claim (result is none) == (times.size == 1)
+  claim before median(steps) {
+    steps.size == times.size - 1 and every i, step in steps { times[i] + step == times[i + 1] }
+  }
+
+  claim last median returned middle and result == middle
 
   median(List.filled_by(times.size - 1, i => times[i + 1] - times[i]))
 }
