@@ -1,183 +1,24 @@
 // These tests run the real main against a fake management API, on a simulated network and clock.
 import codec
-import json
 import sha256
 import tasks
-import time
 import server/scenarios {
-  CommandResult, Behavior, FakeResponse, PeerRequest, PeerResponse, Peers, becomes_true, checkpoint,
+  Behavior, CommandResult, FakeResponse, PeerRequest, PeerResponse, Peers, becomes_true, checkpoint,
   count_writes_containing, current_failure, main_host, move_clock, peer_address, power_loss,
   read_file, read_file_bytes, remove_file, run_command, set_disk_fault, set_peer, set_peer_behavior,
   set_peer_deadline, start_command, wait, write_file,
 }
+import ./end_to_end/fake_api {
+  FakeApi, chunked_twice, levels_page, links_page, quick_api, too_many, two_lengths,
+}
+import ./end_to_end/fake_links {
+  FakeLink, FakeReading, Flaw, dry_hops, hill, north_links, november, numbered, patchy_pair, polled,
+  quarter_hour, rainy_pair, steady, three_hops, vale, with_dip,
+}
 
 with scenarios
 
-// ## The fake API
-
-// `drop` is how far the level is below -40 dBm, or none for a null.
-data FakeReading { at: Moment, drop: Decibels? }
-
-// What's wrong with a link's entry.
-type Flaw = null_margin | no_margin | worded_margin | no_a
-
-// The path runs along `lat`, from one of `lons` to the other. A hundredth of a degree of latitude
-// is about 1.1 km. `status` is what a request for its levels gets, unless it ends by `fails_after`.
-data FakeLink {
-  name: Text,
-  lat: Text,
-  lons: (Text, Text) = ("8", "8.02"),
-  margin: Int = 30,
-  flaw: Flaw? = none,
-  readings: List<FakeReading>,
-  status: Int = 200,
-  fails_after: Moment? = none,
-}
-
-// Unless it's told otherwise, these are the quarter hours from the start of 2026-11-02.
-fn polled(
-  drops: [Int?],
-  first: Moment = quarter_hour(0),
-  interval: Duration = 15m,
-) -> List<FakeReading> {
-  List.filled_by(drops.size, n => {
-    FakeReading { at: first + interval * n, drop: drops[n].map(drop => Decibels(drop)) }
-  })
-}
-
-// A link with twelve samples, of which one is low.
-fn with_dip(name: Str, lat: Str, quarter: Int, drop: Int) -> FakeLink {
-  drops = List.filled_by(12, n => some(if n == quarter { drop } else { 0 }))
-  FakeLink { name, lat, readings: polled(drops) }
-}
-
-const north_links: List<FakeLink> = [
-  with_dip("hill", "50.00", quarter: 5, drop: 36),
-  with_dip("vale", "50.01", quarter: 5, drop: 8),
-  with_dip("faulty", "50.02", quarter: 9, drop: 50),
-  with_dip("remote", "50.50", quarter: 5, drop: 45),
-]
-
-fn quarter_hour(n: Int) -> Moment {
-  (time.parse("2026-11-02T00:00:00Z") else panic("that's a time")) + 15m * n
-}
-
-// If it throttles, it asks for a wait at every fifth request. It checks the two rules about
-// requests at each one. It's also served under /api, and the network "lab" has no fades.
-shared type FakeApi {
-  links: List<FakeLink> = north_links,
-  requests: Int = 3,
-  window: Duration = 10s,
-  throttles: Bool = true,
-  page_size: Int? = none,
-  wait_at: (Text, Int)? = none,  // The next request for this link or path gets a wait, in seconds.
-  refusals: List<FakeResponse> = [],  // The answers to the next requests for `refused_path`.
-  refused_path: Text = "limit",
-  loses_later_pages_of: Text? = none,
-  arrivals: List<MonotonicTime> = [],
-  fetched: List<Text> = [],  // The link of each request for levels that wasn't throttled.
-  queries: List<Text> = [],  // The link and the days of each of those that was for a first page.
-  quiet_until: MonotonicTime = MonotonicTime.distant_past(),
-}
-
-FakeApi is Peers {
-  fn respond(edit self, request: PeerRequest) -> FakeResponse {
-    now = Clock.monotonic()  // A simulation may set the date back.
-    @arrivals.push(now)
-    expect @arrivals.count(at => now - at < @window) <= @requests
-    expect now >= @quiet_until
-    if request.route[1] == @refused_path and not @refusals.is_empty() { return @refusals.remove(0) }
-    if @throttles and @arrivals.size % 5 == 0 {
-      @quiet_until = now + 25s
-      return FakeResponse { status: 429, headers: [("retry-after", "25")] }
-    }
-
-    if @wait_at is some((target, seconds))
-        and target == (request.query.get("link") else request.route[1]) {
-      @quiet_until = now + 1s * seconds
-      answer = FakeResponse { status: 429, headers: [("retry-after", "{seconds}")] }
-      @wait_at = none
-      return answer
-    }
-
-    if request.header("authorization") != "Bearer placeholder-token" {
-      return FakeResponse { status: 401 }
-    }
-
-    match request.route.filter(part => part != "api") {
-      ["GET", "limit"] => FakeResponse {
-        body: "\{\"requests\":{@requests},\"window_seconds\":{@window.seconds()}\}",
-      }
-      ["GET", "links"] => links_page(@links, request)
-      ["GET", "levels"] => {
-        @fetched.push(request.query["link"])
-        if not request.query.has("cursor") { @queries.push(query_of(request)) }
-        if request.query.has("cursor") and @loses_later_pages_of == request.query["link"] {
-          return FakeResponse { status: 404 }
-        }
-
-        if request.query.get("network") == "lab" { return levels_page(dry_hops(), request) }
-        levels_page(@links, request, @page_size)
-      }
-      else => FakeResponse { status: 404 }
-    }
-  }
-}
-
 with Peers = FakeApi {}
-
-// As in "hill 11-01 11-03", where the second day is the first that isn't asked for.
-fn query_of(request: PeerRequest) -> Text {
-  days = ["from", "to"].map(name => request.query[name].trim_suffix("T00:00:00.000Z")[5..])
-  "{request.query["link"]} {days.join(" ")}"
-}
-
-fn page_of(items: [Text], size: Int, request: PeerRequest) -> FakeResponse {
-  first = request.query.get("cursor")?.to_int() else 0
-  next = if first + size < items.size { "\"{first + size}\"" } else { "null" }
-  FakeResponse {
-    body: "\{\"items\":[{items[first..].first_items(size).join(",")}],\"next\":{next}\}",
-  }
-}
-
-fn links_page(links: [FakeLink], request: PeerRequest) -> FakeResponse {
-  if request.query.get("region") != "north" { return page_of([], 3, request) }
-  entries = links.map(link => {
-    a = "\{\"lat\":{link.lat},\"lon\":{link.lons.0}\}"
-    b = "\{\"lat\":{link.lat},\"lon\":{link.lons.1}\}"
-    fields = match link.flaw {
-      none => "\"a\":{a},\"b\":{b},\"margin_db\":{link.margin}"
-      some(:null_margin) => "\"a\":{a},\"b\":{b},\"margin_db\":null"
-      some(:no_margin) => "\"a\":{a},\"b\":{b}"
-      some(:worded_margin) => "\"margin_db\":\"{link.margin} dB\",\"a\":{a},\"b\":{b}"
-      some(:no_a) => "\"b\":{b},\"margin_db\":{link.margin}"
-    }
-
-    "\{\"id\":{json.quote(link.name)},{fields}\}"
-  })
-
-  page_of(entries, 3, request)
-}
-
-fn levels_page(links: [FakeLink], request: PeerRequest, size: Int? = none) -> FakeResponse {
-  link = links.first_where(each => each.name == request.query["link"])
-    else return FakeResponse { status: 404 }
-  from = time.parse(request.query["from"]) else return FakeResponse { status: 400 }
-  to = time.parse(request.query["to"]) else return FakeResponse { status: 400 }
-  if link.status != 200 and (link.fails_after else from) < to {
-    return FakeResponse { status: link.status }
-  }
-
-  readings = link.readings.filter(reading => from <= reading.at < to).map(reading => {
-    dbm = if reading.drop is some(drop) { "{-40 - drop}" } else { "null" }
-    "\{\"at\":\"{reading.at}\",\"dbm\":{dbm}\}"
-  })
-
-  // A long history has longer pages, so that it doesn't slow its test down.
-  page_of(readings, size else max(8, readings.size / 3), request)
-}
-
-// ## Tests
 
 fn with_api(scene: fn()) {
   variables: [Str] = ["NMS_URL={peer_address("nms")}", "NMS_TOKEN=placeholder-token"]
@@ -422,29 +263,6 @@ test "whatever fails, the report is right or says what it lacks"
 
 // ## Outages and witnesses
 
-fn november(day: Int, clock: Str) -> Moment {
-  time.parse("2026-11-{day.zero_pad(2)}T{clock}Z") else panic("that's a time")
-}
-
-// A link that reads -40 dBm at every quarter hour of the first `days` of November.
-fn steady(name: Str, lat: Str, days: Int = 1) -> FakeLink {
-  first = november(1, "00:00:00")
-  readings = List.filled_by(96 * days, n => FakeReading { at: first + 15m * n, drop: 0 })
-  FakeLink { name, lat, readings }
-}
-
-fn hill(days: Int = 1) -> FakeLink { steady("hill", "50", days) }
-fn vale(days: Int = 1) -> FakeLink { steady("vale", "50.01", days) }
-
-// Replaces the reading at a time on a day of November.
-fn FakeLink.reads(take self, clock: Str, dbm: Decibels?, day: Int = 1) -> FakeLink {
-  for edit reading in @readings {
-    if reading.at == november(day, clock) { reading.drop = dbm.map(level => -40 - level) }
-  }
-
-  self
-}
-
 // Audits the first `days` of November, which has to succeed. Returns the report after its title,
 // and the link of each query.
 fn audit_of(links: [FakeLink], days: Int, options: Str) -> (Text, List<Text>) {
@@ -534,11 +352,6 @@ test "links to check by hand come between the flagged and the unaudited, and sti
   }
 }
 
-fn FakeLink.polled_later(take self, lag: Duration) -> FakeLink {
-  for edit reading in @readings { reading.at += lag }
-  self
-}
-
 test "links that are polled a second apart share a short fade" {
   late = vale().reads("01:15:00", -48).polled_later(1s)
   expect report_on([hill().reads("01:15:00", -76), late]) == """
@@ -625,8 +438,6 @@ test "a fade that's no deeper than the threshold corroborates nothing, but can b
 }
 
 // ## Lost links
-
-fn numbered(n: Int) -> Text { "L{n.zero_pad(2)}" }
 
 // `fetched` has the link of each request for levels, and `doubted` and `skipped` have the lines of
 // the report's last two sections.
@@ -1073,15 +884,6 @@ test "the whole report matches a simple model, whatever the options" (
 }
 
 // ## The store
-
-// The links of the ticket's cases, for the first eight days of November.
-fn rainy_pair() -> List<FakeLink> {
-  [hill(days: 8).reads("01:15:00", -76, day: 3), vale(days: 8).reads("01:15:00", -48, day: 3)]
-}
-
-fn quick_api(links: List<FakeLink> = rainy_pair()) -> FakeApi {
-  FakeApi { links, requests: 100, window: 5s, throttles: false }
-}
 
 fn days_of_november(first: Int, last: Int) -> Text {
   "--region north --from 2026-11-{first.zero_pad(2)} --to 2026-11-{last.zero_pad(2)}"
@@ -1622,11 +1424,6 @@ test "until the limit is known a window is a minute, but not after a run that co
   })
 }
 
-fn too_many(retry_after: Str?) -> FakeResponse {
-  value = retry_after else return FakeResponse { status: 429 }
-  FakeResponse { status: 429, headers: [("retry-after", value)] }
-}
-
 // Runs an audit whose requests for the limit get `refusals` first. Returns the whole seconds from
 // each of those to the next request.
 fn seconds_after(refusals: [FakeResponse]) -> List<Int> {
@@ -1692,13 +1489,6 @@ test "until a run reads the limit, its window is the longer of a minute and the 
   })
 }
 
-fn contradictory(headers: List<(Text, Text)>) -> FakeResponse {
-  FakeResponse { status: 429, headers: too_many("30").headers + headers }
-}
-
-const two_lengths = contradictory([("content-length", "0"), ("content-length", "2")])
-const chunked_twice = contradictory(List.filled(2, (Text("transfer-encoding"), Text("chunked"))))
-
 test "a 429 whose headers contradict each other gets a minute's wait, and no answer a second's"
     with Peers = quick_api(three_hops()) {
   (answer, seconds) = each((two_lengths, 60), (chunked_twice, 60), (FakeResponse { status: 0 }, 1))
@@ -1734,19 +1524,6 @@ test "a mistyped NMS_URL doesn't claim the store, or hold up the next run"
 }
 
 // ## Any run of runs
-
-// Polled every three hours, with a shared fade on each odd day, a null beside one, and no readings
-// on the 4th.
-fn patchy_pair() -> List<FakeLink> {
-  [("hill", "50", 36), ("vale", "50.01", 8)].map(((name, lat, depth)) => {
-    drops = List.filled_by(48, n => {
-      if n == 17 { none } else if n % 16 == 0 or n == 15 { some(depth + n / 16) } else { some(0) }
-    })
-
-    readings = polled(drops, november(1, "00:00:00"), interval: 3h)
-    FakeLink { name, lat, readings: readings.filter(reading => time.date(reading.at).day != 4) }
-  })
-}
 
 data Visit { first: Int, last: Int, kind: VisitKind } where 1 <= first <= last <= 6
 type VisitKind = online | offline | vale_is_lost | after_damage(Damage)
@@ -1866,11 +1643,6 @@ test "of several runs that start together, one has the store and the rest are re
 }
 
 // ## Chosen links
-
-// Hill and vale share a fade on the 3rd. Moor has one too, but is far from both.
-fn three_hops() -> List<FakeLink> {
-  rainy_pair() + [steady("moor", "51", days: 8).reads("01:15:00", -75, day: 3)]
-}
 
 fn run_chosen(options: Str) -> StoredRun { run_stored("{days_of_november(3, 3)} {options}") }
 
@@ -2177,17 +1949,6 @@ test "chosen links and their neighbours are one row of lost links, and are named
 
 const no_fades = "Fades past the margin: 0 flagged, 0 left out as no neighbour shared them\n"
 const check_by_hand = "\nCheck by hand, as these may have faded deeper than they show:\n"
-
-// Hill, vale and moor, with no fades.
-fn dry_hops() -> List<FakeLink> {
-  [hill(days: 3), vale(days: 3), steady("moor", "51", days: 3)]
-}
-
-// Drops the readings on the 3rd from one time to another, including both.
-fn FakeLink.misses(take self, first: Str, last: Str) -> FakeLink {
-  @readings.retain(reading => not (november(3, first) <= reading.at <= november(3, last)))
-  self
-}
 
 test "a link that couldn't be polled during a fade is named" with Peers = quick_api(dry_hops()) {
   Peers.links[0] = hill(days: 3)
