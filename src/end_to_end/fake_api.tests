@@ -2,26 +2,27 @@
 import json
 import time
 import server/scenarios { FakeResponse, PeerRequest, Peers }
-import ./fake_links { FakeLink, dry_hops, north_links, rainy_pair }
+import ./fake_links { FakeLink, north_links, rainy_pair }
 
-// If it throttles, it asks for a wait at every fifth request. It checks the two rules about
-// requests at each one. It's also served under /api, and the network "lab" has no fades.
+// It checks the two rules about requests at each one, and is also served under /api. Unless it's
+// given other objections, it asks for a wait at every fifth request.
 pub shared type FakeApi {
   pub links: List<FakeLink> = north_links,
   pub requests: Int = 3,
   pub window: Duration = 10s,
-  pub throttles: Bool = true,
+  pub objections: List<Objection> = [too_many(:every_fifth, "25")],
   pub page_size: Int? = none,
-  // The next request for this link or path gets a wait, in seconds.
-  pub wait_at: (Text, Int)? = none,
-  pub refusals: List<FakeResponse> = [],  // The answers to the next requests for `refused_path`.
-  pub refused_path: Text = "limit",
   pub loses_later_pages_of: Text? = none,
   pub arrivals: List<MonotonicTime> = [],
-  pub fetched: List<Text> = [],  // The link of each request for levels that wasn't throttled.
-  // The link and the days of each of those that was for a first page.
-  pub queries: List<Text> = [],
+  pub fetched: List<Text> = [],  // The link of each request for levels that was served.
+  pub queries: List<Text> = [],  // The link and the days of each first page that was served.
   pub quiet_until: MonotonicTime = MonotonicTime.distant_past(),
+  pub objected_to: List<Size> = [],  // Positions in `arrivals`.
+}
+
+// It has a generous limit, and asks for no waits.
+pub fn quick_api(links: List<FakeLink> = rainy_pair()) -> FakeApi {
+  FakeApi { links, requests: 100, window: 5s, objections: [] }
 }
 
 pub FakeApi is Peers {
@@ -30,46 +31,100 @@ pub FakeApi is Peers {
     @arrivals.push(now)
     expect @arrivals.count(at => now - at < @window) <= @requests
     expect now >= @quiet_until
-    if request.route[1] == @refused_path and not @refusals.is_empty() { return @refusals.remove(0) }
-    if @throttles and @arrivals.size % 5 == 0 {
-      @quiet_until = now + 25s
-      return FakeResponse { status: 429, headers: [("retry-after", "25")] }
-    }
 
-    if @wait_at is some((target, seconds))
-        and target == (request.query.get("link") else request.route[1]) {
-      @quiet_until = now + 1s * seconds
-      answer = FakeResponse { status: 429, headers: [("retry-after", "{seconds}")] }
-      @wait_at = none
-      return answer
-    }
-
-    if request.header("authorization") != "Bearer placeholder-token" {
-      return FakeResponse { status: 401 }
-    }
-
-    match request.route.filter(part => part != "api") {
-      ["GET", "limit"] => FakeResponse {
-        body: "\{\"requests\":{@requests},\"window_seconds\":{@window.seconds()}\}",
-      }
-      ["GET", "links"] => links_page(@links, request)
-      ["GET", "levels"] => {
-        @fetched.push(request.query["link"])
-        if not request.query.has("cursor") { @queries.push(query_of(request)) }
-        if request.query.has("cursor") and @loses_later_pages_of == request.query["link"] {
-          return FakeResponse { status: 404 }
-        }
-
-        if request.query.get("network") == "lab" { return levels_page(dry_hops(), request) }
-        levels_page(@links, request, @page_size)
-      }
-      else => FakeResponse { status: 404 }
-    }
+    objection = @object_to(request, now) else return @serve(request)
+    usual = if objection.status == 200 { @serve(request) } else { FakeResponse {} }
+    FakeResponse { ..usual, status: objection.status, headers: objection.headers }
   }
 }
 
-pub fn quick_api(links: List<FakeLink> = rainy_pair()) -> FakeApi {
-  FakeApi { links, requests: 100, window: 5s, throttles: false }
+fn route_of(request: PeerRequest) -> List<Text> { request.route.filter(part => part != "api") }
+
+fn FakeApi.serve(edit self, request: PeerRequest) -> FakeResponse {
+  if request.header("authorization") != "Bearer placeholder-token" {
+    return FakeResponse { status: 401 }
+  }
+
+  match route_of(request) {
+    ["GET", "limit"] => FakeResponse {
+      body: "\{\"requests\":{@requests},\"window_seconds\":{@window.seconds()}\}",
+    }
+    ["GET", "links"] => links_page(@links, request)
+    ["GET", "levels"] => {
+      @fetched.push(request.query["link"])
+      if not request.query.has("cursor") { @queries.push(query_of(request)) }
+      if request.query.has("cursor") and @loses_later_pages_of == request.query["link"] {
+        return FakeResponse { status: 404 }
+      }
+
+      levels_page(@links, request, @page_size)
+    }
+    else => FakeResponse { status: 404 }
+  }
+}
+
+// ## Asking for a wait
+
+// A status and headers that some requests get in place of the usual ones.
+pub data Objection { to: Requests, status: Int = 429, headers: List<(Text, Text)> = [] }
+
+// A target is a path, such as "limit", or the id of a link whose levels are asked for.
+pub type Requests =
+  | every_fifth
+  | next(target: Text)
+  | all_for(target: Text, time: Duration)  // The time counts from the first of them.
+  | all_until(target: Text, end: MonotonicTime)
+
+pub fn too_many(to: Requests, retry_after: Str?) -> Objection {
+  value = retry_after else return Objection { to }
+  Objection { to, headers: [("retry-after", value)] }
+}
+
+// Headers that contradict each other, for a 429 that asks for 30 seconds.
+pub const two_lengths: List<(Text, Text)> = [
+  ("retry-after", "30"),
+  ("content-length", "0"),
+  ("content-length", "2"),
+]
+
+pub const chunked_twice: List<(Text, Text)> = [
+  ("retry-after", "30"),
+  ("transfer-encoding", "chunked"),
+  ("transfer-encoding", "chunked"),
+]
+
+fn is_for(request: PeerRequest, target: Str) -> Bool {
+  route_of(request)[1] == target or request.query.get("link") == target
+}
+
+// Returns the first objection that applies, and holds later requests to the seconds that it names.
+fn FakeApi.object_to(edit self, request: PeerRequest, now: MonotonicTime) -> Objection? {
+  at = try @objections.find_where(objection => match objection.to {
+    :every_fifth => @arrivals.size % 5 == 0
+    :next(target) | :all_for(target, _) => is_for(request, target)
+    :all_until(target, end) => is_for(request, target) and now < end
+  })
+
+  objection = @objections[at]
+  match objection.to {
+    :next(_) => _ = @objections.remove(at)
+    :all_for(target, time) => @objections[at].to = :all_until(target, now + time)
+    :every_fifth | :all_until(_, _) => {}
+  }
+
+  @objected_to.push(@arrivals.size - 1)
+  for (name, value) in objection.headers {
+    if name == "retry-after" and value.to_int() is some(seconds) {
+      @quiet_until = now + 1s * seconds
+    }
+  }
+
+  objection
+}
+
+// The whole seconds from each request that met an objection to the next request.
+pub fn FakeApi.pauses(self) -> List<Int> {
+  @objected_to.map(at => (@arrivals[at + 1] - @arrivals[at]).seconds())
 }
 
 // ## Pages
@@ -88,7 +143,7 @@ fn page_of(items: [Text], size: Int, request: PeerRequest) -> FakeResponse {
   }
 }
 
-pub fn links_page(links: [FakeLink], request: PeerRequest) -> FakeResponse {
+fn links_page(links: [FakeLink], request: PeerRequest) -> FakeResponse {
   if request.query.get("region") != "north" { return page_of([], 3, request) }
   entries = links.map(link => {
     a = "\{\"lat\":{link.lat},\"lon\":{link.lons.0}\}"
@@ -107,7 +162,7 @@ pub fn links_page(links: [FakeLink], request: PeerRequest) -> FakeResponse {
   page_of(entries, 3, request)
 }
 
-pub fn levels_page(links: [FakeLink], request: PeerRequest, size: Int? = none) -> FakeResponse {
+fn levels_page(links: [FakeLink], request: PeerRequest, size: Int?) -> FakeResponse {
   link = links.first_where(each => each.name == request.query["link"])
     else return FakeResponse { status: 404 }
   from = time.parse(request.query["from"]) else return FakeResponse { status: 400 }
@@ -124,19 +179,3 @@ pub fn levels_page(links: [FakeLink], request: PeerRequest, size: Int? = none) -
   // A long history has longer pages, so that it doesn't slow its test down.
   page_of(readings, size else max(8, readings.size / 3), request)
 }
-
-// ## Refusals
-
-pub fn too_many(retry_after: Str?) -> FakeResponse {
-  value = retry_after else return FakeResponse { status: 429 }
-  FakeResponse { status: 429, headers: [("retry-after", value)] }
-}
-
-fn contradictory(headers: List<(Text, Text)>) -> FakeResponse {
-  FakeResponse { status: 429, headers: too_many("30").headers + headers }
-}
-
-pub const two_lengths = contradictory([("content-length", "0"), ("content-length", "2")])
-
-pub const chunked_twice =
-  contradictory(List.filled(2, (Text("transfer-encoding"), Text("chunked"))))

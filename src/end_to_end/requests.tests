@@ -1,7 +1,7 @@
 // How one run keeps to the API's limit and its waits, and what it does when requests fail.
-import server/scenarios { FakeResponse, PeerRequest, Peers, run_command }
+import server/scenarios { Peers, run_command }
 import ../main { with_api }
-import ./fake_api { FakeApi, chunked_twice, levels_page, links_page, quick_api, two_lengths }
+import ./fake_api { FakeApi, Objection, chunked_twice, quick_api, too_many, two_lengths }
 import ./fake_links { hill, north_links, three_hops, vale }
 import ./runs { days_of_november, north, north_report }
 
@@ -10,7 +10,7 @@ with scenarios, Peers = FakeApi {}
 // The request for the limit counts too, so the fake checks these from its first request on.
 test "the limit that's kept is the one that the API publishes" {
   (requests, window) = each((1, 1s), (1, 1h), (2, 7s), (100, 1h))
-  with Peers = FakeApi { throttles: false, requests, window } {
+  with Peers = FakeApi { objections: [], requests, window } {
     with_api(() => {
       expect run_command(north).stdout == north_report
 
@@ -23,58 +23,21 @@ test "the limit that's kept is the one that the API publishes" {
 
 // Another caller has used the limit up for the 900 ms after the first request for a history. The
 // API rounds what's left of that down to whole seconds.
-shared type BrieflyBusy { since: MonotonicTime? = none }
-
-BrieflyBusy is Peers {
-  fn respond(edit self, request: PeerRequest) -> FakeResponse {
-    if request.route is ["GET", "limit"] {
-      return FakeResponse { body: `{"requests":600,"window_seconds":60}` }
-    }
-
-    if request.route is ["GET", "links"] { return links_page(north_links, request) }
-    since = @since else Clock.monotonic()
-    @since = since
-    if Clock.monotonic() - since >= 900ms { return levels_page(north_links, request) }
-    FakeResponse { status: 429, headers: [("retry-after", "0")] }
+test "an API that's busy for under a second costs no links" {
+  objections = [too_many(:all_for("levels", 900ms), "0")]
+  with Peers = FakeApi { requests: 600, window: 60s, objections } {
+    with_api(() => expect run_command(north).stdout == north_report)
+    expect Peers.pauses() == [1]
   }
 }
 
-test "an API that's busy for under a second costs no links" with Peers = BrieflyBusy {} {
-  with_api(() => expect run_command(north).stdout == north_report)
-}
-
-// The first request for `path` gets `status`, with a wait that isn't in seconds or a date.
-shared type VaguelyBusy {
-  path: Text,
-  status: Int,
-  window: Duration,
-  arrivals: List<MonotonicTime> = [],
-  asked_at: Size? = none,  // A position in `arrivals`.
-}
-
-VaguelyBusy is Peers {
-  fn respond(edit self, request: PeerRequest) -> FakeResponse {
-    @arrivals.push(Clock.monotonic())
-    answer = match request.route {
-      ["GET", "limit"] => FakeResponse {
-        body: "\{\"requests\":100,\"window_seconds\":{@window.seconds()}\}",
-      }
-      ["GET", "links"] => links_page([hill(), vale()], request)
-      else => levels_page([hill(), vale()], request)
-    }
-
-    if request.route[1] != @path or @asked_at is not none { return answer }
-    @asked_at = @arrivals.size - 1
-    FakeResponse { ..answer, status: @status, headers: [("retry-after", "30s")] }
-  }
-}
-
-// Audits two links, and returns the whole seconds from the wait to the next request.
+// Audits two links. The first request for `path` gets `status`, with a wait that isn't in seconds
+// or a date. Returns the whole seconds from then to the next request.
 fn seconds_of_quiet(path: Str, status: Int, window: Duration) -> Int {
-  with Peers = VaguelyBusy { path, status, window } {
+  objections = [Objection { to: :next(path), status, headers: [("retry-after", "30s")] }]
+  with Peers = FakeApi { links: [hill(), vale()], requests: 100, window, objections } {
     with_api(() => expect run_command(north).stdout.contains("2 audited, 0 flagged, 0 not audited"))
-    asked = Peers.asked_at else panic("the wait was asked for")
-    (Peers.arrivals[asked + 1] - Peers.arrivals[asked]).seconds()
+    Peers.pauses()[0]
   }
 }
 
@@ -90,12 +53,15 @@ test "a wait that can't be read lasts a window if that's longer, whichever reque
 
 test "a 429 whose headers contradict each other gets a minute's wait, and no answer a second's"
     with Peers = quick_api(three_hops()) {
-  (answer, seconds) = each((two_lengths, 60), (chunked_twice, 60), (FakeResponse { status: 0 }, 1))
-  (Peers.requests, Peers.window) = (600, 60s)
-  (Peers.refusals, Peers.refused_path) = ([answer], "levels")
+  (objection, seconds) = each(
+    (Objection { to: :next("levels"), headers: two_lengths }, 60),
+    (Objection { to: :next("levels"), headers: chunked_twice }, 60),
+    (Objection { to: :next("levels"), status: 0 }, 1),
+  )
+  (Peers.requests, Peers.window, Peers.objections) = (600, 60s, [objection])
   with_api(() => {
     run = run_command(days_of_november(3, 3))
-    expect (Peers.arrivals[3] - Peers.arrivals[2]).seconds() == seconds
+    expect Peers.objected_to == [2] and Peers.pauses() == [seconds]
     expect run.stderr.contains("asked for a wait of 60s") == (seconds == 60)
     expect run.exit_code == 0 and run.stdout.contains("\nhill: 6.00 dB past")
     expect run.stdout.contains("Links: 3 audited, 1 flagged, 0 not audited")
@@ -105,7 +71,7 @@ test "a 429 whose headers contradict each other gets a minute's wait, and no ans
 // The fake doesn't throttle here, as no program could keep a wait whose reply was lost. The
 // simulation sends 429s of its own.
 test "whatever fails, the report is right or says what it lacks"
-    with Peers = FakeApi { throttles: false } {
+    with Peers = FakeApi { objections: [] } {
   with_api(() => {
     run = simulate(() => run_command(north))
     if ["can't get the request limit", "can't list the links"].any(

@@ -8,7 +8,7 @@ import server/scenarios {
 }
 import ../main { with_api }
 import ./fake_api { FakeApi, quick_api }
-import ./fake_links { patchy_pair, three_hops }
+import ./fake_links { dry_hops, patchy_pair, three_hops }
 import ./runs { fresh_report, north, run_stored, stored }
 import ./store_files { link_files }
 
@@ -66,12 +66,16 @@ fn run_from(ending: Str) -> CommandResult {
   run_command("NMS_URL='{peer_address("nms")}{ending}' {stored(3, 3)}")
 }
 
-test "a store is refused if NMS_URL differs only in its query"
-    with Peers = quick_api(three_hops()) {
+test "a store is refused if NMS_URL differs only in its query" with Peers = quick_api(dry_hops()) {
   with_api(() => {
+    since = checkpoint()
     lab = run_from("/api?network=lab")
     expect lab.exit_code == 0 and lab.stdout.contains("Links: 3 audited, 0 flagged, 0 not audited")
+    expect since.outgoing_calls("GET").count(call => call.contains("network=lab"))
+      == Peers.arrivals.size
 
+    // A run that took the store's readings for these would miss their fades.
+    Peers.links = three_hops()
     requests = Peers.arrivals.size
     other = run_from(each("/api?network=live", "/api"))
     expect other.exit_code == 2 and other.stdout == "" and other.stderr.contains("season")

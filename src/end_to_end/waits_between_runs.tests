@@ -1,12 +1,11 @@
 // How the runs on one store keep to the API's limit and its waits together. The fake fails any of
 // these tests if a request comes during a wait, or over the limit.
 import server/scenarios {
-  Behavior, FakeResponse, PeerResponse, Peers, becomes_true, main_host, move_clock, peer_address,
-  power_loss, remove_file, run_command, set_disk_fault, set_peer, set_peer_behavior, start_command,
-  wait,
+  Behavior, PeerResponse, Peers, becomes_true, main_host, move_clock, peer_address, power_loss,
+  remove_file, run_command, set_disk_fault, set_peer, set_peer_behavior, start_command, wait,
 }
 import ../main { with_api }
-import ./fake_api { FakeApi, quick_api, too_many, two_lengths }
+import ./fake_api { FakeApi, Objection, quick_api, too_many, two_lengths }
 import ./fake_links { patchy_pair, rainy_pair }
 import ./runs { run_offline, run_stored, stored }
 import ./store_files { Damage, pace_files }
@@ -15,7 +14,7 @@ with scenarios, Peers = FakeApi {}
 
 // Runs until the API has asked for a wait and the run has said so, and then kills it.
 fn kill_in_wait(target: Str, seconds: Int) {
-  Peers.wait_at = (Text(target), seconds)
+  Peers.objections = [too_many(:next(target), "{seconds}")]
   run = start_command(stored(3, 3))
   expect becomes_true(10s, () => run.stderr().contains("the API asked for a wait of {seconds}s"))
   run.signal(:kill)
@@ -185,24 +184,20 @@ test "a mistyped NMS_URL doesn't claim the store, or hold up the next run"
 
 // ## The request for the limit
 
-// Runs an audit whose requests for the limit get `refusals` first. Returns the whole seconds from
-// each of those to the next request.
-fn seconds_after(refusals: [FakeResponse]) -> List<Int> {
-  earlier = Peers.arrivals.size
-  Peers.refusals = refusals
+// Runs an audit whose first requests for the limit get a 429, each with one of these values of
+// Retry-After. Returns the whole seconds from each of those to the next request.
+fn seconds_after(waits: [Str?]) -> List<Int> {
+  Peers.objections = waits.map(retry_after => too_many(:next("limit"), retry_after))
   expect run_command(stored(3, 3)).exit_code == 0
-  List.filled_by(refusals.size, n => {
-    (Peers.arrivals[earlier + n + 1] - Peers.arrivals[earlier + n]).seconds()
-  })
+  Peers.pauses()
 }
 
 test "the request for the limit isn't repeated within the window that the store has learned" {
-  (requests, seconds, answer) =
-    each((1, 70, too_many("1")), (600, 90, too_many(none)), (600, 90, too_many("30s")))
-  with Peers = FakeApi { links: rainy_pair(), requests, window: 1s * seconds, throttles: false } {
+  (requests, seconds, retry_after) = each((1, 70, some("1")), (600, 90, none), (600, 90, "30s"))
+  with Peers = FakeApi { links: rainy_pair(), requests, window: 1s * seconds, objections: [] } {
     with_api(() => {
       expect run_command(stored(3, 3)).exit_code == 0
-      expect seconds_after([answer]) == [seconds]
+      expect seconds_after([retry_after]) == [seconds]
     })
   }
 }
@@ -246,16 +241,16 @@ test "until a run reads the limit, its window is the longer of a minute and the 
       }
     }
 
-    expect seconds_after(throttles.map(throttle => too_many(throttle.retry_after)))
+    expect seconds_after(throttles.map(throttle => throttle.retry_after))
       == throttles.map(throttle => max(max(60, seconds), throttle.seconds))
   })
 }
 
-test "such an answer to the request for the limit ends the run, and leaves its wait to the next"
+test "an unreadable answer to the request for the limit ends the run, and leaves its wait to the next"
     with Peers = quick_api() {
   with_api(() => {
     _ = run_stored(stored(3, 3))
-    Peers.refusals = [two_lengths]
+    Peers.objections = [Objection { to: :next("limit"), headers: two_lengths }]
     run = run_command(stored(3, 3))
     expect run.exit_code == 1 and run.stderr.contains("can't get the request limit")
     expect seconds_to_first_request() == 60
