@@ -2,7 +2,7 @@
 import server/scenarios { CommandResult, Peers, run_command }
 import ../main { with_api }
 import ./fake_api { FakeApi, quick_api }
-import ./fake_links { FakeLink, Flaw, rainy_pair, steady, three_hops, vale, with_dip }
+import ./fake_links { FakeLink, Flaw, november, rainy_pair, steady, three_hops, vale, with_dip }
 import ./report_model { Route, Site }
 import ./runs {
   StoredRun, both_lack, days_of_november, fresh_report, link_lines, not_audited, queried_links,
@@ -40,7 +40,7 @@ test "the report is for the chosen links, and an id that's given twice counts on
 
 test "a neighbour that wasn't chosen corroborates, but isn't flagged, counted or doubted"
     with Peers = quick_api(three_hops()) {
-  Peers.links[1] = FakeLink { ..Peers.links[1], margin: 5 }.reads("01:30:00", none, day: 3)
+  Peers.links[1] = FakeLink { ..Peers.links[1], margin: 5 }.reads(november(3, "01:30:00"), none)
   with_api(() => {
     expect fresh_report(3, 3).contains("\nvale: 3.00 dB past")
     expect fresh_report(3, 3).contains("\n  vale: 1 null reading")
@@ -190,7 +190,7 @@ test "a link that has no margin isn't named unless it's known to be a needed nei
   unplanned = FakeLink { ..three_hops()[1], flaw: :null_margin }
   (chosen, first, second) = each(
     ("moor", deep, unplanned),
-    ("hill", deep.reads("01:15:00", -60, day: 3), unplanned),
+    ("hill", deep.reads(november(3, "01:15:00"), -60), unplanned),
     ("hill", deep, FakeLink { ..unplanned, lat: deep.lat }),
     ("hill", deep, FakeLink { ..unplanned, flaw: :no_a }),
   )
@@ -230,7 +230,12 @@ test "whatever keeps a needed link from being audited, it's named just as a whol
   region = [first] + others
   positions = List.filled_by(region.size, i => Int(i))
   sound = positions.map(i => {
-    link = with_dip("L{i}", "50.0{region[i].site}", 5, if region[i].is_deep { 36 } else { 8 })
+    link = with_dip(
+      "L{i}",
+      "50.0{region[i].site}",
+      november(2, "01:15:00"),
+      if region[i].is_deep { 36 } else { 8 },
+    )
     FakeLink { ..link, lons: (region[i].route.lons.0, region[i].route.lons.1) }
   })
 

@@ -27,25 +27,18 @@ pub fn november(day: Int, clock: Str) -> Moment {
   time.parse("2026-11-{day.zero_pad(2)}T{clock}Z") else panic("that's a time")
 }
 
-pub fn quarter_hour(n: Int) -> Moment {
-  (time.parse("2026-11-02T00:00:00Z") else panic("that's a time")) + 15m * n
-}
-
-// Unless it's told otherwise, these are the quarter hours from the start of 2026-11-02.
-pub fn polled(
-  drops: [Int?],
-  first: Moment = quarter_hour(0),
-  interval: Duration = 15m,
-) -> List<FakeReading> {
+// Readings from `first` on. Each is a drop in decibels, or none for a null.
+pub fn polled(first: Moment, drops: [Int?], interval: Duration = 15m) -> List<FakeReading> {
   List.filled_by(drops.size, n => {
     FakeReading { at: first + interval * n, drop: drops[n].map(drop => Decibels(drop)) }
   })
 }
 
-// A link with twelve samples, of which one is low.
-pub fn with_dip(name: Str, lat: Str, quarter: Int, drop: Int) -> FakeLink {
-  drops = List.filled_by(12, n => some(if n == quarter { drop } else { 0 }))
-  FakeLink { name, lat, readings: polled(drops) }
+// A link that's only polled in the first twelve quarter hours of a day, and is low at one of them.
+pub fn with_dip(name: Str, lat: Str, at: Moment, drop: Int) -> FakeLink {
+  midnight = at.round_down(24h)
+  drops = List.filled_by(12, n => some(if midnight + 15m * n == at { drop } else { 0 }))
+  FakeLink { name, lat, readings: polled(midnight, drops) }
 }
 
 // A link that reads -40 dBm at every quarter hour of the first `days` of November.
@@ -61,18 +54,18 @@ pub fn vale(days: Int = 1) -> FakeLink { steady("vale", "50.01", days) }
 
 pub fn numbered(n: Int) -> Text { "L{n.zero_pad(2)}" }
 
-// Replaces the reading at a time on a day of November.
-pub fn FakeLink.reads(take self, clock: Str, dbm: Decibels?, day: Int = 1) -> FakeLink {
+// Replaces the reading at a time.
+pub fn FakeLink.reads(take self, at: Moment, dbm: Decibels?) -> FakeLink {
   for edit reading in @readings {
-    if reading.at == november(day, clock) { reading.drop = dbm.map(level => -40 - level) }
+    if reading.at == at { reading.drop = dbm.map(level => -40 - level) }
   }
 
   self
 }
 
-// Drops the readings on the 3rd from one time to another, including both.
-pub fn FakeLink.misses(take self, first: Str, last: Str) -> FakeLink {
-  @readings.retain(reading => not (november(3, first) <= reading.at <= november(3, last)))
+// Drops the readings from one time to another, including both.
+pub fn FakeLink.misses(take self, first: Moment, last: Moment) -> FakeLink {
+  @readings.retain(reading => not (first <= reading.at <= last))
   self
 }
 
@@ -83,21 +76,27 @@ pub fn FakeLink.polled_later(take self, lag: Duration) -> FakeLink {
 
 // ## Regions that many tests use
 
+// On the 2nd, hill and vale share a fade. Faulty has a lone dip, and remote is too far away to
+// share.
 pub const north_links: List<FakeLink> = [
-  with_dip("hill", "50.00", quarter: 5, drop: 36),
-  with_dip("vale", "50.01", quarter: 5, drop: 8),
-  with_dip("faulty", "50.02", quarter: 9, drop: 50),
-  with_dip("remote", "50.50", quarter: 5, drop: 45),
+  with_dip("hill", "50.00", november(2, "01:15:00"), drop: 36),
+  with_dip("vale", "50.01", november(2, "01:15:00"), drop: 8),
+  with_dip("faulty", "50.02", november(2, "02:15:00"), drop: 50),
+  with_dip("remote", "50.50", november(2, "01:15:00"), drop: 45),
 ]
 
-// The links of the ticket's cases, for the first eight days of November.
+// Hill and vale are 1.1 km apart, and are polled for the first eight days of November. They share
+// one fade, on the 3rd, in which only hill goes past its margin.
 pub fn rainy_pair() -> List<FakeLink> {
-  [hill(days: 8).reads("01:15:00", -76, day: 3), vale(days: 8).reads("01:15:00", -48, day: 3)]
+  [
+    hill(days: 8).reads(november(3, "01:15:00"), -76),
+    vale(days: 8).reads(november(3, "01:15:00"), -48),
+  ]
 }
 
-// Hill and vale share a fade on the 3rd. Moor has one too, but is far from both.
+// Moor fades with the rainy pair, but is far from both.
 pub fn three_hops() -> List<FakeLink> {
-  rainy_pair() + [steady("moor", "51", days: 8).reads("01:15:00", -75, day: 3)]
+  rainy_pair() + [steady("moor", "51", days: 8).reads(november(3, "01:15:00"), -75)]
 }
 
 // Hill, vale and moor, with no fades.
@@ -113,7 +112,7 @@ pub fn patchy_pair() -> List<FakeLink> {
       if n == 17 { none } else if n % 16 == 0 or n == 15 { some(depth + n / 16) } else { some(0) }
     })
 
-    readings = polled(drops, november(1, "00:00:00"), interval: 3h)
+    readings = polled(november(1, "00:00:00"), drops, interval: 3h)
     FakeLink { name, lat, readings: readings.filter(reading => time.date(reading.at).day != 4) }
   })
 }

@@ -35,12 +35,27 @@ const showery: List<FakeLink> = [
   FakeLink {
     name: "hill",
     lat: "50.00",
-    readings: polled([31, none, 34, 0, 35, none, none, 32, 0, 33, 0, 0, 0, 0]),
+    readings: polled(november(2, "00:00:00"), [
+      31,
+      none,
+      34,
+      0,
+      35,
+      none,
+      none,
+      32,
+      0,
+      33,
+      0,
+      0,
+      0,
+      0,
+    ]),
   },
   FakeLink {
     name: "vale",
     lat: "50.01",
-    readings: polled(List.filled(10, some(8)) + List.filled(11, some(0))),
+    readings: polled(november(2, "00:00:00"), List.filled(10, some(8)) + List.filled(11, some(0))),
   },
 ]
 
@@ -68,7 +83,10 @@ test "the span is from the start of its first day to the end of its last" {
     ("--from 2026-11-03 --to 2026-11-03", 95, 0),
     ("--from 2026-11-03 --to 2026-11-03", 96, 1),
   )
-  readings = polled(List.filled_by(100, n => some(if n == quarter { 35 } else { 0 })))
+  readings = polled(
+    november(2, "00:00:00"),
+    List.filled_by(100, n => some(if n == quarter { 35 } else { 0 })),
+  )
   links = [
     FakeLink { name: "a", lat: "50", readings },
     FakeLink { name: "b", lat: "50.01", margin: 40, readings },
@@ -81,8 +99,8 @@ test "the span is from the start of its first day to the end of its last" {
 }
 
 test "links that are polled a second apart share a short fade" {
-  late = vale().reads("01:15:00", -48).polled_later(1s)
-  expect report_on([hill().reads("01:15:00", -76), late]) == """
+  late = vale().reads(november(1, "01:15:00"), -48).polled_later(1s)
+  expect report_on([hill().reads(november(1, "01:15:00"), -76), late]) == """
     Links: 2 audited, 1 flagged, 0 not audited
     Fades past the margin: 1 flagged, 0 left out as no neighbour shared them
 
@@ -95,30 +113,32 @@ test "links that are polled a second apart share a short fade" {
 }
 
 test "a fade that begins as its neighbour is seen to be clear isn't shared" {
-  expect report_on([hill().reads("01:15:00", -76), vale().reads("01:30:00", -48)])
-    .contains("margin: 0 flagged, 1 left out")
+  expect report_on([
+    hill().reads(november(1, "01:15:00"), -76),
+    vale().reads(november(1, "01:30:00"), -48),
+  ]).contains("margin: 0 flagged, 1 left out")
 }
 
 test "a fade runs on for --max-gap at most, and keeps its last sample even if that's 0" {
   (lag, max_gap, flagged) = each((5m - 1ms, "5m", 1), (5m, "5m", 0), (0s, "0s", 1), (1ms, "0s", 0))
-  deep = hill().reads("01:15:00", -76)
-  shallow = vale().reads("01:15:00", -48)
+  deep = hill().reads(november(1, "01:15:00"), -76)
+  shallow = vale().reads(november(1, "01:15:00"), -48)
   links = each([deep, shallow.polled_later(lag)], [deep.polled_later(lag), shallow])
   expect report_on(links, options: "--max-gap {max_gap}").contains("2 audited, {flagged} flagged")
 }
 
 test "a link's other direction doesn't corroborate it" {
-  forth = hill().reads("01:15:00", -76)
+  forth = hill().reads(november(1, "01:15:00"), -76)
   back = FakeLink { ..forth, name: "hill-back", lons: ("8.02", "8") }
   expect report_on([forth, back]).contains("margin: 0 flagged, 2 left out")
 
-  report = report_on([forth, back, vale().reads("01:15:00", -48)])
+  report = report_on([forth, back, vale().reads(november(1, "01:15:00"), -48)])
   expect report.contains("3 audited, 2 flagged") and report.contains("2 flagged, 0 left out")
   expect report.count("shared by") == 2 and report.count("shared by vale,") == 2
 }
 
 test "a link that has only one of the same ends, or nearly the same two, does corroborate" {
-  forth = hill().reads("01:15:00", -76)
+  forth = hill().reads(november(1, "01:15:00"), -76)
   (a, b) = each(("8", "8.03"), ("8.02", "8.03"), ("8.02", "8.000000000001"))
   expect report_on([forth, FakeLink { ..forth, name: "spur", lons: (a, b) }])
     .contains("2 flagged, 0 left out")
@@ -129,10 +149,10 @@ test "a neighbour is shown with its deepest fade that can be rain, and a lasting
   for edit reading in lowered.readings[..100] { reading.drop = 9 }
   links = [
     hill(days: 4)
-      .reads("00:45:00", -76, day: 2)
-      .reads("01:00:00", -76, day: 2)
-      .reads("01:15:00", -76, day: 2),
-    lowered.reads("01:15:00", -44, day: 2),
+      .reads(november(2, "00:45:00"), -76)
+      .reads(november(2, "01:00:00"), -76)
+      .reads(november(2, "01:15:00"), -76),
+    lowered.reads(november(2, "01:15:00"), -44),
   ]
   report = report_on(links, days: 4)
   expect report.contains("shared by vale, 1.113 km away: 4.00 dB, 2026-11-02T01:15:00Z")
@@ -147,13 +167,13 @@ test "a drop that lasts for over 24 hours corroborates nothing" {
     if november(8, since) <= reading.at <= november(9, "01:15:00") { reading.drop = 5 }
   }
 
-  links = [hill(days: 10).reads("01:15:00", -76, day: 9), lowered]
+  links = [hill(days: 10).reads(november(9, "01:15:00"), -76), lowered]
   expect report_on(links, days: 10).contains("margin: {totals}")
 }
 
 test "a fade that's no deeper than the threshold corroborates nothing, but can be flagged" {
-  unplanned = FakeLink { ..vale().reads("01:15:00", -40.1), margin: 0 }
-  expect report_on([hill().reads("01:15:00", -76), unplanned]) == """
+  unplanned = FakeLink { ..vale().reads(november(1, "01:15:00"), -40.1), margin: 0 }
+  expect report_on([hill().reads(november(1, "01:15:00"), -76), unplanned]) == """
     Links: 2 audited, 1 flagged, 0 not audited
     Fades past the margin: 1 flagged, 1 left out as no neighbour shared them
 

@@ -11,12 +11,12 @@ with scenarios, Peers = FakeApi {}
 
 test "a link that lost its signal in a fade is named, but not flagged" {
   outage = hill()
-    .reads("01:00:00", -60)
-    .reads("01:15:00", none)
-    .reads("01:30:00", none)
-    .reads("01:45:00", -55)
-    .reads("12:00:00", none)
-  expect report_on([outage, vale().reads("01:15:00", -48)]) == """
+    .reads(november(1, "01:00:00"), -60)
+    .reads(november(1, "01:15:00"), none)
+    .reads(november(1, "01:30:00"), none)
+    .reads(november(1, "01:45:00"), -55)
+    .reads(november(1, "12:00:00"), none)
+  expect report_on([outage, vale().reads(november(1, "01:15:00"), -48)]) == """
     Links: 2 audited, 0 flagged, 0 not audited
     Fades past the margin: 0 flagged, 0 left out as no neighbour shared them
 
@@ -28,7 +28,7 @@ test "a link that lost its signal in a fade is named, but not flagged" {
 
 test "a count of nulls is written in plain digits, however large" {
   first = november(1, "01:00:01")
-  var outage = hill().reads("01:00:00", -60)
+  var outage = hill().reads(november(1, "01:00:00"), -60)
   outage.readings.append(List.filled_by(1000, n => FakeReading {
     at: first + 100ms * n,
     drop: none,
@@ -53,8 +53,8 @@ test "a link with levels on fewer than half of the days is named" {
 test "links to check by hand come between the flagged and the unaudited, and still corroborate" {
   links = [
     FakeLink { name: "mill", lat: "50.02", readings: [] },
-    vale().reads("01:15:00", -48),
-    hill().reads("01:15:00", -76).reads("01:30:00", none),
+    vale().reads(november(1, "01:15:00"), -48),
+    hill().reads(november(1, "01:15:00"), -76).reads(november(1, "01:30:00"), none),
   ]
   with Peers = FakeApi { links } {
     with_api(() => {
@@ -80,10 +80,10 @@ test "links to check by hand come between the flagged and the unaudited, and sti
 
 test "a link that couldn't be polled during a fade is named" with Peers = quick_api(dry_hops()) {
   Peers.links[0] = hill(days: 3)
-    .reads("01:00:00", -65, day: 3)
-    .misses("01:15:00", "01:45:00")
-    .reads("02:00:00", -65, day: 3)
-  Peers.links[1] = vale(days: 3).reads("01:15:00", -48, day: 3)
+    .reads(november(3, "01:00:00"), -65)
+    .misses(november(3, "01:15:00"), november(3, "01:45:00"))
+    .reads(november(3, "02:00:00"), -65)
+  Peers.links[1] = vale(days: 3).reads(november(3, "01:15:00"), -48)
   with_api(() => {
     run = run_command(days_of_november(3, 3))
     expect run.exit_code == 0 and run.stdout == """
@@ -102,16 +102,17 @@ const no_fades = "Fades past the margin: 0 flagged, 0 left out as no neighbour s
 
 test "silences go by each link's own interval, and may be at either end of the span" {
   var links = dry_hops()
-  links[0] = links[0].reads("01:00:00", -60, day: 3)
-    .misses("01:15:00", "01:15:00")
-    .reads("06:00:00", -60, day: 3)
-    .reads("06:15:00", none, day: 3)
-    .misses("12:00:00", "12:00:00")
-    .reads("23:00:00", -60, day: 3)
-    .misses("23:15:00", "23:45:00")
-  links[1] = links[1].reads("01:00:00", -48, day: 3)
+  links[0] = links[0].reads(november(3, "01:00:00"), -60)
+    .misses(november(3, "01:15:00"), november(3, "01:15:00"))
+    .reads(november(3, "06:00:00"), -60)
+    .reads(november(3, "06:15:00"), none)
+    .misses(november(3, "12:00:00"), november(3, "12:00:00"))
+    .reads(november(3, "23:00:00"), -60)
+    .misses(november(3, "23:15:00"), november(3, "23:45:00"))
+  links[1] = links[1].reads(november(3, "01:00:00"), -48)
   links[1].readings.retain(reading => reading.at == reading.at.round_down(1h))
-  links[2] = links[2].misses("00:00:00", "00:15:00").reads("00:30:00", -50, day: 3)
+  links[2] = links[2].misses(november(3, "00:00:00"), november(3, "00:15:00"))
+    .reads(november(3, "00:30:00"), -50)
 
   of_hill = """
       hill: 1 null reading in or near a fade, the first at 2026-11-03T06:15:00Z
@@ -167,7 +168,7 @@ test "however a link is polled, its silences in or beside a fade are those of th
 
   readings = drawn.filter_map(reading => reading)
   low = readings.count(reading => (reading.drop else 0) > 0)
-  noon = polled(List.filled(max(low, 1), some(0)), november(1, "12:00:00"), noon_step.time)
+  noon = polled(november(1, "12:00:00"), List.filled(max(low, 1), some(0)), noon_step.time)
   link = FakeLink {
     name: "hill",
     lat: "50",

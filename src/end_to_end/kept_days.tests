@@ -71,7 +71,7 @@ test "a failed query isn't kept and ends its link's queries, but an earlier one 
     _ = [stored(3, 3), stored(6, 6)].map(arguments => run_stored(arguments))
     Peers.links[0] = each(
       FakeLink { ..hill(days: 8), status: 404, fails_after: november(5, "00:00:00") },
-      hill(days: 8).reads("12:00:00", -999, day: 5),
+      hill(days: 8).reads(november(5, "12:00:00"), -999),
     )
     failed = run_stored(stored(1, 8))
     expect failed.exit_code == 3 and failed.report == fresh_report(1, 8)
@@ -195,7 +195,10 @@ test "writes that fail get one warning, and don't change the report or the exit 
 
 test "any id will do, and nothing is written but the store's own files" {
   ids: List<Text> = ["", ".", "..", "../out", "/tmp/out", "a\0b", "CON", "con", "é".repeat(300)]
-  links = List.filled_by(ids.size, i => with_dip(ids[i], "50.0{i}", quarter: 5, drop: 31 + i))
+  links = List.filled_by(
+    ids.size,
+    i => with_dip(ids[i], "50.0{i}", november(2, "01:15:00"), drop: 31 + i),
+  )
   with Peers = quick_api(links) {
     with_api(() => {
       others: List<Text> = ["season/fade-audit-notes", "season/old/link-1", "season/readme.txt"]

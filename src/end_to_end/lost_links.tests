@@ -3,7 +3,7 @@ import server/scenarios { Behavior, Peers, run_command, set_peer_behavior }
 import ../main { with_api }
 import ./chosen_links { run_chosen }
 import ./fake_api { FakeApi, quick_api }
-import ./fake_links { FakeLink, north_links, numbered, polled, three_hops }
+import ./fake_links { FakeLink, north_links, november, numbered, polled, three_hops }
 import ./runs { days_of_november, link_lines, north, queried_links, stored }
 
 with scenarios, Peers = FakeApi {}
@@ -32,7 +32,12 @@ data Fetching {
 // earlier run has put those links in a store.
 fn fetch_with(statuses: [Int], kept: [Int] = []) -> Fetching {
   links = List.filled_by(statuses.size, i => {
-    FakeLink { name: numbered(i + 1), lat: "50", readings: polled([0]), status: statuses[i] }
+    FakeLink {
+      name: numbered(i + 1),
+      lat: "50",
+      readings: polled(november(2, "00:00:00"), [0]),
+      status: statuses[i],
+    }
   })
 
   arguments = if kept.is_empty() { days_of_november(1, 3) } else { stored(1, 3) }

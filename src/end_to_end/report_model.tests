@@ -2,7 +2,7 @@
 import server/scenarios { Peers }
 import ../fades { Decibels }
 import ./fake_api { FakeApi }
-import ./fake_links { FakeLink, FakeReading, november, quarter_hour }
+import ./fake_links { FakeLink, FakeReading, november }
 import ./runs { audit_of }
 
 with scenarios, Peers = FakeApi {}
@@ -266,7 +266,7 @@ test "the whole report matches a simple model, whatever the options" (
   pace: Pace,
   picks: List<Pick>,
 ) {
-  (first, interval) = (quarter_hour(0), pace.interval)
+  (first, interval) = (november(2, "00:00:00"), pace.interval)
   nulls = strays.map(stray => FakeReading {
     at: first + interval * stray.poll + 1s * stray.seconds,
     drop: none,
