@@ -2,7 +2,7 @@
 // Those here are about its options and settings, and end_to_end/ has a file for each other subject.
 import server/scenarios { Peers, peer_address, run_command }
 import ./end_to_end/fake_api { FakeApi }
-import ./end_to_end/runs { days_of_november, north, stored }
+import ./end_to_end/runs { north, stored, wet_day }
 
 with scenarios, Peers = FakeApi {}
 
@@ -62,7 +62,7 @@ test "--link needs an id, and doesn't do away with the need for a list or for NM
     ("--link hill", 2, "NMS_URL"),
   )
   scenarios.run(main, autostart: false, () => {
-    run = run_command("{days_of_november(3, 3)} {options}")
+    run = run_command("{wet_day} {options}")
     expect run.exit_code == exit_code and run.stdout == "" and run.stderr.contains(word)
   })
 }

@@ -5,13 +5,11 @@ import ./fake_api { FakeApi, quick_api }
 import ./fake_links { FakeLink, Flaw, november, rainy_pair, steady, three_hops, vale, with_dip }
 import ./report_model { Route, Site }
 import ./runs {
-  StoredRun, both_lack, days_of_november, fresh_report, link_lines, not_audited, queried_links,
-  run_offline, run_stored, stored,
+  Audit, both_lack, days_of_november, fresh_report, not_audited, run_audit, run_offline, stored,
+  wet_day,
 }
 
 with scenarios, Peers = FakeApi {}
-
-pub fn run_chosen(options: Str) -> StoredRun { run_stored("{days_of_november(3, 3)} {options}") }
 
 fn title_for(links: Str) -> Text {
   "Fade margin audit of {links} in north, 2026-11-03 to 2026-11-03, with neighbours within 10 km\n"
@@ -31,7 +29,7 @@ test "the report is for the chosen links, and an id that's given twice counts on
     with Peers = quick_api(three_hops()) {
   Peers.links[2].status = each(200, 404)
   with_api(() => {
-    run = run_chosen("--link vale --link hill --link vale")
+    run = run_audit("{wet_day} --link vale --link hill --link vale")
     expect run.exit_code == 0 and run.queries == ["hill 11-03 11-04", "vale 11-03 11-04"]
     expect run.report
       == title_for("2 links") + "Links: 2 audited, 1 flagged, 0 not audited\n" + hill_flagged
@@ -45,7 +43,7 @@ test "a neighbour that wasn't chosen corroborates, but isn't flagged, counted or
     expect fresh_report(3, 3).contains("\nvale: 3.00 dB past")
     expect fresh_report(3, 3).contains("\n  vale: 1 null reading")
 
-    run = run_chosen("--link hill")
+    run = run_audit("{wet_day} --link hill")
     expect run.exit_code == 0
     expect run.report
       == title_for("1 link") + "Links: 1 audited, 1 flagged, 0 not audited\n" + hill_flagged
@@ -55,7 +53,7 @@ test "a neighbour that wasn't chosen corroborates, but isn't flagged, counted or
 test "ids that the region doesn't list are all named, and no levels are asked for"
     with Peers = quick_api(each(three_hops(), [])) {
   with_api(() => {
-    run = run_command("{days_of_november(3, 3)} --link moor --link Hill --link vale,moor")
+    run = run_command("{wet_day} --link moor --link Hill --link vale,moor")
     expect run.exit_code == 1 and run.stdout == "" and Peers.fetched.is_empty()
     expect run.stderr.contains("no link Hill\n") and run.stderr.contains(`no link "vale,moor"`)
     expect run.stderr.contains("no link moor") == Peers.links.is_empty()
@@ -66,7 +64,7 @@ test "an id is taken just as it's given" {
   id = each("vale,moor", " hill", "HILL", "a=b&c", "-x", "é")
   with Peers = quick_api(three_hops() + [steady(id, "52", days: 3)]) {
     with_api(() => {
-      expect run_chosen("'--link={id}'").report == title_for("1 link") + """
+      expect run_audit("{wet_day} '--link={id}'").report == title_for("1 link") + """
         Links: 1 audited, 0 flagged, 0 not audited
         Fades past the margin: 0 flagged, 0 left out as no neighbour shared them
 
@@ -83,13 +81,13 @@ test "a link with no neighbours is fetched alone, and can then be audited offlin
 
     """
   with_api(() => {
-    expect run_chosen("--link moor --store season")
-      == StoredRun { exit_code: 0, report, queries: ["moor 11-03 11-04"] }
+    expect run_audit("{wet_day} --link moor --store season")
+      == Audit { exit_code: 0, report, queries: ["moor 11-03 11-04"] }
     expect run_offline(3, 3, "--link moor") == CommandResult { stdout: report }
 
     // The store has the whole list, and doesn't take the other links to have been fetched.
     expect run_offline(3, 3).stdout.ends_with(both_lack("1 of 1"))
-    expect run_stored(stored(3, 3)).queries == ["hill 11-03 11-04", "vale 11-03 11-04"]
+    expect run_audit(stored(3, 3)).queries == ["hill 11-03 11-04", "vale 11-03 11-04"]
   })
 }
 
@@ -111,7 +109,7 @@ test "a neighbour is only fetched if it could corroborate a chosen link's fade p
   links.push(FakeLink { ..links[0], name: "back", lons: ("8.02", "8") })
   links.push(FakeLink { ..links[0], name: "level", margin: 36 })
   with Peers = quick_api(links) {
-    with_api(() => expect queried_links(run_chosen(options)) == asked)
+    with_api(() => expect run_audit("{wet_day} {options}").queried_links().join(" ") == asked)
   }
 }
 
@@ -127,16 +125,16 @@ test "a chosen link that can't be audited is named, and needs no neighbours" {
   unplanned = FakeLink { ..vale(), name: "unplanned", margin: -1 }
   with Peers = quick_api(rainy_pair() + [broken, unplanned]) {
     with_api(() => {
-      run = run_chosen("--link moor --radius 200")
+      run = run_audit("{wet_day} --link moor --radius 200")
       expect run.exit_code == 3 and run.queries.size == asked
-      expect run.report.cut('\n').1
+      expect run.after_title()
         == "Links: 0 audited, 0 flagged, 1 not audited\n"
           + "Fades past the margin: 0 flagged, 0 left out as no neighbour shared them\n"
           + "{not_audited}  moor: {reason}\n"
 
       // Neither is any concern of a run that doesn't choose or need it.
-      expect run_chosen("--link vale").exit_code == 0
-      expect run_chosen("--link hill").report.cut_text(not_audited).1
+      expect run_audit("{wet_day} --link vale").exit_code == 0
+      expect run_audit("{wet_day} --link hill").report.cut_text(not_audited).1
         == "  unplanned: its margin of -1 dB is impossible\n"
     })
   }
@@ -149,7 +147,7 @@ test "a neighbour that's needed and can't be read is named, though it isn't in t
     + "Fades past the margin: 0 flagged, 1 left out as no neighbour shared them\n{not_audited}"
   Peers.links[1].status = 404
   with_api(() => {
-    lost = run_chosen("--link hill --store season")
+    lost = run_audit("{wet_day} --link hill --store season")
     expect lost.exit_code == 3 and lost.report == "{lone}  vale: answered 404\n"
     offline = run_offline(3, 3, "--link hill")
     expect offline.exit_code == 3
@@ -157,7 +155,7 @@ test "a neighbour that's needed and can't be read is named, though it isn't in t
 
     // Hill is in the store now, and still needs its neighbour.
     Peers.links[1].status = 200
-    mended = run_chosen("--link hill --store season")
+    mended = run_audit("{wet_day} --link hill --store season")
     expect mended.exit_code == 0 and mended.queries == ["vale 11-03 11-04"]
     expect mended.report.ends_with(hill_flagged)
     expect run_offline(3, 3, "--link hill") == CommandResult { stdout: mended.report }
@@ -176,8 +174,8 @@ test "a neighbour that's needed and has no margin is named, and its levels aren'
       + "Fades past the margin: 0 flagged, 1 left out as no neighbour shared them\n"
       + "{not_audited}{named}"
     for options in ["--link hill", "--link hill --store season"] {
-      expect run_chosen(options)
-        == StoredRun { exit_code: 3, report, queries: ["hill 11-03 11-04"] }
+      expect run_audit("{wet_day} {options}")
+        == Audit { exit_code: 3, report, queries: ["hill 11-03 11-04"] }
     }
 
     offline = run_offline(3, 3, "--link hill")
@@ -196,7 +194,7 @@ test "a link that has no margin isn't named unless it's known to be a needed nei
   )
   with Peers = quick_api([first, second, three_hops()[2]]) {
     with_api(() => {
-      run = run_chosen("--link {chosen}")
+      run = run_audit("{wet_day} --link {chosen}")
       expect run.exit_code == 0 and not run.report.contains("vale")
     })
   }
@@ -256,17 +254,17 @@ test "whatever keeps a needed link from being audited, it's named just as a whol
   with Peers = quick_api(links) {
     with_api(() => {
       audit = "{days_of_november(2, 2)} --radius 1.5"
-      whole = link_lines(run_stored(audit).report.cut_text(not_audited).1 else "")
+      whole = run_audit(audit).lines_under(not_audited)
       named = whole.filter(line => needed.any(i => line.starts_with("L{i}:")))
       expect named.size == needed.count(i => region[i].trouble is not none)
 
-      run = run_stored(audit + chosen.map(i => " --link L{i}").join(""))
-      expect link_lines(run.report.cut_text(not_audited).1 else "") == named
+      run = run_audit(audit + chosen.map(i => " --link L{i}").join(""))
+      expect run.lines_under(not_audited) == named
       expect run.exit_code == if named.is_empty() { 0 } else { 3 }
 
       lost = chosen.count(i => region[i].trouble is not none)
       expect run.report.contains("flagged, {lost} not audited")
-      expect queried_links(run).words().map(word => Text(word)).sorted()
+      expect run.queried_links().sorted()
         == needed
           .filter(i => region[i].trouble is none | some(:no_history | :no_readings))
           .map(i => "L{i}")

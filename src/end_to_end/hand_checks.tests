@@ -1,11 +1,10 @@
 // Which links are named to check by hand.
 import server/scenarios { CommandResult, Peers, run_command }
 import ../main { with_api }
-import ./chosen_links { run_chosen }
 import ./fake_api { FakeApi, quick_api }
 import ./fake_links { FakeLink, FakeReading, dry_hops, hill, november, polled, vale }
 import ./report_model { Design, Poll, model_doubts, model_fades }
-import ./runs { check_by_hand, days_of_november, report_on, run_offline }
+import ./runs { check_by_hand, report_on, run_audit, run_offline, wet_day }
 
 with scenarios, Peers = FakeApi {}
 
@@ -85,7 +84,7 @@ test "a link that couldn't be polled during a fade is named" with Peers = quick_
     .reads(november(3, "02:00:00"), -65)
   Peers.links[1] = vale(days: 3).reads(november(3, "01:15:00"), -48)
   with_api(() => {
-    run = run_command(days_of_november(3, 3))
+    run = run_command(wet_day)
     expect run.exit_code == 0 and run.stdout == """
       Fade margin audit of north, 2026-11-03 to 2026-11-03, with neighbours within 10 km
       Links: 3 audited, 0 flagged, 0 not audited
@@ -123,12 +122,12 @@ test "silences go by each link's own interval, and may be at either end of the s
   (options, audited, lines) = each(("", 3, of_hill + of_moor), ("--link hill", 1, Text(of_hill)))
   with Peers = quick_api(links) {
     with_api(() => {
-      run = run_chosen(options)
+      run = run_audit("{wet_day} {options}")
       expect run.exit_code == 0
-      expect run.report.cut('\n').1
+      expect run.after_title()
         == "Links: {audited} audited, 0 flagged, 0 not audited\n{no_fades}{check_by_hand}{lines}"
 
-      expect run_chosen("{options} --store season") == run
+      expect run_audit("{wet_day} {options} --store season") == run
       expect run_offline(3, 3, options) == CommandResult { stdout: run.report }
     })
   }

@@ -6,7 +6,7 @@ import server/scenarios {
 import ../main { with_api }
 import ./fake_api { FakeApi, quick_api }
 import ./fake_links { FakeLink, hill, november, rainy_pair, with_dip }
-import ./runs { StoredRun, both_lack, fresh_report, north_report, run_offline, run_stored, stored }
+import ./runs { Audit, both_lack, fresh_report, north_report, run_audit, run_offline, stored }
 import ./store_files { Damage, all_files, link_files }
 
 with scenarios, Peers = FakeApi {}
@@ -14,16 +14,16 @@ with scenarios, Peers = FakeApi {}
 test "only the days that the store lacks are asked for, and new margins apply, offline too"
     with Peers = quick_api() {
   with_api(() => {
-    expect run_stored(stored(3, 4)).queries == ["hill 11-03 11-05", "vale 11-03 11-05"]
+    expect run_audit(stored(3, 4)).queries == ["hill 11-03 11-05", "vale 11-03 11-05"]
 
-    wider = run_stored(stored(1, 6))
+    wider = run_audit(stored(1, 6))
     expect wider.queries
       == ["hill 11-01 11-03", "hill 11-05 11-07", "vale 11-01 11-03", "vale 11-05 11-07"]
     expect wider.report == fresh_report(1, 6) and wider.exit_code == 0
     expect wider.report.contains("hill: 6.00 dB past its margin of 30.00 dB")
 
     Peers.links[0].margin = 32
-    again = run_stored(stored(1, 6))
+    again = run_audit(stored(1, 6))
     expect again.queries.is_empty()
     expect again.report.contains("hill: 4.00 dB past its margin of 32.00 dB")
 
@@ -51,7 +51,7 @@ test "a day is only kept if it ended at least 24 hours before the run began"
     expect run_command(stored(1, 4)).exit_code == 0
     expect run_offline(1, 4).stdout.ends_with(both_lack("{lacking} of 4"))
 
-    again = run_stored(stored(1, 4))
+    again = run_audit(stored(1, 4))
     expect again.queries == ["hill {first_lacking} 11-05", "vale {first_lacking} 11-05"]
     expect again.report == fresh_report(1, 4)
   })
@@ -59,27 +59,27 @@ test "a day is only kept if it ended at least 24 hours before the run began"
 
 test "days with no readings are kept too" with Peers = quick_api() {
   with_api(() => {
-    first = run_stored(stored(20, 21))
+    first = run_audit(stored(20, 21))
     expect first.report.contains("hill: it has no readings in this span")
-    expect run_stored(stored(20, 21)) == StoredRun { ..first, queries: [] }
+    expect run_audit(stored(20, 21)) == Audit { ..first, queries: [] }
   })
 }
 
 test "a failed query isn't kept and ends its link's queries, but an earlier one is kept"
     with Peers = quick_api() {
   with_api(() => {
-    _ = [stored(3, 3), stored(6, 6)].map(arguments => run_stored(arguments))
+    _ = [stored(3, 3), stored(6, 6)].map(arguments => run_audit(arguments))
     Peers.links[0] = each(
       FakeLink { ..hill(days: 8), status: 404, fails_after: november(5, "00:00:00") },
       hill(days: 8).reads(november(5, "12:00:00"), -999),
     )
-    failed = run_stored(stored(1, 8))
+    failed = run_audit(stored(1, 8))
     expect failed.exit_code == 3 and failed.report == fresh_report(1, 8)
     expect failed.queries.filter(query => query.starts_with("hill"))
       == ["hill 11-01 11-03", "hill 11-04 11-06"]
 
     Peers.links = rainy_pair()
-    mended = run_stored(stored(1, 8))
+    mended = run_audit(stored(1, 8))
     expect mended.queries == ["hill 11-04 11-06", "hill 11-07 11-09"]
     expect mended.report == fresh_report(1, 8)
   })
@@ -89,7 +89,7 @@ test "a failed query isn't kept and ends its link's queries, but an earlier one 
 
 test "--offline ignores NMS_URL and NMS_TOKEN" with Peers = quick_api() {
   with_api(() => {
-    report = run_stored(stored(3, 3)).report
+    report = run_audit(stored(3, 3)).report
     for setting in ["NMS_URL=nonsense", "NMS_URL=https://other.example", "NMS_TOKEN='a\nb'"] {
       expect run_command("{setting} {stored(3, 3)} --offline") == CommandResult { stdout: report }
     }
@@ -98,20 +98,20 @@ test "--offline ignores NMS_URL and NMS_TOKEN" with Peers = quick_api() {
 
 test "--offline uses the region's list as it was last fetched whole" {
   with_api(() => {
-    expect run_stored(stored(1, 2)).report == north_report
+    expect run_audit(stored(1, 2)).report == north_report
 
     // Another region's list doesn't replace it, and nor does one that breaks off.
     elsewhere = "--region ../south --from 2026-11-01 --to 2026-11-02 --store season"
-    expect run_stored(elsewhere).exit_code == 1
+    expect run_audit(elsewhere).exit_code == 1
     expect run_command("{elsewhere} --offline").stderr.contains("has no links")
     Peers.links[0].margin = 32
     Peers.links[3].lat = "not JSON"
-    expect run_stored(stored(1, 2)).exit_code == 1
+    expect run_audit(stored(1, 2)).exit_code == 1
     expect run_offline(1, 2).stdout == north_report
 
     // An entry that can't be used is kept with the rest.
     Peers.links[3].lat = "91"
-    latest = run_stored(stored(1, 2))
+    latest = run_audit(stored(1, 2))
     expect latest.report.contains("remote: its entry can't be read")
     expect run_offline(1, 2).stdout == latest.report
   })
@@ -121,10 +121,10 @@ test "a list that's out of date isn't used offline, if the new one couldn't be k
     with Peers = quick_api() {
   (margin, exit_code) = each((30, 0), (32, 1))
   with_api(() => {
-    _ = run_stored(stored(3, 3))
+    _ = run_audit(stored(3, 3))
     Peers.links[0].margin = margin
     main_host().edit_disk(disk => { disk.free_bytes = 0 })
-    expect run_stored(stored(3, 3)).exit_code == 0
+    expect run_audit(stored(3, 3)).exit_code == 0
     expect run_offline(3, 3).exit_code == exit_code
   })
 }
@@ -137,12 +137,12 @@ test "a link whose second page failed is fetched again, and so is whatever is da
   Peers.loses_later_pages_of = "vale"
   damage = each(Damage.all)
   with_api(() => {
-    partial = run_stored(stored(3, 3))
+    partial = run_audit(stored(3, 3))
     expect partial.exit_code == 3 and partial.report.contains("\n  vale: answered 404")
     expect partial.report.contains("margin: 0 flagged, 1 left out")
 
     Peers.loses_later_pages_of = none
-    whole = run_stored(stored(3, 3))
+    whole = run_audit(stored(3, 3))
     expect whole.queries == ["vale 11-03 11-04"] and whole.exit_code == 0
     expect whole.report == fresh_report(3, 3) and whole.report.contains("\nhill: 6.00 dB past")
 
@@ -157,7 +157,7 @@ test "a link whose second page failed is fetched again, and so is whatever is da
         expect offline == CommandResult { stdout: whole.report }
       }
 
-      again = run_stored(stored(3, 3))
+      again = run_audit(stored(3, 3))
       expect again.report == whole.report and again.exit_code == 0
       expect again.queries.size == if path.contains("/link-") { 1 } else { 0 }
     }
@@ -166,12 +166,12 @@ test "a link whose second page failed is fetched again, and so is whatever is da
 
 test "one link's file doesn't pass for another's" with Peers = quick_api() {
   with_api(() => {
-    first = run_stored(stored(3, 3))
+    first = run_audit(stored(3, 3))
     [a, b] = link_files() else panic("there are two links")
     (of_a, of_b) = (read_file_bytes(a) else [], read_file_bytes(b) else [])
     write_file(a, of_b)
     write_file(b, of_a)
-    expect run_stored(stored(3, 3)) == first
+    expect run_audit(stored(3, 3)) == first
   })
 }
 
@@ -180,7 +180,7 @@ test "writes that fail get one warning, and don't change the report or the exit 
   has_begun = each(false, true)
   with_api(() => {
     write_file("season/readme.txt", "Histories for the north.\n")
-    if has_begun { _ = run_stored(stored(3, 3)) }
+    if has_begun { _ = run_audit(stored(3, 3)) }
     expected = fresh_report(1, 6)
 
     set_disk_fault(:full)
@@ -188,7 +188,7 @@ test "writes that fail get one warning, and don't change the report or the exit 
     expect run.exit_code == 0 and run.stdout == expected and run.stderr.count("warning") == 1
 
     set_disk_fault(:ok)
-    later = run_stored(stored(1, 6))
+    later = run_audit(stored(1, 6))
     expect later.report == expected and later.queries.size == if has_begun { 4 } else { 2 }
   })
 }
@@ -204,9 +204,9 @@ test "any id will do, and nothing is written but the store's own files" {
       others: List<Text> = ["season/fade-audit-notes", "season/old/link-1", "season/readme.txt"]
       for path in others { write_file(path, path) }
 
-      first = run_stored(stored(2, 2))
+      first = run_audit(stored(2, 2))
       expect first.report.contains("9 audited, 9 flagged") and first.report == fresh_report(2, 2)
-      expect run_stored(stored(2, 2)) == StoredRun { ..first, queries: [] }
+      expect run_audit(stored(2, 2)) == Audit { ..first, queries: [] }
       expect run_offline(2, 2).stdout == first.report
 
       expect all_files().all(path => path.starts_with("season/"))

@@ -1,10 +1,9 @@
 // What becomes of links whose levels can't be had, and when the API is given up.
 import server/scenarios { Behavior, Peers, run_command, set_peer_behavior }
 import ../main { with_api }
-import ./chosen_links { run_chosen }
 import ./fake_api { FakeApi, quick_api }
 import ./fake_links { FakeLink, north_links, november, numbered, polled, three_hops }
-import ./runs { days_of_november, link_lines, north, queried_links, stored }
+import ./runs { check_by_hand, days_of_november, north, not_audited, run_audit, stored, wet_day }
 
 with scenarios, Peers = FakeApi {}
 
@@ -17,84 +16,71 @@ test "links whose history can't be had are named, and the exit code is 3" {
   })
 }
 
-// `fetched` has the link of each request for levels, and `doubted` and `skipped` have the lines of
-// the report's last two sections.
-data Fetching {
-  exit_code: Int,
-  totals: Text,
-  fetched: List<Text>,
-  doubted: List<Text>,
-  skipped: List<Text>,
-}
-
-// Audits links from L01 on, whose levels answer with `statuses`. Each has levels on one day of
-// three, so that the report names those that it audited. If there are any positions in `kept`, an
-// earlier run has put those links in a store.
-fn fetch_with(statuses: [Int], kept: [Int] = []) -> Fetching {
+// Has the API serve links from L01 on, whose levels answer with `statuses`, and returns the
+// arguments that audit them. Each has levels on one day of three, so that the report names those
+// that it audited. If there are any positions in `kept`, an earlier run puts those links in a
+// store.
+fn set_up_links(statuses: [Int], kept: [Int] = []) -> Text {
+  readings = polled(november(2, "00:00:00"), [0])
   links = List.filled_by(statuses.size, i => {
-    FakeLink {
-      name: numbered(i + 1),
-      lat: "50",
-      readings: polled(november(2, "00:00:00"), [0]),
-      status: statuses[i],
-    }
+    FakeLink { name: numbered(i + 1), lat: "50", readings, status: statuses[i] }
   })
 
-  arguments = if kept.is_empty() { days_of_november(1, 3) } else { stored(1, 3) }
-  var outcome: Fetching? = none
-  with Peers = FakeApi { links: kept.map(i => FakeLink { ..links[i], status: 200 }) } {
-    with_api(() => {
-      if not kept.is_empty() {
-        expect run_command(arguments).exit_code == 0
-        Peers.fetched = []
-      }
-
-      Peers.links = links
-      run = run_command(arguments)
-      (audited, skipped) = run.stdout.cut_text("Not audited")
-      outcome = Fetching {
-        exit_code: run.exit_code,
-        totals: run.stdout.lines()[1],
-        fetched: Peers.fetched,
-        doubted: link_lines(audited),
-        skipped: link_lines(skipped else ""),
-      }
-    })
+  if not kept.is_empty() {
+    Peers.links = kept.map(i => FakeLink { ..links[i], status: 200 })
+    expect run_audit(stored(1, 3)).exit_code == 0
+    Peers.fetched = []
   }
 
-  outcome else panic("the command ran")
+  Peers.links = links
+  if kept.is_empty() { days_of_november(1, 3) } else { stored(1, 3) }
+}
+
+// The lines for 15 links, if the first ten and the last are lost with `status`.
+fn given_up_lines(status: Int) -> List<Text> {
+  List.filled_by(15, i => {
+    reason = if 10 <= i < 14 {
+      "not asked for, as the API had stopped answering"
+    } else {
+      "answered {status}"
+    }
+
+    "{numbered(i + 1)}: {reason}"
+  })
 }
 
 test "a dead site's ten radios don't end the audit" {
-  run = fetch_with(List.filled(10, 500) + List.filled(5, 200))
-  expect run.exit_code == 3 and run.totals == "Links: 5 audited, 0 flagged, 10 not audited"
+  with_api(() => {
+    run = run_audit(set_up_links(List.filled(10, 500) + List.filled(5, 200)))
+    expect run.exit_code == 3
+    expect run.after_title().starts_with("Links: 5 audited, 0 flagged, 10 not audited\n")
+  })
 }
 
 test "if the last link is lost too, no more are asked for" {
-  run = fetch_with(List.filled(15, 500))
-  expect run.fetched
-    == ([1, 2, 3, 4, 5, 6, 7, 8, 9, 10, 15].flat_map(n => List.filled(5, numbered(n))))
-  expect run.exit_code == 3
-    and run.skipped == List.filled_by(15, i => {
-      reason = if 10 <= i < 14 {
-        "not asked for, as the API had stopped answering"
-      } else {
-        "answered 500"
-      }
-
-      "{numbered(i + 1)}: {reason}"
-    })
+  with_api(() => {
+    run = run_audit(set_up_links(List.filled(15, 500)))
+    expect Peers.fetched
+      == ([1, 2, 3, 4, 5, 6, 7, 8, 9, 10, 15].flat_map(n => List.filled(5, numbered(n))))
+    expect run.exit_code == 3 and run.lines_under(not_audited) == given_up_lines(500)
+  })
 }
 
 test "a link that's in the store is judged after the API is given up, and isn't the last one tried" {
-  run = fetch_with(List.filled(15, 401), kept: [11, 14])
-  expect run.fetched == [1, 2, 3, 4, 5, 6, 7, 8, 9, 10, 14].map(n => numbered(n))
-  expect run.doubted == ["L12: levels on only 1 of 3 days", "L15: levels on only 1 of 3 days"]
-  expect run.skipped.count(line => line.contains("not asked for")) == 2
+  with_api(() => {
+    run = run_audit(set_up_links(List.filled(15, 401), kept: [11, 14]))
+    expect Peers.fetched == [1, 2, 3, 4, 5, 6, 7, 8, 9, 10, 14].map(n => numbered(n))
+    expect run.lines_under(check_by_hand)
+      == ["L12: levels on only 1 of 3 days", "L15: levels on only 1 of 3 days"]
+    expect run.lines_under(not_audited).count(line => line.contains("not asked for")) == 2
+  })
 }
 
 test "a link that's in the store breaks a row of lost links" {
-  expect fetch_with(List.filled(19, 401), kept: [9]).fetched.size == 18
+  with_api(() => {
+    _ = run_audit(set_up_links(List.filled(19, 401), kept: [9]))
+    expect Peers.fetched.size == 18
+  })
 }
 
 // A link that's `kept` is in the store, though the API has lost it since.
@@ -150,13 +136,14 @@ test "whichever links are lost, each is fetched once at most, and the report kee
   }
 
   kept = List.filled_by(answers.size, i => Int(i)).filter(i => answers[i] is :kept)
-  expect fetch_with(answers.map(answer => answer.status), kept) == Fetching {
-    exit_code: if skipped.is_empty() { 0 } else { 3 },
-    totals: "Links: {doubted.size} audited, 0 flagged, {skipped.size} not audited",
-    fetched: turns.flat_map(i => List.filled(answers[i].tries, numbered(i + 1))),
-    doubted,
-    skipped,
-  }
+  with_api(() => {
+    run = run_audit(set_up_links(answers.map(answer => answer.status), kept))
+    expect run.exit_code == if skipped.is_empty() { 0 } else { 3 }
+    expect run.after_title()
+      .starts_with("Links: {doubted.size} audited, 0 flagged, {skipped.size} not audited\n")
+    expect run.lines_under(check_by_hand) == doubted and run.lines_under(not_audited) == skipped
+    expect Peers.fetched == turns.flat_map(i => List.filled(answers[i].tries, numbered(i + 1)))
+  })
 }
 
 test "chosen links and their neighbours are one row of lost links, and are named in the API's order" {
@@ -170,17 +157,9 @@ test "chosen links and their neighbours are one row of lost links, and are named
   )
   with Peers = quick_api([three_hops()[0]] + locked + [three_hops()[2]]) {
     with_api(() => {
-      run = run_chosen("--link hill {chosen}")
-      expect run.exit_code == 3 and queried_links(run) == "hill {turns}"
-      expect link_lines(run.report) == List.filled_by(15, i => {
-        reason = if 10 <= i < 14 {
-          "not asked for, as the API had stopped answering"
-        } else {
-          "answered 401"
-        }
-
-        "{numbered(i + 1)}: {reason}"
-      })
+      run = run_audit("{wet_day} --link hill {chosen}")
+      expect run.exit_code == 3 and run.queried_links().join(" ") == "hill {turns}"
+      expect run.lines_under(not_audited) == given_up_lines(401)
     })
   }
 }

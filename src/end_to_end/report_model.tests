@@ -1,9 +1,10 @@
 // A simple model of the whole report, which shares nothing with the program's own code.
 import server/scenarios { Peers }
 import ../fades { Decibels }
+import ../main { with_api }
 import ./fake_api { FakeApi }
 import ./fake_links { FakeLink, FakeReading, november }
-import ./runs { audit_of }
+import ./runs { days_of_november, run_audit }
 
 with scenarios, Peers = FakeApi {}
 
@@ -307,8 +308,14 @@ test "the whole report matches a simple model, whatever the options" (
       expected += "\nCheck by hand, as these may have faded deeper than they show:\n{doubts}"
     }
 
-    (report, asked) = audit_of(links, days, options + given.map(i => " --link link{i}").join(""))
-    expect report == expected
-    expect asked.sorted() == positions.filter(i => model.needs(i)).map(i => "link{i}")
+    named = given.map(i => " --link link{i}").join("")
+    with Peers = FakeApi { links } {
+      with_api(() => {
+        run = run_audit("{days_of_november(1, days)} {options}{named}")
+        expect run.exit_code == 0 and run.after_title() == expected
+        expect run.queried_links().sorted()
+          == positions.filter(i => model.needs(i)).map(i => "link{i}")
+      })
+    }
   }
 }

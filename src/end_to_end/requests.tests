@@ -3,7 +3,7 @@ import server/scenarios { Peers, run_command }
 import ../main { with_api }
 import ./fake_api { FakeApi, Objection, chunked_twice, quick_api, too_many, two_lengths }
 import ./fake_links { hill, north_links, three_hops, vale }
-import ./runs { days_of_november, north, north_report }
+import ./runs { north, north_report, wet_day }
 
 with scenarios, Peers = FakeApi {}
 
@@ -60,7 +60,7 @@ test "a 429 whose headers contradict each other gets a minute's wait, and no ans
   )
   (Peers.requests, Peers.window, Peers.objections) = (600, 60s, [objection])
   with_api(() => {
-    run = run_command(days_of_november(3, 3))
+    run = run_command(wet_day)
     expect Peers.objected_to == [2] and Peers.pauses() == [seconds]
     expect run.stderr.contains("asked for a wait of 60s") == (seconds == 60)
     expect run.exit_code == 0 and run.stdout.contains("\nhill: 6.00 dB past")

@@ -5,7 +5,7 @@ import server/scenarios {
 import ../main { with_api }
 import ./fake_api { FakeApi, quick_api }
 import ./fake_links { november, patchy_pair }
-import ./runs { StoredRun, days_of_november, fresh_report, run_offline, run_stored, stored }
+import ./runs { Audit, days_of_november, fresh_report, run_audit, run_offline, stored }
 import ./store_files { Damage, all_files, link_files }
 
 with scenarios, Peers = FakeApi {}
@@ -37,7 +37,7 @@ test "whatever runs came before, the report is a fresh one's, and only lacking d
       audit = "{days_of_november(visit.first, visit.last)} --max-gap 3h"
       is_vale_lost = visit.kind is :vale_is_lost and not days.all(day => of_vale.has(day))
       Peers.links[1].status = if is_vale_lost { 404 } else { 200 }
-      fresh = run_stored(audit)
+      fresh = run_audit(audit)
 
       if visit.kind is :offline {
         run = run_offline(visit.first, visit.last, "--max-gap 3h")
@@ -65,7 +65,7 @@ test "whatever runs came before, the report is a fresh one's, and only lacking d
       var for_vale = model_queries("vale", of_vale, visit)
       if is_vale_lost { for_vale.truncate(1) }
       queries = model_queries("hill", of_hill, visit) + for_vale
-      expect run_stored("{audit} --store season") == StoredRun { ..fresh, queries }
+      expect run_audit("{audit} --store season") == Audit { ..fresh, queries }
 
       has_list = true
       of_hill.extend(days.filter(day => day < 6))
@@ -84,7 +84,7 @@ test "however a run ends, the next gives the right report, and a kill loses only
     set_peer_deadline("nms", 0s)
     expected = fresh_report(1, 5)
     wait(5s)
-    _ = run_stored(stored(3, 3))
+    _ = run_audit(stored(3, 3))
 
     earlier = Peers.queries.size
     run = simulate(() => run_command(stored(1, 5)))
@@ -103,7 +103,7 @@ test "however a run ends, the next gives the right report, and a kill loses only
         or (offline.exit_code == 3 and offline.stdout.contains("lacks"))
     }
 
-    next = run_stored(stored(1, 5))
+    next = run_audit(stored(1, 5))
     expect next.exit_code == 0 and next.report == expected
 
     // A query that couldn't be written is lost too, which the run has warned of.

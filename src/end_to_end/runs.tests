@@ -14,27 +14,29 @@ pub fn days_of_november(first: Int, last: Int) -> Text {
   "--region north --from 2026-11-{first.zero_pad(2)} --to 2026-11-{last.zero_pad(2)}"
 }
 
+// The day of the rainy pair's fade.
+pub const wet_day = days_of_november(3, 3)
+
 pub fn stored(first: Int, last: Int) -> Text { "{days_of_november(first, last)} --store season" }
 
 // ## Running
 
-pub data StoredRun { exit_code: Int, report: Text, queries: List<Text> }
+// How a run ended, and the queries that the fake API served it.
+pub data Audit { exit_code: Int, report: Text, queries: List<Text> }
 
-pub fn run_stored(arguments: Str) -> StoredRun {
+// Runs the program in the scene that `with_api` has begun.
+pub fn run_audit(arguments: Str) -> Audit {
   earlier = Peers.queries.size
   run = run_command(arguments)
-  StoredRun { exit_code: run.exit_code, report: run.stdout, queries: Peers.queries[earlier..] }
+  Audit { exit_code: run.exit_code, report: run.stdout, queries: Peers.queries[earlier..] }
 }
 
-pub fn queried_links(run: StoredRun) -> Text {
-  run.queries.map(query => Text(query.cut(' ').0)).join(" ")
-}
-
+// The report of a run with no store.
 pub fn fresh_report(first: Int, last: Int) -> Text {
-  run_stored(days_of_november(first, last)).report
+  run_audit(days_of_november(first, last)).report
 }
 
-// It expects no request, and no wait.
+// Runs on the store with --offline, and expects no request and no wait.
 pub fn run_offline(first: Int, last: Int, options: Str = "") -> CommandResult {
   since = checkpoint()
   run = run_command("{stored(first, last)} --offline {options}")
@@ -42,27 +44,22 @@ pub fn run_offline(first: Int, last: Int, options: Str = "") -> CommandResult {
   run
 }
 
-// Audits the first `days` of November, which has to succeed. Returns the report after its title,
-// and the link of each query.
-pub fn audit_of(links: [FakeLink], days: Int, options: Str) -> (Text, List<Text>) {
-  var lines = "", asked = List<Text>()
+// Audits the first `days` of November in a scene of its own, which has to succeed. Returns the
+// report after its title.
+pub fn report_on(links: [FakeLink], days: Int = 1, options: Str = "") -> Text {
+  var report = ""
   with Peers = FakeApi { links } {
     with_api(() => {
-      run = run_command(
-        "--region north --from 2026-11-01 --to 2026-11-{days.zero_pad(2)} {options}"
-      )
+      run = run_audit("{days_of_november(1, days)} {options}")
       expect run.exit_code == 0
-      lines = run.stdout.cut('\n').1 else panic("there's a title")
-      asked = Peers.queries.map(query => Text(query.cut(' ').0))
+      report = run.after_title()
     })
   }
 
-  (lines, asked)
+  report
 }
 
-pub fn report_on(links: [FakeLink], days: Int = 1, options: Str = "") -> Text {
-  audit_of(links, days, options).0
-}
+pub fn Audit.queried_links(self) -> List<Text> { @queries.map(query => Text(query.cut(' ').0)) }
 
 // ## Parts of a report
 
@@ -86,6 +83,10 @@ pub fn both_lack(days: Str) -> Text {
   "  hill: the store lacks {days} days\n  vale: the store lacks {days} days\n"
 }
 
-pub fn link_lines(section: Str) -> List<Text> {
-  section.lines().filter(line => line.starts_with("  L")).map(line => Text(line.trim()))
+pub fn Audit.after_title(self) -> Text { @report.cut('\n').1 else panic("there's a title") }
+
+// The lines of the section that has this heading, without their indent.
+pub fn Audit.lines_under(self, heading: Str) -> List<Text> {
+  section = @report.cut_text(heading).1 else ""
+  section.cut_text("\n\n").0.lines().map(line => Text(line.trim()))
 }

@@ -9,7 +9,7 @@ import server/scenarios {
 import ../main { with_api }
 import ./fake_api { FakeApi, quick_api }
 import ./fake_links { dry_hops, patchy_pair, three_hops }
-import ./runs { fresh_report, north, run_stored, stored }
+import ./runs { fresh_report, north, run_audit, stored }
 import ./store_files { link_files }
 
 with scenarios, Peers = FakeApi {}
@@ -37,7 +37,7 @@ test "a store is refused before any request if it's a file, in use, or from anot
     }
 
     expect Peers.arrivals.size == requests
-    same = run_stored("NMS_URL={peer_address("nms")}/ {stored(3, 3)}")
+    same = run_audit("NMS_URL={peer_address("nms")}/ {stored(3, 3)}")
     expect same.exit_code == 0 and same.queries.is_empty()
   })
 }

@@ -7,7 +7,7 @@ import server/scenarios {
 import ../main { with_api }
 import ./fake_api { FakeApi, Objection, quick_api, too_many, two_lengths }
 import ./fake_links { patchy_pair, rainy_pair }
-import ./runs { run_offline, run_stored, stored }
+import ./runs { run_audit, run_offline, stored }
 import ./store_files { Damage, pace_files }
 
 with scenarios, Peers = FakeApi {}
@@ -84,7 +84,7 @@ test "a wait is kept whatever happens before the next run" with Peers = quick_ap
 test "removing the pace files clears an absurd wait, and keeps the histories"
     with Peers = quick_api() {
   with_api(() => {
-    _ = run_stored(stored(3, 3))
+    _ = run_audit(stored(3, 3))
     kill_in_wait("limit", 1_800_000_000)
     Peers.quiet_until = Clock.monotonic()  // The API didn't mean it.
     for n in [1, 2] { remove_file("season/fade-audit.pace-{n}") }
@@ -138,7 +138,7 @@ test "runs that follow each other at once share the limit, even if its window ha
 
 test "a run that can't tell what the last one did stays quiet first" with Peers = quick_api() {
   with_api(() => {
-    _ = run_stored(stored(3, 3))
+    _ = run_audit(stored(3, 3))
     wait(5m)
     set_disk_fault(:full)
     expect seconds_to_first_request() == 5
@@ -153,7 +153,7 @@ test "a run that can't record its requests keeps the next one out for a window"
     with Peers = quick_api() {
   Peers.requests = 4
   with_api(() => {
-    _ = run_stored(stored(3, 3))
+    _ = run_audit(stored(3, 3))
     set_disk_fault(:full)
     expect run_command(stored(4, 4)).stderr.contains("holding the store for 5s")
     set_disk_fault(:ok)
@@ -249,7 +249,7 @@ test "until a run reads the limit, its window is the longer of a minute and the 
 test "an unreadable answer to the request for the limit ends the run, and leaves its wait to the next"
     with Peers = quick_api() {
   with_api(() => {
-    _ = run_stored(stored(3, 3))
+    _ = run_audit(stored(3, 3))
     Peers.objections = [Objection { to: :next("limit"), headers: two_lengths }]
     run = run_command(stored(3, 3))
     expect run.exit_code == 1 and run.stderr.contains("can't get the request limit")
