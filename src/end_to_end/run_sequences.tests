@@ -80,11 +80,15 @@ test "however a run ends, the next gives the right report, and a kill loses only
     with Peers = quick_api(patchy_pair()) {
   set_time_limit(120s)
   Peers.requests = 4
+
+  // A new margin for vale leaves the report as it is, but the run has to replace the kept list.
+  margin = each(30, 31)
   with_api(() => {
     set_peer_deadline("nms", 0s)
     expected = fresh_report(1, 5)
     wait(5s)
     _ = run_audit(stored(3, 3))
+    Peers.links[1].margin = margin
 
     earlier = Peers.queries.size
     run = simulate(() => run_command(stored(1, 5)))
@@ -97,7 +101,7 @@ test "however a run ends, the next gives the right report, and a kill loses only
     offline = run_offline(1, 5)
     has_warned = run.stderr.contains("warning")
     if has_warned and not all_files().any(path => path.contains("/region-")) {
-      expect offline.exit_code == 1  // The list was dropped, as it couldn't be read or replaced.
+      expect offline.exit_code == 1  // The list was dropped, as it couldn't be replaced.
     } else {
       expect offline.stdout == expected
         or (offline.exit_code == 3 and offline.stdout.contains("lacks"))
