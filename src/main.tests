@@ -11,6 +11,48 @@ pub fn with_api(scene: fn()) {
   scenarios.run(main, autostart: false, settings: variables, scene)
 }
 
+test "--help lists the options" {
+  scenarios.run(main, autostart: false, () => {
+    run = run_command("--help")
+    expect run.exit_code == 0 and run.stdout == """
+      usage: fade-audit [options]
+      Flags the links whose rain fades were deeper than their planned margin. Set NMS_URL to the
+      management API's address, and NMS_TOKEN to its token if it needs one.
+        --region NAME   the region to audit (required)
+        --from DATE     the first day, in UTC (required)
+        --to DATE       the last day, in UTC (required)
+        --link ID       a link to audit, in place of the whole region (can be repeated)
+        --radius KM     how near a neighbour has to be (0 to 13000) (10.000 by default)
+        --threshold DB  a fade begins this far below the baseline (3.00 by default)
+        --max-gap TIME  a longer silence ends a fade (1800s by default)
+        --worst N       how many events to list for each link (at least 1) (3 by default)
+        --store DIR     a folder that keeps what's been fetched, for later runs
+        --offline       audit from the store alone, with no requests
+        -h, --help
+
+      """
+  })
+}
+
+// Options that pass get as far as the empty store, which has no list of the region.
+test "an option that's out of range is named, and one at the end of its range is accepted" {
+  (options, exit_code, word) = each(
+    ("--from 2026-11-02 --to 2026-11-01", 2, "--from"),
+    ("--from 2026-02-01 --to 2026-02-29", 2, "--to"),
+    ("--from 2026-11-01 --to 2026-11-02 --radius 13000.001", 2, "--radius"),
+    ("--from 2026-11-01 --to 2026-11-02 --max-gap 30", 2, "--max-gap"),
+    (
+      "--from 2026-11-01 --to 2026-11-02 --radius 13000 --threshold 0 --max-gap 0s --worst 1",
+      1,
+      "north",
+    ),
+  )
+  scenarios.run(main, autostart: false, () => {
+    run = run_command("--region north {options} --store season --offline")
+    expect run.exit_code == exit_code and run.stdout == "" and run.stderr.contains(word)
+  })
+}
+
 test "a wrong option or setting is refused before any request" {
   with_api(() => {
     for wrong in ["--radius -1", "--threshold -1", "--worst 0", "--max-gap -1m"] {

@@ -200,6 +200,42 @@ test "a link that has no margin isn't named unless it's known to be a needed nei
   }
 }
 
+test "a chosen link's report can have every section, and every reason to check it by hand" {
+  patchy = rainy_pair()[0]
+    .misses(november(1, "00:00:00"), november(2, "23:45:00"))
+    .reads(november(3, "01:30:00"), none)
+    .reads(november(3, "06:00:00"), -60)
+    .misses(november(3, "06:15:00"), november(3, "06:15:00"))
+  ford = FakeLink { ..steady("ford", "50.02"), status: 404 }
+  mill = FakeLink { ..steady("mill", "50.03"), margin: 201 }
+  with Peers = quick_api([patchy, rainy_pair()[1], ford, mill]) {
+    with_api(() => {
+      run = run_audit("{days_of_november(1, 3)} --link hill")
+      expect run.exit_code == 3 and run.queried_links() == ["hill", "vale", "ford"]
+      expect run.report == """
+        Fade margin audit of 1 link in north, 2026-11-01 to 2026-11-03, with neighbours within 10 km
+        Links: 1 audited, 1 flagged, 0 not audited
+        Fades past the margin: 1 flagged, 0 left out as no neighbour shared them
+
+        hill: 6.00 dB past its margin of 30.00 dB
+          clear sky -40.00 dBm, 1 fade flagged
+          36.00 dB, 2026-11-03T01:15:00Z to 2026-11-03T01:15:00Z
+            shared by vale, 1.113 km away: 8.00 dB, 2026-11-03T01:15:00Z to 2026-11-03T01:15:00Z
+
+        Check by hand, as these may have faded deeper than they show:
+          hill: 1 null reading in or near a fade, the first at 2026-11-03T01:30:00Z
+          hill: 1 silence in or beside a fade, the first from 2026-11-03T06:00:00Z
+          hill: levels on only 1 of 3 days
+
+        Not audited, so these can't corroborate their neighbours either:
+          mill: its margin of 201 dB is impossible
+          ford: answered 404
+
+        """
+    })
+  }
+}
+
 // Each way in which a link can fail to be audited.
 type Trouble = entry(Flaw) | huge_margin | off_the_earth | no_history | no_readings
 

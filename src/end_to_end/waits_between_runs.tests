@@ -3,11 +3,12 @@
 import server/scenarios {
   Behavior, PeerResponse, Peers, becomes_true, main_host, move_clock, peer_address, power_loss,
   remove_file, run_command, set_disk_fault, set_peer, set_peer_behavior, start_command, wait,
+  write_file,
 }
 import ../main { with_api }
 import ./fake_api { FakeApi, Objection, quick_api, too_many, two_lengths }
 import ./fake_links { patchy_pair, rainy_pair }
-import ./runs { run_audit, run_offline, stored }
+import ./runs { Audit, not_audited, run_audit, run_offline, stored }
 import ./store_files { Damage, pace_files }
 
 with scenarios, Peers = FakeApi {}
@@ -42,6 +43,27 @@ test "a run that's killed in a wait leaves the wait, and its links, to the next"
     expect second.wait_for_exit(20s) == 0 and second.stdout().contains("\nhill: 6.00 dB past")
     expect Peers.queries == ["hill 11-03 11-04", "vale 11-03 11-04"]
     expect run_command("NMS_URL={peer_address("other")} {stored(3, 3)}").exit_code == 2
+  })
+}
+
+// The program of 2027-01-07 wrote these as it audited the 3rd, at a limit of 100 requests a second.
+// It had hill's levels, and was killed once it had announced a wait of 8 seconds for vale's.
+const old_store = embed "old_store/"
+
+test "an older version's store keeps its wait, its list and its histories"
+    with Peers = quick_api() {
+  Peers.window = 1s
+  with_api(() => {
+    for (name, contents) in old_store { write_file("season/{name}", contents) }
+    arguments = "NMS_URL='{peer_address("nms")}/api?network=live' {stored(3, 3)}"
+    expect run_offline(3, 3).stdout.ends_with("{not_audited}  vale: the store lacks 1 of 1 days\n")
+
+    began = Clock.monotonic()
+    run = run_audit(arguments)
+    expect (Peers.arrivals[0] - began).seconds() == 8
+    expect run.exit_code == 0 and run.queries == ["vale 11-03 11-04"]
+    expect run.report.contains("\nhill: 6.00 dB past")
+    expect run_audit("{arguments} --offline") == Audit { ..run, queries: [] }
   })
 }
 

@@ -1,0 +1,1 @@
+Å´Ìb¡2·XM{"id":"hill","a":{"lat":50,"lon":8},"b":{"lat":50,"lon":8.02},"margin_db":30}¡2·XS{"id":"vale","a":{"lat":50.01,"lon":8},"b":{"lat":50.01,"lon":8.02},"margin_db":30}‰u∂÷à^√<
