@@ -1,18 +1,13 @@
 // Decides which fades to flag. Nothing here calls the API.
 import ./batches { Span }
 import ./choices { Choice }
-import ./fades { Decibels, Fade, History, Level, Outage }
+import ./doubts { Doubt }
+import ./fades { Decibels, Fade, History, Level }
 import ./places { Hop, Kilometres, Radius }
-import ./silences
 
 pub type Margin = Decibels where 0 <= it <= 200
 
 pub data Link { id: Text, hop: Hop, margin: Margin }
-
-// On how many of the span's UTC days a link has levels.
-pub data Coverage { days: Size, span_days: Int }
-
-pub fn Coverage.is_sparse(self) -> Bool { @days * 2 < @span_days }
 
 // What the audit keeps of a link's history. A season's samples for thousands of links would be
 // gigabytes, and their fades are a small part of that.
@@ -21,9 +16,7 @@ pub type Observed {
   pub readonly baseline: Level,
   pub readonly threshold: Decibels,
   pub readonly fades: List<Fade>,
-  pub readonly outage: Outage?,
-  pub readonly silences: List<Moment>,  // When each one in or beside a fade began.
-  pub readonly coverage: Coverage,
+  pub readonly doubts: List<Doubt>,
 }
   claim fades.are_in_order(@fades)
 
@@ -36,11 +29,10 @@ pub fn observe(
   threshold: Decibels,
   max_gap: Duration,
 ) -> Observed {
-  proved require silences.is_within(history, span)
+  proved require span.has_all_of(history)
   claim result.link == link
     and result.threshold == threshold
     and history.has_median(result.baseline)
-  claim result.coverage.days == history.days().size and result.coverage.span_days == span.days()
 
   // **These are the history's own fades,** so all that `History.fades` claims is true of them.
   claim result.fades == history.fades(result.baseline, min(threshold, link.margin), max_gap)
@@ -70,21 +62,24 @@ pub fn observe(
     }
   }
 
+  // **These are the history's own doubts,** so all that `doubts.of` claims is true of them.
+  claim result.doubts
+    == doubts.of(history, span, result.fades, result.baseline, min(threshold, link.margin), max_gap)
+
   // **A signal that was lost in a fade is never passed over.**
-  claim result.outage == history.outage(result.fades, max_gap)
   claim every at in history.nulls {
-    if max_gap >= 0s and any fade in result.fades { fade.covers(at) } { result.outage is not none }
+    if max_gap >= 0s and any fade in result.fades { fade.covers(at) } {
+      any doubt in result.doubts { doubt is :nulls(_) }
+    }
   }
 
   // **Nor is a silence just before or after a faded level.**
-  claim result.silences
-    == silences.beside_fades(history, span, result.baseline, min(threshold, link.margin))
   claim every sample in history.samples {
     every other: Moment {
       if result.baseline - sample.level > threshold
-          and (silences.is_silence(history, span, sample.at, other)
-            or silences.is_silence(history, span, other, sample.at)) {
-        not result.silences.is_empty()
+          and (doubts.is_silence(history, span, sample.at, other)
+            or doubts.is_silence(history, span, other, sample.at)) {
+        any doubt in result.doubts { doubt is :silences(_) }
       }
     }
   }
@@ -92,16 +87,8 @@ pub fn observe(
   baseline = history.baseline()
   own_threshold = min(threshold, link.margin)
   found = history.fades(baseline, own_threshold, max_gap)
-  coverage = Coverage { days: history.days().size, span_days: span.days() }
-  Observed {
-    link,
-    baseline,
-    threshold,
-    fades: found,
-    outage: history.outage(found, max_gap),
-    silences: silences.beside_fades(history, span, baseline, own_threshold),
-    coverage,
-  }
+  reasons = doubts.of(history, span, found, baseline, own_threshold, max_gap)
+  Observed { link, baseline, threshold, fades: found, doubts: reasons }
 }
 
 // ## The rule

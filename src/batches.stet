@@ -8,6 +8,12 @@ pub fn Span.days(self) -> Int { (@end - @start) / 24h }
 
 pub fn Span.has(self, at: Moment) -> Bool { @start <= at < @end }
 
+pub spec fn Span.has_all_of(self, history: History) -> Bool {
+  every at: Moment {
+    if history.has_reading(at) { @has(at) }
+  }
+}
+
 // All of one link's readings in a span, in any order. `nulls` has the times of those with no level.
 pub data Batch { span: Span, samples: List<Sample>, nulls: List<Moment> }
 

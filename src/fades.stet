@@ -20,6 +20,11 @@ pub type History { pub readonly samples: List<Sample>, pub readonly nulls: List<
     every i in 0..j { @nulls[i] < @nulls[j] }
   }
 
+// A reading is a level or a null.
+pub spec fn History.has_reading(self, at: Moment) -> Bool {
+  @nulls.has(at) or any sample in @samples { sample.at == at }
+}
+
 fn has_sample_at(samples: [Sample], at: Moment) -> Bool {
   proved require samples.sorted((a, b) => a.at < b.at)
   claim result == any sample in samples { sample.at == at }
@@ -150,8 +155,8 @@ fn History.runs_on_until(self, index: Size, max_gap: Duration) -> Moment {
   if @samples.get(index + 1) is some(next) { min(next.at, latest) } else { latest }
 }
 
-// Returns each run of samples that are more than `threshold` below `baseline`. A silence of over
-// `max_gap` ends a run, since nobody knows what the weather did during it.
+// Returns each run of samples that are more than `threshold` below `baseline`. A gap of over
+// `max_gap` between two samples ends a run, since nobody knows what the weather did during it.
 pub fn History.fades(self, baseline: Level, threshold: Decibels, max_gap: Duration) -> List<Fade> {
   // **No sample is in two fades.**
   claim are_in_order(result)
@@ -184,7 +189,7 @@ pub fn History.fades(self, baseline: Level, threshold: Decibels, max_gap: Durati
     }
   }
 
-  // **One fade isn't split in two, and two aren't joined across a silence.**
+  // **One fade isn't split in two, and two aren't joined across a gap.**
   claim every i in 1..@samples.size {
     (earlier, later) = (@samples[i - 1], @samples[i])
     if baseline - earlier.level > threshold and baseline - later.level > threshold {
@@ -223,34 +228,4 @@ pub fn History.fades(self, baseline: Level, threshold: Decibels, max_gap: Durati
   }
 
   fades
-}
-
-// Whether `at` is inside one of the fades, or at most `max_gap` from its start or end.
-pub spec fn is_by_a_fade(at: Moment, fades: [Fade], max_gap: Duration) -> Bool {
-  any fade in fades { fade.start - at <= max_gap and at - fade.end <= max_gap }
-}
-
-// The nulls in or near a link's fades, during which it may have been deeper than its levels show.
-pub data Outage { null_count: Size, first: Moment }
-
-pub fn History.outage(self, fades: [Fade], max_gap: Duration) -> Outage? {
-  proved require are_in_order(fades)
-  claim (result is not none) == any at in @nulls { is_by_a_fade(at, fades, max_gap) }
-  claim if result is some(outage) {
-    near = @nulls.filter(at => is_by_a_fade(at, fades, max_gap))
-    outage.null_count == near.size
-      and near.has(outage.first)
-      and every at in near { outage.first <= at }
-  }
-
-  near = @nulls.filter(at => has_fade_near(fades, at, max_gap))
-  Outage { null_count: near.size, first: try near.first() }
-}
-
-fn has_fade_near(fades: [Fade], at: Moment, max_gap: Duration) -> Bool {
-  proved require are_in_order(fades)
-  claim result == is_by_a_fade(at, fades, max_gap)
-
-  next = fades.partition_point(fade => at - fade.end > max_gap)
-  fades.get(next) is some(fade) and fade.start - at <= max_gap
 }

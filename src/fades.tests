@@ -31,7 +31,7 @@ test "a sample that's exactly at the threshold isn't faded" {
   expect history([(0, -43), (1, -43.01)]).fades(-40, 3, 30m) == [fade(1, 1, 3.01, until: 31)]
 }
 
-test "a long silence ends a fade" {
+test "a long gap ends a fade" {
   link = history([(0, -50), (30, -60), (61, -55)])
   expect link.fades(-40, 3, 30m) == [fade(0, 30, 20, until: 60), fade(61, 61, 15, until: 91)]
 }
@@ -50,7 +50,7 @@ test "matches a simple model" (first: (Minute, Drop), rest: List<(Minute, Drop)>
     if readings.filter(r => r.0 == n).map(r => r.1).max() is some(drop) { drops.push((n, drop)) }
   }
 
-  // A fade is a stretch of faded samples with no long silence, which no other such stretch
+  // A fade is a stretch of faded samples with no long gap, which no other such stretch
   // contains.
   var stretches = List<(Int, Int)>()
   for i in 0..drops.size {

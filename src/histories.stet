@@ -3,7 +3,6 @@ import ./api
 import ./batches { Batch, Span }
 import ./connection { Connection, Failure }
 import ./fades { History, Sample }
-import ./silences
 import ./store { Store }
 
 // `kept` is what the store has of the link. With no connection, that has to be the whole span.
@@ -45,7 +44,7 @@ pub fn complete(
     }
   }
 
-  claim if succeeds { silences.is_within(result, span) }
+  claim if succeeds { span.has_all_of(result) }
 
   // **The connection keeps its limit.**
   claim connection?.pacer.limit == (old connection)?.pacer.limit
@@ -87,7 +86,7 @@ pub fn complete(
 
 fn join(known: [Batch], span: Span) -> History {
   proved require batches.cover(known, span)
-  claim if succeeds { silences.is_within(result, span) }
+  claim if succeeds { span.has_all_of(result) }
   claim every readings: List<api.Reading> {
     if succeeds and every batch in known { api.is_batch_of(batch, readings) } {
       api.are_samples_of(result.samples, readings, span)

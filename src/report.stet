@@ -2,8 +2,9 @@
 import printf
 import time
 import ./api { Skipped }
-import ./audit { Finding, Observed }
+import ./audit { Finding }
 import ./choices { Choice }
+import ./doubts { Doubt }
 import ./fades { Fade }
 import ./survey { Survey }
 
@@ -45,45 +46,28 @@ fn add_section(edit report: Text, heading: Str, lines: [Text]) {
   for line in lines { add_line(edit report, line) }
 }
 
-// The reasons to check a link by hand.
-fn doubt_lines(own: Observed) -> List<Text> {
-  // **A link is only passed over if it has no outage, no silence by a fade,** and levels on half of
-  // the days or more.
-  claim result.is_empty()
-    == (own.outage is none
-      and own.silences.is_empty()
-      and own.coverage.days * 2 >= own.coverage.span_days)
-  claim every line in result { appears_at(line.bytes, own.link.id.bytes, 2) }
+// A Timestamp leaves out a fraction of a second that's zero.
+fn timestamp(at: Moment) -> time.Timestamp { time.Timestamp.of(at) }
 
-  var lines = List<Text>()
-  if own.outage is some(outage) {
-    noun = if outage.null_count == 1 { "reading" } else { "readings" }
-    first = time.Timestamp.of(outage.first)
-    lines.push(
-      "  {own.link.id}: {outage.null_count} null {noun} in or near a fade, the first at {first}"
-    )
-  }
-
-  if own.silences.first() is some(start) {
-    noun = if own.silences.size == 1 { "silence" } else { "silences" }
-    first = time.Timestamp.of(start)
-    lines.push(
-      "  {own.link.id}: {own.silences.size} {noun} in or beside a fade, the first from {first}"
-    )
-  }
-
-  if own.coverage.is_sparse() {
-    lines.push(
-      "  {own.link.id}: levels on only {own.coverage.days} of {own.coverage.span_days} days"
-    )
-  }
-
-  lines
+// Unlike `with_noun`, this puts no commas in a large number.
+fn counted(count: Int, noun: Str) -> Text {
+  if count == 1 { "1 {noun}" } else { "{count} {noun}s" }
 }
 
-// A Timestamp leaves out a fraction of a second that's zero.
+fn doubt_line(id: Str, doubt: Doubt) -> Text {
+  claim appears_at(result.bytes, id.bytes, 2)
+
+  reason = match doubt {
+    :nulls(tally) => "{counted(tally.count, "null reading")} in or near a fade, the first at {timestamp(tally.first)}"
+    :silences(tally) => "{counted(tally.count, "silence")} in or beside a fade, the first from {timestamp(tally.first)}"
+    :few_days(days, span_days) => "levels on only {days} of {span_days} days"
+  }
+
+  "  {id}: {reason}"
+}
+
 fn describe(fade: Fade) -> Text {
-  "{fade.depth} dB, {time.Timestamp.of(fade.start)} to {time.Timestamp.of(fade.end)}"
+  "{fade.depth} dB, {timestamp(fade.start)} to {timestamp(fade.end)}"
 }
 
 fn add_finding(edit report: Text, finding: Finding) {
@@ -113,7 +97,7 @@ pub fn text(title: Str, survey: Survey, choice: Choice, findings: [Finding]) -> 
   // **So is a chosen one that may have faded deeper than it shows.**
   claim every own in survey.observed {
     if choice.has(own.link.id) {
-      every line in doubt_lines(own) { has_line(result, line) }
+      every doubt in own.doubts { has_line(result, doubt_line(own.link.id, doubt)) }
     }
   }
 
@@ -141,18 +125,20 @@ pub fn text(title: Str, survey: Survey, choice: Choice, findings: [Finding]) -> 
     add_finding(edit report, finding)
   }
 
-  var doubts = List<Text>()
+  var doubted = List<Text>()
   for done, own in survey.observed {
     invariant every seen in survey.observed[..done] {
       if choice.has(seen.link.id) {
-        every line in doubt_lines(seen) { doubts.has(line) }
+        every doubt in seen.doubts { doubted.has(doubt_line(seen.link.id, doubt)) }
       }
     }
 
-    if choice.has(own.link.id) { doubts.append(doubt_lines(own)) }
+    if choice.has(own.link.id) {
+      doubted.append(own.doubts.map(doubt => doubt_line(own.link.id, doubt)))
+    }
   }
 
-  add_section(edit report, "Check by hand, as these may have faded deeper than they show:", doubts)
+  add_section(edit report, "Check by hand, as these may have faded deeper than they show:", doubted)
   add_section(
     edit report,
     "Not audited, so these can't corroborate their neighbours either:",
