@@ -74,13 +74,13 @@ test "links are ranked by how far they went past their margin, and then by id" {
     observed("tied-a", 3, 20, [22]),
     observed("furthest", 4, 10, [20]),
   ]
-  expect findings(region, Choice {}, 5, 3).map(finding => finding.link.id)
+  expect findings(region, :every_link, 5, 3).map(finding => finding.link.id)
     == ["furthest", "tied-a", "tied-b", "deepest"]
 }
 
 test "the worst events are the deepest flagged fades, and the earlier wins a tie" {
   link = observed("a", 0, 30, [31, 0, 35, 0, 40, 0, 35, 0, 60])
-  [finding] = findings([link, observed("b", 100, 30, [9, 9, 9, 9, 9, 9, 9])], Choice {}, 5, 2)
+  [finding] = findings([link, observed("b", 100, 30, [9, 9, 9, 9, 9, 9, 9])], :every_link, 5, 2)
     else panic("only a offends")
   expect finding.flagged_count == 4
   expect finding.worst.map(event => event.fade.start) == [minute(4), minute(2)]
@@ -94,7 +94,7 @@ test "an event names each neighbour that shared it, nearest first, with its deep
     observed("near", 250, 30, [0, 6]),
     observed("outside", 6_000, 30, [9]),
   ]
-  expect findings(region, Choice {}, 5, 3)[0].worst[0].witnesses == [
+  expect findings(region, :every_link, 5, 3)[0].worst[0].witnesses == [
     Witness {
       id: "near",
       distance: 0.25,

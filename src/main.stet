@@ -12,7 +12,6 @@ import time
 import web
 import ./api { Inventory }
 import ./audit { EventCount }
-import ./batches { Span }
 import ./choices { Choice }
 import ./connection { Connection }
 import ./fades { Decibels }
@@ -20,6 +19,7 @@ import ./places { Radius }
 import ./report
 import ./store { Address, Store }
 import ./survey
+import ./terms { Terms }
 
 // **No request gets round the pacer.**
 claim never uses web.Http except [connection.Connection.send]
@@ -66,6 +66,19 @@ Options is cli.Cli {
   radius as "--radius KM",
   threshold as "--threshold DB",
   store as "--store DIR"
+}
+
+fn Options.terms(self) -> Terms {
+  Terms {
+    region: @region,
+    from: @from,
+    to: @to,
+    choice: Choice.of(@links),
+    radius: @radius,
+    threshold: @threshold,
+    max_gap: @max_gap,
+    worst: @worst,
+  }
 }
 
 type LinkId = Text where not it.is_empty(), "can't be empty"
@@ -135,55 +148,44 @@ fn refuse_unlisted(choice: Choice, inventory: Inventory, region: Str) {
   fail Stop { ending: :no_report, message: "links not found: {unlisted.size}" }
 }
 
-fn title(options: Options, choice: Choice) -> Text {
-  subject = match choice.ids.size {
-    0 => options.region
-    1 => "1 link in {options.region}"
-    else => "{choice.ids.size} links in {options.region}"
+fn title(terms: Terms) -> Text {
+  subject = match terms.choice {
+    :every_link => terms.region
+    :only(ids) if ids.size == 1 => "1 link in {terms.region}"
+    :only(ids) => "{ids.size} links in {terms.region}"
   }
 
-  "Fade margin audit of {subject}, {options.from} to {options.to}, "
-    + "with neighbours within {options.radius.text().without_trailing_zeros()} km"
+  "Fade margin audit of {subject}, {terms.from} to {terms.to}, "
+    + "with neighbours within {terms.radius.text().without_trailing_zeros()} km"
 }
 
-fn audit_region(edit nms: Connection?, store: read Store?, options: Options) {
+fn audit_region(edit nms: Connection?, store: read Store?, terms: Terms) {
   inventory = if edit nms is some(online) {
-    fetch_inventory(edit online, store, options.region)
+    fetch_inventory(edit online, store, terms.region)
   } else {
-    kept_inventory(store, options.region)
+    kept_inventory(store, terms.region)
   }
 
-  choice = Choice { ids: Set.of(options.links) }
-  refuse_unlisted(choice, inventory, options.region)
+  refuse_unlisted(terms.choice, inventory, terms.region)
   if inventory.links.is_empty() and inventory.skipped.is_empty() {
-    fail Stop { ending: :no_report, message: "the region {options.region} has no links" }
+    fail Stop { ending: :no_report, message: "the region {terms.region} has no links" }
   }
 
   if nms?.pacer.limit is some(limit) {
-    count = inventory.links.count(link => choice.has(link.id))
+    count = inventory.links.count(link => terms.choice.has(link.id))
     others: LogLine = if count < inventory.links.size { " and any neighbours needed" } else { "" }
     Log.line("links to fetch: {count}{others}, at up to {limit.n} requests in {limit.per}")
   }
 
-  span = Span { start: options.from.start_of_day(), end: options.to.start_of_day() + 24h }
-  region = survey.run(
-    edit nms,
-    store,
-    inventory,
-    choice,
-    options.radius,
-    span,
-    options.threshold,
-    options.max_gap,
-  )
-  findings = audit.findings(region.observed, choice, options.radius, options.worst)
+  surveyed = survey.run(edit nms, store, inventory, terms)
+  findings = audit.findings(surveyed.observed, terms.choice, terms.radius, terms.worst)
 
-  io.write_stdout(report.text(title(options, choice), region, choice, findings)) catch e {
+  io.write_stdout(report.text(title(terms), surveyed, terms.choice, findings)) catch e {
     fail Stop { ending: :no_report, message: "the report was lost: {e}" }
   }
 
-  if not region.skipped.is_empty() {
-    fail Stop { ending: :incomplete, message: "links not audited: {region.skipped.size}" }
+  if not surveyed.skipped.is_empty() {
+    fail Stop { ending: :incomplete, message: "links not audited: {surveyed.skipped.size}" }
   }
 }
 
@@ -205,15 +207,16 @@ fn run(options: Options) {
     }
   }
 
-  claim before survey.run(_, _, inventory, choice, radius, span, threshold, max_gap) {
+  claim before survey.run(_, _, inventory, terms) {
+    span = terms.span()
     (last Inventory.of returned listed and identical(inventory, listed))
-      and options.chooses(choice)
-      and radius == options.radius
+      and options.chooses(terms.choice)
+      and terms.radius == options.radius
       and span.start == options.from.start_of_day()
       and span.end == options.to.start_of_day() + 24h
       and span.days() == options.to.day_number() - options.from.day_number() + 1
-      and threshold == options.threshold
-      and max_gap == options.max_gap
+      and terms.threshold == options.threshold
+      and terms.max_gap == options.max_gap
   }
 
   claim before audit.findings(region, choice, radius, worst) {
@@ -231,7 +234,7 @@ fn run(options: Options) {
   }
 
   // **No levels are asked for unless the region lists every id that was given.**
-  claim before survey.run(_, _, inventory, _, _, _, _, _) {
+  claim before survey.run(_, _, inventory, _) {
     every id in options.links { inventory.has(id) }
   }
 
@@ -254,7 +257,7 @@ fn run(options: Options) {
 
   store = open_store(options, endpoint)
   var nms = endpoint.map(found => Connection.new(found.site, found.auth, store))
-  audit_region(edit nms, store, options) catch stop {
+  audit_region(edit nms, store, options.terms()) catch stop {
     if take nms is some(online) { online.finish() }
     fail stop
   }

@@ -1,10 +1,27 @@
 // Helpers for building a small region in a test.
+import time
 import ./audit { Link, Margin, Observed }
 import ./batches { Span }
 import ./fades { Decibels, History, Level, Sample }
 import ./places { End, Hop, Place }
+import ./terms { Terms }
 
 pub fn minute(n: Int) -> Moment { Moment.epoch() + 1m * n }
+
+// An audit of every link on the day that has those minutes, with a radius of 5 km.
+pub fn first_day() -> Terms {
+  day = time.date(minute(0))
+  Terms {
+    region: "north",
+    from: day,
+    to: day,
+    choice: :every_link,
+    radius: 5,
+    threshold: 3,
+    max_gap: 30m,
+    worst: 2,
+  }
+}
 
 // Links at the same point along the line have the same ends.
 pub fn link_at(id: Str, metres: u16, margin: Margin) -> Link {

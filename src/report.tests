@@ -2,7 +2,7 @@ import ./api { Skipped }
 import ./regions { observed }
 
 fn report_of(survey: Survey) -> Text {
-  text("Title", survey, Choice {}, audit.findings(survey.observed, Choice {}, 5, 2))
+  text("Title", survey, :every_link, audit.findings(survey.observed, :every_link, 5, 2))
 }
 
 test "the report has each offender's worst events and witnesses, and what wasn't audited" {

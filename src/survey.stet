@@ -2,13 +2,13 @@
 // keeps their fades.
 import ./api { Inventory, Skipped }
 import ./audit { Observed }
-import ./batches { Span }
+import ./batches
 import ./choices { Choice }
 import ./connection { Connection }
-import ./fades { Decibels }
 import ./histories
 import ./places { Radius }
 import ./store { Store }
+import ./terms { Terms }
 
 // When this many links in a row find the API unavailable, it may be down, and retrying for each of
 // thousands more would take a day. But they may just be one dead site's radios, which are listed
@@ -148,33 +148,29 @@ pub fn run(
   edit connection: Connection?,
   store: read Store?,
   inventory: Inventory,
-  choice: Choice,
-  radius: Radius,
-  span: Span,
-  threshold: Decibels,
-  max_gap: Duration,
+  terms: Terms,
 ) -> Survey {
   // **Each chosen link is either audited or named as not audited.**
-  claim result.counts_each(inventory, choice)
+  claim result.counts_each(inventory, terms.choice)
   claim every link in inventory.skipped {
-    if choice.has(link.id) { result.skipped.has(link) }
+    if terms.choice.has(link.id) { result.skipped.has(link) }
   }
 
   claim every link in inventory.links {
-    if choice.has(link.id) { result.covers(link) }
+    if terms.choice.has(link.id) { result.covers(link) }
   }
 
   // **So is each neighbour that a chosen link needs.**
   claim every own in result.observed {
     every link in inventory.links {
-      if choice.has(own.link.id) and own.needs(link.hop, radius) { result.covers(link) }
+      if terms.choice.has(own.link.id) and own.needs(link.hop, terms.radius) { result.covers(link) }
     }
   }
 
   // **That holds even if only the neighbour's two ends can be used.**
   claim every own in result.observed {
     every link in inventory.skipped {
-      if choice.has(own.link.id) and link.hop is some(hop) and own.needs(hop, radius) {
+      if terms.choice.has(own.link.id) and link.hop is some(hop) and own.needs(hop, terms.radius) {
         result.skipped.has(link)
       }
     }
@@ -182,16 +178,16 @@ pub fn run(
 
   // **No other link's levels are asked for.**
   claim before histories.complete(_, _, id, _, _) {
-    choice.has(id) or any link in inventory.links {
+    terms.choice.has(id) or any link in inventory.links {
       link.id == id and any audit.observe returned made {
-        choice.has(made.link.id) and made.needs(link.hop, radius)
+        terms.choice.has(made.link.id) and made.needs(link.hop, terms.radius)
       }
     }
   }
 
   // **A link is only judged by its own history,** read in full, and with the options given.
   claim before histories.complete(_, _, id, asked, kept) {
-    asked == span
+    asked == terms.span()
       and if store is none {
         kept.is_empty()
       } else {
@@ -203,9 +199,9 @@ pub fn run(
     (last histories.complete(_, _, id, _, _) returned fetched
         and id == link.id
         and identical(history, fetched))
-      and its_span == span
-      and its_threshold == threshold
-      and its_max_gap == max_gap
+      and its_span == terms.span()
+      and its_threshold == terms.threshold
+      and its_max_gap == terms.max_gap
   }
 
   claim every own in result.observed {
@@ -222,8 +218,9 @@ pub fn run(
   }
 
   claim if histories.complete never failed {
-    result.skipped
-      == inventory.skipped.filter(link => is_missed(link, result.observed, choice, radius))
+    result.skipped == inventory.skipped.filter(
+      link => is_missed(link, result.observed, terms.choice, terms.radius)
+    )
   }
 
   // **No link is audited twice.**
@@ -245,7 +242,7 @@ pub fn run(
 
   // `waiting` has the positions of the links that are needed and haven't had their turn.
   var outcomes = List.filled(inventory.links.size, Outcome.not_needed), waiting = List<Size>()
-  enlist(edit waiting, edit outcomes, inventory.links, link => choice.has(link.id))
+  enlist(edit waiting, edit outcomes, inventory.links, link => terms.choice.has(link.id))
 
   var done = 0, unavailable_in_a_row = 0, has_given_up = false
   while not waiting.is_empty() {
@@ -256,20 +253,22 @@ pub fn run(
     }
 
     invariant every at, link in inventory.links {
-      if choice.has(link.id) { outcomes[at] is not :not_needed }
+      if terms.choice.has(link.id) { outcomes[at] is not :not_needed }
     }
 
     invariant every outcome in outcomes {
       every at, link in inventory.links {
-        if outcome is :audited(own) and choice.has(own.link.id) and own.needs(link.hop, radius) {
+        if outcome is :audited(own)
+            and terms.choice.has(own.link.id)
+            and own.needs(link.hop, terms.radius) {
           outcomes[at] is not :not_needed
         }
       }
     }
 
     invariant every at in waiting {
-      choice.has(inventory.links[at].id) or any audit.observe returned made {
-        choice.has(made.link.id) and made.needs(inventory.links[at].hop, radius)
+      terms.choice.has(inventory.links[at].id) or any audit.observe returned made {
+        terms.choice.has(made.link.id) and made.needs(inventory.links[at].hop, terms.radius)
       }
     }
 
@@ -307,13 +306,19 @@ pub fn run(
 
     link = inventory.links[index]
     kept = store?.levels(link.id) else []
-    needs_request = not batches.gaps(kept, span).is_empty()
+    needs_request = not batches.gaps(kept, terms.span()).is_empty()
     if needs_request and has_given_up { continue }
 
     // A link that needs no request says nothing of the API, so it leaves the last chance to
     // another.
     row_unless_lost = if is_last_chance and not needs_request { unavailable_in_a_row } else { 0 }
-    history = histories.complete(edit connection, store, link.id, span, kept) catch failure {
+    history = histories.complete(
+      edit connection,
+      store,
+      link.id,
+      terms.span(),
+      kept,
+    ) catch failure {
       outcomes[index] = :lost(failure.reason())
       match failure {
         :unusable(_) => unavailable_in_a_row = row_unless_lost
@@ -325,15 +330,20 @@ pub fn run(
     }
 
     unavailable_in_a_row = row_unless_lost
-    own = audit.observe(link, history, span, threshold, max_gap)
+    own = audit.observe(link, history, terms.span(), terms.threshold, terms.max_gap)
 
     // If no ids were given, every link is in line already.
-    if choice.ids.has(link.id) {
-      enlist(edit waiting, edit outcomes, inventory.links, other => own.needs(other.hop, radius))
+    if terms.choice is :only(_) and terms.choice.has(link.id) {
+      enlist(
+        edit waiting,
+        edit outcomes,
+        inventory.links,
+        other => own.needs(other.hop, terms.radius),
+      )
     }
 
     outcomes[index] = :audited(own)
   }
 
-  Survey.of(inventory, choice, radius, outcomes)
+  Survey.of(inventory, terms.choice, terms.radius, outcomes)
 }
