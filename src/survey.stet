@@ -6,14 +6,10 @@ import ./batches
 import ./choices { Choice }
 import ./connection { Connection }
 import ./histories
+import ./patience { Contact, Patience }
 import ./places { Radius }
 import ./store { Store }
 import ./terms { Terms }
-
-// When this many links in a row find the API unavailable, it may be down, and retrying for each of
-// thousands more would take a day. But they may just be one dead site's radios, which are listed
-// together, so a link from the far end of the list is tried before giving up.
-const max_unavailable_in_a_row = 10
 
 const links_per_progress_line = 500
 
@@ -143,6 +139,30 @@ fn enlist(
   }
 }
 
+// Audits one link, from the store and the API. If it needs a request, that takes `may_ask`.
+fn visit(
+  edit connection: Connection?,
+  store: read Store?,
+  link: audit.Link,
+  terms: Terms,
+  may_ask: Bool,
+) -> (Outcome, Contact) {
+  span = terms.span()
+  kept = store?.levels(link.id) else []
+  needs_request = not batches.gaps(kept, span).is_empty()
+  if needs_request and not may_ask { return (:not_asked, :not_tried) }
+
+  contact = if needs_request { Contact.answered } else { Contact.not_tried }
+  history = histories.complete(edit connection, store, link.id, span, kept) catch failure {
+    return (
+      :lost(failure.reason()),
+      if failure is :unavailable(_) { :unavailable } else { contact },
+    )
+  }
+
+  (:audited(audit.observe(link, history, span, terms.threshold, terms.max_gap)), contact)
+}
+
 // With no connection, only what's in the store is audited.
 pub fn run(
   edit connection: Connection?,
@@ -244,12 +264,12 @@ pub fn run(
   var outcomes = List.filled(inventory.links.size, Outcome.not_needed), waiting = List<Size>()
   enlist(edit waiting, edit outcomes, inventory.links, link => terms.choice.has(link.id))
 
-  var done = 0, unavailable_in_a_row = 0, has_given_up = false
+  var done = 0, patience = Patience.asking(0)
   while not waiting.is_empty() {
     invariant connection?.pacer.limit == (old connection)?.pacer.limit
     invariant are_outcomes_of(outcomes, inventory.links) and is_line_for(waiting, outcomes)
     invariant every at, outcome in outcomes {
-      if outcome is :not_asked { has_given_up or waiting.has(at) }
+      if outcome is :not_asked { patience is :given_up or waiting.has(at) }
     }
 
     invariant every at, link in inventory.links {
@@ -287,15 +307,14 @@ pub fn run(
     }
 
     invariant if histories.complete never failed {
-      not has_given_up and every outcome in outcomes { outcome is not :lost(_) }
+      patience is not :given_up and every outcome in outcomes { outcome is not :lost(_) }
     }
 
-    if done > 0 and done % links_per_progress_line == 0 and not has_given_up {
+    if done > 0 and done % links_per_progress_line == 0 and patience is not :given_up {
       Log.line("{done} of {done + waiting.size} links done")
     }
 
-    is_last_chance = unavailable_in_a_row == max_unavailable_in_a_row
-    turn = if is_last_chance {
+    turn = if patience is :last_chance {
       waiting.find_max_by(at => at) else panic("a link is waiting")
     } else {
       0
@@ -305,35 +324,11 @@ pub fn run(
     done += 1
 
     link = inventory.links[index]
-    kept = store?.levels(link.id) else []
-    needs_request = not batches.gaps(kept, terms.span()).is_empty()
-    if needs_request and has_given_up { continue }
+    (outcome, contact) = visit(edit connection, store, link, terms, patience is not :given_up)
+    patience = patience.after(contact)
 
-    // A link that needs no request says nothing of the API, so it leaves the last chance to
-    // another.
-    row_unless_lost = if is_last_chance and not needs_request { unavailable_in_a_row } else { 0 }
-    history = histories.complete(
-      edit connection,
-      store,
-      link.id,
-      terms.span(),
-      kept,
-    ) catch failure {
-      outcomes[index] = :lost(failure.reason())
-      match failure {
-        :unusable(_) => unavailable_in_a_row = row_unless_lost
-        :unavailable(_) if is_last_chance => has_given_up = true
-        :unavailable(_) => unavailable_in_a_row += 1
-      }
-
-      continue
-    }
-
-    unavailable_in_a_row = row_unless_lost
-    own = audit.observe(link, history, terms.span(), terms.threshold, terms.max_gap)
-
-    // If no ids were given, every link is in line already.
-    if terms.choice is :only(_) and terms.choice.has(link.id) {
+    // If every link was chosen, they're all in line already.
+    if outcome is :audited(own) and terms.choice is :only(ids) and ids.has(link.id) {
       enlist(
         edit waiting,
         edit outcomes,
@@ -342,7 +337,7 @@ pub fn run(
       )
     }
 
-    outcomes[index] = :audited(own)
+    outcomes[index] = outcome
   }
 
   Survey.of(inventory, terms.choice, terms.radius, outcomes)
