@@ -7,22 +7,13 @@ import ./choices { Choice }
 import ./connection { Connection }
 import ./histories
 import ./patience { Contact, Patience }
-import ./places { Radius }
 import ./store { Store }
 import ./terms { Terms }
+import ./worklist { Outcome, Worklist }
 
 const links_per_progress_line = 500
 
 pub data Survey { observed: List<Observed>, skipped: List<Skipped> }
-
-type Outcome = not_needed | not_asked | lost(reason: Text) | audited(Observed)
-
-// Whether there's an outcome for each link, at its position.
-spec fn are_outcomes_of(outcomes: [Outcome], links: [audit.Link]) -> Bool {
-  outcomes.size == links.size and every index, outcome in outcomes {
-    if outcome is :audited(own) { own.link == links[index] }
-  }
-}
 
 // Whether the chosen links that are audited or named add up to those that were listed.
 spec fn Survey.counts_each(self, inventory: Inventory, choice: Choice) -> Bool {
@@ -36,28 +27,22 @@ spec fn Survey.covers(self, link: audit.Link) -> Bool {
 }
 
 // Whether a link whose entry can't be used was chosen, or would otherwise be a needed neighbour.
-fn is_missed(link: Skipped, observed: [Observed], choice: Choice, radius: Radius) -> Bool {
-  choice.has(link.id)
-    or (link.hop is some(hop)
-      and observed.any(own => own.needs(hop, radius) and choice.has(own.link.id)))
+fn is_missed(link: Skipped, observed: [Observed], terms: Terms) -> Bool {
+  terms.choice.has(link.id)
+    or (link.hop is some(hop) and observed.any(own => terms.needs_neighbour(own, hop)))
 }
 
 // Sorts the links that were needed into the audited and the rest. Those whose entries can't be used
 // come first among the rest, and each kind is in the API's order.
-fn Survey.of(
-  inventory: Inventory,
-  choice: Choice,
-  radius: Radius,
-  take outcomes: List<Outcome>,
-) -> Survey {
-  proved require are_outcomes_of(outcomes, inventory.links)
+fn Survey.of(inventory: Inventory, terms: Terms, take outcomes: List<Outcome>) -> Survey {
+  proved require worklist.are_outcomes_of(outcomes, inventory.links)
   proved require every index, link in inventory.links {
-    if choice.has(link.id) { outcomes[index] is not :not_needed }
+    if terms.choice.has(link.id) { outcomes[index] is not :not_needed }
   }
 
-  claim result.counts_each(inventory, choice)
+  claim result.counts_each(inventory, terms.choice)
   claim every link in inventory.skipped {
-    if is_missed(link, result.observed, choice, radius) { result.skipped.has(link) }
+    if is_missed(link, result.observed, terms) { result.skipped.has(link) }
   }
 
   claim every index, outcome in old outcomes {
@@ -73,8 +58,7 @@ fn Survey.of(
   }
 
   claim if (old outcomes).all(outcome => outcome is :audited(_) | :not_needed) {
-    result.skipped
-      == inventory.skipped.filter(link => is_missed(link, result.observed, choice, radius))
+    result.skipped == inventory.skipped.filter(link => is_missed(link, result.observed, terms))
   }
 
   claim if inventory.links.all_distinct(link => link.id) {
@@ -83,9 +67,9 @@ fn Survey.of(
 
   var observed = List<Observed>(), skipped = List<Skipped>()
   for index, outcome in take outcomes {
-    invariant observed.count(own => choice.has(own.link.id))
-        + skipped.count(link => choice.has(link.id))
-      == inventory.links[..index].count(link => choice.has(link.id))
+    invariant observed.count(own => terms.choice.has(own.link.id))
+        + skipped.count(link => terms.choice.has(link.id))
+      == inventory.links[..index].count(link => terms.choice.has(link.id))
     invariant every own in observed {
       any link in inventory.links[..index] { link.id == own.link.id }
     }
@@ -104,39 +88,8 @@ fn Survey.of(
     }
   }
 
-  unusable = inventory.skipped.filter(link => is_missed(link, observed, choice, radius))
+  unusable = inventory.skipped.filter(link => is_missed(link, observed, terms))
   Survey { observed, skipped: unusable + skipped }
-}
-
-// Whether `waiting` has only links that haven't been asked for, and none twice.
-spec fn is_line_for(waiting: [Size], outcomes: [Outcome]) -> Bool {
-  waiting.all_distinct(at => at)
-    and every at in waiting { at < outcomes.size and outcomes[at] is :not_asked }
-}
-
-// Puts each link that `is_needed` at the back of the line, unless it was needed already.
-fn enlist(
-  edit waiting: List<Size>,
-  edit outcomes: List<Outcome>,
-  links: [audit.Link],
-  is_needed: fn(audit.Link) -> Bool,
-) {
-  proved require outcomes.size == links.size and is_line_for(waiting, outcomes)
-  claim outcomes.size == links.size and is_line_for(waiting, outcomes)
-  claim every at, link in links {
-    if (old outcomes)[at] is :not_needed and is_needed(link) {
-      outcomes[at] is :not_asked and waiting.has(at)
-    } else {
-      identical(outcomes[at], (old outcomes)[at]) and waiting.has(at) == (old waiting).has(at)
-    }
-  }
-
-  for index, link in links {
-    if outcomes[index] is :not_needed and is_needed(link) {
-      outcomes[index] = :not_asked
-      waiting.push(index)
-    }
-  }
 }
 
 // Audits one link, from the store and the API. If it needs a request, that takes `may_ask`.
@@ -163,6 +116,34 @@ fn visit(
   (:audited(audit.observe(link, history, span, terms.threshold, terms.max_gap)), contact)
 }
 
+// Whether the outcomes are those of the calls that have been made so far.
+spec fn matches_calls(work: Worklist) -> Bool {
+  (every outcome in work.outcomes {
+    if outcome is :audited(own) {
+      any audit.observe returned made { identical(made, own) }
+    }
+  })
+    and (every histories.complete(_, _, id, _, _) returned _ {
+      any at, link in work.links { link.id == id and work.outcomes[at] is :audited(_) }
+    })
+    and every histories.complete(_, _, id, _, _) failed _ {
+      any at, link in work.links { link.id == id and work.outcomes[at] is :lost(_) }
+    }
+}
+
+// Whether no link that has had its turn went unaudited.
+spec fn has_lost_none(work: Worklist) -> Bool {
+  every at, outcome in work.outcomes {
+    outcome is :audited(_) | :not_needed or work.waiting.has(at)
+  }
+}
+
+fn log_progress(work: Worklist) {
+  if work.done > 0 and work.done % links_per_progress_line == 0 {
+    Log.line("{work.done} of {work.done + work.waiting.size} links done")
+  }
+}
+
 // With no connection, only what's in the store is audited.
 pub fn run(
   edit connection: Connection?,
@@ -183,25 +164,21 @@ pub fn run(
   // **So is each neighbour that a chosen link needs.**
   claim every own in result.observed {
     every link in inventory.links {
-      if terms.choice.has(own.link.id) and own.needs(link.hop, terms.radius) { result.covers(link) }
+      if terms.needs_neighbour(own, link.hop) { result.covers(link) }
     }
   }
 
   // **That holds even if only the neighbour's two ends can be used.**
   claim every own in result.observed {
     every link in inventory.skipped {
-      if terms.choice.has(own.link.id) and link.hop is some(hop) and own.needs(hop, terms.radius) {
-        result.skipped.has(link)
-      }
+      if link.hop is some(hop) and terms.needs_neighbour(own, hop) { result.skipped.has(link) }
     }
   }
 
   // **No other link's levels are asked for.**
   claim before histories.complete(_, _, id, _, _) {
     terms.choice.has(id) or any link in inventory.links {
-      link.id == id and any audit.observe returned made {
-        terms.choice.has(made.link.id) and made.needs(link.hop, terms.radius)
-      }
+      link.id == id and any audit.observe returned made { terms.needs_neighbour(made, link.hop) }
     }
   }
 
@@ -238,9 +215,7 @@ pub fn run(
   }
 
   claim if histories.complete never failed {
-    result.skipped == inventory.skipped.filter(
-      link => is_missed(link, result.observed, terms.choice, terms.radius)
-    )
+    result.skipped == inventory.skipped.filter(link => is_missed(link, result.observed, terms))
   }
 
   // **No link is audited twice.**
@@ -260,85 +235,20 @@ pub fn run(
   claim connection?.pacer.limit == (old connection)?.pacer.limit
   claim before Connection.send(nms, _) { (old connection)?.pacer.limit == nms.pacer.limit }
 
-  // `waiting` has the positions of the links that are needed and haven't had their turn.
-  var outcomes = List.filled(inventory.links.size, Outcome.not_needed), waiting = List<Size>()
-  enlist(edit waiting, edit outcomes, inventory.links, link => terms.choice.has(link.id))
-
-  var done = 0, patience = Patience.asking(0)
-  while not waiting.is_empty() {
+  var work = Worklist.new(inventory.links, terms), patience = Patience.asking(0)
+  while work.next(from_far_end: patience is :last_chance) is some(at) {
     invariant connection?.pacer.limit == (old connection)?.pacer.limit
-    invariant are_outcomes_of(outcomes, inventory.links) and is_line_for(waiting, outcomes)
-    invariant every at, outcome in outcomes {
-      if outcome is :not_asked { patience is :given_up or waiting.has(at) }
-    }
-
-    invariant every at, link in inventory.links {
-      if terms.choice.has(link.id) { outcomes[at] is not :not_needed }
-    }
-
-    invariant every outcome in outcomes {
-      every at, link in inventory.links {
-        if outcome is :audited(own)
-            and terms.choice.has(own.link.id)
-            and own.needs(link.hop, terms.radius) {
-          outcomes[at] is not :not_needed
-        }
-      }
-    }
-
-    invariant every at in waiting {
-      terms.choice.has(inventory.links[at].id) or any audit.observe returned made {
-        terms.choice.has(made.link.id) and made.needs(inventory.links[at].hop, terms.radius)
-      }
-    }
-
-    invariant every outcome in outcomes {
-      if outcome is :audited(own) {
-        any audit.observe returned made { identical(made, own) }
-      }
-    }
-
-    invariant every histories.complete(_, _, id, _, _) returned _ {
-      any at, link in inventory.links { link.id == id and outcomes[at] is :audited(_) }
-    }
-
-    invariant every histories.complete(_, _, id, _, _) failed _ {
-      any at, link in inventory.links { link.id == id and outcomes[at] is :lost(_) }
-    }
-
+    invariant matches_calls(work)
     invariant if histories.complete never failed {
-      patience is not :given_up and every outcome in outcomes { outcome is not :lost(_) }
+      patience is not :given_up and has_lost_none(work)
     }
 
-    if done > 0 and done % links_per_progress_line == 0 and patience is not :given_up {
-      Log.line("{done} of {done + waiting.size} links done")
-    }
-
-    turn = if patience is :last_chance {
-      waiting.find_max_by(at => at) else panic("a link is waiting")
-    } else {
-      0
-    }
-
-    index = waiting.remove(turn)
-    done += 1
-
-    link = inventory.links[index]
-    (outcome, contact) = visit(edit connection, store, link, terms, patience is not :given_up)
+    may_ask = patience is not :given_up
+    if may_ask { log_progress(work) }
+    (outcome, contact) = visit(edit connection, store, inventory.links[at], terms, may_ask)
+    work.settle(at, outcome)
     patience = patience.after(contact)
-
-    // If every link was chosen, they're all in line already.
-    if outcome is :audited(own) and terms.choice is :only(ids) and ids.has(link.id) {
-      enlist(
-        edit waiting,
-        edit outcomes,
-        inventory.links,
-        other => own.needs(other.hop, terms.radius),
-      )
-    }
-
-    outcomes[index] = outcome
   }
 
-  Survey.of(inventory, terms.choice, terms.radius, outcomes)
+  Survey.of(inventory, terms, work.into_outcomes())
 }
