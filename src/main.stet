@@ -18,6 +18,7 @@ import ./fades { Decibels }
 import ./places { Radius }
 import ./report
 import ./store { Address, Store }
+import ./summary { Summary }
 import ./survey
 import ./terms { Terms }
 
@@ -148,17 +149,6 @@ fn refuse_unlisted(choice: Choice, inventory: Inventory, region: Str) {
   fail Stop { ending: :no_report, message: "links not found: {unlisted.size}" }
 }
 
-fn title(terms: Terms) -> Text {
-  subject = match terms.choice {
-    :every_link => terms.region
-    :only(ids) if ids.size == 1 => "1 link in {terms.region}"
-    :only(ids) => "{ids.size} links in {terms.region}"
-  }
-
-  "Fade margin audit of {subject}, {terms.from} to {terms.to}, "
-    + "with neighbours within {terms.radius.text().without_trailing_zeros()} km"
-}
-
 fn audit_region(edit nms: Connection?, store: read Store?, terms: Terms) {
   inventory = if edit nms is some(online) {
     fetch_inventory(edit online, store, terms.region)
@@ -179,13 +169,14 @@ fn audit_region(edit nms: Connection?, store: read Store?, terms: Terms) {
 
   surveyed = survey.run(edit nms, store, inventory, terms)
   findings = audit.findings(surveyed.observed, terms.choice, terms.radius, terms.worst)
+  summary = Summary.of(surveyed, terms.choice, findings)
 
-  io.write_stdout(report.text(title(terms), surveyed, terms.choice, findings)) catch e {
+  io.write_stdout(report.text(terms, summary)) catch e {
     fail Stop { ending: :no_report, message: "the report was lost: {e}" }
   }
 
-  if not surveyed.skipped.is_empty() {
-    fail Stop { ending: :incomplete, message: "links not audited: {surveyed.skipped.size}" }
+  if not summary.skipped.is_empty() {
+    fail Stop { ending: :incomplete, message: "links not audited: {summary.skipped.size}" }
   }
 }
 
@@ -219,18 +210,22 @@ fn run(options: Options) {
       and terms.max_gap == options.max_gap
   }
 
-  claim before audit.findings(region, choice, radius, worst) {
-    (last survey.run returned surveyed and identical(region, surveyed.observed))
-      and audit.has_distinct_links(region)
+  claim before audit.findings(observed, choice, radius, worst) {
+    (last survey.run returned surveyed and identical(observed, surveyed.observed))
+      and audit.has_distinct_links(observed)
       and options.chooses(choice)
       and radius == options.radius
       and worst == options.worst
   }
 
-  claim before report.text(_, region, choice, findings) {
-    (last survey.run returned surveyed and identical(region, surveyed))
+  claim before Summary.of(given, choice, findings) {
+    (last survey.run returned surveyed and identical(given, surveyed))
       and options.chooses(choice)
       and (last audit.findings returned found and identical(findings, found))
+  }
+
+  claim before report.text(_, summary) {
+    last Summary.of returned made and identical(summary, made)
   }
 
   // **No levels are asked for unless the region lists every id that was given.**

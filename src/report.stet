@@ -2,11 +2,11 @@
 import printf
 import time
 import ./api { Skipped }
-import ./audit { Finding }
-import ./choices { Choice }
+import ./audit { Finding, Observed }
 import ./doubts { Doubt }
 import ./fades { Fade }
-import ./survey { Survey }
+import ./summary { Summary }
+import ./terms { Terms }
 
 spec fn has_line(report: Str, line: Str) -> Bool {
   any at in 0..report.size {
@@ -66,6 +66,23 @@ fn doubt_line(id: Str, doubt: Doubt) -> Text {
   "  {id}: {reason}"
 }
 
+fn doubt_lines(audited: [Observed]) -> List<Text> {
+  claim every own in audited {
+    every doubt in own.doubts { result.has(doubt_line(own.link.id, doubt)) }
+  }
+
+  var lines = List<Text>()
+  for done, own in audited {
+    invariant every seen in audited[..done] {
+      every doubt in seen.doubts { lines.has(doubt_line(seen.link.id, doubt)) }
+    }
+
+    lines.append(own.doubts.map(doubt => doubt_line(own.link.id, doubt)))
+  }
+
+  lines
+}
+
 fn describe(fade: Fade) -> Text {
   "{fade.depth} dB, {timestamp(fade.start)} to {timestamp(fade.end)}"
 }
@@ -89,60 +106,55 @@ fn add_finding(edit report: Text, finding: Finding) {
   }
 }
 
-// The totals and the links to check by hand are for the chosen links alone.
-pub fn text(title: Str, survey: Survey, choice: Choice, findings: [Finding]) -> Text {
-  // **A link that wasn't audited is named.**
-  claim every link in survey.skipped { has_line(result, skipped_line(link)) }
-
-  // **So is a chosen one that may have faded deeper than it shows.**
-  claim every own in survey.observed {
-    if choice.has(own.link.id) {
-      every doubt in own.doubts { has_line(result, doubt_line(own.link.id, doubt)) }
-    }
+fn title(terms: Terms) -> Text {
+  subject = match terms.choice {
+    :every_link => terms.region
+    :only(ids) if ids.size == 1 => "1 link in {terms.region}"
+    :only(ids) => "{ids.size} links in {terms.region}"
   }
 
-  audited = survey.observed.count(own => choice.has(own.link.id))
-  not_audited = survey.skipped.count(link => choice.has(link.id))
-  too_deep = survey.observed.sum(own => {
-    if choice.has(own.link.id) { own.fades.count(fade => fade.depth > own.link.margin) } else { 0 }
-  })
+  "Fade margin audit of {subject}, {terms.from} to {terms.to}, "
+    + "with neighbours within {terms.radius.text().without_trailing_zeros()} km"
+}
 
-  flagged = findings.sum(finding => finding.flagged_count)
+fn link_totals(summary: Summary) -> Text {
+  "Links: {summary.audited.size} audited, {summary.findings.size} flagged, "
+    + "{summary.not_audited} not audited"
+}
+
+fn fade_totals(summary: Summary) -> Text {
+  "Fades past the margin: {summary.flagged_fades} flagged, "
+    + "{summary.lone_fades} left out as no neighbour shared them"
+}
+
+pub fn text(terms: Terms, summary: Summary) -> Text {
+  // **A link that wasn't audited is named.**
+  claim every link in summary.skipped { has_line(result, skipped_line(link)) }
+
+  // **So is one that may have faded deeper than it shows.**
+  claim every own in summary.audited {
+    every doubt in own.doubts { has_line(result, doubt_line(own.link.id, doubt)) }
+  }
 
   var report = ""
-  add_line(edit report, title)
-  add_line(
-    edit report,
-    "Links: {audited} audited, {findings.size} flagged, {not_audited} not audited",
-  )
-  add_line(
-    edit report,
-    "Fades past the margin: {flagged} flagged, {too_deep - flagged} left out as no neighbour shared them",
-  )
+  add_line(edit report, title(terms))
+  add_line(edit report, link_totals(summary))
+  add_line(edit report, fade_totals(summary))
 
-  for finding in findings {
+  for finding in summary.findings {
     report.add("\n")
     add_finding(edit report, finding)
   }
 
-  var doubted = List<Text>()
-  for done, own in survey.observed {
-    invariant every seen in survey.observed[..done] {
-      if choice.has(seen.link.id) {
-        every doubt in seen.doubts { doubted.has(doubt_line(seen.link.id, doubt)) }
-      }
-    }
-
-    if choice.has(own.link.id) {
-      doubted.append(own.doubts.map(doubt => doubt_line(own.link.id, doubt)))
-    }
-  }
-
-  add_section(edit report, "Check by hand, as these may have faded deeper than they show:", doubted)
+  add_section(
+    edit report,
+    "Check by hand, as these may have faded deeper than they show:",
+    doubt_lines(summary.audited),
+  )
   add_section(
     edit report,
     "Not audited, so these can't corroborate their neighbours either:",
-    survey.skipped.map(link => skipped_line(link)),
+    summary.skipped.map(link => skipped_line(link)),
   )
 
   report

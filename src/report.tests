@@ -1,8 +1,10 @@
 import ./api { Skipped }
-import ./regions { observed }
+import ./regions { first_day, observed }
+import ./survey { Survey }
 
 fn report_of(survey: Survey) -> Text {
-  text("Title", survey, :every_link, audit.findings(survey.observed, :every_link, 5, 2))
+  findings = audit.findings(survey.observed, :every_link, 5, 2)
+  text(first_day(), Summary.of(survey, :every_link, findings))
 }
 
 test "the report has each offender's worst events and witnesses, and what wasn't audited" {
@@ -13,7 +15,7 @@ test "the report has each offender's worst events and witnesses, and what wasn't
   ]
   expect report_of(Survey { observed: region, skipped: [Skipped { id: "mill", reason: "why" }] })
     == """
-      Title
+      Fade margin audit of north, 1970-01-01 to 1970-01-01, with neighbours within 5 km
       Links: 3 audited, 1 flagged, 1 not audited
       Fades past the margin: 3 flagged, 1 left out as no neighbour shared them
 
