@@ -2,10 +2,10 @@
 import json { Json }
 import rate_limit { WindowLimit }
 import tasks
-import time
 import web
-import ./exchange { Reply }
+import ./exchange
 import ./pacer { Pacer }
+import ./retry_after { Wait }
 import ./store { Pace, Stamp, Store }
 
 // Why there's no answer to use. After `:unavailable`, other requests are likely to fail too.
@@ -30,9 +30,6 @@ const max_waits = 50
 // A request isn't repeated sooner than this. An API that rounds its wait down asks for one of 0 s,
 // and asking again at once would use up all the waits before it was over.
 const min_pause = 1s
-
-// A wait that can't be read lasts this long, or for a window if that's longer.
-const min_unreadable_wait = 60s
 
 // It can't be copied, as each copy would have the whole limit to itself. `window` is the last that
 // the API was known to publish, in this run or an earlier one on the store.
@@ -205,108 +202,9 @@ pub fn Connection.set_limit(edit self, limit: WindowLimit) {
   _ = @record(is_running: true)
 }
 
-fn is_digits(text: [u8]) -> Bool { not text.is_empty() and text.all(byte => byte.is_digit()) }
-
-// Reads one value of Retry-After, which is a number of seconds or a date. `Response.retry_after`
-// won't do, as it only reads an answer's first.
-fn named_wait(value: [u8], now: Moment) -> Duration? {
-  if value.parse_digits(10) is some(seconds) { return Duration.from_seconds(seconds) }
-  if time.parse_http(value, now) is some(date) { return max(date - now, 0s) }
-
-  // What's left is a number with a fraction, which is rounded up, or one that's too large to count.
-  (whole, after_point) = value.cut('.')
-  fraction = after_point else "0".bytes
-  if not is_digits(whole) or not is_digits(fraction) { return none }
-  seconds = whole.parse_digits(10) else return forever
-  Duration.from_seconds(seconds) + if fraction.trim_chars("0").is_empty() { 0s } else { 1s }
-}
-
-// Reads one Retry-After header, in which a proxy may have joined several with commas. A date has a
-// comma of its own, so a part is first tried together with the next.
-fn header_waits(header: [u8], now: Moment) -> List<Duration?> {
-  if not header.has(',') { return [named_wait(header, now)] }
-  parts = header.split(',').map(part => copy part.trim())
-  var waits = List<Duration?>(), at = 0
-  while at < parts.size {
-    if parts.get(at + 1) is some(rest)
-        and named_wait(concat([parts[at], ", ", rest]), now) is some(wait) {
-      waits.push(wait)
-      at += 2
-    } else {
-      waits.push(named_wait(parts[at], now))
-      at += 1
-    }
-  }
-
-  waits
-}
-
-// A date is measured by the API's own clock, since ours may be ahead of it.
-fn api_time(headers: web.Headers, now: Moment) -> Moment {
-  time.parse_http(headers.get("date") else "", now) else now
-}
-
-// Returns each wait that an answer names, with none for one that can't be read. `Headers.all` won't
-// do, as it leaves out a value that isn't UTF-8.
-fn named_waits(reply: Reply, now: Moment) -> List<Duration?> {
-  claim if reply.head is :unreadable { result.has(none) }
-  claim if reply.head is :readable(headers) {
-    every (name, value) in headers.raw() {
-      if name.equals_no_case_ascii("retry-after") and not value.has(',') {
-        result.has(named_wait(value, api_time(headers, now)))
-      }
-    }
-  }
-
-  headers = match reply.head {
-    :readable(given) => given
-    :unreadable => return [none]
-    :no_answer => return []
-  }
-
-  api_now = api_time(headers, now)
-  var waits = List<Duration?>()
-  for (name, value) in headers.raw() {
-    if name.equals_no_case_ascii("retry-after") { waits.append(header_waits(value, api_now)) }
-  }
-
-  waits
-}
-
-// Returns the longest wait that an answer asks for. A 429 with no Retry-After gets a whole window.
-fn asked_wait(reply: Reply, window: Duration, now: Moment) -> Duration? {
-  claim if reply.answer.status() == 429 { result is not none }
-  claim if reply.head is :readable(headers) {
-    every (name, value) in headers.raw() {
-      if name.equals_no_case_ascii("retry-after")
-          and value.parse_digits(10) is some(seconds)
-          and seconds <= 1_000_000_000 {
-        result is some(wait) and wait >= Duration.from_seconds(seconds)
-      }
-    }
-  }
-
-  // **A wait that can't be read isn't taken for none,** and nor are headers that can't.
-  claim if reply.head is :unreadable { result is some(wait) and wait >= 60s and wait >= window }
-  claim if reply.head is :readable(headers) {
-    every (name, value) in headers.raw() {
-      if name.equals_no_case_ascii("retry-after")
-          and not value.has(',')
-          and named_wait(value, api_time(headers, now)) is none {
-        result is some(wait) and wait >= 60s and wait >= window
-      }
-    }
-  }
-
-  waits = named_waits(reply, now).map(wait => wait else max(min_unreadable_wait, window))
-  if waits.max() is some(wait) { return wait }
-  if reply.answer.status() == 429 { window } else { none }
-}
-
 fn announce_wait(wait: Duration) { Log.line("the API asked for a wait of {wait}") }
 
-// `wait` is how long the answer asked us to keep quiet.
-data Attempt { answer: web.SendResult, ended: MonotonicTime, wait: Duration? }
+data Attempt { answer: web.SendResult, ended: MonotonicTime, wait: Wait? }
 
 // Every request goes out here.
 fn Connection.send(edit self, path: Url) -> Attempt {
@@ -324,21 +222,25 @@ fn Connection.send(edit self, path: Url) -> Attempt {
   claim if succeeds {
     last exchange.get returned reply
       and identical(result.answer, reply.answer)
-      and any Clock.now returned today { result.wait == asked_wait(reply, @pacer.limit.per, today) }
+      and any Clock.now returned today {
+        result.wait == retry_after.asked_wait(reply, @pacer.limit.per, today)
+      }
   }
 
   claim if succeeds {
     last Pacer.count_request(_, now) returned _ and result.ended == now
   }
 
-  claim if succeeds and result.wait is some(wait) { @pacer.quiet_until >= result.ended + wait }
+  claim if succeeds and result.wait is some(wait) {
+    @pacer.quiet_until >= result.ended + wait.length
+  }
 
   // **It's recorded for the next run** before it's announced.
   claim before Connection.record(nms, is_running) {
     is_running
       and (last Pacer.count_request(_, now) returned _
-        and last asked_wait returned some(wait)
-        and nms.pacer.quiet_until >= now + wait)
+        and last retry_after.asked_wait returned some(wait)
+        and nms.pacer.quiet_until >= now + wait.length)
   }
 
   claim if succeeds and result.wait is not none { Connection.record called }
@@ -363,13 +265,12 @@ fn Connection.send(edit self, path: Url) -> Attempt {
   @sent += 1
   if reply.answer is not :not_sent(_) { @has_sent = true }
 
-  today = Clock.now()
-  if named_waits(reply, today).has(none) { @unreadable_wait_began = now }
-  asked = asked_wait(reply, @pacer.limit.per, today)
+  asked = retry_after.asked_wait(reply, @pacer.limit.per, Clock.now())
   if asked is some(wait) {
-    @pacer.keep_quiet(now + wait)
+    if wait.has_unreadable_part { @unreadable_wait_began = now }
+    @pacer.keep_quiet(now + wait.length)
     _ = @record(is_running: true)
-    announce_wait(wait)
+    announce_wait(wait.length)
   }
 
   Attempt { answer: reply.answer, ended: now, wait: asked }
