@@ -4,9 +4,10 @@ import rate_limit { WindowLimit }
 import tasks
 import web
 import ./exchange
-import ./pacer { Pacer }
+import ./handover { Handover }
+import ./pacer { Pacer, provisional_limit }
 import ./retry_after { Wait }
-import ./store { Pace, Stamp, Store }
+import ./store { Store }
 
 // Why there's no answer to use. After `:unavailable`, other requests are likely to fail too.
 pub type Failure = unavailable(Text) | unusable(Text)
@@ -17,12 +18,6 @@ pub fn Failure.reason(self) -> Str {
   }
 }
 
-// Until the API has said what its limit is, this cautious one stands in for it. Its window is
-// lengthened if the store has learned a longer one.
-const provisional_limit = WindowLimit { n: 1, per: 1m }
-
-pub spec fn is_cautious(limit: WindowLimit) -> Bool { limit.n == 1 and limit.per >= 1m }
-
 // A request is given up after this many waits, so that one stuck link can't hold up the report for
 // ever.
 const max_waits = 50
@@ -31,29 +26,25 @@ const max_waits = 50
 // and asking again at once would use up all the waits before it was over.
 const min_pause = 1s
 
-// It can't be copied, as each copy would have the whole limit to itself. `window` is the last that
-// the API was known to publish, in this run or an earlier one on the store.
+// It can't be copied, as each copy would have the whole limit to itself.
 pub unique type Connection {
   client: web.Client,
   pub readonly pacer: Pacer,
   pub readonly sent: Size = 0,
   unreadable_wait_began: MonotonicTime? = none,
-  store: read Store?,
-  window: Duration = provisional_limit.per,
-  earlier_run_ended: MonotonicTime? = none,
-  has_sent: Bool = false,  // A request that couldn't connect is counted, but wasn't sent.
+  handover: Handover,
 }
   // The client mustn't retry by itself, as the pacer wouldn't count that.
   claim @client.retry is none
 
   // **Requests are never paced by a shorter window than the API is known to have.**
-  claim @pacer.limit.per >= @window
+  claim @pacer.limit.per >= @handover.window(@pacer)
 
   // **No wait is ever cut short.**
   claim every method { @pacer.quiet_until >= old @pacer.quiet_until }
 
   // **The limit stays as it was set,** and no request that was counted is forgotten.
-  claim every method except [begin, follow, set_limit] {
+  claim every method except [begin, set_limit] {
     @pacer.limit == old @pacer.limit
       and (old @pacer.ended).is_prefix_of(@pacer.ended)
       and @pacer.ended.size - (old @pacer.ended).size == @sent - old @sent
@@ -63,123 +54,23 @@ pub fn Connection.new(site: web.Site, auth: web.Auth?, store: read Store? = none
   from store
   claim result.pacer.limit == provisional_limit and result.sent == 0
 
-  Connection { client: web.Client { site, auth }, pacer: Pacer.new(provisional_limit), store }
-}
-
-// Tells the next run on the store what it needs to know. Returns false if that failed.
-fn Connection.record(self, is_running: Bool) -> Bool {
-  // **All that's left of a wait is recorded.**
-  claim (Store.keep_pace called) == (@store is not none)
-  claim before Store.keep_pace(_, pace) {
-    pace.is_running == is_running
-      and pace.window == @window
-      and pace.has_sent == @has_sent
-      and (last Stamp.now returned stamp and pace.at == stamp)
-      and any Clock.monotonic returned now { pace.wait >= @pacer.quiet_until - now }
-  }
-
-  store = @store else return true
-  wait = max(@pacer.quiet_until - Clock.monotonic(), 0s)
-  store.keep_pace(Pace {
-    source: store.api,
-    at: Stamp.now(),
-    wait,
-    window: @window,
-    is_running,
-    has_sent: @has_sent,
-  })
-}
-
-fn Connection.stay_quiet(edit self, until: MonotonicTime, reason: LogLine) {
-  claim @pacer.quiet_until >= until
-
-  now = Clock.monotonic()
-  if until > max(now, @pacer.quiet_until) { Log.line("staying quiet for {until - now}, {reason}") }
-  @pacer.keep_quiet(until)
-}
-
-// We don't know when in its last window an earlier run's requests were, so none of it is used.
-fn Connection.outwait_earlier_run(edit self) {
-  claim if @earlier_run_ended is some(ended) { @pacer.quiet_until >= ended + @window }
-
-  ended = @earlier_run_ended else return
-  @stay_quiet(ended + @window, "as an earlier run's requests count against the limit")
-}
-
-// Keeps the earlier run's wait, and leaves room for its requests. Its pace is `age` old at `now`.
-fn Connection.follow(
-  edit self,
-  earlier: Pace,
-  is_same_api: Bool,
-  age: Duration,
-  now: MonotonicTime,
-) {
-  // **What's left of an earlier run's wait is kept.**
-  claim @pacer.quiet_until >= now + (earlier.wait - age)
-
-  // **A window passes after its last request,** which may have been just now if it was killed.
-  claim @earlier_run_ended == if earlier.is_running { now } else { now - age }
-  claim if is_same_api
-      and (earlier.is_running or earlier.has_sent)
-      and @earlier_run_ended is some(ended) {
-    @pacer.quiet_until >= ended + earlier.window
-  }
-
-  claim @pacer.limit == old @pacer.limit or is_cautious(@pacer.limit)
-
-  @stay_quiet(now + (earlier.wait - age), "to finish an earlier run's wait")
-  @earlier_run_ended = if earlier.is_running { now } else { now - age }
-  if is_same_api {
-    limit = WindowLimit { ..provisional_limit, per: max(provisional_limit.per, earlier.window) }
-    @pacer = @pacer.with_limit(limit, @sent, now)
-    @window = earlier.window
-    if earlier.is_running or earlier.has_sent { @outwait_earlier_run() }
+  Connection {
+    client: web.Client { site, auth },
+    pacer: Pacer.new(provisional_limit),
+    handover: Handover.new(store),
   }
 }
 
 // Takes over from the last run on the store. This has to come before the first request.
 pub fn Connection.begin(edit self) {
-  // **The last run's pace is followed,** before this one's replaces it.
-  claim before Connection.record(_, is_running) {
-    is_running
-      and if last Store.pace returned some(earlier) {
-        any Connection.follow(_, followed, _, _, _) returned _ { followed == earlier }
-      }
-  }
+  claim @pacer.limit == old @pacer.limit or pacer.is_cautious(@pacer.limit)
+  claim Handover.begin called
 
-  // **So is the window that it knew,** if it asked the same API.
-  claim if @store is some(open) and last Store.pace returned some(earlier) {
-    if earlier.source == open.api { @window == earlier.window }
-  }
-
-  claim @pacer.limit == old @pacer.limit or is_cautious(@pacer.limit)
-  claim if @store is not none { Store.pace called and Connection.record called }
-
-  store = @store else return
-  (stamp, now) = (Stamp.now(), Clock.monotonic())
-  if store.pace() is some(earlier) {
-    @follow(earlier, earlier.source == store.api, earlier.at.age_at(stamp), now)
-  } else if store.was_used {
-    @earlier_run_ended = now
-    @outwait_earlier_run()
-  }
-
-  // If this run can't leave its mark, there may have been others that couldn't.
-  if not @record(is_running: true) and store.was_used {
-    @earlier_run_ended = now
-    @outwait_earlier_run()
-  }
+  @handover.begin(edit @pacer, @sent)
 }
 
 // Tells the next run on the store that there will be no more requests.
-pub fn Connection.finish(take self) {
-  if @record(is_running: false) { return }
-
-  // The next run may know nothing of this one, so it's kept out until that no longer matters.
-  delay = max(@pacer.quiet_until - Clock.monotonic(), @window)
-  Log.line("holding the store for {delay}, as it has no record of this run's requests")
-  _ = tasks.sleep(delay)
-}
+pub fn Connection.finish(take self) { @handover.finish(@pacer) }
 
 pub fn Connection.set_limit(edit self, limit: WindowLimit) {
   require limit.n >= 1
@@ -193,13 +84,11 @@ pub fn Connection.set_limit(edit self, limit: WindowLimit) {
   claim if @unreadable_wait_began is some(began) { @pacer.quiet_until >= began + limit.per }
 
   // **So does the quiet after an earlier run,** which may have known a shorter window.
-  claim if @earlier_run_ended is some(ended) { @pacer.quiet_until >= ended + limit.per }
+  claim if @handover.earlier_run_ended is some(ended) { @pacer.quiet_until >= ended + limit.per }
 
   @pacer = @pacer.with_limit(limit, @sent, Clock.monotonic())
   if @unreadable_wait_began is some(began) { @pacer.keep_quiet(began + limit.per) }
-  @window = limit.per
-  @outwait_earlier_run()
-  _ = @record(is_running: true)
+  @handover.learn_limit(edit @pacer)
 }
 
 fn announce_wait(wait: Duration) { Log.line("the API asked for a wait of {wait}") }
@@ -236,15 +125,15 @@ fn Connection.send(edit self, path: Url) -> Attempt {
   }
 
   // **It's recorded for the next run** before it's announced.
-  claim before Connection.record(nms, is_running) {
+  claim before Handover.record(_, recorded, is_running) {
     is_running
       and (last Pacer.count_request(_, now) returned _
         and last retry_after.asked_wait returned some(wait)
-        and nms.pacer.quiet_until >= now + wait.length)
+        and recorded.quiet_until >= now + wait.length)
   }
 
-  claim if succeeds and result.wait is not none { Connection.record called }
-  claim before announce_wait(_) { Connection.record returned _ }
+  claim if succeeds and result.wait is not none { Handover.record called }
+  claim before announce_wait(_) { Handover.record returned _ }
 
   // **A request only goes out if the clock has just shown that the pacer allows it.**
   claim before exchange.get(_, _) {
@@ -263,13 +152,13 @@ fn Connection.send(edit self, path: Url) -> Attempt {
   now = Clock.monotonic()
   @pacer.count_request(now)
   @sent += 1
-  if reply.answer is not :not_sent(_) { @has_sent = true }
+  if reply.answer is not :not_sent(_) { @handover.note_request_sent() }
 
   asked = retry_after.asked_wait(reply, @pacer.limit.per, Clock.now())
   if asked is some(wait) {
     if wait.has_unreadable_part { @unreadable_wait_began = now }
     @pacer.keep_quiet(now + wait.length)
-    _ = @record(is_running: true)
+    _ = @handover.record(@pacer, is_running: true)
     announce_wait(wait.length)
   }
 

@@ -15,6 +15,8 @@ import ./audit { EventCount }
 import ./choices { Choice }
 import ./connection { Connection }
 import ./fades { Decibels }
+import ./handover { Handover }
+import ./pacer
 import ./places { Radius }
 import ./report
 import ./store { Address, Store }
@@ -28,7 +30,7 @@ claim before Connection.new(_, _, _) { Connection.new never called }
 
 // **Nor does any come before the last run on the store has been allowed for.**
 claim before Connection.send(_, _) { Connection.begin returned _ }
-claim before Connection.follow(_, _, _, _, _) { Connection.send never called }
+claim before Handover.begin(_, _, _) { Connection.send never called }
 
 // **Every request but the one for the limit is paced by the published limit.** That one has a
 // window of at least a minute to itself.
@@ -38,7 +40,7 @@ claim before Connection.send(nms, path) {
   if last api.adopt_limit returned limit {
     nms.pacer.limit == limit
   } else {
-    identical(path, api.limit_path()) and connection.is_cautious(nms.pacer.limit)
+    identical(path, api.limit_path()) and pacer.is_cautious(nms.pacer.limit)
   }
 }
 

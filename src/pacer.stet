@@ -6,6 +6,12 @@
 // when a request starts, and would have to guess at that delay.
 import rate_limit { Window, WindowLimit }
 
+// Until the API has said what its limit is, this cautious one stands in for it. Its window is
+// lengthened if the store has learned a longer one.
+pub const provisional_limit = WindowLimit { n: 1, per: 1m }
+
+pub spec fn is_cautious(limit: WindowLimit) -> Bool { limit.n == 1 and limit.per >= 1m }
+
 // `ended` has the time at which each request so far is counted as having ended, and `latest` is the
 // latest of those.
 pub type Pacer {
