@@ -18,20 +18,20 @@ pub fn limit_path() -> Url { "/limit" }
 
 // Reads the published limit, and paces all later requests by it. A failure isn't retried, since
 // there's no knowing yet how soon that would be allowed, and no work to lose.
-pub fn adopt_limit(edit api: Connection) -> WindowLimit {
+pub fn adopt_limit(edit connection: Connection) -> WindowLimit {
   // **The pacer's limit is the published one.**
   claim if succeeds {
     last Connection.get<PublishedLimit> returned published
       and result.n == published.requests
       and result.per == 1s * published.window_seconds
-      and api.pacer.limit == result
+      and connection.pacer.limit == result
   }
 
   claim before Connection.get(_, path, retries) { identical(path, limit_path()) and retries == 0 }
 
-  published = api.get<PublishedLimit>(limit_path(), retries: 0)
+  published = connection.get<PublishedLimit>(limit_path(), retries: 0)
   limit = WindowLimit { n: published.requests, per: 1s * published.window_seconds }
-  api.set_limit(limit)
+  connection.set_limit(limit)
   limit
 }
 
@@ -44,7 +44,7 @@ Page<T: Json> is Json
 fn next_page(path: Url, cursor: Str) -> Url { "{path}&cursor={cursor}" }
 
 // Returns the items of every page, or fails. `path` has to have a query already.
-fn all_pages<T: Json + Owned + Copy>(edit api: Connection, path: Url) -> List<T> {
+fn all_pages<T: Json + Owned + Copy>(edit connection: Connection, path: Url) -> List<T> {
   // **No page is passed over.** Each is asked for by the cursor of the one before, up to the last.
   claim if succeeds { Connection.get never failed }
   claim if succeeds {
@@ -62,8 +62,8 @@ fn all_pages<T: Json + Owned + Copy>(edit api: Connection, path: Url) -> List<T>
   }
 
   // **Each is paced by the same limit.**
-  claim api.pacer.limit == old api.pacer.limit
-  claim before Connection.send(nms, _) { nms.pacer.limit == old api.pacer.limit }
+  claim connection.pacer.limit == old connection.pacer.limit
+  claim before Connection.send(sender, _) { sender.pacer.limit == old connection.pacer.limit }
 
   // **The items are those of the pages.**
   claim if succeeds {
@@ -83,14 +83,14 @@ fn all_pages<T: Json + Owned + Copy>(edit api: Connection, path: Url) -> List<T>
   }
 
   var items = List<T>(), cursors = Set<Text>()
-  var page = api.get<Page<T>>(path)
+  var page = connection.get<Page<T>>(path)
   loop {
     Page { items: more, next } = take page
     items.append(more)
     cursor = next else ""
     if cursor.is_empty() { return items }
     if not cursors.add(cursor) { fail Failure.unusable("the pages go round in a circle") }
-    page = api.get<Page<T>>(next_page(path, cursor))
+    page = connection.get<Page<T>>(next_page(path, cursor))
   }
 }
 
@@ -133,14 +133,14 @@ spec fn has_each_entry(inventory: Inventory, entries: [RawJson]) -> Bool {
 }
 
 // Returns the region's list of links, as the API gave it.
-pub fn list(edit api: Connection, region: Str) -> List<RawJson> {
+pub fn list(edit connection: Connection, region: Str) -> List<RawJson> {
   // **A list with a failed page is never used.**
   claim if succeeds { Connection.get never failed }
   claim if succeeds {
     last all_pages<RawJson> returned listed and identical(result, listed)
   }
 
-  all_pages<RawJson>(edit api, "/links?region={region}")
+  all_pages<RawJson>(edit connection, "/links?region={region}")
 }
 
 // One link's missing position or margin doesn't stop the audit of the others. A link that's listed
@@ -247,7 +247,7 @@ fn to_batch(readings: [Reading], span: Span) -> Batch {
 fn levels_path(id: Str, span: Span) -> Url { "/levels?link={id}&from={span.start}&to={span.end}" }
 
 // Makes one query.
-pub fn levels(edit api: Connection, id: Str, span: Span) -> Batch {
+pub fn levels(edit connection: Connection, id: Str, span: Span) -> Batch {
   // **A query with a failed page is never used.**
   claim if succeeds { Connection.get never failed }
 
@@ -259,5 +259,5 @@ pub fn levels(edit api: Connection, id: Str, span: Span) -> Batch {
       and is_batch_of(result, readings)
   }
 
-  to_batch(all_pages<Reading>(edit api, levels_path(id, span)), span)
+  to_batch(all_pages<Reading>(edit connection, levels_path(id, span)), span)
 }

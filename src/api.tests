@@ -3,10 +3,10 @@ import ./fades { History }
 import ./histories
 import ./places { Place }
 
-fn connected() -> Connection {
-  var api = Connection.new(web.site("https://nms.example"), none)
-  api.set_limit(WindowLimit { n: 100, per: 1s })
-  api
+pub fn connected() -> Connection {
+  var connection = Connection.new(web.site("https://nms.example"), none)
+  connection.set_limit(WindowLimit { n: 100, per: 1s })
+  connection
 }
 
 fn answering(bodies: [Str]) -> web.FakeHttp {
@@ -14,15 +14,15 @@ fn answering(bodies: [Str]) -> web.FakeHttp {
 }
 
 fn inventory_from(pages: [Str]) -> Inventory {
-  var api = connected()
-  with Http = answering(pages) { Inventory.of(list(edit api, "north")) }
+  var connection = connected()
+  with Http = answering(pages) { Inventory.of(list(edit connection, "north")) }
 }
 
 const first_day = Span { start: Moment.epoch(), end: Moment.epoch() + 24h }
 
 fn history(id: Str, span: Span) -> History {
-  var api = some(connected())
-  histories.complete(edit api, none, id, span, [])
+  var connection = some(connected())
+  histories.complete(edit connection, none, id, span, [])
 }
 
 fn levels_from(pages: [Str]) -> List<Level> {
@@ -41,11 +41,11 @@ fn entry(id: Str, margin: Str, lat: Str = "50") -> Text {
 fn reading(at: Str, dbm: Str) -> Text { "\{\"at\":\"{at}\",\"dbm\":{dbm}\}" }
 
 test "the published limit is read, and one that allows nothing is refused" {
-  var api = connected()
+  var connection = connected()
   with Http =
       answering([`{"requests":600,"window_seconds":60}`, `{"requests":0,"window_seconds":1}`]) {
-    expect adopt_limit(edit api) == WindowLimit { n: 600, per: 1m }
-    expect adopt_limit(edit api) fails :unusable(_)
+    expect adopt_limit(edit connection) == WindowLimit { n: 600, per: 1m }
+    expect adopt_limit(edit connection) fails :unusable(_)
   }
 }
 

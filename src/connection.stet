@@ -200,9 +200,9 @@ pub fn Connection.get<T: Json + Owned>(edit self, path: Url, retries: u8 = 4) ->
   }
 
   // **The tries aren't used up in a rush.** A request is only repeated after a second of quiet.
-  claim before Connection.send(nms, _) {
+  claim before Connection.send(sender, _) {
     if Connection.send called {
-      last Connection.send returned attempt and nms.pacer.quiet_until >= attempt.ended + 1s
+      last Connection.send returned attempt and sender.pacer.quiet_until >= attempt.ended + 1s
     }
   }
 

@@ -81,7 +81,13 @@ fn Handover.follow(
 fn last_pace(store: Store, now: Stamp) -> Pace? {
   if store.pace() is some(recorded) { return recorded }
   if not store.was_used { return none }
-  Pace { source: store.api, at: now, wait: 0s, window: provisional_limit.per, is_running: true }
+  Pace {
+    api_hash: store.api_hash,
+    at: now,
+    wait: 0s,
+    window: provisional_limit.per,
+    is_running: true,
+  }
 }
 
 // `sent` is how many requests the pacer has counted.
@@ -96,7 +102,7 @@ pub fn Handover.begin(edit self, edit pacer: Pacer, sent: Size) {
 
   // **So is the window that it knew,** if it asked the same API.
   claim if @store is some(open) and last Store.pace returned some(earlier) {
-    if earlier.source == open.api { @window(pacer) == earlier.window }
+    if earlier.api_hash == open.api_hash { @window(pacer) == earlier.window }
   }
 
   claim pacer.limit == old pacer.limit or is_cautious(pacer.limit)
@@ -105,7 +111,8 @@ pub fn Handover.begin(edit self, edit pacer: Pacer, sent: Size) {
   store = @store else return
   (stamp, now) = (Stamp.now(), Clock.monotonic())
   if last_pace(store, stamp) is some(earlier) {
-    @follow(edit pacer, sent, earlier, earlier.source == store.api, earlier.at.age_at(stamp), now)
+    is_same_api = earlier.api_hash == store.api_hash
+    @follow(edit pacer, sent, earlier, is_same_api, earlier.at.age_at(stamp), now)
   }
 
   // If this run can't leave its mark, there may have been others that couldn't.
@@ -142,7 +149,7 @@ pub fn Handover.record(self, pacer: Pacer, is_running: Bool) -> Bool {
   store = @store else return true
   wait = max(pacer.quiet_until - Clock.monotonic(), 0s)
   store.keep_pace(Pace {
-    source: store.api,
+    api_hash: store.api_hash,
     at: Stamp.now(),
     wait,
     window: @window(pacer),

@@ -48,7 +48,7 @@ pub fn complete(
 
   // **The connection keeps its limit.**
   claim connection?.pacer.limit == (old connection)?.pacer.limit
-  claim before Connection.send(nms, _) { (old connection)?.pacer.limit == nms.pacer.limit }
+  claim before Connection.send(sender, _) { (old connection)?.pacer.limit == sender.pacer.limit }
 
   gaps = batches.gaps(kept, span)
   var known = kept
@@ -72,13 +72,15 @@ pub fn complete(
       }
     }
 
-    edit nms = connection else {
+    edit open_connection = connection else {
       lacking = gaps.sum(days => days.days())
       fail Failure.unusable("the store lacks {lacking} of {span.days()} days")
     }
 
-    known.push(api.levels(edit nms, id, gap))
-    if store is some(open) and gap.start < open.settled { open.keep_levels(id, known) }
+    known.push(api.levels(edit open_connection, id, gap))
+    if store is some(open_store) and gap.start < open_store.settled {
+      open_store.keep_levels(id, known)
+    }
   }
 
   join(known, span)

@@ -13,7 +13,7 @@ import web
 import ./api { Inventory }
 import ./audit { EventCount }
 import ./choices { Choice }
-import ./connection { Connection }
+import ./connection { Connection, Failure }
 import ./fades { Decibels }
 import ./handover { Handover }
 import ./pacer
@@ -25,7 +25,7 @@ import ./survey
 import ./terms { Terms }
 
 // **No request gets round the pacer.**
-claim never uses web.Http except [connection.Connection.send]
+claim never uses web.Http except [Connection.send]
 claim before Connection.new(_, _, _) { Connection.new never called }
 
 // **Nor does any come before the last run on the store has been allowed for.**
@@ -36,11 +36,11 @@ claim before Handover.begin(_, _, _) { Connection.send never called }
 // window of at least a minute to itself.
 claim never uses Connection.set_limit except [api.adopt_limit]
 
-claim before Connection.send(nms, path) {
+claim before Connection.send(sender, path) {
   if last api.adopt_limit returned limit {
-    nms.pacer.limit == limit
+    sender.pacer.limit == limit
   } else {
-    identical(path, api.limit_path()) and pacer.is_cautious(nms.pacer.limit)
+    identical(path, api.limit_path()) and pacer.is_cautious(sender.pacer.limit)
   }
 }
 
@@ -117,11 +117,11 @@ fn open_store(options: Options, endpoint: Endpoint?) -> Store? {
   }
 }
 
-fn no_report(what: LogLine, failure: connection.Failure) -> Stop {
+fn no_report(what: LogLine, failure: Failure) -> Stop {
   Stop { ending: :no_report, message: "{what}: {system.unquoted_line(failure.reason())}" }
 }
 
-fn fetch_inventory(edit nms: Connection, store: read Store?, region: Str) -> Inventory {
+fn fetch_inventory(edit connection: Connection, store: read Store?, region: Str) -> Inventory {
   // **Only a list that came whole, and can be used, is kept.**
   claim before Store.keep_list(_, name, entries) {
     name == region
@@ -129,9 +129,9 @@ fn fetch_inventory(edit nms: Connection, store: read Store?, region: Str) -> Inv
       and Inventory.of never failed
   }
 
-  nms.begin()
-  _ = api.adopt_limit(edit nms) catch e { fail no_report("can't get the request limit", e) }
-  entries = api.list(edit nms, region) catch e { fail no_report("can't list the links", e) }
+  connection.begin()
+  _ = api.adopt_limit(edit connection) catch e { fail no_report("can't get the request limit", e) }
+  entries = api.list(edit connection, region) catch e { fail no_report("can't list the links", e) }
   inventory = Inventory.of(entries) catch e { fail no_report("can't list the links", e) }
   if store is some(open) { open.keep_list(region, entries) }
   inventory
@@ -151,9 +151,9 @@ fn refuse_unlisted(choice: Choice, inventory: Inventory, region: Str) {
   fail Stop { ending: :no_report, message: "links not found: {unlisted.size}" }
 }
 
-fn audit_region(edit nms: Connection?, store: read Store?, terms: Terms) {
-  inventory = if edit nms is some(online) {
-    fetch_inventory(edit online, store, terms.region)
+fn audit_region(edit connection: Connection?, store: read Store?, terms: Terms) {
+  inventory = if edit connection is some(open_connection) {
+    fetch_inventory(edit open_connection, store, terms.region)
   } else {
     kept_inventory(store, terms.region)
   }
@@ -163,13 +163,13 @@ fn audit_region(edit nms: Connection?, store: read Store?, terms: Terms) {
     fail Stop { ending: :no_report, message: "the region {terms.region} has no links" }
   }
 
-  if nms?.pacer.limit is some(limit) {
+  if connection?.pacer.limit is some(limit) {
     count = inventory.links.count(link => terms.choice.has(link.id))
     others: LogLine = if count < inventory.links.size { " and any neighbours needed" } else { "" }
     Log.line("links to fetch: {count}{others}, at up to {limit.n} requests in {limit.per}")
   }
 
-  surveyed = survey.run(edit nms, store, inventory, terms)
+  surveyed = survey.run(edit connection, store, inventory, terms)
   findings = audit.findings(surveyed.observed, terms.choice, terms.radius, terms.worst)
   summary = Summary.of(surveyed, terms.choice, findings)
 
@@ -253,13 +253,13 @@ fn run(options: Options) {
   }
 
   store = open_store(options, endpoint)
-  var nms = endpoint.map(found => Connection.new(found.site, found.auth, store))
-  audit_region(edit nms, store, options.terms()) catch stop {
-    if take nms is some(online) { online.finish() }
+  var connection = endpoint.map(found => Connection.new(found.site, found.auth, store))
+  audit_region(edit connection, store, options.terms()) catch stop {
+    if take connection is some(open_connection) { open_connection.finish() }
     fail stop
   }
 
-  if take nms is some(online) { online.finish() }
+  if take connection is some(open_connection) { open_connection.finish() }
 }
 
 fn main() -> u8 {

@@ -11,33 +11,34 @@ import sha256
 import ./batches { Batch }
 
 // No other run can open the folder until this is dropped. Only the readings before `settled` are
-// kept, since later ones may not all have arrived. `source` stands for the whole address, and `api`
-// for the address without its query, as a server may have one limit for all its queries.
+// kept, since later ones may not all have arrived. `subfolder` is named after the whole address.
+// `api_hash` stands for the address without its query, as an API may have one limit for all
+// queries.
 pub type Store {
   folder: io.Folder,
   lock: io.Lock,
-  source: Text,
-  pub readonly api: Text,
+  subfolder: Text,
+  pub readonly api_hash: Text,
   pub readonly settled: Moment,
   pub readonly was_used: Bool,
 }
 
-pub type Refusal = unusable(io.Error) | in_use | other_source
+pub type Refusal = unusable(io.Error) | in_use | other_address
 
 pub fn Refusal.reason(self) -> Text {
   match self {
     :unusable(failure) => "it can't be used as a folder: {failure.unquoted()}"
     :in_use => "another run is using it"
-    :other_source => "it was filled from a different NMS_URL"
+    :other_address => "it was filled from a different NMS_URL"
   }
 }
 
-const source_prefix = "fade-audit-"
+const name_prefix = "fade-audit-"
 
 fn hashed(name: Str) -> Text { codec.hex(sha256.sha256(name)) }
 
-fn is_source(name: Str) -> Bool {
-  name.strip_prefix(source_prefix) is some(hash) and codec.from_hex(hash)?.size == 32
+fn is_subfolder(name: Str) -> Bool {
+  name.strip_prefix(name_prefix) is some(hash) and codec.from_hex(hash)?.size == 32
 }
 
 // `base` has no query. An empty query isn't the same as none.
@@ -60,17 +61,17 @@ pub fn Store.open(path: Path, address: Address?, began: Moment) -> Store fails R
   }
 
   names = folder.list_names() catch e { fail Refusal.unusable(e) }
-  sources = names.filter(name => is_source(name))
-  source = match (address, sources.first()) {
-    (some(url), _) => source_prefix + hashed(url.whole())
+  subfolders = names.filter(name => is_subfolder(name))
+  subfolder = match (address, subfolders.first()) {
+    (some(url), _) => name_prefix + hashed(url.whole())
     (none, some(filled)) => filled
-    (none, none) => source_prefix + "unfilled"
+    (none, none) => name_prefix + "unfilled"
   }
 
-  if sources.any(name => name != source) { fail Refusal.other_source }
-  was_used = not sources.is_empty() or pace_files.any(name => names.has(name))
-  api = if address is some(url) { source_prefix + hashed(url.base) } else { source }
-  Store { folder, lock, source, api, settled: (began - 24h).round_down(24h), was_used }
+  if subfolders.any(name => name != subfolder) { fail Refusal.other_address }
+  was_used = not subfolders.is_empty() or pace_files.any(name => names.has(name))
+  api_hash = if address is some(url) { name_prefix + hashed(url.base) } else { subfolder }
+  Store { folder, lock, subfolder, api_hash, settled: (began - 24h).round_down(24h), was_used }
 }
 
 // ## Files
@@ -103,7 +104,7 @@ fn Store.load<T: Bytes<Anywhere> + Owned>(self, name: Str) -> T? {
 }
 
 fn Store.save<T: Bytes<Anywhere>>(self, name: Str, value: T) {
-  if not @folder.exists(@source) { @folder.make_folders(@source) }
+  if not @folder.exists(@subfolder) { @folder.make_folders(@subfolder) }
   @folder.save(name, sealed(name, value))
 }
 
@@ -142,11 +143,11 @@ pub fn Stamp.age_at(self, later: Stamp) -> Duration {
   if later.uptime >= @uptime { min(by_date, later.uptime - @uptime) } else { by_date }
 }
 
-// What a run tells the next about its requests to the API `source`. At the time `at`, `wait` was
-// left of its longest wait. If it was still running then, it may have sent requests until it was
-// killed.
+// What a run tells the next about its requests to the API with this `api_hash`. At the time `at`,
+// `wait` was left of its longest wait. If it was still running then, it may have sent requests
+// until it was killed.
 pub data Pace {
-  source: Text,
+  api_hash: Text,
   at: Stamp,
   wait: Duration,
   window: Duration,
@@ -154,7 +155,11 @@ pub data Pace {
   has_sent: Bool = true,
 }
 
-Pace is Bytes { is_saved = true }
+// Stores that are already in use have the field under its old name.
+Pace is Bytes {
+  api_hash as "source"
+  is_saved = true
+}
 
 // A pace can't be fetched again, so there are two copies. That also makes it safe to write each in
 // place, which still works once the disk is full.
@@ -193,7 +198,7 @@ data RegionFile { entries: List<RawJson> }
 
 RegionFile is Bytes { is_saved = true }
 
-fn Store.region_file(self, region: Str) -> Text { "{@source}/region-{hashed(region)}" }
+fn Store.region_file(self, region: Str) -> Text { "{@subfolder}/region-{hashed(region)}" }
 
 pub fn Store.list(self, region: Str) -> List<RawJson>? {
   file = try @load<RegionFile>(@region_file(region))
@@ -216,7 +221,7 @@ data LinkFile { batches: List<Batch> }
 
 LinkFile is Bytes { is_saved = true }
 
-fn Store.link_file(self, id: Str) -> Text { "{@source}/link-{hashed(id)}" }
+fn Store.link_file(self, id: Str) -> Text { "{@subfolder}/link-{hashed(id)}" }
 
 pub fn Store.levels(self, id: Str) -> List<Batch> {
   file = @load<LinkFile>(@link_file(id)) else return []

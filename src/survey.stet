@@ -233,7 +233,7 @@ pub fn run(
 
   // **The connection keeps its limit.**
   claim connection?.pacer.limit == (old connection)?.pacer.limit
-  claim before Connection.send(nms, _) { (old connection)?.pacer.limit == nms.pacer.limit }
+  claim before Connection.send(sender, _) { (old connection)?.pacer.limit == sender.pacer.limit }
 
   var work = Worklist.new(inventory.links, terms), patience = Patience.asking(0)
   while work.next(from_far_end: patience is :last_chance) is some(at) {

@@ -1,5 +1,5 @@
-import rate_limit { WindowLimit }
 import web
+import ./api { connected }
 import ./regions { first_day, link_at }
 
 const one_reading = `{"items":[{"at":"1970-01-01T00:00:00Z","dbm":-40}]}`
@@ -7,12 +7,10 @@ const one_reading = `{"items":[{"at":"1970-01-01T00:00:00Z","dbm":-40}]}`
 // Surveys `count` links, which are named from 0. Returns the survey and how many requests it made.
 fn survey_of(count: Int, statuses: [u16]) -> (Survey, Int) {
   links = List.filled_by(count, i => link_at("{i}", 0, 30))
-  var connection = Connection.new(web.site("https://nms.example"), none)
-  connection.set_limit(WindowLimit { n: 100, per: 1s })
-  var nms = some(connection)
+  var connection = some(connected())
 
   var http = web.FakeHttp { replies: statuses.map(status => web.reply(status, one_reading)) }
-  survey = with Http = edit http { run(edit nms, none, Inventory { links }, first_day()) }
+  survey = with Http = edit http { run(edit connection, none, Inventory { links }, first_day()) }
 
   (survey, http.sent.size)
 }
