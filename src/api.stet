@@ -226,10 +226,7 @@ fn to_batch(readings: [Reading], span: Span) -> Batch {
   claim fails == any reading in readings { reading.counts_in(span) and reading.level() is none }
 
   var samples = List<Sample>(), nulls = List<Moment>()
-  for done, reading in readings {
-    invariant are_samples_of(samples, readings[..done], span)
-    invariant every at: Moment { nulls.has(at) == has_null_at(readings[..done], at, span) }
-
+  for reading in readings {
     if not span.has(reading.at) { continue }
     dbm = reading.dbm else {
       nulls.push(reading.at)

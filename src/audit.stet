@@ -299,7 +299,6 @@ fn witnesses_of(link: Link, fade: Fade, region: [Observed], radius: Radius) -> L
       any seen in region[..done] { seen.link.id == witness.id }
     }
 
-    invariant if has_distinct_links(region) { witnesses.all_distinct(witness => witness.id) }
     invariant every seen in region[..done] {
       if corroborates(seen, link, fade, radius) {
         any witness in witnesses { witness.id == seen.link.id }
@@ -385,9 +384,7 @@ fn Observed.finding(self, region: [Observed], radius: Radius, max_events: EventC
   shown = worst_of(flagged, max_events)
 
   var worst = List<Event>()
-  for done, fade in shown {
-    invariant worst.map(event => event.fade) == shown[..done]
-
+  for fade in shown {
     worst.push(Event { fade, witnesses: witnesses_of(@link, fade, region, radius) })
   }
 

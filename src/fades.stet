@@ -81,7 +81,6 @@ pub fn History.of(unordered: [Sample], null_times: [Moment] = []) -> History? {
 
   var samples = List<Sample>()
   for done, sample in ordered {
-    invariant every kept in samples { ordered[..done].has(kept) }
     invariant every given in ordered[..done] { stands_for(samples, given) }
 
     if edit samples.last() is some(last) and sample.at == last.at {

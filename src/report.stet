@@ -72,11 +72,7 @@ fn doubt_lines(audited: [Observed]) -> List<Text> {
   }
 
   var lines = List<Text>()
-  for done, own in audited {
-    invariant every seen in audited[..done] {
-      every doubt in seen.doubts { lines.has(doubt_line(seen.link.id, doubt)) }
-    }
-
+  for own in audited {
     lines.append(own.doubts.map(doubt => doubt_line(own.link.id, doubt)))
   }
 
