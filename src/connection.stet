@@ -64,7 +64,13 @@ pub fn Connection.new(site: web.Site, auth: web.Auth?, store: read Store? = none
 // Takes over from the last run on the store. This has to come before the first request.
 pub fn Connection.begin(edit self) {
   claim @pacer.limit == old @pacer.limit or pacer.is_cautious(@pacer.limit)
-  claim Handover.begin called
+
+  // **What's taken over applies to this connection's own pacer.**
+  claim if @handover.store is not none { Store.pace called and Handover.record called }
+  claim every Handover.follow(_, _, _, earlier, is_same_api, age, now) returned _ {
+    @pacer.quiet_until >= now + (earlier.wait - age)
+      and if is_same_api { @pacer.limit.per >= earlier.window }
+  }
 
   @handover.begin(edit @pacer, @sent)
 }
