@@ -49,9 +49,9 @@ pub fn of(
     }
   }
 
+  days = history.days().size
   nulls = nulls_by_fades(history, found, max_gap)
   silences = silences_by_fades(history, span, baseline, threshold)
-  days = history.days().size
 
   var doubts = List<Doubt>()
   if Tally.of(nulls) is some(tally) { doubts.push(:nulls(tally)) }
