@@ -4,7 +4,7 @@
 // thousands more would take a day. But they may just be one dead site's radios, which are listed
 // together, so a link from the far end of the list is tried before giving up.
 
-const max_lost_in_a_row = 10
+const max_in_a_row = 10
 
 pub type Patience =
   | asking(lost_in_a_row: Size)
@@ -15,9 +15,9 @@ pub type Patience =
 pub type Contact = not_tried | answered | unavailable
 
 pub table Patience.after(self, contact: Contact) -> Patience {
-  :given_up     | _            => :given_up
-  :last_chance  | :unavailable => :given_up
-  :last_chance  | :not_tried   => :last_chance
-  :asking(lost) | :unavailable => if lost + 1 < max_lost_in_a_row { :asking(lost + 1) } else { :last_chance }
-  _             | _            => :asking(0)
+  :given_up    | _            => :given_up
+  :last_chance | :unavailable => :given_up
+  :last_chance | :not_tried   => :last_chance
+  :asking(n)   | :unavailable => if n + 1 < max_in_a_row { :asking(n + 1) } else { :last_chance }
+  _            | _            => :asking(0)
 }
